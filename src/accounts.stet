@@ -1,0 +1,21 @@
+// Signing in and out, and the caller's own account.
+import server/auth
+import server/http { Anyone, NoLimit, Request }
+import server/members
+import server/members_sql
+import server/verbs { Verbs }
+
+pub const all = members_sql.Accounts { options: members.Options { token_transport: :bearer } }
+
+pub fn add_routes(edit router: http.Router<Text>) {
+  router.with(members.slow, group => { group.write("POST /login", log_in) })
+}
+
+pub fn identify(request: http.SignInRequest) -> auth.SignIn<Text> {
+  members_sql.identify_caller(request, all)
+}
+
+// The library slows down whoever guesses passwords, so this needs no limit of its own.
+fn log_in(_: Anyone<NoLimit>, request: Request) -> http.Response {
+  members.log_in_by_name(request, all)
+}
