@@ -1,6 +1,7 @@
 // The tables. Every statement in the program is checked against them.
 import server/db
 import server/idempotency_sql
+import server/jobs_sql
 import server/members_sql
 import server/session_sql
 
@@ -14,5 +15,16 @@ pub Migrations is db.Schema {
     idempotency_sql.create_table,
     members_sql.create_table,
     session_sql.create_table,
+    jobs_sql.create_calls_table,
+    members_sql.create_reset_table,
+    db.step(
+      "create_driver",
+      """
+        create table driver (
+          id text primary key references st_member,
+          name text not null,
+          time_zone text not null)
+        """,
+    ),
   ]
 }

@@ -1,0 +1,72 @@
+// An admin invites drivers and office staff, and hands each a code to join with.
+import error
+import json { Json }
+import sql { Row }
+import tzdata
+import client/new_token { NewToken }
+import server/auth
+import server/db { Page, Tx }
+import server/http { Staff }
+import server/members
+import server/owned
+import server/password_reset
+import server/verbs { Verbs }
+import ./access { Admin, Role }
+import ./accounts
+
+pub fn add_routes(edit router: http.Router<Text>) {
+  router.query("GET /drivers", list_drivers)
+
+  // A code is never stored, so a retry can't be sent the same one. It gets a new one.
+  router.change("POST /drivers", invite_driver, key: :ignored)
+  router.change("POST /staff", invite_staff, key: :ignored)
+}
+
+data Profile is Json, Row { id: Text, name: Text, time_zone: Text }
+
+fn list_drivers(staff: Staff<Text>, edit tx: Tx, paging: owned.Wanted<100>) -> Page<Profile> {
+  tx.page<Profile>(access.drivers_for_staff(staff), "name, id", paging.page())
+}
+
+type ZoneName = Text where tzdata.tzif(it) is not none, "must be a name such as America/Chicago"
+
+data NewDriver is Json { name: Text, time_zone: ZoneName }
+data NewStaff is Json { name: Text }
+
+// Until they've joined, inviting someone again replaces their code, and a driver's time zone.
+fn invite_driver(admin: Admin, edit tx: Tx, new: NewDriver) -> http.Response {
+  code = auth.new_token()
+  member = invite(admin, edit tx, new.name, code)
+  if member.role != Int(Role.driver) { fail invited_in_other_role() }
+
+  tx.execute("""
+    insert into {access.drivers_for_admin(admin)} (id, name, time_zone)
+    values ({member.id}, {member.name}, {new.time_zone})
+    on conflict (id) do update set time_zone = excluded.time_zone
+    """)
+  invitation(member, code)
+}
+
+fn invite_staff(admin: Admin, edit tx: Tx, new: NewStaff) -> http.Response {
+  code = auth.new_token()
+  member = invite(admin, edit tx, new.name, code)
+  if tx.find<Profile>(access.drivers_for_admin(admin), member.id) is not none {
+    fail invited_in_other_role()
+  }
+
+  members.set_role(edit tx, member.id, Int(Role.staff), members.as_staff(admin.staff), accounts.all)
+  invitation(member, code)
+}
+
+fn invite(admin: Admin, edit tx: Tx, name: Str, code: NewToken) -> members.Member {
+  password_reset.invite_by_hand(edit tx, name, code, members.as_staff(admin.staff), accounts.all)
+}
+
+fn invitation(member: members.Member, code: NewToken) -> http.Response {
+  http.json(201, json.object().put("id", member.id).finish()).with_token("code", code)
+}
+
+// Nobody is both a driver and staff, or they could accept their own proposals.
+fn invited_in_other_role() -> error.Error {
+  error.conflict("That name has been invited in another role.", code: "taken")
+}

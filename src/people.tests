@@ -1,0 +1,48 @@
+import server/scenarios
+import ./fleet {
+  add_driver, add_staff, driver_invitation, staff_invitation, log_in, try_join, try_login,
+  with_server,
+}
+
+with scenarios
+
+test "only an admin invites people, and only staff list the drivers" {
+  with_server(() => {
+    (ann, sam) = (add_driver("ann"), add_staff("sam"))
+    for person in [ann, sam] {
+      expect person.client.post("/drivers", `{"name":"bo","time_zone":"UTC"}`).status() == 403
+      expect person.client.post("/staff", `{"name":"bo"}`).status() == 403
+    }
+
+    expect ann.client.get("/drivers").status() == 403
+    drivers = sam.client.get("/drivers")
+    expect drivers.int_at("items.size") == 1 and drivers.text_at("items.0.id") == ann.id
+    expect drivers.text_at("items.0.time_zone") == "America/Chicago"
+  })
+}
+
+test "a code works once, and the office can't take over an account by inviting it again" {
+  with_server(() => {
+    code = driver_invitation("ann").text_at("code")
+    expect try_join(code, "what ann chose").status() == 204
+    expect try_join(code, "what the office chose").status() == 403
+    expect driver_invitation("ann").status() == 409
+    expect try_login("ann", "what ann chose").status() == 200
+  })
+}
+
+test "inviting someone again replaces their code and time zone, but not their role" {
+  with_server(() => {
+    (first, second) = (driver_invitation("ann"), driver_invitation("ann", "America/Denver"))
+    expect staff_invitation("ann").status() == 409
+    expect try_join(first.text_at("code"), "what ann chose").status() == 403
+    expect try_join(second.text_at("code"), "what ann chose").status() == 204
+    expect log_in("admin").get("/drivers").text_at("items.0.time_zone") == "America/Denver"
+
+    expect staff_invitation("sam").status() == 201 and driver_invitation("sam").status() == 409
+  })
+}
+
+test "a driver needs a real time zone" {
+  with_server(() => expect driver_invitation("ann", "Central Time").status() == 400)
+}
