@@ -2,7 +2,7 @@
 import json { Json }
 import server/account
 import server/auth
-import server/http { Anyone, NoLimit, Request }
+import server/http { Anyone, NoLimit, Request, SignedIn }
 import server/members
 import server/members_sql
 import server/password_reset
@@ -14,7 +14,10 @@ pub fn add_routes(edit router: http.Router<Text>) {
   router.with(members.slow, group => {
     group.write("POST /join", join)
     group.write("POST /login", log_in)
+    group.write("POST /password", change_password)
   })
+
+  router.write("POST /logout", log_out)
 }
 
 pub fn identify(request: http.SignInRequest) -> auth.SignIn<Text> {
@@ -31,4 +34,21 @@ data Joining is Json { code: Text, password: account.Password }
 // Someone who was invited chooses their own password, so the office never knows it.
 fn join(_: Anyone<NoLimit>, request: Request, form: Joining) -> http.Response {
   password_reset.finish(request, form.code, form.password, all, (_, _) => http.empty(204))
+}
+
+fn log_out(caller: SignedIn<Text>, request: Request) -> http.Response {
+  members.log_out(request, caller, all)
+}
+
+data PasswordChange is Json { old_password: account.Password, password: account.Password }
+
+// This ends all of the caller's sessions, and replies with a new token.
+fn change_password(
+  caller: SignedIn<Text>,
+  request: Request,
+  form: PasswordChange,
+) -> http.Response {
+  members.new_password(request, caller, form.old_password, form.password, all, (_, member) => {
+    member.to_response()
+  })
 }

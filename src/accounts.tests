@@ -1,5 +1,5 @@
-import server/scenarios
-import ./fleet { password_of, try_login, with_server }
+import server/scenarios { kill, start }
+import ./fleet { add_staff, password_of, try_login, with_server }
 
 with scenarios
 
@@ -7,5 +7,25 @@ test "the first admin signs in, but only with their password" {
   with_server(() => {
     expect try_login("admin", "a wrong guess").status() == 401
     expect not try_login("admin", password_of("admin")).text_at("token").is_empty()
+  })
+}
+
+test "each device has its own session, which outlasts a restart" {
+  with_server(() => {
+    (desk, phone) = (add_staff("sam").client, fleet.log_in("sam"))
+    kill()
+    start([])
+    expect phone.post("/logout", "").status() == 204
+    expect phone.get("/drivers").status() == 401 and desk.get("/drivers").status() == 200
+  })
+}
+
+test "a new password ends the old sessions" {
+  with_server(() => {
+    (desk, phone) = (add_staff("sam").client, fleet.log_in("sam"))
+    form = json.object().put("old_password", password_of("sam")).put("password", "a new secret")
+    expect desk.post("/password", form.finish()).status() == 200
+    expect phone.get("/drivers").status() == 401
+    expect try_login("sam", "a new secret").status() == 200
   })
 }

@@ -1,4 +1,5 @@
-// An admin invites drivers and office staff, and hands each a code to join with.
+// An admin invites drivers and office staff, and hands each a code to join with. Someone who
+// leaves is disabled and not removed, so that the logs and proposals which name them are kept.
 import error
 import json { Json }
 import sql { Row }
@@ -20,6 +21,9 @@ pub fn add_routes(edit router: http.Router<Text>) {
   // A code is never stored, so a retry can't be sent the same one. It gets a new one.
   router.change("POST /drivers", invite_driver, key: :ignored)
   router.change("POST /staff", invite_staff, key: :ignored)
+
+  router.change("POST /accounts/:id/disable", disable)
+  router.change("POST /accounts/:id/enable", enable)
 }
 
 data Profile is Json, Row { id: Text, name: Text, time_zone: Text }
@@ -69,4 +73,12 @@ fn invitation(member: members.Member, code: NewToken) -> http.Response {
 // Nobody is both a driver and staff, or they could accept their own proposals.
 fn invited_in_other_role() -> error.Error {
   error.conflict("That name has been invited in another role.", code: "taken")
+}
+
+fn disable(admin: Admin, edit tx: Tx, id: Str) {
+  members.disable(edit tx, id, members.as_staff(admin.staff), accounts.all)
+}
+
+fn enable(admin: Admin, edit tx: Tx, id: Str) {
+  members.enable(edit tx, id, members.as_staff(admin.staff), accounts.all)
 }

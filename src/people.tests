@@ -46,3 +46,17 @@ test "inviting someone again replaces their code and time zone, but not their ro
 test "a driver needs a real time zone" {
   with_server(() => expect driver_invitation("ann", "Central Time").status() == 400)
 }
+
+test "a disabled account is shut out until an admin enables it" {
+  with_server(() => {
+    (admin, ann, sam) = (log_in("admin"), add_driver("ann"), add_staff("sam"))
+    expect sam.client.post("/accounts/{ann.id}/disable", "").status() == 403
+
+    expect admin.post("/accounts/{sam.id}/disable", "").status() == 204
+    expect sam.client.get("/drivers").status() == 401
+    expect try_login("sam", fleet.password_of("sam")).status() == 403
+
+    expect admin.post("/accounts/{sam.id}/enable", "").status() == 204
+    expect log_in("sam").get("/drivers").status() == 200
+  })
+}
