@@ -1,0 +1,174 @@
+// Duty periods that follow one another with no gaps or overlaps.
+import json { Json }
+import sql { Row }
+
+pub type Status = off_duty | sleeper_berth | driving | on_duty | yard_move | personal_conveyance
+pub Status is Json, Row
+
+// A span includes its start and not its end, so one that ends at midnight stays in its day.
+pub data Span { start: Moment, end: Moment } where start < end, "must end after it starts"
+pub Span is Json
+
+pub Span is Row {
+  start as "starts_at"
+  end as "ends_at"
+}
+
+pub spec fn Span.has(self, moment: Moment) -> Bool { @start <= moment < @end }
+
+pub fn Span.overlaps(self, other: Span) -> Bool {
+  claim result == any moment: Moment { @has(moment) and other.has(moment) }
+
+  prove if @start < other.end and other.start < @end {
+    @has(max(@start, other.start)) and other.has(max(@start, other.start))
+  }
+
+  @start < other.end and other.start < @end
+}
+
+pub data Period { start: Moment, end: Moment, status: Status }
+  where start < end, "must end after it starts"
+
+pub Period is Json
+
+pub fn Period.span(self) -> Span { Span { start: @start, end: @end } }
+
+// Whether one of the periods gives this status to this moment.
+pub spec fn shows(periods: [Period], moment: Moment, status: Status) -> Bool {
+  any period in periods {
+    period.start <= moment < period.end and period.status == status
+  }
+}
+
+// Whether each period begins as the one before it ends, all the way from `start` to `end`.
+pub spec fn runs(periods: [Period], start: Moment, end: Moment) -> Bool {
+  if periods.size == 0 { return start == end }
+  periods[0].start == start
+    and periods[periods.size - 1].end == end
+    and every i in 1..periods.size { periods[i - 1].end == periods[i].start }
+}
+
+pub type Timeline { pub readonly periods: List<Period> }
+  claim @periods.size > 0
+  claim every i in 1..@periods.size { @periods[i - 1].end == @periods[i].start }
+  claim @periods[0].start < @periods[@periods.size - 1].end
+
+pub Timeline is Json { is_saved = true }
+
+pub fn Timeline.span(self) -> Span {
+  Span { start: @periods[0].start, end: @periods[@periods.size - 1].end }
+}
+
+// Returns none unless the periods are in order and cover exactly this span. Neighbors that have the
+// same status are joined.
+pub fn Timeline.covering(span: Span, periods: [Period]) -> Timeline? {
+  claim (result is not none) == runs(periods, span.start, span.end)
+  claim if result is some(timeline) { timeline.span() == span }
+  claim every moment: Moment, status: Status {
+    if result is some(timeline) {
+      shows(timeline.periods, moment, status) == shows(periods, moment, status)
+    }
+  }
+
+  var joined = List<Period>(), reached = span.start
+  for at, period in periods {
+    invariant runs(periods[..at], span.start, reached) and runs(joined, span.start, reached)
+    invariant every moment: Moment, status: Status {
+      shows(joined, moment, status) == shows(periods[..at], moment, status)
+    }
+
+    if period.start != reached { return none }
+    append(edit joined, period.start, period.end, period.status)
+    reached = period.end
+  }
+
+  if reached != span.end { return none }
+  Timeline { periods: joined }
+}
+
+// Returns this timeline with `status` throughout the part of it that's in `span`.
+pub fn Timeline.relabeled(self, span: Span, status: Status) -> Timeline {
+  claim result.span() == @span()
+  claim every moment: Moment, shown: Status {
+    shows(result.periods, moment, shown)
+      == if span.has(moment) and @span().has(moment) {
+        shown == status
+      } else {
+        shows(@periods, moment, shown)
+      }
+  }
+
+  var periods = List<Period>()
+  for at, period in @periods {
+    invariant runs(periods, @span().start, reached(@periods, at))
+    invariant @span().start <= reached(@periods, at)
+    invariant every done in @periods[..at] {
+      @span().start <= done.start and done.end <= reached(@periods, at)
+    }
+
+    invariant every moment: Moment, shown: Status {
+      shows(periods, moment, shown)
+        == if span.has(moment) and @span().start <= moment < reached(@periods, at) {
+          shown == status
+        } else {
+          shows(@periods[..at], moment, shown)
+        }
+    }
+
+    from = min(max(span.start, period.start), period.end)
+    to = min(max(span.end, period.start), period.end)
+    append(edit periods, period.start, from, period.status)
+    append(edit periods, from, to, status)
+    append(edit periods, to, period.end, period.status)
+  }
+
+  Timeline { periods }
+}
+
+// Where the first `count` periods end.
+spec fn reached(periods: [Period], count: Int) -> Moment {
+  require 0 <= count <= periods.size, periods.size > 0
+
+  if count == 0 { periods[0].start } else { periods[count - 1].end }
+}
+
+// Adds a stretch of time, which may be empty, to the last period if that has the same status, and
+// otherwise as a new period.
+fn append(edit periods: List<Period>, start: Moment, end: Moment, status: Status) {
+  proved require start <= end
+  proved require periods.is_empty() or periods[periods.size - 1].end == start
+  claim every first: Moment {
+    if runs(old periods, first, start) { runs(periods, first, end) }
+  }
+
+  claim every moment: Moment, shown: Status {
+    shows(periods, moment, shown)
+      == (shows(old periods, moment, shown) or (start <= moment < end and shown == status))
+  }
+
+  if start == end { return }
+  if periods.last() is some(last) and last.status == status {
+    periods[periods.size - 1] = Period { ..last, end }
+  } else {
+    periods.push(Period { start, end, status })
+  }
+}
+
+// No moment of a timeline is left without a status, or has two.
+pub proof fn has_one_period_at(timeline: Timeline, moment: Moment) {
+  claim timeline.periods.count(period => period.start <= moment < period.end)
+    == if timeline.span().has(moment) { 1 } else { 0 }
+
+  count_in_run(timeline.periods, timeline.span().start, timeline.span().end, moment)
+}
+
+proof fn count_in_run(periods: [Period], start: Moment, end: Moment, moment: Moment) {
+  require runs(periods, start, end)
+  claim start <= end
+  claim periods.count(period => period.start <= moment < period.end)
+    == if start <= moment < end { 1 } else { 0 }
+
+  if periods.last() is some(last) {
+    count_in_run(periods[..periods.size - 1], start, last.start, moment)
+  }
+}

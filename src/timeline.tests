@@ -1,0 +1,54 @@
+fn hour(n: Int) -> Moment { Moment.epoch() + 1h * n }
+
+fn hours(start: Int, end: Int) -> Span { Span { start: hour(start), end: hour(end) } }
+
+fn period(start: Int, end: Int, status: Status) -> Period {
+  Period { start: hour(start), end: hour(end), status }
+}
+
+fn day_of(periods: [Period]) -> Timeline? { Timeline.covering(hours(0, 24), periods) }
+
+fn shift() -> Timeline {
+  day_of([period(0, 8, :off_duty), period(8, 16, :on_duty), period(16, 24, :off_duty)])
+    else panic("these cover the day")
+}
+
+test "spans that only meet don't overlap" {
+  expect not hours(0, 8).overlaps(hours(8, 9)) and hours(0, 9).overlaps(hours(8, 9))
+}
+
+test "a day's periods have to cover it, in order" {
+  expect day_of([]) is none
+  expect day_of([period(1, 24, :driving)]) is none
+  expect day_of([period(0, 23, :driving)]) is none
+  expect day_of([period(0, 25, :driving)]) is none
+  expect day_of([period(0, 8, :driving), period(9, 24, :on_duty)]) is none
+  expect day_of([period(0, 9, :driving), period(8, 24, :on_duty)]) is none
+  expect day_of([period(8, 24, :driving), period(0, 8, :on_duty)]) is none
+}
+
+test "neighbors with the same status are joined" {
+  joined = day_of([period(0, 8, :driving), period(8, 24, :driving)]) else panic("no gap")
+  expect joined.periods == [period(0, 24, :driving)]
+}
+
+test "relabeling moves a period's start either way" {
+  expect shift().relabeled(hours(7, 8), :on_duty).periods
+    == [period(0, 7, :off_duty), period(7, 16, :on_duty), period(16, 24, :off_duty)]
+  expect shift().relabeled(hours(8, 9), :off_duty).periods
+    == [period(0, 9, :off_duty), period(9, 16, :on_duty), period(16, 24, :off_duty)]
+}
+
+test "relabeling splits a period, and stops at the timeline's ends" {
+  expect shift().relabeled(hours(9, 10), :yard_move).periods[1..4]
+    == [period(8, 9, :on_duty), period(9, 10, :yard_move), period(10, 16, :on_duty)]
+  expect shift().relabeled(hours(-5, 30), :driving).periods == [period(0, 24, :driving)]
+  expect shift().relabeled(hours(24, 30), :driving) == shift()
+}
+
+test "a stored timeline with a gap isn't read" {
+  stored = json.encode(shift())
+  expect json.decode<Timeline>(stored) == shift()
+  expect json.try_decode<Timeline>(stored.replace(`"end":"1970-01-01T08`, `"end":"1970-01-01T07`))
+    is none
+}
