@@ -3,7 +3,12 @@
 import error
 import json { Json }
 import sql
-import server/http { Staff }
+import tzdata
+import zone { Zone }
+import server/auth
+import server/db { Tx }
+import server/http { SignedIn, Staff }
+import server/row
 import server/tables
 import server/verbs
 
@@ -25,6 +30,25 @@ pub Admin is verbs.Caller<Text> {
   }
 }
 
+// A driver, acting on their own log. Staff outrank drivers, but they can never be one.
+pub check Driver { pub readonly id: Text, pub readonly time_zone: Text, owner: auth.Owner }
+
+pub Driver is verbs.Caller<Text> {
+  checks = ["driver"]
+
+  fn admit(take by: SignedIn<Text>, _given: (), edit tx: Tx) -> Driver {
+    if by.role != Int(Role.driver) { fail error.forbidden("Only the driver can do that.") }
+    owner = by.owner()
+    time_zone = row.required(tx.one<Text>("select time_zone from {Drivers.readable(owner)}"))
+    Driver { id: by.id, time_zone, owner }
+  }
+}
+
+// The time zone of the driver's home terminal.
+pub fn Driver.home(self) -> Zone {
+  tzdata.load(@time_zone) else panic("the zone was checked when the driver was invited")
+}
+
 // ## Tables
 
 pub type Drivers {}
@@ -41,3 +65,13 @@ pub fn drivers_for_admin(admin: Admin) -> sql.Writable<Drivers, sql.Everyone> {
 pub fn drivers_for_staff(staff: Staff<Text>) -> sql.Rows<Drivers> {
   Drivers.whole().for_staff(staff).read_only()
 }
+
+pub type Days {}
+
+Days is tables.OfMember {
+  name = "log_day"
+  member_column = "driver_id"
+}
+
+// This is the only way to write to a log.
+pub fn own_days(driver: Driver) -> sql.Writable<Days> { Days.writable(driver.owner) }

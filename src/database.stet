@@ -26,5 +26,20 @@ pub Migrations is db.Schema {
           time_zone text not null)
         """,
     ),
+    db.step(
+      "create_log_day",
+      """
+        create table log_day (
+          driver_id text not null references driver,
+          date date not null,
+          starts_at timestamptz not null,
+          ends_at timestamptz not null,
+          timeline jsonb not null,
+          version bigint not null,
+          state text not null,
+          certified_at timestamptz,
+          primary key (driver_id, date))
+        """,
+    ),
   ]
 }

@@ -1,6 +1,8 @@
 // What the scenes share. They run the real server beside an empty database, on a simulated network,
 // and their clock starts on 2027-03-01 just after 09:00 UTC.
 import json
+import time
+import zone
 import server/db { Schema }
 import server/scenarios { Reply, TestClient, anonymous, as_user }
 import server/test_db
@@ -47,3 +49,51 @@ pub fn add_driver(name: Str, time_zone: Str = "America/Chicago") -> Person {
 }
 
 pub fn add_staff(name: Str) -> Person { join(name, staff_invitation(name)) }
+
+// A time in Chicago in February 2027, such as "27T08:00".
+pub fn feb(time: Str) -> Text { "2027-02-{time}:00-06:00" }
+
+// The body that records a day. Each entry is when a period starts, and its status.
+pub fn recording(entries: [(Text, Text)], end: Str) -> Text {
+  periods = List.filled_by(entries.size, at => {
+    until = entries.get(at + 1)?.0 else end
+    json.object()
+      .put("start", entries[at].0)
+      .put("end", until)
+      .put("status", entries[at].1)
+      .finish()
+  })
+
+  "\{\"periods\":[{periods.join(",")}]\}"
+}
+
+// Off duty until 08:00, on duty until 09:00, driving until 17:00, and then off duty again.
+pub fn usual_day(day: Int) -> Text {
+  recording(
+    [
+      (feb("{day}T00:00"), "off_duty"),
+      (feb("{day}T08:00"), "on_duty"),
+      (feb("{day}T09:00"), "driving"),
+      (feb("{day}T17:00"), "off_duty"),
+    ],
+    feb("{day + 1}T00:00"),
+  )
+}
+
+pub fn Person.record(self, day: Int) {
+  expect @client.put("/days/2027-02-{day}", usual_day(day)).status() == 200
+}
+
+pub fn Person.day(self, day: Int) -> Reply { @client.get("/days/2027-02-{day}") }
+
+// A list of periods in a reply, as each one's start in Chicago and its status.
+pub fn periods_at(reply: Reply, path: Str) -> Text {
+  List
+    .filled_by(reply.int_at("{path}.size"), at => {
+      start = time.parse(reply.text_at("{path}.{at}.start")) else panic("not a time")
+      "{zone.format("%H:%M", start - 6h)} {reply.text_at("{path}.{at}.status")}"
+    })
+    .join(", ")
+}
+
+pub const usual_periods: Str = "00:00 off_duty, 08:00 on_duty, 09:00 driving, 17:00 off_duty"

@@ -13,11 +13,13 @@ import server/session_sql
 import ./access { Role }
 import ./accounts
 import ./database
+import ./days
 import ./people
 
 fn add_routes(edit router: http.Router<Text>) {
   accounts.add_routes(edit router)
   people.add_routes(edit router)
+  days.add_routes(edit router)
   router.health("/healthz", () => true)
 }
 

@@ -1,0 +1,66 @@
+// The routes for the days of a log.
+import error
+import json { Json }
+import time { Date }
+import server/db { Tx }
+import server/http
+import server/row_ids
+import server/verbs { Verbs }
+import ./access { Driver }
+import ./day { Day, DayState }
+import ./logbook
+import ./timeline { Period, Timeline }
+
+pub fn add_routes(edit router: http.Router<Text>) {
+  router.query("GET /days/:date", show_day)
+  router.change("PUT /days/:date", record_day)
+}
+
+data DayView is Json {
+  driver_id: Text,
+  date: Date,
+  state: DayState,
+  certified_at: Moment?,
+  version: Int,
+  periods: List<Period>,
+}
+
+// Neither a day nor a driver is ever deleted, so a repeated reply can't show one that was.
+DayView is row_ids.Searchable {
+  skip driver_id
+  skip date
+}
+
+fn view(driver_id: Str, day: Day) -> DayView {
+  DayView {
+    driver_id,
+    date: day.date,
+    state: day.state,
+    certified_at: day.certified_at,
+    version: day.version,
+    periods: day.timeline.value.periods,
+  }
+}
+
+fn show_day(driver: Driver, edit tx: Tx, date: Date) -> DayView {
+  view(driver.id, error.found(logbook.find_day(edit tx, driver, date)))
+}
+
+data Recording is Json { periods: List<Period> }
+
+fn record_day(driver: Driver, edit tx: Tx, date: Date, sent: Recording) -> DayView {
+  span = error.found(day.span_of(date, driver.home()))
+  if Clock.now() < span.start {
+    fail error.conflict("That day hasn't begun.", code: "not_begun")
+  }
+
+  timeline = Timeline.covering(span, sent.periods) else fail error.bad_request(
+    "The periods have to run in order from {span.start} to {span.end}, with no gaps or overlaps.",
+    code: "not_contiguous",
+  )
+
+  if logbook.find_day(edit tx, driver, date) is not none { fail error.conflict(code: "recorded") }
+  added = Day(date, timeline)
+  logbook.add_day(edit tx, driver, added)
+  view(driver.id, added)
+}

@@ -1,0 +1,57 @@
+import server/scenarios
+import ./fleet {
+  add_driver, add_staff, periods_at, recording, usual_day, usual_periods, with_server,
+}
+
+with scenarios
+
+test "a driver records a day in their own log, and staff can't" {
+  with_server(() => {
+    (ann, bo, sam) = (add_driver("ann"), add_driver("bo"), add_staff("sam"))
+    ann.record(20)
+    expect periods_at(ann.day(20), "periods") == usual_periods
+    expect ann.day(20).text_at("state") == "uncertified"
+    expect ann.day(21).status() == 404 and bo.day(20).status() == 404
+
+    for staff in [sam.client, fleet.log_in("admin")] {
+      expect staff.put("/days/2027-02-20", usual_day(20)).status() == 403
+    }
+  })
+}
+
+test "the periods have to cover the day at the driver's home terminal" {
+  with_server(() => {
+    (ann, bo) = (add_driver("ann"), add_driver("bo", "America/Denver"))
+    refused = bo.client.put("/days/2027-02-20", usual_day(20))
+    expect refused.status() == 400 and refused.contains("from 2027-02-20T07:00:00")
+
+    gap = usual_day(20).replace(`"end":"2027-02-20T09:00`, `"end":"2027-02-20T08:59`)
+    overlap = usual_day(20).replace(`"end":"2027-02-20T09:00`, `"end":"2027-02-20T09:01`)
+    empty_period = usual_day(20).replace("T09:00", "T08:00")
+    for body in [gap, overlap, empty_period, `{"periods":[]}`] {
+      expect ann.client.put("/days/2027-02-20", body).status() == 400
+    }
+
+    long_day = recording([("2025-11-02T00:00:00-05:00", "off_duty")], "2025-11-03T00:00:00-06:00")
+    expect ann.client.put("/days/2025-11-02", long_day).status() == 200
+  })
+}
+
+// It's 03:00 on March 1 in Chicago, and still February 28 in Honolulu.
+test "a day can be recorded once it has begun" {
+  with_server(() => {
+    (ann, kai) = (add_driver("ann"), add_driver("kai", "Pacific/Honolulu"))
+    today = recording([("2027-03-01T00:00:00-06:00", "off_duty")], "2027-03-02T00:00:00-06:00")
+    expect ann.client.put("/days/2027-03-01", today).status() == 200
+    expect kai.client.put("/days/2027-03-01", today.replace("-06:00", "-10:00")).status() == 409
+  })
+}
+
+test "dates at the ends of the calendar are refused" {
+  with_server(() => {
+    ann = add_driver("ann", "UTC")
+    first = recording([("0000-01-01T00:00:00Z", "off_duty")], "0000-01-02T00:00:00Z")
+    expect ann.client.put("/days/0000-01-01", first).status() == 400
+    expect ann.client.put("/days/9999-12-31", first).status() == 404
+  })
+}
