@@ -1,5 +1,6 @@
 // The tables. Every statement in the program is checked against them.
 import server/db
+import server/db_group
 import server/idempotency_sql
 import server/jobs_sql
 import server/members_sql
@@ -40,6 +41,11 @@ pub Migrations is db.Schema {
           certified_at timestamptz,
           primary key (driver_id, date))
         """,
+    ),
+    db_group.create_table,
+    db.step(
+      "index_log_day_by_time",
+      "create index log_day_by_time on log_day (driver_id, ends_at)",
     ),
   ]
 }

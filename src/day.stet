@@ -1,4 +1,5 @@
 // One calendar day of a driver's log.
+import error
 import json { Json }
 import sql { Row }
 import time { Date }
@@ -25,6 +26,27 @@ pub Day is Row
 
 pub fn Day.new(date: Date, take timeline: Timeline) -> Day {
   Day { date, span: timeline.span(), timeline: json.AsText(timeline) }
+}
+
+// `version` is the one that the driver was shown. Certifying a day again keeps the first time.
+pub fn Day.certify(edit self, version: Int, now: Moment) {
+  claim succeeds == (version == old @version and old @span.end <= now)
+  claim if succeeds { @state == :certified } else { self == old self }
+
+  if now < @span.end {
+    fail error.conflict("That day hasn't ended.", code: "not_ended")
+  }
+
+  @check_version(version)
+  if @state == :certified { return }
+  @state = :certified
+  @certified_at = now
+}
+
+pub fn Day.check_version(self, seen: Int?) {
+  if seen != @version {
+    fail error.conflict("That day is at version {@version}. Look at it again.", code: "changed")
+  }
 }
 
 // When the clocks change, a day isn't 24 hours long. This returns none for a date that the zone

@@ -14,6 +14,7 @@ import ./timeline { Period, Timeline }
 pub fn add_routes(edit router: http.Router<Text>) {
   router.query("GET /days/:date", show_day)
   router.change("PUT /days/:date", record_day)
+  router.change("POST /days/:date/certify", certify_day)
 }
 
 data DayView is Json {
@@ -43,7 +44,11 @@ fn view(driver_id: Str, day: Day) -> DayView {
 }
 
 fn show_day(driver: Driver, edit tx: Tx, date: Date) -> DayView {
-  view(driver.id, error.found(logbook.find_day(edit tx, driver, date)))
+  view(driver.id, own_day(edit tx, driver, date))
+}
+
+fn own_day(edit tx: Tx, driver: Driver, date: Date) -> Day {
+  error.found(logbook.find_day(edit tx, driver, date))
 }
 
 data Recording is Json { periods: List<Period> }
@@ -63,4 +68,12 @@ fn record_day(driver: Driver, edit tx: Tx, date: Date, sent: Recording) -> DayVi
   added = Day(date, timeline)
   logbook.add_day(edit tx, driver, added)
   view(driver.id, added)
+}
+
+data Certifying is Json { version: Int }
+
+fn certify_day(driver: Driver, edit tx: Tx, date: Date, sent: Certifying) -> DayView {
+  (span, now) = (own_day(edit tx, driver, date).span, Clock.now())
+  logbook.update(edit tx, driver, span, excerpt => excerpt.certify(date, sent.version, now))
+  view(driver.id, own_day(edit tx, driver, date))
 }

@@ -1,4 +1,4 @@
-import server/scenarios
+import server/scenarios { move_clock, wait }
 import ./fleet {
   add_driver, add_staff, periods_at, recording, usual_day, usual_periods, with_server,
 }
@@ -53,5 +53,34 @@ test "dates at the ends of the calendar are refused" {
     first = recording([("0000-01-01T00:00:00Z", "off_duty")], "0000-01-02T00:00:00Z")
     expect ann.client.put("/days/0000-01-01", first).status() == 400
     expect ann.client.put("/days/9999-12-31", first).status() == 404
+  })
+}
+
+test "only the driver certifies a day, and only the version that they saw" {
+  with_server(() => {
+    (ann, bo, sam) = (add_driver("ann"), add_driver("bo"), add_staff("sam"))
+    for day in [20, 21] { ann.record(day) }
+    expect sam.try_certify(20, 1).status() == 403 and bo.try_certify(20, 1).status() == 404
+    expect ann.try_certify(20, 2).text_at("code") == "changed"
+    expect ann.day(20).text_at("state") == "uncertified"
+
+    ann.certify(20)
+    expect ann.day(21).text_at("state") == "uncertified"
+
+    first_time = ann.day(20).text_at("certified_at")
+    wait(1m)
+    expect ann.try_certify(20, 1).text_at("certified_at") == first_time
+  })
+}
+
+// It's 03:00 on March 1 in Chicago, and 23:00 on February 28 in Honolulu.
+test "a day can be certified once it has ended at the home terminal" {
+  with_server(() => {
+    kai = add_driver("kai", "Pacific/Honolulu")
+    body = recording([("2027-02-28T00:00:00-10:00", "off_duty")], "2027-03-01T00:00:00-10:00")
+    expect kai.client.put("/days/2027-02-28", body).status() == 200
+    expect kai.try_certify(28, 1).text_at("code") == "not_ended"
+    move_clock(1h)
+    kai.certify(28)
   })
 }

@@ -97,3 +97,11 @@ pub fn periods_at(reply: Reply, path: Str) -> Text {
 }
 
 pub const usual_periods: Str = "00:00 off_duty, 08:00 on_duty, 09:00 driving, 17:00 off_duty"
+
+pub fn Person.try_certify(self, day: Int, version: Int) -> Reply {
+  @client.post("/days/2027-02-{day}/certify", json.object().put("version", version).finish())
+}
+
+pub fn Person.certify(self, day: Int) {
+  expect @try_certify(day, @day(day).int_at("version")).text_at("state") == "certified"
+}
