@@ -7,7 +7,7 @@ import tzdata
 import zone { Zone }
 import server/auth
 import server/db { Tx }
-import server/http { SignedIn, Staff }
+import server/http { MaybeStaff, SignedIn, Staff }
 import server/row
 import server/tables
 import server/verbs
@@ -38,9 +38,8 @@ pub Driver is verbs.Caller<Text> {
 
   fn admit(take by: SignedIn<Text>, _given: (), edit tx: Tx) -> Driver {
     if by.role != Int(Role.driver) { fail error.forbidden("Only the driver can do that.") }
-    owner = by.owner()
-    time_zone = row.required(tx.one<Text>("select time_zone from {Drivers.readable(owner)}"))
-    Driver { id: by.id, time_zone, owner }
+    time_zone = row.required(tx.one<Text>("select time_zone from {own_profile(by)}"))
+    Driver { id: by.id, time_zone, owner: by.owner() }
   }
 }
 
@@ -57,6 +56,9 @@ Drivers is tables.OfMember {
   name = "driver"
   member_column = "id"
 }
+
+// Staff have none.
+pub fn own_profile(caller: SignedIn<Text>) -> sql.Rows<Drivers> { Drivers.readable(caller.owner()) }
 
 pub fn drivers_for_admin(admin: Admin) -> sql.Writable<Drivers, sql.Everyone> {
   Drivers.whole().for_staff(admin.staff)
@@ -75,3 +77,9 @@ Days is tables.OfMember {
 
 // This is the only way to write to a log.
 pub fn own_days(driver: Driver) -> sql.Writable<Days> { Days.writable(driver.owner) }
+
+// Staff see every driver's, and a driver only their own.
+pub fn visible_days(user: MaybeStaff<Text>) -> sql.Rows<Days> {
+  if user.staff is some(staff) { return Days.whole().for_staff(staff).read_only() }
+  Days.readable(user.caller.owner())
+}

@@ -47,5 +47,12 @@ pub Migrations is db.Schema {
       "index_log_day_by_time",
       "create index log_day_by_time on log_day (driver_id, ends_at)",
     ),
+    db.step(
+      "index_log_day_for_lists",
+      """
+        create index log_day_by_date on log_day (date, driver_id);
+        create index log_day_by_state on log_day (state, date, driver_id)
+        """,
+    ),
   ]
 }

@@ -1,9 +1,11 @@
 // The routes for the days of a log.
 import error
 import json { Json }
+import sql { Row }
 import time { Date }
-import server/db { Tx }
-import server/http
+import server/db { Page, Tx }
+import server/http { MaybeStaff }
+import server/owned
 import server/row_ids
 import server/verbs { Verbs }
 import ./access { Driver }
@@ -12,6 +14,7 @@ import ./logbook
 import ./timeline { Period, Timeline }
 
 pub fn add_routes(edit router: http.Router<Text>) {
+  router.query("GET /days", list_days)
   router.query("GET /days/:date", show_day)
   router.change("PUT /days/:date", record_day)
   router.change("POST /days/:date/certify", certify_day)
@@ -41,6 +44,26 @@ fn view(driver_id: Str, day: Day) -> DayView {
     version: day.version,
     periods: day.timeline.value.periods,
   }
+}
+
+// `from` and `to` are both included.
+data Filter is http.Query { driver_id: Text?, state: DayState?, from: Date?, to: Date? }
+data Listed is Row { driver_id: Text, day: Day }
+
+fn list_days(
+  user: MaybeStaff<Text>,
+  edit tx: Tx,
+  filter: Filter,
+  paging: owned.Wanted<100>,
+) -> Page<DayView> {
+  var rows = access.visible_days(user)
+  if filter.driver_id is some(id) { rows = rows.where("driver_id = {id}") }
+  if filter.state is some(state) { rows = rows.where("state = {state}") }
+  if filter.from is some(from) { rows = rows.where("date >= {from}") }
+  if filter.to is some(to) { rows = rows.where("date <= {to}") }
+
+  page = tx.page<Listed>(rows, "date, driver_id", paging.page())
+  Page { items: page.items.map(row => view(row.driver_id, row.day)), next: page.next }
 }
 
 fn show_day(driver: Driver, edit tx: Tx, date: Date) -> DayView {

@@ -84,3 +84,25 @@ test "a day can be certified once it has ended at the home terminal" {
     kai.certify(28)
   })
 }
+
+test "staff list every driver's days, and a driver only their own" {
+  with_server(() => {
+    (ann, bo, sam) = (add_driver("ann"), add_driver("bo"), add_staff("sam"))
+    for day in [22, 20, 21] { ann.record(day) }
+    bo.record(23)
+    ann.certify(21)
+
+    expect sam.listed("/days", "state")
+      == ["uncertified", "certified", "uncertified", "uncertified"]
+    expect sam.listed("/days?state=certified", "date") == ["2027-02-21"]
+    expect sam.listed("/days?driver_id={bo.id}", "date") == ["2027-02-23"]
+    expect sam.listed("/days?from=2027-02-21&to=2027-02-22", "date") == ["2027-02-21", "2027-02-22"]
+
+    first = sam.client.get("/days?limit=3")
+    expect periods_at(first, "items.0.periods") == usual_periods
+    expect sam.listed("/days?after={first.text_at("next")}", "driver_id") == [bo.id]
+
+    expect bo.listed("/days", "date") == ["2027-02-23"]
+    expect bo.listed("/days?driver_id={ann.id}", "date").is_empty()
+  })
+}

@@ -105,3 +105,9 @@ pub fn Person.try_certify(self, day: Int, version: Int) -> Reply {
 pub fn Person.certify(self, day: Int) {
   expect @try_certify(day, @day(day).int_at("version")).text_at("state") == "certified"
 }
+
+// One field of each item in a list.
+pub fn Person.listed(self, path: Str, field: Str) -> List<Text> {
+  reply = @client.get(path)
+  List.filled_by(reply.int_at("items.size"), at => reply.text_at("items.{at}.{field}"))
+}

@@ -7,7 +7,7 @@ import tzdata
 import client/new_token { NewToken }
 import server/auth
 import server/db { Page, Tx }
-import server/http { Staff }
+import server/http { SignedIn, Staff }
 import server/members
 import server/owned
 import server/password_reset
@@ -16,6 +16,7 @@ import ./access { Admin, Role }
 import ./accounts
 
 pub fn add_routes(edit router: http.Router<Text>) {
+  router.query("GET /me", show_caller)
   router.query("GET /drivers", list_drivers)
 
   // A code is never stored, so a retry can't be sent the same one. It gets a new one.
@@ -27,6 +28,17 @@ pub fn add_routes(edit router: http.Router<Text>) {
 }
 
 data Profile is Json, Row { id: Text, name: Text, time_zone: Text }
+
+data Me is Json { id: Text, role: Role, time_zone: Text? }
+
+// A driver's device needs their time zone to tell where their days begin.
+fn show_caller(caller: SignedIn<Text>, edit tx: Tx) -> Me {
+  Me {
+    id: caller.id,
+    role: Role.all[caller.role],
+    time_zone: tx.one<Text>("select time_zone from {access.own_profile(caller)}"),
+  }
+}
 
 fn list_drivers(staff: Staff<Text>, edit tx: Tx, paging: owned.Wanted<100>) -> Page<Profile> {
   tx.page<Profile>(access.drivers_for_staff(staff), "name, id", paging.page())

@@ -60,3 +60,11 @@ test "a disabled account is shut out until an admin enables it" {
     expect log_in("sam").get("/drivers").status() == 200
   })
 }
+
+test "people can look up their own role, and a driver their time zone" {
+  with_server(() => {
+    (ann, sam) = (add_driver("ann").client.get("/me"), add_staff("sam").client.get("/me"))
+    expect ann.text_at("role") == "driver" and ann.text_at("time_zone") == "America/Chicago"
+    expect sam.text_at("role") == "staff" and not sam.contains("time_zone")
+  })
+}
