@@ -4,7 +4,7 @@ import json { Json }
 import sql { Row }
 import time { Date }
 import zone { Zone }
-import ./timeline { Span, Timeline }
+import ./timeline { Span, Status, Timeline }
 
 // A day is `reopened` if it was certified, and has been changed since.
 pub type DayState = uncertified | certified | reopened
@@ -43,6 +43,27 @@ pub fn Day.certify(edit self, version: Int, now: Moment) {
   @certified_at = now
 }
 
+// Applies an edit that the driver has accepted. If its span touches this day, the day has to be
+// certified again.
+pub fn Day.relabel(edit self, span: Span, status: Status) {
+  claim if (old @span).overlaps(span) { @state != :certified } else { self == old self }
+  claim (@state == :uncertified) == (old @state == :uncertified)
+
+  if @span.overlaps(span) { @replace(@timeline.value.relabeled(span, status)) }
+}
+
+fn Day.replace(edit self, take timeline: Timeline) {
+  proved require timeline.span() == @span
+
+  self = Day {
+    ..self,
+    timeline: json.AsText(timeline),
+    version: @version + 1,
+    state: if @state == :uncertified { :uncertified } else { :reopened },
+    certified_at: none,
+  }
+}
+
 pub fn Day.check_version(self, seen: Int?) {
   if seen != @version {
     fail error.conflict("That day is at version {@version}. Look at it again.", code: "changed")
@@ -54,4 +75,11 @@ pub fn Day.check_version(self, seen: Int?) {
 pub fn span_of(date: Date, home: Zone) -> Span? {
   (start, end) = (home.start_of_day(date), home.start_of_day(try date.plus_days(1)))
   if start < end { Span { start, end } } else { none }
+}
+
+// Joins days that are in order into one timeline. Returns none if any part of `span` is missing.
+pub fn join(days: [Day], span: Span) -> Timeline? {
+  (start, end) = ((try days.first()).span.start, (try days.last()).span.end)
+  if span.start < start or end < span.end { return none }
+  Timeline.covering(Span { start, end }, days.flat_map(day => day.timeline.value.periods))
 }

@@ -21,3 +21,34 @@ expect length_in("America/Phoenix", "2026-03-08") == 24h
 expect span_in("America/Havana", "2024-03-10")?.start == time.parse("2024-03-10T01:00:00-04:00")
 expect span_in("Pacific/Apia", "2011-12-30") is none
 expect span_in("UTC", "9999-12-31") is none
+
+fn hours(start: Int, end: Int) -> Span {
+  Span { start: Moment.epoch() + 1h * start, end: Moment.epoch() + 1h * end }
+}
+
+// A day in UTC, counted from the start of 1970.
+fn day_off(number: Int) -> Day {
+  span = hours(24 * number, 24 * number + 24)
+  periods = [timeline.Period { start: span.start, end: span.end, status: :off_duty }]
+  Day(time.date(span.start), Timeline.covering(span, periods) else panic("this covers the day"))
+}
+
+fn state_after_edit(span: Span) -> DayState {
+  var day = day_off(1)
+  day.certify(1, day.span.end)
+  day.relabel(span, :driving)
+  day.state
+}
+
+expect state_after_edit(hours(22, 24)) == :certified
+expect state_after_edit(hours(22, 25)) == :reopened
+expect state_after_edit(hours(47, 50)) == :reopened
+expect state_after_edit(hours(48, 50)) == :certified
+
+test "days join only if none is missing" {
+  expect join([day_off(0), day_off(1)], hours(22, 26))?.periods.size == 1
+  expect join([day_off(0)], hours(22, 26)) is none
+  expect join([day_off(1)], hours(22, 26)) is none
+  expect join([day_off(0), day_off(2)], hours(22, 50)) is none
+  expect join([], hours(22, 26)) is none
+}

@@ -125,6 +125,43 @@ pub fn Timeline.relabeled(self, span: Span, status: Status) -> Timeline {
   Timeline { periods }
 }
 
+// Returns the shortest span that holds all that relabeling would change, or none if it would change
+// nothing.
+pub fn Timeline.changed_span(self, span: Span, status: Status) -> Span? {
+  // Nothing outside it changes.
+  claim every moment: Moment, shown: Status {
+    if span.has(moment) and shows(@periods, moment, shown) and shown != status {
+      result is some(changed) and changed.has(moment)
+    }
+  }
+
+  // It's part of what was asked for, and both its first moment and its last do change.
+  claim if result is some(changed) {
+    span.start <= changed.start
+      and changed.end <= span.end
+      and (any period in @periods {
+        period.status != status and period.start <= changed.start < period.end
+      })
+      and (any period in @periods {
+        period.status != status and period.start < changed.end <= period.end
+      })
+  }
+
+  differing = @periods.filter(period => period.status != status and period.span().overlaps(span))
+  first = try differing.min_by(period => period.start)
+  last = try differing.max_by(period => period.end)
+  Span { start: max(first.start, span.start), end: min(last.end, span.end) }
+}
+
+// Returns the periods that overlap `span`, cut to fit it.
+pub fn Timeline.within(self, span: Span) -> List<Period> {
+  @periods.filter(period => period.span().overlaps(span)).map(period => Period {
+    ..period,
+    start: max(period.start, span.start),
+    end: min(period.end, span.end),
+  })
+}
+
 // Where the first `count` periods end.
 spec fn reached(periods: [Period], count: Int) -> Moment {
   require 0 <= count <= periods.size, periods.size > 0

@@ -52,3 +52,11 @@ test "a stored timeline with a gap isn't read" {
   expect json.try_decode<Timeline>(stored.replace(`"end":"1970-01-01T08`, `"end":"1970-01-01T07`))
     is none
 }
+
+test "a changed span leaves out the ends that already have the status" {
+  expect shift().changed_span(hours(7, 16), :on_duty) == hours(7, 8)
+  expect shift().changed_span(hours(0, 24), :off_duty) == hours(8, 16)
+  expect shift().changed_span(hours(7, 17), :on_duty) == hours(7, 17)
+  expect shift().changed_span(hours(9, 10), :on_duty) is none
+  expect shift().within(hours(7, 9)) == [period(7, 8, :off_duty), period(8, 9, :on_duty)]
+}
