@@ -83,3 +83,26 @@ pub fn visible_days(user: MaybeStaff<Text>) -> sql.Rows<Days> {
   if user.staff is some(staff) { return Days.whole().for_staff(staff).read_only() }
   Days.readable(user.caller.owner())
 }
+
+pub fn days_of(staff: Staff<Text>, driver_id: Str) -> sql.Rows<Days> {
+  Days.whole().for_staff(staff).read_only().where("driver_id = {driver_id}")
+}
+
+pub type Proposals {}
+
+Proposals is tables.OfMember {
+  name = "proposal"
+  member_column = "driver_id"
+  may_cross = ["author_id"]
+  fixed = ["starts_at", "ends_at", "status", "reason", "replaces", "author_id"]
+}
+
+pub fn proposals_for_staff(staff: Staff<Text>) -> sql.Writable<Proposals, sql.Everyone> {
+  tables.any_owner_references<Proposals>()  // Its author is one of the staff, and not its driver.
+  Proposals.whole().for_staff(staff)
+}
+
+pub fn visible_proposals(user: MaybeStaff<Text>) -> sql.Rows<Proposals> {
+  if user.staff is some(staff) { return proposals_for_staff(staff).read_only() }
+  Proposals.readable(user.caller.owner())
+}

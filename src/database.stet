@@ -54,5 +54,27 @@ pub Migrations is db.Schema {
         create index log_day_by_state on log_day (state, date, driver_id)
         """,
     ),
+    db.step(
+      "create_proposal",
+      """
+        create table proposal (
+          id bigserial primary key,
+          driver_id text not null references driver,
+          starts_at timestamptz not null,
+          ends_at timestamptz not null,
+          status text not null,
+          reason text not null,
+          first_day date not null,
+          last_day date not null,
+          replaces jsonb not null,
+          author_id text not null references st_member,
+          proposed_at timestamptz not null default now(),
+          state text not null default 'pending',
+          settled_at timestamptz);
+        create index proposal_by_driver on proposal (driver_id, id);
+        create index proposal_by_driver_and_state on proposal (driver_id, state, id);
+        create index proposal_by_state on proposal (state, id)
+        """,
+    ),
   ]
 }

@@ -111,3 +111,16 @@ pub fn Person.listed(self, path: Str, field: Str) -> List<Text> {
   reply = @client.get(path)
   List.filled_by(reply.int_at("items.size"), at => reply.text_at("items.{at}.{field}"))
 }
+
+pub fn Person.try_propose(self, driver: Person, start: Str, end: Str, status: Str) -> Reply {
+  body = json.object()
+    .put("driver_id", driver.id)
+    .object("span", json.object().put("start", feb(start)).put("end", feb(end)))
+    .put("status", status)
+    .put("reason", "the gate log for {driver.client.name}")
+  @client.post("/proposals", body.finish())
+}
+
+pub fn Person.propose(self, driver: Person, start: Str, end: Str, status: Str) -> Int {
+  @try_propose(driver, start, end, status).int_at("id")
+}

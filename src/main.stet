@@ -15,11 +15,13 @@ import ./accounts
 import ./database
 import ./days
 import ./people
+import ./proposals
 
 fn add_routes(edit router: http.Router<Text>) {
   accounts.add_routes(edit router)
   people.add_routes(edit router)
   days.add_routes(edit router)
+  proposals.add_routes(edit router)
   router.health("/healthz", () => true)
 }
 

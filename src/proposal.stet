@@ -1,0 +1,18 @@
+// An edit that staff have proposed to a driver: to give one span of time one duty status.
+import json { Json }
+import sql { Row }
+import ./timeline { Span, Status }
+
+// A proposal goes `stale` if the log changes inside its span while it's pending.
+pub type ProposalState = pending | accepted | rejected | stale
+pub ProposalState is Json, Row
+
+pub data Proposal {
+  id: Int,
+  span: Span,  // The changed span, which may be less than staff asked for.
+  status: Status,
+  state: ProposalState,
+  settled_at: Moment?,
+}
+
+pub Proposal is Row

@@ -1,0 +1,119 @@
+// The routes for the edits that staff propose.
+import error
+import json { Json }
+import sql { Row }
+import time { Date }
+import server/db { Page, Tx }
+import server/http { Created, MaybeStaff, Staff }
+import server/members_sql
+import server/owned
+import server/row
+import server/row_ids
+import server/verbs { Verbs }
+import ./access { Proposals }
+import ./day { Day }
+import ./logbook
+import ./proposal { Proposal, ProposalState }
+import ./timeline { Period, Span, Status }
+
+pub fn add_routes(edit router: http.Router<Text>) {
+  router.query("GET /proposals", list_proposals)
+  router.change("POST /proposals", propose)
+}
+
+data Summary is Json, Row {
+  id: Int,
+  driver_id: Text,
+  span: Span,
+  status: Status,
+  reason: Text,
+  first_day: Date,
+  last_day: Date,
+  proposed_by: Text,
+  proposed_at: Moment,
+  state: ProposalState,
+  settled_at: Moment?,
+}
+
+// A proposal is never deleted, so a repeated reply can't show one that was.
+Summary is row_ids.Searchable {
+  skip driver_id
+  skip reason
+  skip first_day
+  skip last_day
+  skip proposed_by
+}
+
+fn summaries(proposals: sql.Rows<Proposals>) -> sql.Rows<Summary> {
+  """
+    select proposal.id, driver_id, starts_at, ends_at, status, reason, first_day, last_day,
+      author.name as proposed_by, proposed_at, state, settled_at
+    from {proposals} join {members_sql.member_names()} author on author.id = proposal.author_id
+    """
+}
+
+fn find_summary(edit tx: Tx, proposals: sql.Rows<Proposals>, id: Int) -> Summary {
+  error.found(tx.find<Summary>(summaries(proposals), id))
+}
+
+data Filter is http.Query { driver_id: Text?, state: ProposalState? }
+
+fn list_proposals(
+  user: MaybeStaff<Text>,
+  edit tx: Tx,
+  filter: Filter,
+  paging: owned.Wanted<100>,
+) -> Page<Summary> {
+  var rows = access.visible_proposals(user)
+  if filter.driver_id is some(id) { rows = rows.where("driver_id = {id}") }
+  if filter.state is some(state) { rows = rows.where("state = {state}") }
+  tx.page<Summary>(summaries(rows), "id", paging.page())
+}
+
+// These two limit how many rows one acceptance has to load.
+const max_days = 31
+const max_pending = 200
+
+type Reason = Text
+  where not it.is_blank() and it.char_count() <= 500, "must have 1 to 500 characters"
+
+data NewProposal is Json { driver_id: Text, span: Span, status: Status, reason: Reason }
+
+// The transaction is serializable, so the proposal is made against the log as it is at the commit.
+// Any later change to the log finds the proposal.
+fn propose(staff: Staff<Text>, edit tx: Tx, new: NewProposal) -> Created<Summary> {
+  if new.span.end - new.span.start > 24h * max_days {
+    fail error.bad_request("A proposal can cover at most {max_days} days.", code: "too_long")
+  }
+
+  _ = error.found(
+    tx.one<Text>("select id from {access.drivers_for_staff(staff)} where id = {new.driver_id}")
+  )
+  days = logbook.days_touching(edit tx, access.days_of(staff, new.driver_id), new.span)
+  log = day.join(days, new.span) else fail error.conflict(
+    "The driver hasn't recorded every day in that span.",
+    code: "not_recorded",
+  )
+  span = log.changed_span(new.span, new.status)
+    else fail error.conflict("The log already shows that.", code: "no_change")
+
+  proposals = access.proposals_for_staff(staff)
+  pending = row.required(
+    tx.one<Int>(
+      "select count(*) from {proposals} where driver_id = {new.driver_id} and state = 'pending'"
+    )
+  )
+  if pending >= max_pending {
+    fail error.conflict("That driver has {max_pending} proposals to answer.", code: "too_many")
+  }
+
+  touched = days.filter(each => each.span.overlaps(span))
+  id = row.required(tx.execute_one<Int>("""
+    insert into {proposals}
+      (driver_id, starts_at, ends_at, status, reason, first_day, last_day, replaces, author_id)
+    values ({new.driver_id}, {span.start}, {span.end}, {new.status}, {new.reason}, {touched[0].date},
+      {touched[touched.size - 1].date}, {json.AsText(log.within(span))}, {staff.id})
+    returning id
+    """))
+  Created(find_summary(edit tx, proposals.read_only(), id))
+}

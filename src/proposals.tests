@@ -1,0 +1,66 @@
+import server/scenarios
+import ./fleet { Person, add_driver, add_staff, periods_at, usual_periods, with_server }
+
+with scenarios
+
+// A driver who has certified February 20 to 23, and one of the staff.
+fn set_up() -> (Person, Person) {
+  ann = add_driver("ann")
+  for day in 20..=23 {
+    ann.record(day)
+    ann.certify(day)
+  }
+
+  (ann, add_staff("sam"))
+}
+
+test "a proposal waits for the driver, and leaves the log as it was" {
+  with_server(() => {
+    (ann, sam) = set_up()
+    before = ann.client.get("/days").body
+    id = sam.propose(ann, "21T23:00", "22T01:00", "on_duty")
+    expect ann.client.get("/days").body == before
+
+    for person in [ann, sam] {
+      pending = person.client.get("/proposals?state=pending")
+      expect pending.int_at("items.size") == 1 and pending.int_at("items.0.id") == id
+      expect pending.text_at("items.0.proposed_by") == "sam"
+      expect pending.text_at("items.0.first_day") == "2027-02-21"
+      expect pending.text_at("items.0.last_day") == "2027-02-22"
+    }
+
+    bo = add_driver("bo")
+    expect bo.listed("/proposals", "state").is_empty()
+    expect sam.listed("/proposals?driver_id={bo.id}", "state").is_empty()
+    expect ann.try_propose(ann, "21T09:00", "21T10:00", "yard_move").status() == 403
+  })
+}
+
+test "a proposal is cut down to what it changes" {
+  with_server(() => {
+    (ann, sam) = set_up()
+    proposed = sam.try_propose(ann, "20T22:00", "21T08:30", "off_duty")
+    expect proposed.text_at("span.start") == "2027-02-21T14:00:00.000Z"
+    expect proposed.text_at("span.end") == "2027-02-21T14:30:00.000Z"
+    expect proposed.text_at("first_day") == "2027-02-21"
+  })
+}
+
+test "a proposal has to change days that are recorded" {
+  with_server(() => {
+    (ann, sam) = set_up()
+    ann.record(25)
+    for (start, end) in [
+      ("19T23:00", "20T01:00"),
+      ("23T23:00", "24T00:01"),
+      ("23T12:00", "25T12:00"),
+    ] {
+      expect sam.try_propose(ann, start, end, "on_duty").text_at("code") == "not_recorded"
+    }
+
+    expect sam.try_propose(ann, "21T10:00", "21T11:00", "driving").text_at("code") == "no_change"
+    expect sam.try_propose(ann, "21T10:00", "21T10:00", "on_duty").status() == 400
+    expect sam.try_propose(ann, "21T11:00", "21T10:00", "on_duty").status() == 400
+    expect sam.try_propose(sam, "21T10:00", "21T11:00", "on_duty").status() == 404
+  })
+}
