@@ -1,5 +1,6 @@
 // The routes for the edits that staff propose.
 import error
+import format
 import json { Json }
 import sql { Row }
 import time { Date }
@@ -11,13 +12,14 @@ import server/row
 import server/row_ids
 import server/verbs { Verbs }
 import ./access { Proposals }
-import ./day { Day }
+import ./day { Day, DayState }
 import ./logbook
 import ./proposal { Proposal, ProposalState }
 import ./timeline { Period, Span, Status }
 
 pub fn add_routes(edit router: http.Router<Text>) {
   router.query("GET /proposals", list_proposals)
+  router.query("GET /proposals/:id", show_proposal)
   router.change("POST /proposals", propose)
 }
 
@@ -70,6 +72,44 @@ fn list_proposals(
   tx.page<Summary>(summaries(rows), "id", paging.page())
 }
 
+data Replaced { periods: List<Period> }
+Replaced is Json { is_saved = true }
+
+data Detail is Json {
+  summary: format.Flat<Summary>,
+  replaces: List<Period>,   // What the span held when the edit was proposed.
+  days: List<Comparison>?,  // Only while it's pending.
+}
+
+data Comparison is Json { date: Date, state: DayState, before: List<Period>, after: List<Period> }
+
+fn show_proposal(user: MaybeStaff<Text>, edit tx: Tx, id: Int) -> Detail {
+  proposals = access.visible_proposals(user)
+  summary = find_summary(edit tx, proposals, id)
+  replaces =
+    row.required(tx.one<json.AsText<Replaced>>("select replaces from {proposals} where id = {id}"))
+  days = if summary.state == :pending {
+    rows = access.visible_days(user).where("driver_id = {summary.driver_id}")
+    some(logbook.days_touching(edit tx, rows, summary.span).map(each => compare(each, summary)))
+  } else {
+    none
+  }
+
+  Detail { summary: format.Flat(summary), replaces: replaces.value.periods, days }
+}
+
+// This makes the same call that accepting does.
+fn compare(before: Day, proposed: Summary) -> Comparison {
+  var after = copy before
+  after.relabel(proposed.span, proposed.status)
+  Comparison {
+    date: before.date,
+    state: before.state,
+    before: before.timeline.value.periods,
+    after: after.timeline.value.periods,
+  }
+}
+
 // These two limit how many rows one acceptance has to load.
 const max_days = 31
 const max_pending = 200
@@ -107,12 +147,13 @@ fn propose(staff: Staff<Text>, edit tx: Tx, new: NewProposal) -> Created<Summary
     fail error.conflict("That driver has {max_pending} proposals to answer.", code: "too_many")
   }
 
+  replaced = Replaced { periods: log.within(span) }
   touched = days.filter(each => each.span.overlaps(span))
   id = row.required(tx.execute_one<Int>("""
     insert into {proposals}
       (driver_id, starts_at, ends_at, status, reason, first_day, last_day, replaces, author_id)
     values ({new.driver_id}, {span.start}, {span.end}, {new.status}, {new.reason}, {touched[0].date},
-      {touched[touched.size - 1].date}, {json.AsText(log.within(span))}, {staff.id})
+      {touched[touched.size - 1].date}, {json.AsText(replaced)}, {staff.id})
     returning id
     """))
   Created(find_summary(edit tx, proposals.read_only(), id))

@@ -64,3 +64,29 @@ test "a proposal has to change days that are recorded" {
     expect sam.try_propose(sam, "21T10:00", "21T11:00", "on_duty").status() == 404
   })
 }
+
+test "a pending proposal shows each day that it affects, before and after" {
+  with_server(() => {
+    (ann, sam) = set_up()
+    id = sam.propose(ann, "21T16:00", "22T01:00", "on_duty")
+    shown = ann.client.get("/proposals/{id}")
+    expect shown.text_at("state") == "pending" and shown.int_at("days.size") == 2
+    expect periods_at(shown, "replaces") == "16:00 driving, 17:00 off_duty"
+
+    expect shown.text_at("days.0.date") == "2027-02-21"
+    expect periods_at(shown, "days.0.before") == usual_periods
+    expect periods_at(shown, "days.0.after")
+      == "00:00 off_duty, 08:00 on_duty, 09:00 driving, 16:00 on_duty"
+
+    expect shown.text_at("days.1.date") == "2027-02-22"
+    expect periods_at(shown, "days.1.before") == usual_periods
+    expect periods_at(shown, "days.1.after")
+      == "00:00 on_duty, 01:00 off_duty, 08:00 on_duty, 09:00 driving, 17:00 off_duty"
+
+    // Another driver's days aren't mixed in, and that driver can't look.
+    bo = add_driver("bo")
+    bo.record(21)
+    expect sam.client.get("/proposals/{id}").body == shown.body
+    expect bo.client.get("/proposals/{id}").status() == 404
+  })
+}
