@@ -106,3 +106,6 @@ pub fn visible_proposals(user: MaybeStaff<Text>) -> sql.Rows<Proposals> {
   if user.staff is some(staff) { return proposals_for_staff(staff).read_only() }
   Proposals.readable(user.caller.owner())
 }
+
+// This is how a driver answers a proposal.
+pub fn own_proposals(driver: Driver) -> sql.Writable<Proposals> { Proposals.writable(driver.owner) }

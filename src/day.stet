@@ -28,6 +28,10 @@ pub fn Day.new(date: Date, take timeline: Timeline) -> Day {
   Day { date, span: timeline.span(), timeline: json.AsText(timeline) }
 }
 
+pub spec fn Day.shows(self, moment: Moment, status: Status) -> Bool {
+  timeline.shows(@timeline.value.periods, moment, status)
+}
+
 // `version` is the one that the driver was shown. Certifying a day again keeps the first time.
 pub fn Day.certify(edit self, version: Int, now: Moment) {
   claim succeeds == (version == old @version and old @span.end <= now)

@@ -2,8 +2,10 @@
 import error
 import time { Date }
 import ./day { Day }
+import ./proposal { Proposal }
+import ./timeline { Status }
 
-pub data Excerpt { days: List<Day> }
+pub data Excerpt { days: List<Day>, proposals: List<Proposal> }
 
 // `version` is the one that the driver was shown.
 pub fn Excerpt.certify(edit self, date: Date, version: Int, now: Moment) {
@@ -15,4 +17,69 @@ pub fn Excerpt.certify(edit self, date: Date, version: Int, now: Moment) {
 
   edit day = @days.first_where(each => each.date == date) else fail error.not_found()
   day.certify(version, now)
+}
+
+pub fn Excerpt.accept(edit self, id: Int, now: Moment) {
+  spec chosen = (old @proposals).first_where(each => each.id == id and each.is_pending())
+  claim succeeds == (chosen is not none)
+  claim @days.size == (old @days).size and @proposals.size == (old @proposals).size
+
+  // It reopens exactly the days that it touches, and leaves the others as they were.
+  claim if chosen is some(accepted) {
+    every at, was in old @days {
+      if was.span.overlaps(accepted.span) {
+        @days[at].state == if was.state == :uncertified { :uncertified } else { :reopened }
+      } else {
+        @days[at] == was
+      }
+    }
+  }
+
+  // The log gets the proposed status throughout the span, and is the same everywhere else.
+  claim if chosen is some(accepted) {
+    every at, was in old @days {
+      every moment: Moment, status: Status {
+        @days[at].shows(moment, status)
+          == if accepted.span.has(moment) and was.span.has(moment) {
+            status == accepted.status
+          } else {
+            was.shows(moment, status)
+          }
+      }
+    }
+  }
+
+  // It's accepted, and exactly the pending proposals that overlap it go stale.
+  claim if chosen is some(accepted) {
+    (any each in @proposals { each.id == id and each.state == :accepted })
+      and every at, was in old @proposals {
+        was.id == id
+          or @proposals[at].state
+            == if was.is_pending() and was.span.overlaps(accepted.span) {
+              :stale
+            } else {
+              was.state
+            }
+      }
+  }
+
+  at = @find_pending(id)
+  Proposal { span, status, .. } = @proposals[at]
+  @proposals[at].settle(:accepted, now)
+  for edit day in @days { day.relabel(span, status) }
+  for edit other in @proposals {
+    if other.is_pending() and other.span.overlaps(span) { other.settle(:stale, now) }
+  }
+}
+
+pub fn Excerpt.reject(edit self, id: Int, now: Moment) {
+  claim @days == old @days
+
+  at = @find_pending(id)
+  @proposals[at].settle(:rejected, now)
+}
+
+fn Excerpt.find_pending(self, id: Int) -> Size {
+  @proposals.find_where(each => each.id == id and each.is_pending())
+    else fail error.conflict("That proposal is no longer pending.", code: "not_pending")
 }

@@ -124,3 +124,9 @@ pub fn Person.try_propose(self, driver: Person, start: Str, end: Str, status: St
 pub fn Person.propose(self, driver: Person, start: Str, end: Str, status: Str) -> Int {
   @try_propose(driver, start, end, status).int_at("id")
 }
+
+pub fn Person.answer(self, id: Int, answer: Str) -> Reply {
+  @client.post("/proposals/{id}/{answer}", "")
+}
+
+pub fn Person.accept(self, id: Int) { expect @answer(id, "accept").text_at("state") == "accepted" }

@@ -7,7 +7,8 @@ import server/db_group
 import ./access { Days, Driver }
 import ./day { Day }
 import ./excerpt { Excerpt }
-import ./timeline { Span }
+import ./proposal { Proposal }
+import ./timeline { Span, Status }
 
 pub fn find_day(edit tx: Tx, driver: Driver, date: Date) -> Day? {
   tx.one<Day>("select * from {access.own_days(driver)} where date = {date}")
@@ -15,7 +16,8 @@ pub fn find_day(edit tx: Tx, driver: Driver, date: Date) -> Day? {
 
 pub fn add_day(edit tx: Tx, driver: Driver, day: Day) { tx.insert(access.own_days(driver), day) }
 
-// Locks the driver's log, calls `change` on the part that overlaps `span`, and saves the result.
+// Locks the driver's log, calls `change` on the days and the pending proposals that overlap `span`,
+// and saves the result. So the change mustn't reach outside `span`.
 //
 // A log grows for years, so each row is a group of its own, and they all share the driver's lock.
 // The transaction is serializable, so it's run again if another one changes which rows those are.
@@ -25,14 +27,26 @@ pub fn update(
   span: Span,
   change: pure fn(edit Excerpt) fails error.Error,
 ) {
-  found = Excerpt { days: days_touching(edit tx, access.own_days(driver).read_only(), span) }
-  tables = db_group.owned_tables(access.own_days(driver))
+  (days, proposals) = (access.own_days(driver), access.own_proposals(driver))
+  found = Excerpt {
+    days: days_touching(edit tx, days.read_only(), span),
+    proposals: tx.all<Proposal>("""
+      select * from {proposals}
+      where state = 'pending' and starts_at < {span.end} and ends_at > {span.start} order by id
+      """),
+  }
+
+  tables = db_group.owned_tables(days).with_table(proposals)
   _ = db_group.update_several(
     edit tx,
     found,
     (excerpt, groups) => {
       for edit day in excerpt.days {
         groups.add(tables.key(["{day.date}"]), edit day, day_table, _ => true)
+      }
+
+      for edit proposal in excerpt.proposals {
+        groups.add(tables.key(["{proposal.id}"]), edit proposal, proposal_table, _ => true)
       }
     },
     excerpt => keep_rules(edit excerpt, change),
@@ -48,6 +62,11 @@ pub fn days_touching(edit tx: Tx, days: sql.Rows<Days>, span: Span) -> List<Day>
 
 fn day_table(edit day: Day, edit tables: db_group.Tables) {
   tables.required_row("log_day (driver_id, date)", edit day)
+  tables.lock_by(["driver_id"])
+}
+
+fn proposal_table(edit proposal: Proposal, edit tables: db_group.Tables) {
+  tables.required_row("proposal (driver_id, id)", edit proposal)
   tables.lock_by(["driver_id"])
 }
 
@@ -67,6 +86,44 @@ fn keep_rules(edit excerpt: Excerpt, change: pure fn(edit Excerpt) fails error.E
       is_now.version >= was.version
         and (is_now.timeline == was.timeline
           or (is_now.state != :certified and is_now.version > was.version))
+    }
+  }
+
+  // A proposal is never altered, and its outcome is final.
+  claim if succeeds {
+    excerpt.proposals.size == (old excerpt.proposals).size
+      and every at, was in old excerpt.proposals {
+        is_now = excerpt.proposals[at]
+        is_now == was
+          or (was.is_pending() and is_now.span == was.span and is_now.status == was.status)
+      }
+  }
+
+  // Once a proposal is accepted, no other that overlaps it is, or still can be.
+  claim if succeeds {
+    every at, one in old excerpt.proposals {
+      every other_at, other in old excerpt.proposals {
+        if at != other_at
+            and one.is_pending()
+            and other.is_pending()
+            and one.span.overlaps(other.span)
+            and excerpt.proposals[at].state == :accepted {
+          excerpt.proposals[other_at].state == :stale
+        }
+      }
+    }
+  }
+
+  // The log never changes under a proposal that stays pending.
+  claim if succeeds {
+    every waiting in excerpt.proposals {
+      every at, was in old excerpt.days {
+        every moment: Moment, status: Status {
+          if waiting.is_pending() and waiting.span.has(moment) {
+            excerpt.days[at].shows(moment, status) == was.shows(moment, status)
+          }
+        }
+      }
     }
   }
 

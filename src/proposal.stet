@@ -16,3 +16,12 @@ pub data Proposal {
 }
 
 pub Proposal is Row
+
+pub fn Proposal.is_pending(self) -> Bool { @state == :pending }
+
+pub fn Proposal.settle(edit self, state: ProposalState, now: Moment) {
+  proved require @is_pending()
+
+  @state = state
+  @settled_at = now
+}

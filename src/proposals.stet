@@ -11,7 +11,7 @@ import server/owned
 import server/row
 import server/row_ids
 import server/verbs { Verbs }
-import ./access { Proposals }
+import ./access { Driver, Proposals }
 import ./day { Day, DayState }
 import ./logbook
 import ./proposal { Proposal, ProposalState }
@@ -21,6 +21,8 @@ pub fn add_routes(edit router: http.Router<Text>) {
   router.query("GET /proposals", list_proposals)
   router.query("GET /proposals/:id", show_proposal)
   router.change("POST /proposals", propose)
+  router.change("POST /proposals/:id/accept", accept)
+  router.change("POST /proposals/:id/reject", reject)
 }
 
 data Summary is Json, Row {
@@ -157,4 +159,20 @@ fn propose(staff: Staff<Text>, edit tx: Tx, new: NewProposal) -> Created<Summary
     returning id
     """))
   Created(find_summary(edit tx, proposals.read_only(), id))
+}
+
+fn accept(driver: Driver, edit tx: Tx, id: Int) -> Summary {
+  (span, now) = (own_summary(edit tx, driver, id).span, Clock.now())
+  logbook.update(edit tx, driver, span, excerpt => excerpt.accept(id, now))
+  own_summary(edit tx, driver, id)
+}
+
+fn reject(driver: Driver, edit tx: Tx, id: Int) -> Summary {
+  (span, now) = (own_summary(edit tx, driver, id).span, Clock.now())
+  logbook.update(edit tx, driver, span, excerpt => excerpt.reject(id, now))
+  own_summary(edit tx, driver, id)
+}
+
+fn own_summary(edit tx: Tx, driver: Driver, id: Int) -> Summary {
+  find_summary(edit tx, access.own_proposals(driver).read_only(), id)
 }

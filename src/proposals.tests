@@ -90,3 +90,88 @@ test "a pending proposal shows each day that it affects, before and after" {
     expect bo.client.get("/proposals/{id}").status() == 404
   })
 }
+
+// Returns the days that accepting this edit reopens, and certifies them again.
+fn reopened_by(driver: Person, staff: Person, start: Str, end: Str, status: Str) -> List<Int> {
+  driver.accept(staff.propose(driver, start, end, status))
+  days = staff.listed("/days?state=reopened", "date")
+    .map(date => date[8..].to_int() else panic("not a date"))
+  expect staff.listed("/days?state=certified", "date").size == 4 - days.size
+  for day in days { driver.certify(day) }
+  days
+}
+
+test "an accepted edit reopens exactly the days that it touches at the home terminal" {
+  with_server(() => {
+    (ann, sam) = set_up()
+
+    // It crosses midnight in UTC.
+    expect reopened_by(ann, sam, "21T17:30", "21T19:00", "on_duty") == [21]
+    expect reopened_by(ann, sam, "21T23:00", "22T00:00", "on_duty") == [21]
+    expect reopened_by(ann, sam, "22T00:00", "22T01:00", "on_duty") == [22]
+    expect reopened_by(ann, sam, "22T23:59", "23T00:01", "on_duty") == [22, 23]
+
+    // The 20th doesn't change.
+    expect reopened_by(ann, sam, "20T23:00", "21T08:30", "off_duty") == [21]
+    expect reopened_by(ann, sam, "20T12:00", "22T12:00", "sleeper_berth") == [20, 21, 22]
+    expect periods_at(ann.day(21), "periods") == "00:00 sleeper_berth"
+  })
+}
+
+test "accepting gives the days that were shown, and the driver has to certify those" {
+  with_server(() => {
+    (ann, sam) = set_up()
+    id = sam.propose(ann, "21T16:00", "22T01:00", "yard_move")
+    shown = ann.client.get("/proposals/{id}")
+    ann.accept(id)
+    expect ann.day(21).json_at("periods") == shown.json_at("days.0.after")
+    expect ann.day(22).json_at("periods") == shown.json_at("days.1.after")
+    expect ann.try_certify(21, 1).text_at("code") == "changed"
+    expect not ann.day(21).contains("certified_at")
+
+    // The original is kept.
+    expect sam.client.get("/proposals/{id}").json_at("replaces") == shown.json_at("replaces")
+  })
+}
+
+test "accepting a proposal makes those that overlap it stale, and no others" {
+  with_server(() => {
+    ((ann, sam), bo) = (set_up(), add_driver("bo"))
+    bo.record(22)
+    chosen = sam.propose(ann, "21T23:00", "22T01:00", "on_duty")
+    overlapping = sam.propose(ann, "22T00:59", "22T02:00", "sleeper_berth")
+    adjacent = sam.propose(ann, "22T01:00", "22T03:00", "yard_move")
+    _ = sam.propose(bo, "22T00:00", "22T01:00", "on_duty")
+
+    ann.accept(chosen)
+    expect sam.listed("/proposals", "state") == ["accepted", "stale", "pending", "pending"]
+    expect ann.answer(overlapping, "accept").text_at("code") == "not_pending"
+    ann.accept(adjacent)
+    expect periods_at(ann.day(22), "periods")
+      .starts_with("00:00 on_duty, 01:00 yard_move, 03:00 off_duty")
+
+    // Staff can make the stale one again, against the log as it is now.
+    ann.accept(sam.propose(ann, "22T00:59", "22T02:00", "sleeper_berth"))
+  })
+}
+
+test "only the driver answers, and only once, and rejecting changes nothing" {
+  with_server(() => {
+    ((ann, sam), bo) = (set_up(), add_driver("bo"))
+    before = ann.client.get("/days").body
+    first = sam.propose(ann, "21T07:00", "21T08:00", "on_duty")
+    second = sam.propose(ann, "21T07:30", "21T08:00", "on_duty")
+    for answer in ["accept", "reject"] {
+      expect sam.answer(first, answer).status() == 403 and bo.answer(first, answer).status() == 404
+    }
+
+    expect ann.answer(first, "reject").text_at("state") == "rejected"
+    expect ann.answer(first, "accept").status() == 409
+    expect ann.client.get("/days").body == before
+
+    ann.accept(second)
+    expect ann.answer(second, "accept").status() == 409
+      and ann.answer(second, "reject").status() == 409
+    expect ann.listed("/proposals", "state") == ["rejected", "accepted"]
+  })
+}
