@@ -56,6 +56,16 @@ pub fn Day.relabel(edit self, span: Span, status: Status) {
   if @span.overlaps(span) { @replace(@timeline.value.relabeled(span, status)) }
 }
 
+// Applies the driver's own correction to the version that they saw. Sending what the day already
+// holds changes nothing, so a retry is harmless.
+pub fn Day.correct(edit self, version: Int?, take timeline: Timeline) {
+  proved require timeline.span() == @span
+
+  if timeline == @timeline.value { return }
+  @check_version(version)
+  @replace(timeline)
+}
+
 fn Day.replace(edit self, take timeline: Timeline) {
   proved require timeline.span() == @span
 
@@ -68,7 +78,7 @@ fn Day.replace(edit self, take timeline: Timeline) {
   }
 }
 
-pub fn Day.check_version(self, seen: Int?) {
+fn Day.check_version(self, seen: Int?) {
   if seen != @version {
     fail error.conflict("That day is at version {@version}. Look at it again.", code: "changed")
   }

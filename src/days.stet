@@ -11,7 +11,7 @@ import server/verbs { Verbs }
 import ./access { Driver }
 import ./day { Day, DayState }
 import ./logbook
-import ./timeline { Period, Timeline }
+import ./timeline { Period, Span, Timeline }
 
 pub fn add_routes(edit router: http.Router<Text>) {
   router.query("GET /days", list_days)
@@ -74,23 +74,35 @@ fn own_day(edit tx: Tx, driver: Driver, date: Date) -> Day {
   error.found(logbook.find_day(edit tx, driver, date))
 }
 
-data Recording is Json { periods: List<Period> }
+// `version` is needed to replace a day, so that a device with an old copy can't undo an edit.
+data Recording is Json { periods: List<Period>, version: Int? }
 
 fn record_day(driver: Driver, edit tx: Tx, date: Date, sent: Recording) -> DayView {
-  span = error.found(day.span_of(date, driver.home()))
-  if Clock.now() < span.start {
-    fail error.conflict("That day hasn't begun.", code: "not_begun")
+  now = Clock.now()
+
+  // A day keeps the span that it was recorded with, even if its zone's rules have since changed.
+  if logbook.find_day(edit tx, driver, date) is some(stored) {
+    timeline = covering(stored.span, sent.periods)
+    logbook.update(edit tx, driver, stored.span, excerpt => {
+      excerpt.correct(date, sent.version, timeline, now)
+    })
+  } else {
+    span = error.found(day.span_of(date, driver.home()))
+    if now < span.start {
+      fail error.conflict("That day hasn't begun.", code: "not_begun")
+    }
+
+    logbook.add_day(edit tx, driver, date, covering(span, sent.periods))
   }
 
-  timeline = Timeline.covering(span, sent.periods) else fail error.bad_request(
+  view(driver.id, own_day(edit tx, driver, date))
+}
+
+fn covering(span: Span, periods: [Period]) -> Timeline {
+  Timeline.covering(span, periods) else fail error.bad_request(
     "The periods have to run in order from {span.start} to {span.end}, with no gaps or overlaps.",
     code: "not_contiguous",
   )
-
-  if logbook.find_day(edit tx, driver, date) is not none { fail error.conflict(code: "recorded") }
-  added = Day(date, timeline)
-  logbook.add_day(edit tx, driver, added)
-  view(driver.id, added)
 }
 
 data Certifying is Json { version: Int }

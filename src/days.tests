@@ -106,3 +106,22 @@ test "staff list every driver's days, and a driver only their own" {
     expect bo.listed("/days?driver_id={ann.id}", "date").is_empty()
   })
 }
+
+test "a driver's own correction reopens the day, unless it changes nothing" {
+  with_server(() => {
+    ann = add_driver("ann")
+    ann.record(20)
+    ann.certify(20)
+    expect ann.client.put("/days/2027-02-20", usual_day(20)).text_at("state") == "certified"
+
+    later = usual_day(20).replace("T17:00", "T18:00")
+    expect ann.client.put("/days/2027-02-20", later).text_at("code") == "changed"
+    expect ann.client.put("/days/2027-02-20", fleet.replacing(2, later)).text_at("code")
+      == "changed"
+    expect ann.client.put("/days/2027-02-20", fleet.replacing(1, usual_day(21))).status() == 400
+
+    corrected = ann.client.put("/days/2027-02-20", fleet.replacing(1, later))
+    expect corrected.text_at("state") == "reopened" and corrected.int_at("version") == 2
+    expect periods_at(corrected, "periods") == usual_periods.replace("17:00", "18:00")
+  })
+}

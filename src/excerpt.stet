@@ -3,7 +3,7 @@ import error
 import time { Date }
 import ./day { Day }
 import ./proposal { Proposal }
-import ./timeline { Status }
+import ./timeline { Status, Timeline }
 
 pub data Excerpt { days: List<Day>, proposals: List<Proposal> }
 
@@ -15,8 +15,21 @@ pub fn Excerpt.certify(edit self, date: Date, version: Int, now: Moment) {
     @days[at] == was or (was.date == date and was.version == version and was.span.end <= now)
   }
 
-  edit day = @days.first_where(each => each.date == date) else fail error.not_found()
-  day.certify(version, now)
+  at = @find_day(date)
+  @days[at].certify(version, now)
+}
+
+// The driver replaces a day's periods. A proposal goes stale if that changes what's in its span.
+pub fn Excerpt.correct(edit self, date: Date, version: Int?, timeline: Timeline, now: Moment) {
+  at = @find_day(date)
+  was = copy @days[at].timeline.value
+  if timeline.span() != was.span() { panic("the periods were checked against this day's span") }
+  @days[at].correct(version, timeline)
+  for edit waiting in @proposals {
+    if waiting.is_pending() and was.within(waiting.span) != timeline.within(waiting.span) {
+      waiting.settle(:stale, now)
+    }
+  }
 }
 
 pub fn Excerpt.accept(edit self, id: Int, now: Moment) {
@@ -77,6 +90,10 @@ pub fn Excerpt.reject(edit self, id: Int, now: Moment) {
 
   at = @find_pending(id)
   @proposals[at].settle(:rejected, now)
+}
+
+fn Excerpt.find_day(self, date: Date) -> Size {
+  @days.find_where(each => each.date == date) else fail error.not_found()
 }
 
 fn Excerpt.find_pending(self, id: Int) -> Size {

@@ -130,3 +130,6 @@ pub fn Person.answer(self, id: Int, answer: Str) -> Reply {
 }
 
 pub fn Person.accept(self, id: Int) { expect @answer(id, "accept").text_at("state") == "accepted" }
+
+// Adds the version that a correction replaces to the body of a recording.
+pub fn replacing(version: Int, body: Str) -> Text { "\{\"version\":{version},{body[1..]}" }

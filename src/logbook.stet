@@ -8,13 +8,15 @@ import ./access { Days, Driver }
 import ./day { Day }
 import ./excerpt { Excerpt }
 import ./proposal { Proposal }
-import ./timeline { Span, Status }
+import ./timeline { Span, Status, Timeline }
 
 pub fn find_day(edit tx: Tx, driver: Driver, date: Date) -> Day? {
   tx.one<Day>("select * from {access.own_days(driver)} where date = {date}")
 }
 
-pub fn add_day(edit tx: Tx, driver: Driver, day: Day) { tx.insert(access.own_days(driver), day) }
+pub fn add_day(edit tx: Tx, driver: Driver, date: Date, timeline: Timeline) {
+  tx.insert(access.own_days(driver), Day(date, timeline))
+}
 
 // Locks the driver's log, calls `change` on the days and the pending proposals that overlap `span`,
 // and saves the result. So the change mustn't reach outside `span`.

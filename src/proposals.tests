@@ -175,3 +175,17 @@ test "only the driver answers, and only once, and rejecting changes nothing" {
     expect ann.listed("/proposals", "state") == ["rejected", "accepted"]
   })
 }
+
+test "a driver's own correction makes just the proposals under it stale" {
+  with_server(() => {
+    (ann, sam) = set_up()
+    _ = sam.propose(ann, "21T07:00", "21T07:45", "on_duty")
+    _ = sam.propose(ann, "21T12:00", "21T13:00", "yard_move")
+    _ = sam.propose(ann, "21T17:59", "22T01:00", "on_duty")
+    _ = sam.propose(ann, "21T18:00", "22T01:00", "on_duty")
+
+    longer = fleet.usual_day(21).replace("T08:00", "T07:30").replace("T17:00", "T18:00")
+    expect ann.client.put("/days/2027-02-21", fleet.replacing(1, longer)).status() == 200
+    expect sam.listed("/proposals", "state") == ["stale", "pending", "stale", "pending"]
+  })
+}

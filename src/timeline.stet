@@ -155,6 +155,10 @@ pub fn Timeline.changed_span(self, span: Span, status: Status) -> Span? {
 
 // Returns the periods that overlap `span`, cut to fit it.
 pub fn Timeline.within(self, span: Span) -> List<Period> {
+  claim every moment: Moment, status: Status {
+    shows(result, moment, status) == (span.has(moment) and shows(@periods, moment, status))
+  }
+
   @periods.filter(period => period.span().overlaps(span)).map(period => Period {
     ..period,
     start: max(period.start, span.start),
