@@ -8,3 +8,12 @@ limits src/main.stet
   // One file says which rows a statement can reach. Plain SQL can reach any (stet doc POSTGRES).
   only src/access may use server/tables
   nobody may use db.unchecked
+
+  // A log is written only by its driver, through the rules in src/logbook.stet.
+  only src/logbook may use src/access.own_days, src/access.own_proposals
+  only src/proposals may use src/access.proposals_for_staff
+
+  only src/people may use password_reset.invite_by_hand
+  only src/proposals may use members_sql.member_names
+  only src/access may use tables.any_owner_references
+  nobody may use other opt-outs

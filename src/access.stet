@@ -109,3 +109,5 @@ pub fn visible_proposals(user: MaybeStaff<Text>) -> sql.Rows<Proposals> {
 
 // This is how a driver answers a proposal.
 pub fn own_proposals(driver: Driver) -> sql.Writable<Proposals> { Proposals.writable(driver.owner) }
+
+pub fn proposals_to(driver: Driver) -> sql.Rows<Proposals> { Proposals.readable(driver.owner) }

@@ -1,6 +1,7 @@
 // The tables. Every statement in the program is checked against them.
 import server/db
 import server/db_group
+import server/db_rules
 import server/idempotency_sql
 import server/jobs_sql
 import server/members_sql
@@ -76,5 +77,9 @@ pub Migrations is db.Schema {
         create index proposal_by_state on proposal (state, id)
         """,
     ),
+
+    // Whichever route or program tries, a proposal is never born accepted or answered twice.
+    db_rules.on_insert("proposal_begins_pending", "proposal", "new.state = 'pending'"),
+    db_rules.on_update("answer_is_final", "proposal", "old.state = 'pending'"),
   ]
 }

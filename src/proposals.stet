@@ -174,5 +174,5 @@ fn reject(driver: Driver, edit tx: Tx, id: Int) -> Summary {
 }
 
 fn own_summary(edit tx: Tx, driver: Driver, id: Int) -> Summary {
-  find_summary(edit tx, access.own_proposals(driver).read_only(), id)
+  find_summary(edit tx, access.proposals_to(driver), id)
 }
