@@ -1,0 +1,123 @@
+// Calls that race, and calls that meet faults.
+import tasks
+import server/scenarios
+import server/test_db
+import ./fleet { Person, add_driver, add_staff, periods_at, replacing, usual_day, with_server }
+
+with scenarios
+
+fn set_up() -> (Person, Person) {
+  ann = add_driver("ann")
+  for day in [21, 22] {
+    ann.record(day)
+    ann.certify(day)
+  }
+
+  (ann, add_staff("sam"))
+}
+
+test "of overlapping proposals that are accepted at once, exactly one applies" {
+  set_time_limit(5m)
+  with_server(() => {
+    (ann, sam) = set_up()
+    statuses = ["on_duty", "yard_move", "sleeper_berth"]
+    ids = statuses.map(status => sam.propose(ann, "21T23:00", "22T01:00", status))
+    replies =
+      simulate(only: [], () => tasks.map_index(3, i => ann.answer(ids[i], "accept").status()))
+    expect replies.sorted() == [200, 409, 409]
+
+    expect sam.listed("/proposals", "state").sorted() == ["accepted", "stale", "stale"]
+    winner = statuses[replies.find(200) else panic("one was accepted")]
+    expect periods_at(ann.day(21), "periods").ends_with("23:00 {winner}")
+    expect periods_at(ann.day(22), "periods").starts_with("00:00 {winner}")
+  })
+}
+
+test "separate edits to one day that are accepted at once both apply" {
+  set_time_limit(5m)
+  with_server(() => {
+    (ann, sam) = set_up()
+    ids = [
+      sam.propose(ann, "21T07:00", "21T08:00", "on_duty"),
+      sam.propose(ann, "21T16:00", "21T17:00", "yard_move"),
+    ]
+    _ = simulate(only: [], () => tasks.map_index(2, i => ann.accept(ids[i])))
+    expect periods_at(ann.day(21), "periods")
+      == "00:00 off_duty, 07:00 on_duty, 09:00 driving, 16:00 yard_move, 17:00 off_duty"
+  })
+}
+
+test "certifying while an edit is accepted never leaves the edit certified" {
+  set_time_limit(5m)
+  with_server(() => {
+    (ann, sam) = set_up()
+    ann.record(23)
+    id = sam.propose(ann, "23T07:00", "23T08:00", "on_duty")
+    (certified, _) =
+      simulate(only: [], () => tasks.all(() => ann.try_certify(23, 1), () => ann.accept(id)))
+    expect ann.day(23).text_at("state")
+      == if certified.status() == 200 { "reopened" } else { "uncertified" }
+  })
+}
+
+test "a proposal that's made while another is accepted is stale, or is against the edited log" {
+  set_time_limit(5m)
+  with_server(() => {
+    (ann, sam) = set_up()
+    first = sam.propose(ann, "21T09:00", "21T10:00", "yard_move")
+    (second, _) = simulate(only: [], () => {
+      tasks.all(() => sam.propose(ann, "21T09:00", "21T10:00", "on_duty"), () => ann.accept(first))
+    })
+
+    shown = sam.client.get("/proposals/{second}")
+    outcome = "{shown.text_at("state")} over {shown.text_at("replaces.0.status")}"
+    expect outcome is "stale over driving" | "pending over yard_move"
+  })
+}
+
+test "when two devices record a day at once, the one that's told so is kept" {
+  set_time_limit(5m)
+  with_server(() => {
+    ann = add_driver("ann")
+    bodies = [usual_day(20), usual_day(20).replace("driving", "yard_move")]
+    replies = simulate(
+      only: [],
+      () => tasks.map_index(2, i => ann.client.put("/days/2027-02-20", bodies[i])),
+    )
+    expect replies.map(reply => reply.status()).sorted() == [200, 409]
+    expect replies.any(reply => reply.body == ann.day(20).body)
+  })
+}
+
+test "an acceptance happens in full or not at all, whatever fails" {
+  set_time_limit(10m)
+  with_server(() => {
+    (ann, sam) = set_up()
+    id = sam.propose(ann, "21T23:00", "22T01:00", "on_duty")
+    _ = sam.propose(ann, "22T00:00", "22T02:00", "yard_move")
+    reply = simulate(() => ann.answer(id, "accept"))
+
+    // One statement, since the acceptance may still be on its way.
+    stored = test_db.rows("""
+      select (select string_agg(state, ' ' order by id) from proposal),
+        (select string_agg(state || version, ' ' order by date) from log_day)
+      """)[0]
+    is_done = stored == [some("accepted stale"), some("reopened2 reopened2")]
+    expect is_done or stored == [some("pending pending"), some("certified1 certified1")]
+    expect is_done or reply.end is not :status(200)
+  })
+}
+
+test "a retry under the same key doesn't propose twice, even if a reply is lost" {
+  set_time_limit(5m)
+  with_server(() => {
+    (ann, sam) = set_up()
+    keyed = Person { ..sam, client: sam.client.with_header("idempotency-key", "k") }
+    _ = simulate(
+      only: [:lost_reply],
+      () => keyed.try_propose(ann, "21T07:00", "21T08:00", "on_duty"),
+    )
+    expect keyed.try_propose(ann, "21T07:00", "21T08:00", "on_duty").status() == 201
+    expect ann.listed("/proposals", "state") == ["pending"]
+  })
+}
