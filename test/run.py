@@ -1,0 +1,136 @@
+#!/usr/bin/env python3
+# Runs two copies of the built server on one database. It races them, and sends the largest requests
+# that they allow. It's given PROGRAM, a free PORT, and an empty database in DATABASE_URL.
+import http.client
+import json
+import os
+import socket
+import subprocess
+import time
+from concurrent.futures import ThreadPoolExecutor
+from datetime import datetime, timedelta, timezone
+
+PORTS = [int(os.environ["PORT"]), int(os.environ["PORT"]) + 1]
+PASSWORD = "a password for tests"
+FIRST_DAY = datetime(2025, 1, 1, tzinfo=timezone.utc)
+DAY, HOUR = timedelta(days=1), timedelta(hours=1)
+servers = []
+
+
+def start(port):
+    settings = {"PORT": str(port), "ADMIN_NAME": "admin", "ADMIN_PASSWORD": PASSWORD}
+    server = subprocess.Popen([os.environ["PROGRAM"]], env={**os.environ, **settings})
+    servers.append(server)
+    while server.poll() is None:
+        try:
+            socket.create_connection(("127.0.0.1", port)).close()
+            return
+        except ConnectionRefusedError:
+            time.sleep(0.05)
+    raise AssertionError("the server didn't start")
+
+
+def call(token, method, path, body=None, copy=0):
+    """Returns the response's status and its JSON body."""
+    headers = {"Content-Type": "application/json"}
+    if token:
+        headers["Authorization"] = f"Bearer {token}"
+    connection = http.client.HTTPConnection("127.0.0.1", PORTS[copy], timeout=60)
+    connection.request(method, path, body and json.dumps(body, separators=(",", ":")), headers)
+    response = connection.getresponse()
+    text = response.read()
+    connection.close()
+    return response.status, text and json.loads(text)
+
+
+def ok(token, method, path, body=None, copy=0):
+    status, reply = call(token, method, path, body, copy)
+    assert status < 300, (method, path, status, reply)
+    return reply
+
+
+def log_in(name):
+    return ok(None, "POST", "/login", {"name": name, "password": PASSWORD})["token"]
+
+
+def invite(path, name, **fields):
+    """Returns the new person's id and token."""
+    invitation = ok(admin, "POST", path, {"name": name, **fields})
+    ok(None, "POST", "/join", {"code": invitation["code"], "password": PASSWORD})
+    return invitation["id"], log_in(name)
+
+
+def span(start, end):
+    return {"start": f"{start:%FT%T}Z", "end": f"{end:%FT%T}Z"}
+
+
+def record_and_certify(driver, start, count):
+    """Gives a day this many periods of equal length."""
+    length = DAY / count
+    periods = [
+        {**span(start + length * i, start + length * (i + 1)), "status": ["driving", "on_duty"][i % 2]}
+        for i in range(count)
+    ]
+    ok(driver, "PUT", f"/days/{start:%F}", {"periods": periods})
+    ok(driver, "POST", f"/days/{start:%F}/certify", {"version": 1})
+
+
+def propose(driver_id, start, end, status="yard_move"):
+    edit = {"driver_id": driver_id, "span": span(start, end), "status": status, "reason": "r" * 500}
+    return call(staff, "POST", "/proposals", edit)
+
+
+def accept_at_once(driver, ids):
+    def accept(id):
+        return call(driver, "POST", f"/proposals/{id}/accept", copy=id % 2)[0]
+
+    with ThreadPoolExecutor(len(ids)) as pool:
+        return sorted(pool.map(accept, ids))
+
+
+def test_races():
+    id, driver = invite("/drivers", "ann", time_zone="UTC")
+    for n in range(2):
+        record_and_certify(driver, FIRST_DAY + DAY * n, 1)
+
+    midnight = FIRST_DAY + DAY
+    overlapping = [propose(id, midnight - HOUR, midnight + HOUR)[1]["id"] for _ in range(12)]
+    assert accept_at_once(driver, overlapping) == [200] + [409] * 11
+
+    starts = [FIRST_DAY + HOUR * (2 * n + 1) for n in range(8)]
+    separate = [propose(id, start, start + HOUR)[1]["id"] for start in starts]
+    assert accept_at_once(driver, separate) == [200] * 8
+    day = ok(driver, "GET", f"/days/{FIRST_DAY:%F}", copy=1)
+    assert [period["status"] for period in day["periods"]] == ["driving", "yard_move"] * 9, day
+
+
+# 800 periods nearly fill a request's 64 KiB.
+def test_largest():
+    id, driver = invite("/drivers", "bo", time_zone="UTC")
+    for n in range(100):
+        record_and_certify(driver, FIRST_DAY + DAY * n, 800)
+    assert len(ok(staff, "GET", f"/days?driver_id={id}&limit=100")["items"]) == 100
+
+    start, end = FIRST_DAY + HOUR, FIRST_DAY + HOUR + DAY * 31
+    assert propose(id, start, end + timedelta(seconds=1))[1]["code"] == "too_long"
+    longest = propose(id, start, end)[1]["id"]
+    for _ in range(199):
+        assert propose(id, start, start + HOUR)[0] == 201
+    assert propose(id, start, start + HOUR)[1]["code"] == "too_many"
+
+    assert len(ok(driver, "GET", f"/proposals/{longest}")["days"]) == 32
+    ok(driver, "POST", f"/proposals/{longest}/accept")
+    assert len(ok(driver, "GET", "/days?state=reopened&limit=100")["items"]) == 32
+    assert ok(driver, "GET", "/proposals?state=pending")["items"] == []
+
+
+try:
+    for port in PORTS:
+        start(port)
+    admin = log_in("admin")
+    _, staff = invite("/staff", "sam")
+    test_races()
+    test_largest()
+finally:
+    for server in servers:
+        server.kill()
