@@ -9,6 +9,7 @@ import server/auth
 import server/db { Page, Tx }
 import server/http { SignedIn, Staff }
 import server/members
+import server/members_sql
 import server/owned
 import server/password_reset
 import server/verbs { Verbs }
@@ -23,6 +24,7 @@ pub fn add_routes(edit router: http.Router<Text>) {
   router.change("POST /drivers", invite_driver, key: :ignored)
   router.change("POST /staff", invite_staff, key: :ignored)
 
+  router.read("GET /accounts", list_accounts)
   router.change("POST /accounts/:id/disable", disable)
   router.change("POST /accounts/:id/enable", enable)
 }
@@ -85,6 +87,22 @@ fn invitation(member: members.Member, code: NewToken) -> http.Response {
 // Nobody is both a driver and staff, or they could accept their own proposals.
 fn invited_in_other_role() -> error.Error {
   error.conflict("That name has been invited in another role.", code: "taken")
+}
+
+data Account is Json { id: Text, name: Text, role: Role, has_joined: Bool, is_disabled: Bool }
+data Position is http.Query { after: Text = "" }
+
+fn list_accounts(_: Admin, position: Position) -> Page<Account> {
+  page = members_sql.list(position.after, limit: 100)
+  items = page.items.map(member => Account {
+    id: member.id,
+    name: member.name,
+    role: Role.all[member.role],
+    has_joined: not member.invited,
+    is_disabled: member.disabled,
+  })
+
+  Page { items, next: page.next }
 }
 
 fn disable(admin: Admin, edit tx: Tx, id: Str) {

@@ -68,3 +68,17 @@ test "people can look up their own role, and a driver their time zone" {
     expect sam.text_at("role") == "staff" and not sam.contains("time_zone")
   })
 }
+
+test "only an admin lists the accounts" {
+  with_server(() => {
+    sam = add_staff("sam")
+    _ = driver_invitation("ann")
+    expect sam.client.get("/accounts").status() == 403
+
+    accounts = log_in("admin").get("/accounts")
+    expect accounts.int_at("items.size") == 3
+    expect accounts.text_at("items.1.id") == sam.id and accounts.text_at("items.1.role") == "staff"
+    expect accounts.json_at("items.1.has_joined") == "true"
+    expect accounts.json_at("items.2.has_joined") == "false"
+  })
+}
