@@ -14,3 +14,18 @@
 5. A day never stands as certified with anything in it but what I saw when I certified it.
 6. Accepting a proposal changes what it showed me, and nothing else.
 7. No other driver sees my log.
+
+## Other rules
+- A day can be recorded once it has begun at the home terminal, and certified once it has ended there. Pending proposals don't hold up certifying.
+- A day that was never certified stays `uncertified` when it's edited. `reopened` is for one that was.
+- Neighboring periods with the same status are joined into one.
+- A span includes its start and not its end. So an edit that ends at midnight doesn't touch the next day, and proposals that only meet don't overlap.
+- A proposal's changed span runs from the first moment that it changes to the last, even if staff asked for more. Every day in between is touched. One that changes nothing is refused.
+- A proposal can cover at most 31 days, all of them recorded, and its reason has 1 to 500 characters. A driver can have 200 pending. Staff can't withdraw one, so the driver rejects it.
+- A driver's own correction reopens the day, and makes a pending proposal stale if it changes anything in that proposal's span. What it replaced isn't kept.
+- A request's body can have 64 KiB, which is about 800 periods.
+- A recorded day keeps its start and end if its zone's rules later change. If that leaves it out of step with the next day, a proposal can't cross the midnight between them.
+- Nobody is both a driver and staff.
+- An invitation's code works once, within a week. Whoever holds it can use it, so a driver who finds theirs used should have that account disabled. Until someone joins, inviting them again replaces their code and their time zone.
+- Nothing is deleted. A disabled driver's log stays, and so do a disabled person's proposals.
+- A session lasts 30 days, and a new password ends all of that person's others.

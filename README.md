@@ -1,3 +1,83 @@
 # Driver Log Certification Portal
 
-An HTTP service on Postgres, where drivers certify their daily logs, and accept or reject the edits that office staff propose.
+An HTTP service on Postgres, where drivers certify their daily logs, and accept or reject the edits that office staff propose. NOTES.md has the open questions and the finer rules.
+
+## Running it
+Build it with `stet release`, which writes it to out/. It needs Postgres 14 or later, creates its own tables, and reads these settings. Any number of copies can share one database.
+
+| Setting | Meaning |
+|-|-|
+| `DATABASE_URL` | The database |
+| `ADMIN_NAME`, `ADMIN_PASSWORD` | The first admin, who is added once |
+| `HOST`, `PORT`, `HOSTS` | Where it listens, which is 127.0.0.1:8080 by default, and the host names that it answers to |
+
+## A tour
+This assumes that the admin is `admin`, with the password in `ADMIN_PASSWORD`. An admin is one of the staff too.
+
+```sh
+api=http://127.0.0.1:8080
+field() { python3 -c "import json, sys; print(json.load(sys.stdin)['$1'])"; }
+call() { token=$1 path=$2; shift 2; curl -s -H "Authorization: Bearer $token" "$api$path" "$@"; echo; }
+log_in() { curl -s $api/login --json "{\"name\": \"$1\", \"password\": \"$2\"}" | field token; }
+
+# The office invites a driver, who chooses her own password.
+office=$(log_in admin "$ADMIN_PASSWORD")
+code=$(call $office /drivers --json '{"name": "ann", "time_zone": "America/Chicago"}' | field code)
+curl -s $api/join --json "{\"code\": \"$code\", \"password\": \"only ann knows\"}"
+ann=$(log_in ann "only ann knows")
+
+# She records a day, and certifies it.
+call $ann /days/2026-12-01 -X PUT --json '{"periods": [
+  {"start": "2026-12-01T00:00:00-06:00", "end": "2026-12-01T08:00:00-06:00", "status": "off_duty"},
+  {"start": "2026-12-01T08:00:00-06:00", "end": "2026-12-01T17:00:00-06:00", "status": "on_duty"},
+  {"start": "2026-12-01T17:00:00-06:00", "end": "2026-12-02T00:00:00-06:00", "status": "off_duty"}]}'
+call $ann /days/2026-12-01/certify --json '{"version": 1}'
+
+# The office proposes to move the start of her on-duty period from 08:00 to 07:30.
+call $office /proposals --json '{"driver_id": "'$(call $ann /me | field id)'",
+  "span": {"start": "2026-12-01T07:30:00-06:00", "end": "2026-12-01T08:00:00-06:00"},
+  "status": "on_duty", "reason": "The gate log has you in at 07:30."}'
+
+# She looks at the day before and after, and accepts. That reopens it, so she certifies it again.
+call $ann /proposals/1
+call $ann /proposals/1/accept -X POST
+call $office '/days?state=reopened'
+call $ann /days/2026-12-01/certify --json '{"version": 2}'
+```
+
+## Routes
+| Route | Who | What it does |
+|-|-|-|
+| `PUT /days/:date` | The driver | Records a day's `periods`. To correct one, also send its `version` |
+| `GET /days/:date` | The driver | Shows one day |
+| `POST /days/:date/certify` | The driver | Certifies that `version` of the day |
+| `GET /days` | Driver, staff | Lists days, by `driver_id`, `state`, `from` and `to` |
+| `POST /proposals` | Staff | Proposes one `status` for a `span` of a `driver_id`'s log, with a `reason` |
+| `GET /proposals` | Driver, staff | Lists proposals, by `driver_id` and `state` |
+| `GET /proposals/:id` | Driver, staff | Shows what it `replaces`, and while it's pending, its `days` `before` and `after` |
+| `POST /proposals/:id/accept`, `/reject` | The driver | Answers it |
+| `GET /drivers` | Staff | Lists the drivers |
+| `POST /drivers`, `POST /staff` | Admin | Invites a `name`, with a driver's `time_zone`, and returns a `code` to hand over |
+| `GET /accounts`, `POST /accounts/:id/disable`, `/enable` | Admin | Lists everyone, and shuts out or lets back one of them |
+| `POST /join`, `POST /login` | Anyone | Sets a `password` by a `code`, and gives a bearer `token` for a `name` and `password` |
+| `GET /me`, `POST /logout`, `POST /password` | Anyone signed in | Says who the caller is, signs out, and changes `old_password` to `password` |
+| `GET /healthz` | Anyone | Says whether the server is ready |
+
+- A duty status is `off_duty`, `sleeper_berth`, `driving`, `on_duty`, `yard_move` or `personal_conveyance`. A day is `uncertified`, `certified` or `reopened`. A proposal is `pending`, `accepted`, `rejected` or `stale`.
+- To move a period's start earlier, propose its status for the time in between. To move it later, propose the status of the period before it.
+- Times are sent in RFC 3339 with any offset, and come back in UTC. Dates are the home terminal's.
+- A driver's lists have only their own rows. A list has up to 100 `items`, and its `next` is the `after` of the following page.
+- To retry a write to a day or a proposal safely, send the same `Idempotency-Key` header.
+
+## What's proved, and what's tested
+These are proved, of the days and proposals that a change has loaded:
+- A day's periods cover it, with exactly one period at each moment. A day that's read from the database is checked for that too.
+- Accepting an edit gives its span the proposed status, and changes no other moment. It uncertifies the days that its span overlaps, and leaves every other day as it was.
+- Accepting makes exactly the pending proposals that overlap it stale, and no outcome is ever changed. The log never changes under a proposal that stays pending.
+- Certifying works only on the version that the driver names. Any change to a day's periods leaves it uncertified or reopened, with a higher version.
+- A changed span holds all that the edit changes, and begins and ends with a change.
+
+These are only tested:
+- Where a day begins and ends in a time zone, and that a change loads the right days and proposals, and saves them together, even in a race or a crash. A plain model checks the whole server across midnights and a change of the clocks.
+- That a proposal is worked out from the right days, and that its before-and-after view matches what accepting does.
+- That only the driver certifies or answers, that staff can't write to a log, and that drivers are kept apart. Types and the limits in package.stet also keep a route from writing to a log without its driver.
