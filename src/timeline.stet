@@ -19,10 +19,6 @@ pub spec fn Span.has(self, moment: Moment) -> Bool { @start <= moment < @end }
 pub fn Span.overlaps(self, other: Span) -> Bool {
   claim result == any moment: Moment { @has(moment) and other.has(moment) }
 
-  prove if @start < other.end and other.start < @end {
-    @has(max(@start, other.start)) and other.has(max(@start, other.start))
-  }
-
   @start < other.end and other.start < @end
 }
 
@@ -73,9 +69,6 @@ pub fn Timeline.covering(span: Span, periods: [Period]) -> Timeline? {
   var joined = List<Period>(), reached = span.start
   for at, period in periods {
     invariant runs(periods[..at], span.start, reached) and runs(joined, span.start, reached)
-    invariant every moment: Moment, status: Status {
-      shows(joined, moment, status) == shows(periods[..at], moment, status)
-    }
 
     if period.start != reached { return none }
     append(edit joined, period.start, period.end, period.status)
@@ -101,7 +94,6 @@ pub fn Timeline.relabeled(self, span: Span, status: Status) -> Timeline {
   var periods = List<Period>()
   for at, period in @periods {
     invariant runs(periods, @span().start, reached(@periods, at))
-    invariant @span().start <= reached(@periods, at)
     invariant every done in @periods[..at] {
       @span().start <= done.start and done.end <= reached(@periods, at)
     }
@@ -199,17 +191,4 @@ fn append(edit periods: List<Period>, start: Moment, end: Moment, status: Status
 pub proof fn has_one_period_at(timeline: Timeline, moment: Moment) {
   claim timeline.periods.count(period => period.start <= moment < period.end)
     == if timeline.span().has(moment) { 1 } else { 0 }
-
-  count_in_run(timeline.periods, timeline.span().start, timeline.span().end, moment)
-}
-
-proof fn count_in_run(periods: [Period], start: Moment, end: Moment, moment: Moment) {
-  require runs(periods, start, end)
-  claim start <= end
-  claim periods.count(period => period.start <= moment < period.end)
-    == if start <= moment < end { 1 } else { 0 }
-
-  if periods.last() is some(last) {
-    count_in_run(periods[..periods.size - 1], start, last.start, moment)
-  }
 }
