@@ -32,10 +32,18 @@ pub spec fn Day.shows(self, moment: Moment, status: Status) -> Bool {
   timeline.shows(@timeline.value.periods, moment, status)
 }
 
-// `version` is the one that the driver was shown. Certifying a day again keeps the first time.
+// Whether this is `was` with nothing changed but that it's certified. Certifying a day again keeps
+// the first time.
+pub spec fn Day.is_certified_form_of(self, was: Day, now: Moment) -> Bool {
+  @state == :certified
+    and @certified_at == some(was.certified_at else now)
+    and (@date, @span, @timeline, @version) == (was.date, was.span, was.timeline, was.version)
+}
+
+// `version` is the one that the driver was shown.
 pub fn Day.certify(edit self, version: Int, now: Moment) {
   claim succeeds == (version == old @version and old @span.end <= now)
-  claim if succeeds { @state == :certified } else { self == old self }
+  claim if succeeds { @is_certified_form_of(old self, now) } else { self == old self }
 
   if now < @span.end {
     fail error.conflict("That day hasn't ended.", code: "not_ended")

@@ -9,8 +9,23 @@ pub data Excerpt { days: List<Day>, proposals: List<Proposal> }
 
 // `version` is the one that the driver was shown.
 pub fn Excerpt.certify(edit self, date: Date, version: Int, now: Moment) {
+  spec named = (old @days).find_where(each => each.date == date)
+
+  // A day that has ended can always be certified as the driver saw it, and then it is.
+  claim succeeds
+    == (named is some(at)
+      and (old @days)[at].version == version
+      and (old @days)[at].span.end <= now)
+  claim @days.size == (old @days).size and @proposals == old @proposals
+  claim every at, was in old @days {
+    if succeeds and named == at {
+      @days[at].is_certified_form_of(was, now)
+    } else {
+      @days[at] == was
+    }
+  }
+
   // Only the day that the driver named is touched, and only as they saw it.
-  claim @days.size == (old @days).size
   claim every at, was in old @days {
     @days[at] == was or (was.date == date and was.version == version and was.span.end <= now)
   }
@@ -86,7 +101,14 @@ pub fn Excerpt.accept(edit self, id: Int, now: Moment) {
 }
 
 pub fn Excerpt.reject(edit self, id: Int, now: Moment) {
-  claim @days == old @days
+  spec named = (old @proposals).find_where(each => each.id == id and each.is_pending())
+  claim succeeds == (named is not none)
+
+  // That proposal is rejected, and nothing else changes.
+  claim @days == old @days and @proposals.size == (old @proposals).size
+  claim every at, was in old @proposals {
+    @proposals[at] == if named == at { was.settled(:rejected, now) } else { was }
+  }
 
   at = @find_pending(id)
   @proposals[at].settle(:rejected, now)

@@ -19,6 +19,10 @@ pub Proposal is Row
 
 pub fn Proposal.is_pending(self) -> Bool { @state == :pending }
 
+pub spec fn Proposal.settled(self, state: ProposalState, now: Moment) -> Proposal {
+  Proposal { ..self, state, settled_at: now }
+}
+
 pub fn Proposal.settle(edit self, state: ProposalState, now: Moment) {
   proved require @is_pending()
 
