@@ -40,6 +40,13 @@ pub spec fn Day.is_certified_form_of(self, was: Day, now: Moment) -> Bool {
     and (@date, @span, @timeline, @version) == (was.date, was.span, was.timeline, was.version)
 }
 
+// Whether this is the version after `was`, and so has to be certified anew.
+pub spec fn Day.is_edited_form_of(self, was: Day) -> Bool {
+  @state == (if was.state == :uncertified { :uncertified } else { :reopened })
+    and (@date, @span) == (was.date, was.span)
+    and @version == was.version + 1
+}
+
 // `version` is the one that the driver was shown.
 pub fn Day.certify(edit self, version: Int, now: Moment) {
   claim succeeds == (version == old @version and old @span.end <= now)
@@ -66,12 +73,20 @@ pub fn Day.relabel(edit self, span: Span, status: Status) {
 
 // Applies the driver's own correction to the version that they saw. Sending what the day already
 // holds changes nothing, so a retry is harmless.
-pub fn Day.correct(edit self, version: Int?, take timeline: Timeline) {
-  proved require timeline.span() == @span
+pub fn Day.correct(edit self, version: Int?, take sent: Timeline) {
+  proved require sent.span() == @span
+  spec is_same = every moment: Moment, status: Status {
+    (old self).shows(moment, status) == (old sent).shows(moment, status)
+  }
 
-  if timeline == @timeline.value { return }
+  claim succeeds == (is_same or version == old @version)
+  claim if succeeds and not is_same { @is_edited_form_of(old self) } else { self == old self }
+  claim if succeeds { @timeline.value == old sent }
+
+  proof sent.is_equal_if_it_shows_the_same(@timeline.value)
+  if sent == @timeline.value { return }
   @check_version(version)
-  @replace(timeline)
+  @replace(sent)
 }
 
 fn Day.replace(edit self, take timeline: Timeline) {

@@ -35,13 +35,45 @@ pub fn Excerpt.certify(edit self, date: Date, version: Int, now: Moment) {
 }
 
 // The driver replaces a day's periods. A proposal goes stale if that changes what's in its span.
-pub fn Excerpt.correct(edit self, date: Date, version: Int?, timeline: Timeline, now: Moment) {
+pub fn Excerpt.correct(edit self, date: Date, version: Int?, sent: Timeline, now: Moment) {
+  spec named = (old @days).find_where(each => each.date == date)
+  claim @days.size == (old @days).size and @proposals.size == (old @proposals).size
+
+  // It's refused only if there's no such day, or it would change a version that they haven't seen.
+  claim succeeds
+    == (named is some(at)
+      and ((old @days)[at].version == version or (old @days)[at].timeline.value == sent))
+
+  // The day holds what the driver sent, and the other days are as they were.
+  claim if succeeds and named is some(at) { @days[at].timeline.value == sent }
+  claim every at, was in old @days {
+    if succeeds and named == at and was.timeline.value != sent {
+      @days[at].is_edited_form_of(was)
+    } else {
+      @days[at] == was
+    }
+  }
+
+  // A pending proposal goes stale exactly if some moment of its span has changed.
+  claim if succeeds and named is some(day_at) {
+    every at, was in old @proposals {
+      is_unaffected = every moment: Moment, status: Status {
+        if was.span.has(moment) {
+          (old @days)[day_at].shows(moment, status) == sent.shows(moment, status)
+        }
+      }
+
+      @proposals[at]
+        == if was.is_pending() and not is_unaffected { was.settled(:stale, now) } else { was }
+    }
+  }
+
   at = @find_day(date)
   was = copy @days[at].timeline.value
-  if timeline.span() != was.span() { panic("the periods were checked against this day's span") }
-  @days[at].correct(version, timeline)
+  if sent.span() != was.span() { panic("the periods were checked against this day's span") }
+  @days[at].correct(version, sent)
   for edit waiting in @proposals {
-    if waiting.is_pending() and was.within(waiting.span) != timeline.within(waiting.span) {
+    if waiting.is_pending() and not was.agrees_with(sent, waiting.span) {
       waiting.settle(:stale, now)
     }
   }

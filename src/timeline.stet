@@ -2,6 +2,8 @@
 import json { Json }
 import sql { Row }
 
+part proofs/timeline
+
 pub type Status = off_duty | sleeper_berth | driving | on_duty | yard_move | personal_conveyance
 pub Status is Json, Row
 
@@ -44,15 +46,25 @@ pub spec fn runs(periods: [Period], start: Moment, end: Moment) -> Bool {
     and every i in 1..periods.size { periods[i - 1].end == periods[i].start }
 }
 
+// Whether neighbors always have different statuses.
+spec fn is_joined(periods: [Period]) -> Bool {
+  every i in 1..periods.size { periods[i - 1].status != periods[i].status }
+}
+
 pub type Timeline { pub readonly periods: List<Period> }
   claim @periods.size > 0
   claim every i in 1..@periods.size { @periods[i - 1].end == @periods[i].start }
   claim @periods[0].start < @periods[@periods.size - 1].end
+  claim every i in 1..@periods.size { @periods[i - 1].status != @periods[i].status }
 
 pub Timeline is Json { is_saved = true }
 
 pub fn Timeline.span(self) -> Span {
   Span { start: @periods[0].start, end: @periods[@periods.size - 1].end }
+}
+
+pub spec fn Timeline.shows(self, moment: Moment, status: Status) -> Bool {
+  shows(@periods, moment, status)
 }
 
 // Returns none unless the periods are in order and cover exactly this span. Neighbors that have the
@@ -69,6 +81,7 @@ pub fn Timeline.covering(span: Span, periods: [Period]) -> Timeline? {
   var joined = List<Period>(), reached = span.start
   for at, period in periods {
     invariant runs(periods[..at], span.start, reached) and runs(joined, span.start, reached)
+    invariant is_joined(joined)
 
     if period.start != reached { return none }
     append(edit joined, period.start, period.end, period.status)
@@ -93,7 +106,7 @@ pub fn Timeline.relabeled(self, span: Span, status: Status) -> Timeline {
 
   var periods = List<Period>()
   for at, period in @periods {
-    invariant runs(periods, @span().start, reached(@periods, at))
+    invariant runs(periods, @span().start, reached(@periods, at)) and is_joined(periods)
     invariant every done in @periods[..at] {
       @span().start <= done.start and done.end <= reached(@periods, at)
     }
@@ -151,11 +164,27 @@ pub fn Timeline.within(self, span: Span) -> List<Period> {
     shows(result, moment, status) == (span.has(moment) and shows(@periods, moment, status))
   }
 
+  claim is_tidy(result)
+
+  proof is_always_tidy(self)
   @periods.filter(period => period.span().overlaps(span)).map(period => Period {
     ..period,
     start: max(period.start, span.start),
     end: min(period.end, span.end),
   })
+}
+
+// Whether the two give each moment of `span` the same status.
+pub fn Timeline.agrees_with(self, other: Timeline, span: Span) -> Bool {
+  claim result == every moment: Moment, status: Status {
+    if span.has(moment) {
+      shows(@periods, moment, status) == shows(other.periods, moment, status)
+    }
+  }
+
+  (mine, theirs) = (@within(span), other.within(span))
+  proof has_one_form(mine, theirs)
+  mine == theirs
 }
 
 // Where the first `count` periods end.
@@ -174,6 +203,7 @@ fn append(edit periods: List<Period>, start: Moment, end: Moment, status: Status
     if runs(old periods, first, start) { runs(periods, first, end) }
   }
 
+  claim if is_joined(old periods) { is_joined(periods) }
   claim every moment: Moment, shown: Status {
     shows(periods, moment, shown)
       == (shows(old periods, moment, shown) or (start <= moment < end and shown == status))

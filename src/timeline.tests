@@ -53,6 +53,16 @@ test "a stored timeline with a gap isn't read" {
     is none
 }
 
+test "a stored timeline whose neighbors aren't joined isn't read" {
+  expect json.try_decode<Timeline>(json.encode(shift()).replace("on_duty", "off_duty")) is none
+}
+
+test "timelines agree up to the moment that they differ" {
+  longer = shift().relabeled(hours(16, 17), :on_duty)
+  expect shift().agrees_with(longer, hours(0, 16)) and shift().agrees_with(longer, hours(17, 30))
+  expect not shift().agrees_with(longer, Span { start: hour(0), end: hour(16) + 1us })
+}
+
 test "a changed span leaves out the ends that already have the status" {
   expect shift().changed_span(hours(7, 16), :on_duty) == hours(7, 8)
   expect shift().changed_span(hours(0, 24), :off_duty) == hours(8, 16)

@@ -1,0 +1,49 @@
+// Why comparing two lists of periods tells whether they show the same.
+part of timeline
+
+// Whether each period is over before any later one begins, and those that meet differ in status.
+spec fn is_tidy(periods: [Period]) -> Bool {
+  every j in 0..periods.size {
+    every i in 0..j {
+      periods[i].end < periods[j].start
+        or (periods[i].end == periods[j].start and periods[i].status != periods[j].status)
+    }
+  }
+}
+
+proof fn is_always_tidy(timeline: Timeline) { claim is_tidy(timeline.periods) }
+
+spec fn show_the_same(a: [Period], b: [Period]) -> Bool {
+  every moment: Moment, status: Status { shows(a, moment, status) == shows(b, moment, status) }
+}
+
+// Tidy periods that show the same are the same, so `==` can tell whether a log has changed.
+proof fn has_one_form(a: [Period], b: [Period]) {
+  require is_tidy(a), is_tidy(b)
+  claim if show_the_same(a, b) { a == b }
+
+  if not show_the_same(a, b) { return }
+  if a.size > 0 { prove shows(a, a[0].start, a[0].status) }
+  if b.size > 0 { prove shows(b, b[0].start, b[0].status) }
+  if a.size == 0 or b.size == 0 { return }
+  prove a[0].start == b[0].start and a[0].status == b[0].status
+  prove not shows(a, a[0].end, a[0].status) and not shows(b, b[0].end, b[0].status)
+  prove a[0] == b[0]
+  prove every moment: Moment, status: Status {
+    shows(a[1..], moment, status) == (a[0].end <= moment and shows(a, moment, status))
+  }
+
+  prove every moment: Moment, status: Status {
+    shows(b[1..], moment, status) == (b[0].end <= moment and shows(b, moment, status))
+  }
+
+  has_one_form(a[1..], b[1..])
+}
+
+pub proof fn Timeline.is_equal_if_it_shows_the_same(self, other: Timeline) {
+  claim (self == other) == show_the_same(@periods, other.periods)
+
+  is_always_tidy(self)
+  is_always_tidy(other)
+  has_one_form(@periods, other.periods)
+}
