@@ -4,7 +4,9 @@ import json { Json }
 import sql { Row }
 import time { Date }
 import zone { Zone }
-import ./timeline { Span, Status, Timeline }
+import ./timeline { Period, Span, Status, Timeline }
+
+part proofs/day
 
 // A day is `reopened` if it was certified, and has been changed since.
 pub type DayState = uncertified | certified | reopened
@@ -114,9 +116,34 @@ pub fn span_of(date: Date, home: Zone) -> Span? {
   if start < end { Span { start, end } } else { none }
 }
 
+pub spec fn any_shows(days: [Day], moment: Moment, status: Status) -> Bool {
+  any day in days { day.shows(moment, status) }
+}
+
+// Whether each day begins as the one before it ends.
+spec fn are_consecutive(days: [Day]) -> Bool {
+  every i in 1..days.size { days[i - 1].span.end == days[i].span.start }
+}
+
+pub spec fn covers(days: [Day], span: Span) -> Bool {
+  days.size > 0
+    and are_consecutive(days)
+    and days[0].span.start <= span.start
+    and span.end <= days[days.size - 1].span.end
+}
+
 // Joins days that are in order into one timeline. Returns none if any part of `span` is missing.
 pub fn join(days: [Day], span: Span) -> Timeline? {
+  claim (result is not none) == covers(days, span)
+  claim every moment: Moment, status: Status {
+    if result is some(joined) {
+      joined.shows(moment, status) == any_shows(days, moment, status)
+    }
+  }
+
   (start, end) = ((try days.first()).span.start, (try days.last()).span.end)
   if span.start < start or end < span.end { return none }
+  proof run_on_if_consecutive(days)
+  proof show_what_their_periods_do(days)
   Timeline.covering(Span { start, end }, days.flat_map(day => day.timeline.value.periods))
 }

@@ -13,6 +13,7 @@ import server/row_ids
 import server/verbs { Verbs }
 import ./access { Driver, Proposals }
 import ./day { Day, DayState }
+import ./draft { Draft }
 import ./logbook
 import ./proposal { Proposal, ProposalState }
 import ./timeline { Period, Span, Status }
@@ -132,12 +133,7 @@ fn propose(staff: Staff<Text>, edit tx: Tx, new: NewProposal) -> Created<Summary
     tx.one<Text>("select id from {access.drivers_for_staff(staff)} where id = {new.driver_id}")
   )
   days = logbook.days_touching(edit tx, access.days_of(staff, new.driver_id), new.span)
-  log = day.join(days, new.span) else fail error.conflict(
-    "The driver hasn't recorded every day in that span.",
-    code: "not_recorded",
-  )
-  span = log.changed_span(new.span, new.status)
-    else fail error.conflict("The log already shows that.", code: "no_change")
+  Draft { span, first_day, last_day, replaces } = Draft(days, new.span, new.status)
 
   proposals = access.proposals_for_staff(staff)
   pending = row.required(
@@ -149,13 +145,12 @@ fn propose(staff: Staff<Text>, edit tx: Tx, new: NewProposal) -> Created<Summary
     fail error.conflict("That driver has {max_pending} proposals to answer.", code: "too_many")
   }
 
-  replaced = Replaced { periods: log.within(span) }
-  touched = days.filter(each => each.span.overlaps(span))
+  replaced = Replaced { periods: replaces }
   id = row.required(tx.execute_one<Int>("""
     insert into {proposals}
       (driver_id, starts_at, ends_at, status, reason, first_day, last_day, replaces, author_id)
-    values ({new.driver_id}, {span.start}, {span.end}, {new.status}, {new.reason}, {touched[0].date},
-      {touched[touched.size - 1].date}, {json.AsText(replaced)}, {staff.id})
+    values ({new.driver_id}, {span.start}, {span.end}, {new.status}, {new.reason}, {first_day},
+      {last_day}, {json.AsText(replaced)}, {staff.id})
     returning id
     """))
   Created(find_summary(edit tx, proposals.read_only(), id))

@@ -1,4 +1,4 @@
-// Why comparing two lists of periods tells whether they show the same.
+// Lemmas about lists of periods.
 part of timeline
 
 // Whether each period is over before any later one begins, and those that meet differ in status.
@@ -46,4 +46,16 @@ pub proof fn Timeline.is_equal_if_it_shows_the_same(self, other: Timeline) {
   is_always_tidy(self)
   is_always_tidy(other)
   has_one_form(@periods, other.periods)
+}
+
+pub proof fn shows_either(a: [Period], b: [Period]) {
+  claim every moment: Moment, status: Status {
+    shows(a + b, moment, status) == (shows(a, moment, status) or shows(b, moment, status))
+  }
+}
+
+pub proof fn runs_on(a: [Period], b: [Period], start: Moment, end: Moment) {
+  require a.size > 0, b.size > 0
+  claim runs(a + b, start, end)
+    == (runs(a, start, a[a.size - 1].end) and runs(b, a[a.size - 1].end, end))
 }
