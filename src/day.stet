@@ -69,6 +69,10 @@ pub fn Day.certify(edit self, version: Int, now: Moment) {
 pub fn Day.relabel(edit self, span: Span, status: Status) {
   claim if (old @span).overlaps(span) { @state != :certified } else { self == old self }
   claim (@state == :uncertified) == (old @state == :uncertified)
+  claim if (old @span).overlaps(span) {
+    @is_edited_form_of(old self)
+      and @timeline.value == (old @timeline).value.relabeled(span, status)
+  }
 
   if @span.overlaps(span) { @replace(@timeline.value.relabeled(span, status)) }
 }

@@ -80,6 +80,7 @@ pub fn Excerpt.correct(edit self, date: Date, version: Int?, sent: Timeline, now
 }
 
 pub fn Excerpt.accept(edit self, id: Int, now: Moment) {
+  spec named = (old @proposals).find_where(each => each.id == id and each.is_pending())
   spec chosen = (old @proposals).first_where(each => each.id == id and each.is_pending())
   claim succeeds == (chosen is not none)
   claim @days.size == (old @days).size and @proposals.size == (old @proposals).size
@@ -88,7 +89,9 @@ pub fn Excerpt.accept(edit self, id: Int, now: Moment) {
   claim if chosen is some(accepted) {
     every at, was in old @days {
       if was.span.overlaps(accepted.span) {
-        @days[at].state == if was.state == :uncertified { :uncertified } else { :reopened }
+        @days[at].is_edited_form_of(was)
+          and @days[at].timeline.value
+            == was.timeline.value.relabeled(accepted.span, accepted.status)
       } else {
         @days[at] == was
       }
@@ -111,16 +114,16 @@ pub fn Excerpt.accept(edit self, id: Int, now: Moment) {
 
   // It's accepted, and exactly the pending proposals that overlap it go stale.
   claim if chosen is some(accepted) {
-    (any each in @proposals { each.id == id and each.state == :accepted })
-      and every at, was in old @proposals {
-        was.id == id
-          or @proposals[at].state
-            == if was.is_pending() and was.span.overlaps(accepted.span) {
-              :stale
-            } else {
-              was.state
-            }
-      }
+    every at, was in old @proposals {
+      @proposals[at]
+        == if named == at {
+          was.settled(:accepted, now)
+        } else if was.is_pending() and was.span.overlaps(accepted.span) {
+          was.settled(:stale, now)
+        } else {
+          was
+        }
+    }
   }
 
   at = @find_pending(id)

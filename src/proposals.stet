@@ -12,9 +12,9 @@ import server/row
 import server/row_ids
 import server/verbs { Verbs }
 import ./access { Driver, Proposals }
-import ./day { Day, DayState }
 import ./draft { Draft }
 import ./logbook
+import ./preview { Comparison }
 import ./proposal { Proposal, ProposalState }
 import ./timeline { Period, Span, Status }
 
@@ -84,8 +84,6 @@ data Detail is Json {
   days: List<Comparison>?,  // Only while it's pending.
 }
 
-data Comparison is Json { date: Date, state: DayState, before: List<Period>, after: List<Period> }
-
 fn show_proposal(user: MaybeStaff<Text>, edit tx: Tx, id: Int) -> Detail {
   proposals = access.visible_proposals(user)
   summary = find_summary(edit tx, proposals, id)
@@ -93,24 +91,13 @@ fn show_proposal(user: MaybeStaff<Text>, edit tx: Tx, id: Int) -> Detail {
     row.required(tx.one<json.AsText<Replaced>>("select replaces from {proposals} where id = {id}"))
   days = if summary.state == :pending {
     rows = access.visible_days(user).where("driver_id = {summary.driver_id}")
-    some(logbook.days_touching(edit tx, rows, summary.span).map(each => compare(each, summary)))
+    touched = logbook.days_touching(edit tx, rows, summary.span)
+    some(touched.map(day => preview.compare(day, summary.span, summary.status)))
   } else {
     none
   }
 
   Detail { summary: format.Flat(summary), replaces: replaces.value.periods, days }
-}
-
-// This makes the same call that accepting does.
-fn compare(before: Day, proposed: Summary) -> Comparison {
-  var after = copy before
-  after.relabel(proposed.span, proposed.status)
-  Comparison {
-    date: before.date,
-    state: before.state,
-    before: before.timeline.value.periods,
-    after: after.timeline.value.periods,
-  }
 }
 
 // These two limit how many rows one acceptance has to load.

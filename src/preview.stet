@@ -1,0 +1,36 @@
+// The before-and-after view of a proposal.
+import json { Json }
+import time { Date }
+import ./day { Day, DayState }
+import ./excerpt { Excerpt }
+import ./timeline { Period, Span, Status }
+
+pub data Comparison { date: Date, state: DayState, before: List<Period>, after: List<Period> }
+pub Comparison is Json
+
+pub fn compare(day: Day, span: Span, status: Status) -> Comparison {
+  claim (result.date, result.state) == (day.date, day.state)
+  claim result.before == day.timeline.value.periods
+
+  var after = copy day
+  after.relabel(span, status)
+  Comparison {
+    date: day.date,
+    state: day.state,
+    before: day.timeline.value.periods,
+    after: after.timeline.value.periods,
+  }
+}
+
+// Nothing calls this. It proves that accepting leaves each day with exactly the periods that the
+// view shows as `after`.
+pub fn accepting_gives_what_is_shown(edit log: Excerpt, id: Int, at: Size, now: Moment) -> Bool {
+  require at < log.days.size
+  claim succeeds and result
+
+  chosen =
+    copy log.proposals.first_where(each => each.id == id and each.is_pending()) else return true
+  shown = compare(log.days[at], chosen.span, chosen.status)
+  log.accept(id, now)
+  log.days[at].timeline.value.periods == shown.after
+}
