@@ -3,9 +3,10 @@ import error
 import time { Date }
 import ./day { Day }
 import ./proposal { Proposal }
-import ./timeline { Status, Timeline }
+import ./timeline { Span, Status, Timeline }
 
-pub data Excerpt { days: List<Day>, proposals: List<Proposal> }
+// It has the days and the pending proposals that overlap `span`.
+pub data Excerpt { span: Span, days: List<Day>, proposals: List<Proposal> }
 
 // `version` is the one that the driver was shown.
 pub fn Excerpt.certify(edit self, date: Date, version: Int, now: Moment) {
@@ -54,6 +55,14 @@ pub fn Excerpt.correct(edit self, date: Date, version: Int?, sent: Timeline, now
     }
   }
 
+  // No moment outside the excerpt's span changes.
+  claim if succeeds and named is some(at) { (old @span).contains((old @days)[at].span) }
+  claim every at, was in old @days {
+    every moment: Moment, status: Status {
+      (old @span).has(moment) or @days[at].shows(moment, status) == was.shows(moment, status)
+    }
+  }
+
   // A pending proposal goes stale exactly if some moment of its span has changed.
   claim if succeeds and named is some(day_at) {
     every at, was in old @proposals {
@@ -70,6 +79,8 @@ pub fn Excerpt.correct(edit self, date: Date, version: Int?, sent: Timeline, now
 
   at = @find_day(date)
   was = copy @days[at].timeline.value
+  proof was.stays_in_its_span()
+  proof sent.stays_in_its_span()
   if sent.span() != was.span() { panic("the periods were checked against this day's span") }
   @days[at].correct(version, sent)
   for edit waiting in @proposals {
@@ -83,6 +94,7 @@ pub fn Excerpt.accept(edit self, id: Int, now: Moment) {
   spec named = (old @proposals).find_where(each => each.id == id and each.is_pending())
   spec chosen = (old @proposals).first_where(each => each.id == id and each.is_pending())
   claim succeeds == (chosen is not none)
+  claim if chosen is some(accepted) { (old @span).contains(accepted.span) }
   claim @days.size == (old @days).size and @proposals.size == (old @proposals).size
 
   // It reopens exactly the days that it touches, and leaves the others as they were.
@@ -150,10 +162,19 @@ pub fn Excerpt.reject(edit self, id: Int, now: Moment) {
 }
 
 fn Excerpt.find_day(self, date: Date) -> Size {
-  @days.find_where(each => each.date == date) else fail error.not_found()
+  at = @days.find_where(each => each.date == date) else fail error.not_found()
+  @check_is_loaded(@days[at].span)
+  at
 }
 
 fn Excerpt.find_pending(self, id: Int) -> Size {
-  @proposals.find_where(each => each.id == id and each.is_pending())
+  at = @proposals.find_where(each => each.id == id and each.is_pending())
     else fail error.conflict("That proposal is no longer pending.", code: "not_pending")
+  @check_is_loaded(@proposals[at].span)
+  at
+}
+
+// A row that's only partly in the excerpt's span may overlap others that weren't loaded.
+fn Excerpt.check_is_loaded(self, needed: Span) {
+  if not @span.contains(needed) { panic("the change reaches outside the span that was loaded") }
 }

@@ -19,7 +19,7 @@ pub fn add_day(edit tx: Tx, driver: Driver, date: Date, timeline: Timeline) {
 }
 
 // Locks the driver's log, calls `change` on the days and the pending proposals that overlap `span`,
-// and saves the result. So the change mustn't reach outside `span`.
+// and saves the result. `keep_rules` proves that the change has no need of any other row.
 //
 // A log grows for years, so each row is a group of its own, and they all share the driver's lock.
 // The transaction is serializable, so it's run again if another one changes which rows those are.
@@ -31,6 +31,7 @@ pub fn update(
 ) {
   (days, proposals) = (access.own_days(driver), access.own_proposals(driver))
   found = Excerpt {
+    span,
     days: days_touching(edit tx, days.read_only(), span),
     proposals: tx.all<Proposal>("""
       select * from {proposals}
@@ -74,6 +75,8 @@ fn proposal_table(edit proposal: Proposal, edit tables: db_group.Tables) {
 
 // These are proved of every change that's passed to `update`, including any that's added later.
 fn keep_rules(edit excerpt: Excerpt, change: pure fn(edit Excerpt) fails error.Error) {
+  spec loaded = old excerpt.span
+
   // No day is added, dropped or moved.
   claim if succeeds {
     excerpt.days.size == (old excerpt.days).size and every at, was in old excerpt.days {
@@ -91,14 +94,42 @@ fn keep_rules(edit excerpt: Excerpt, change: pure fn(edit Excerpt) fails error.E
     }
   }
 
+  // A certified day stays as it is until an edit reopens it, and only such a day is called
+  // reopened.
+  claim if succeeds {
+    every at, was in old excerpt.days {
+      is_now = excerpt.days[at]
+      is_now == was
+        or is_now.is_edited_form_of(was)
+        or (was.state != :certified and is_now.state == :certified)
+    }
+  }
+
   // A proposal is never altered, and its outcome is final.
   claim if succeeds {
     excerpt.proposals.size == (old excerpt.proposals).size
       and every at, was in old excerpt.proposals {
         is_now = excerpt.proposals[at]
         is_now == was
-          or (was.is_pending() and is_now.span == was.span and is_now.status == was.status)
+          or (was.is_pending()
+            and not is_now.is_pending()
+            and (is_now.id, is_now.span, is_now.status) == (was.id, was.span, was.status))
       }
+  }
+
+  // A proposal is only accepted along with its edit, which leaves no day that it touches certified.
+  claim if succeeds {
+    every at, was in old excerpt.proposals {
+      every day in excerpt.days {
+        if was.is_pending()
+            and excerpt.proposals[at].state == :accepted
+            and day.span.overlaps(was.span) {
+          day.state != :certified and every moment: Moment {
+            if was.span.has(moment) and day.span.has(moment) { day.shows(moment, was.status) }
+          }
+        }
+      }
+    }
   }
 
   // Once a proposal is accepted, no other that overlaps it is, or still can be.
@@ -126,6 +157,28 @@ fn keep_rules(edit excerpt: Excerpt, change: pure fn(edit Excerpt) fails error.E
           }
         }
       }
+    }
+  }
+
+  // The change stays inside the span that was loaded. Even if it were given the driver's whole log,
+  // it would leave alone each row that `update` doesn't load.
+  claim if succeeds {
+    every at, was in old excerpt.days {
+      (was.span.overlaps(loaded) or excerpt.days[at] == was)
+        and every moment: Moment, status: Status {
+          loaded.has(moment) or excerpt.days[at].shows(moment, status) == was.shows(moment, status)
+        }
+    }
+  }
+
+  claim if succeeds {
+    every at, was in old excerpt.proposals {
+      excerpt.proposals[at] == was
+        or if excerpt.proposals[at].state == :stale {
+          was.span.overlaps(loaded)
+        } else {
+          loaded.contains(was.span)
+        }
     }
   }
 

@@ -24,6 +24,15 @@ pub fn Span.overlaps(self, other: Span) -> Bool {
   @start < other.end and other.start < @end
 }
 
+pub fn Span.contains(self, other: Span) -> Bool {
+  claim result == every moment: Moment {
+    if other.has(moment) { @has(moment) }
+  }
+
+  prove other.has(other.start) and other.has(other.end - 1us)
+  @start <= other.start and other.end <= @end
+}
+
 pub data Period { start: Moment, end: Moment, status: Status }
   where start < end, "must end after it starts"
 

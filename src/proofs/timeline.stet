@@ -48,6 +48,14 @@ pub proof fn Timeline.is_equal_if_it_shows_the_same(self, other: Timeline) {
   has_one_form(@periods, other.periods)
 }
 
+pub proof fn Timeline.stays_in_its_span(self) {
+  claim every moment: Moment, status: Status {
+    if @shows(moment, status) { @span().has(moment) }
+  }
+
+  is_always_tidy(self)
+}
+
 pub proof fn shows_either(a: [Period], b: [Period]) {
   claim every moment: Moment, status: Status {
     shows(a + b, moment, status) == (shows(a, moment, status) or shows(b, moment, status))
