@@ -136,6 +136,31 @@ pub spec fn covers(days: [Day], span: Span) -> Bool {
     and span.end <= days[days.size - 1].span.end
 }
 
+// Whether these days, which are in order, leave out no part of `span`. Unlike in `join`, they may
+// overlap, as they can once a zone's rules have changed.
+pub fn hold_all_of(days: [Day], span: Span) -> Bool {
+  claim if result {
+    every moment: Moment {
+      if span.has(moment) {
+        any day in days { day.span.has(moment) }
+      }
+    }
+  }
+
+  var reached = span.start
+  for day in days {
+    invariant every moment: Moment {
+      if span.start <= moment < reached {
+        any each in days { each.span.has(moment) }
+      }
+    }
+
+    if day.span.start <= reached { reached = max(reached, day.span.end) }
+  }
+
+  span.end <= reached
+}
+
 // Joins days that are in order into one timeline. Returns none if any part of `span` is missing.
 pub fn join(days: [Day], span: Span) -> Timeline? {
   claim (result is not none) == covers(days, span)

@@ -94,7 +94,16 @@ pub fn Excerpt.accept(edit self, id: Int, now: Moment) {
   spec named = (old @proposals).find_where(each => each.id == id and each.is_pending())
   spec chosen = (old @proposals).first_where(each => each.id == id and each.is_pending())
   claim succeeds == (chosen is not none)
-  claim if chosen is some(accepted) { (old @span).contains(accepted.span) }
+
+  // All of its span was loaded.
+  claim if chosen is some(accepted) {
+    (old @span).contains(accepted.span) and every moment: Moment {
+      if accepted.span.has(moment) {
+        any was in old @days { was.span.has(moment) }
+      }
+    }
+  }
+
   claim @days.size == (old @days).size and @proposals.size == (old @proposals).size
 
   // It reopens exactly the days that it touches, and leaves the others as they were.
@@ -174,7 +183,9 @@ fn Excerpt.find_pending(self, id: Int) -> Size {
   at
 }
 
-// A row that's only partly in the excerpt's span may overlap others that weren't loaded.
+// A row that's only partly in the excerpt's span may overlap others that weren't loaded. And a
+// proposal is only made over recorded days, so if one is missing, the query has lost it.
 fn Excerpt.check_is_loaded(self, needed: Span) {
   if not @span.contains(needed) { panic("the change reaches outside the span that was loaded") }
+  if not day.hold_all_of(@days, needed) { panic("a day that the change reaches wasn't loaded") }
 }

@@ -6,30 +6,39 @@ fn hours(start: Int, end: Int) -> Span {
   Span { start: Moment.epoch() + 1h * start, end: Moment.epoch() + 1h * end }
 }
 
-// The first day of 1970, and a proposal that runs on into the second.
-fn excerpt_of(span: Span) -> Excerpt {
-  Span { start, end } = hours(0, 24)
-  off_duty = Timeline.covering(hours(0, 24), [Period { start, end, status: :off_duty }])
-    else panic("this covers the day")
-  Excerpt {
-    span,
-    days: [Day(time.date(start), off_duty)],
-    proposals: [
-      Proposal { id: 1, span: hours(23, 25), status: :driving, state: :pending, settled_at: none },
-    ],
-  }
+// A day in UTC, counted from the start of 1970.
+fn day_off(number: Int) -> Day {
+  span = hours(24 * number, 24 * number + 24)
+  periods = [Period { start: span.start, end: span.end, status: :off_duty }]
+  Day(time.date(span.start), Timeline.covering(span, periods) else panic("this covers the day"))
 }
 
-fn accept_within(span: Span) {
+// Accepts a proposal that touches days 0, 1 and 2, in an excerpt that has this span and these days.
+fn accept_within(span: Span, days: [Int]) {
   tasks.isolated(() => {
-    var excerpt = excerpt_of(span)
+    proposal = Proposal {
+      id: 1,
+      span: hours(23, 49),
+      status: :driving,
+      state: :pending,
+      settled_at: none,
+    }
+
+    var excerpt = Excerpt { span, days: days.map(number => day_off(number)), proposals: [proposal] }
     excerpt.accept(1, span.end)
   })
 }
 
 test "a change is stopped if it would reach outside the span that was loaded" {
   sim.allow_panics(2)
-  expect accept_within(hours(23, 25)) succeeds
-  expect accept_within(hours(0, 24)) fails tasks.StopReport { .. }
-  expect accept_within(hours(24, 48)) fails tasks.StopReport { .. }
+  expect accept_within(hours(23, 49), [0, 1, 2]) succeeds
+  expect accept_within(hours(0, 48), [0, 1, 2]) fails tasks.StopReport { .. }
+  expect accept_within(hours(24, 72), [0, 1, 2]) fails tasks.StopReport { .. }
+}
+
+test "an acceptance is stopped if one of its days wasn't loaded" {
+  sim.allow_panics(3)
+  expect accept_within(hours(23, 49), [1, 2]) fails tasks.StopReport { .. }
+  expect accept_within(hours(23, 49), [0, 2]) fails tasks.StopReport { .. }
+  expect accept_within(hours(23, 49), [0, 1]) fails tasks.StopReport { .. }
 }

@@ -132,6 +132,17 @@ fn keep_rules(edit excerpt: Excerpt, change: pure fn(edit Excerpt) fails error.E
     }
   }
 
+  // No part of an accepted edit is lost for want of a day to put it in.
+  claim if succeeds {
+    every at, was in old excerpt.proposals {
+      every moment: Moment {
+        if was.is_pending() and excerpt.proposals[at].state == :accepted and was.span.has(moment) {
+          any day in old excerpt.days { day.span.has(moment) }
+        }
+      }
+    }
+  }
+
   // Once a proposal is accepted, no other that overlaps it is, or still can be.
   claim if succeeds {
     every at, one in old excerpt.proposals {
