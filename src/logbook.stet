@@ -29,6 +29,9 @@ pub fn update(
   span: Span,
   change: pure fn(edit Excerpt) fails error.Error,
 ) {
+  claim never uses db.Db.write except [db_group.update_several]
+  claim if succeeds { keep_rules returned _ }
+
   (days, proposals) = (access.own_days(driver), access.own_proposals(driver))
   found = Excerpt {
     span,

@@ -13,9 +13,24 @@ import server/session_sql
 import ./access { Role }
 import ./accounts
 import ./database
+import ./day
 import ./days
+import ./excerpt
+import ./logbook
 import ./people
 import ./proposals
+
+// Only these write to the database, so a new route can't get around the rules in src/logbook.stet.
+claim never uses Db.write except [
+  logbook.update,
+  logbook.add_day,
+  proposals.propose,
+  people.invite_driver,
+]
+
+// A day is certified, or an edit accepted, only by the route where its driver asks for that.
+claim never uses day.Day.certify except [days.certify_day]
+claim never uses excerpt.Excerpt.accept except [proposals.accept]
 
 fn add_routes(edit router: http.Router<Text>) {
   accounts.add_routes(edit router)
