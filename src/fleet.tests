@@ -68,17 +68,16 @@ pub fn recording(entries: [(Text, Text)], end: Str) -> Text {
 }
 
 // Off duty until 08:00, on duty until 09:00, driving until 17:00, and then off duty again.
-pub fn usual_day(day: Int) -> Text {
-  recording(
-    [
-      (feb("{day}T00:00"), "off_duty"),
-      (feb("{day}T08:00"), "on_duty"),
-      (feb("{day}T09:00"), "driving"),
-      (feb("{day}T17:00"), "off_duty"),
-    ],
-    feb("{day + 1}T00:00"),
-  )
+pub fn usual_entries(day: Int) -> List<(Text, Text)> {
+  [
+    (feb("{day}T00:00"), "off_duty"),
+    (feb("{day}T08:00"), "on_duty"),
+    (feb("{day}T09:00"), "driving"),
+    (feb("{day}T17:00"), "off_duty"),
+  ]
 }
+
+pub fn usual_day(day: Int) -> Text { recording(usual_entries(day), feb("{day + 1}T00:00")) }
 
 pub fn Person.record(self, day: Int) {
   expect @client.put("/days/2027-02-{day}", usual_day(day)).status() == 200
@@ -113,9 +112,20 @@ pub fn Person.listed(self, path: Str, field: Str) -> List<Text> {
 }
 
 pub fn Person.try_propose(self, driver: Person, start: Str, end: Str, status: Str) -> Reply {
+  @try_propose_between(driver, feb(start), feb(end), status)
+}
+
+// Like `try_propose`, for any times in RFC 3339.
+pub fn Person.try_propose_between(
+  self,
+  driver: Person,
+  start: Str,
+  end: Str,
+  status: Str,
+) -> Reply {
   body = json.object()
     .put("driver_id", driver.id)
-    .object("span", json.object().put("start", feb(start)).put("end", feb(end)))
+    .object("span", json.object().put("start", start).put("end", end))
     .put("status", status)
     .put("reason", "the gate log for {driver.client.name}")
   @client.post("/proposals", body.finish())

@@ -1,8 +1,12 @@
-// Calls that race, and calls that meet faults.
+// Which rows a change loads, calls that race, and calls that meet faults.
 import tasks
+import time
 import server/scenarios
 import server/test_db
-import ./fleet { Person, add_driver, add_staff, periods_at, replacing, usual_day, with_server }
+import ./fleet {
+  Person, add_driver, add_staff, feb, periods_at, recording, replacing, usual_day, usual_entries,
+  with_server,
+}
 
 with scenarios
 
@@ -14,6 +18,84 @@ fn set_up() -> (Person, Person) {
   }
 
   (ann, add_staff("sam"))
+}
+
+// Times around the midnight between February 21 and 22, which is at position 3.
+fn tick(at: Int) -> Text {
+  midnight = time.parse(feb("22T00:00")) else panic("that's a time")
+  time.format(midnight + [-24h, -1h, -1us, 0s, 1us, 1h, 24h][at])
+}
+
+// Every span between two of those.
+fn all_spans() -> List<(Int, Int)> {
+  var spans = List<(Int, Int)>()
+  for end in 0..7 {
+    for start in 0..end { spans.push((start, end)) }
+  }
+
+  spans
+}
+
+// A driver who has certified February 20 to 23, and has a proposal pending for each of the spans.
+fn set_up_every_span() -> (Person, List<Int>) {
+  (ann, sam) = set_up()
+  for day in [20, 23] {
+    ann.record(day)
+    ann.certify(day)
+  }
+
+  ids = all_spans().map(((start, end)) => {
+    sam.try_propose_between(ann, tick(start), tick(end), "yard_move").int_at("id")
+  })
+
+  (ann, ids)
+}
+
+fn expected_day_states(start: Int, end: Int) -> List<Text> {
+  [false, start < 3, end > 3, false].map(is_touched => if is_touched {
+    "reopened"
+  } else {
+    "certified"
+  })
+}
+
+// No proof can see what the queries in `update` return, so these try each way that spans can lie.
+test "an acceptance reaches each day and proposal that it overlaps, even by a microsecond" {
+  chosen = each(0..21)
+  with_server(() => {
+    (ann, ids) = set_up_every_span()
+    ann.accept(ids[chosen])
+
+    (start, end) = all_spans()[chosen]
+    expect ann.listed("/days", "state") == expected_day_states(start, end)
+    expect ann.listed("/proposals?limit=100", "state").map(state => state[..])
+      == all_spans().map(((from, to)) => {
+        if (from, to) == (start, end) { return "accepted" }
+        if from < end and start < to { "stale" } else { "pending" }
+      })
+  })
+}
+
+test "a correction reaches each proposal that it overlaps, even by a microsecond" {
+  start = each(2, 3)
+  with_server(() => {
+    (ann, _) = set_up_every_span()
+
+    // Only the last microsecond of the 21st changes, or the first of the 22nd.
+    (day, body) = if start == 2 {
+      (21, recording(usual_entries(21) + [(tick(2), "driving")], tick(3)))
+    } else {
+      (
+        22,
+        recording([(tick(3), "driving"), (tick(4), "off_duty")] + usual_entries(22)[1..], tick(6)),
+      )
+    }
+
+    expect ann.client.put("/days/2027-02-{day}", replacing(1, body)).status() == 200
+    expect ann.listed("/days", "state") == expected_day_states(start, start + 1)
+    expect ann.listed("/proposals?limit=100", "state").map(state => state[..])
+      == all_spans().map(((from, to)) => if from <= start < to { "stale" } else { "pending" })
+  })
 }
 
 test "of overlapping proposals that are accepted at once, exactly one applies" {
