@@ -1,150 +1,278 @@
-// Compares the whole server with a plain model, which keeps one status for each hour. The model is
-// written from SPEC.md and NOTES.md, and calls nothing of the server's.
+// Compares the whole server with a plain model, which cuts a driver's log into slots and keeps one
+// status for each. The model is written from SPEC.md and NOTES.md, and calls nothing of the
+// server's.
 import json
 import random
 import time
-import server/scenarios { Reply }
+import server/scenarios
 import ./fleet { Person, add_driver, add_staff, recording, replacing, with_server }
 
 with scenarios
 
-// Hours are counted from the start of the first day in Chicago. The clocks go back on the second.
-const dates: [Str; 3] = ["2025-11-01", "2025-11-02", "2025-11-03"]
-const midnights: [Int; 4] = [0, 24, 49, 73]
+// `starts` has when each of three days begins there, and then when the next one does. They're
+// written out, and not taken from the server's time zone data.
+data Terminal { zone: Str, starts: Str }
+
+// Each pair of these has days that overlap in time.
+const terminals: [Terminal; 8] = [
+  // The clocks go back, and in Havana that makes two midnights.
+  Terminal {
+    zone: "America/Chicago",
+    starts: "2025-11-01T00-05:00 2025-11-02T00-05:00 2025-11-03T00-06:00 2025-11-04T00-06:00",
+  },
+  Terminal {
+    zone: "America/Havana",
+    starts: "2025-11-01T00-04:00 2025-11-02T00-04:00 2025-11-03T00-05:00 2025-11-04T00-05:00",
+  },
+
+  // They go forward, and in Havana that skips midnight.
+  Terminal {
+    zone: "America/Chicago",
+    starts: "2026-03-07T00-06:00 2026-03-08T00-06:00 2026-03-09T00-05:00 2026-03-10T00-05:00",
+  },
+  Terminal {
+    zone: "America/Havana",
+    starts: "2026-03-07T00-05:00 2026-03-08T01-04:00 2026-03-09T00-04:00 2026-03-10T00-04:00",
+  },
+
+  // East of Greenwich, one moves by half an hour, and the other stays at an odd offset.
+  Terminal {
+    zone: "Australia/Lord_Howe",
+    starts: "2025-10-04T00+10:30 2025-10-05T00+10:30 2025-10-06T00+11:00 2025-10-07T00+11:00",
+  },
+  Terminal {
+    zone: "Asia/Kathmandu",
+    starts: "2025-10-04T00+05:45 2025-10-05T00+05:45 2025-10-06T00+05:45 2025-10-07T00+05:45",
+  },
+
+  // Samoa skips December 30, so these have the same midnights and different dates.
+  Terminal {
+    zone: "Pacific/Apia",
+    starts: "2011-12-29T00-10:00 2011-12-31T00+14:00 2012-01-01T00+14:00 2012-01-02T00+14:00",
+  },
+  Terminal {
+    zone: "Pacific/Honolulu",
+    starts: "2011-12-29T00-10:00 2011-12-30T00-10:00 2011-12-31T00-10:00 2012-01-01T00-10:00",
+  },
+]
+
 const statuses: [Str; 3] = ["off_duty", "driving", "yard_move"]
 
-fn time_of(hour: Int) -> Text {
-  time.format((time.parse("2025-11-01T05:00:00Z") else panic("that's a time")) + 1h * hour)
+data Edit {
+  id: Int,
+  start: Int,
+  end: Int,
+  status: Text,
+  replaces: List<Text>,
+  state: Text = "pending",
 }
 
-data Edit { id: Int, start: Int, end: Int, status: Text, state: Text = "pending" }
-
+// One driver's log. Slot i runs from `ticks[i]` to `ticks[i + 1]`, and `midnights` are positions
+// in `ticks`.
 data Model {
-  hours: List<Text> = List.filled(73, "off_duty"),
+  driver: Person,
+  dates: List<Text>,
+  ticks: List<Moment>,
+  midnights: List<Int>,
+  slots: List<Text>,
   states: List<Text> = List.filled(3, "uncertified"),
+  versions: List<Int> = List.filled(3, 1),
   edits: List<Edit> = [],
 }
 
-fn Model.uncertify(edit self, hour: Int) {
+fn moment(text: Str) -> Moment { time.parse(text) else panic("not a time") }
+
+// A day is cut at each hour, and more finely at both of its ends.
+fn Model.new(name: Str, home: Terminal) -> Model {
+  written = home.starts.words().list()
+  starts = written.map(start => moment("{start[..13]}:00:00{start[13..]}"))
+  var ticks = List<Moment>(), midnights = List<Int>()
   for day in 0..3 {
-    if midnights[day] <= hour < midnights[day + 1] and @states[day] == "certified" {
-      @states[day] = "reopened"
+    (start, end) = (starts[day], starts[day + 1])
+    midnights.push(ticks.size)
+    ticks.extend([start, start + 1us, start + 433s])
+    for hour in 1..=24 {
+      if start + 1h * hour < end { ticks.push(start + 1h * hour) }
+    }
+
+    ticks.extend([end - 433s, end - 1us])
+  }
+
+  midnights.push(ticks.size)
+  ticks.push(starts[3])
+  Model {
+    driver: add_driver(name, home.zone),
+    dates: List.filled_by(3, day => copy written[day][..10]),
+    slots: List.filled(ticks.size - 1, "off_duty"),
+    ticks,
+    midnights,
+  }
+}
+
+fn Model.time_of(self, tick: Int) -> Text { time.format(@ticks[tick]) }
+
+fn Model.slots_of(self, day: Int) -> List<Text> {
+  copy @slots[@midnights[day]..@midnights[day + 1]]
+}
+
+fn Model.days_of(self, start: Int, end: Int) -> List<Int> {
+  [0, 1, 2].filter(day => @midnights[day] < end and start < @midnights[day + 1])
+}
+
+fn Model.relabel(edit self, start: Int, end: Int, status: Str) {
+  for slot in start..end {
+    @slots[slot] = status
+    for edit other in @edits {
+      if other.state == "pending" and other.start <= slot < other.end { other.state = "stale" }
     }
   }
-}
 
-fn Model.mark_stale(edit self, hour: Int) {
-  for edit other in @edits {
-    if other.state == "pending" and other.start <= hour < other.end { other.state = "stale" }
+  for day in @days_of(start, end) {
+    @versions[day] += 1
+    if @states[day] == "certified" { @states[day] = "reopened" }
   }
 }
 
-fn Model.set_hour(edit self, hour: Int, status: Str) {
-  @hours[hour] = status
-  @uncertify(hour)
-  @mark_stale(hour)
+// ## Steps
+
+fn Model.send_day(self, day: Int, version: Int) -> Int {
+  (start, end) = (@midnights[day], @midnights[day + 1])
+  entries = List.filled_by(end - start, i => (@time_of(start + i), copy @slots[start + i]))
+  body = replacing(version, recording(entries, @time_of(end)))
+  @driver.client.put("/days/{@dates[day]}", body).status()
 }
 
-fn Model.body_of(self, day: Int) -> Text {
-  (start, end) = (midnights[day], midnights[day + 1])
-  recording(
-    List.filled_by(end - start, i => (time_of(start + i), copy @hours[start + i])),
-    time_of(end),
-  )
-}
-
-fn version_of(driver: Person, day: Int) -> Int {
-  driver.client.get("/days/{dates[day]}").int_at("version")
-}
-
-fn Model.propose(edit self, staff: Person, driver: Person, start: Int, end: Int, status: Str) {
-  body = json.object()
-    .put("driver_id", driver.id)
-    .object("span", json.object().put("start", time_of(start)).put("end", time_of(end)))
-    .put("status", status)
-    .put("reason", "a fuel receipt")
-  reply = staff.client.post("/proposals", body.finish())
-  changed = List.filled_by(end - start, i => start + i).filter(hour => @hours[hour] != status)
+fn Model.propose(edit self, staff: Person, start: Int, end: Int, status: Str) {
+  reply = staff.try_propose_between(@driver, @time_of(start), @time_of(end), status)
+  changed = List.filled_by(end - start, i => start + i).filter(slot => @slots[slot] != status)
   expect reply.status() == if changed.is_empty() { 409 } else { 201 }
   if changed.last() is some(last) {
-    @edits.push(Edit { id: reply.int_at("id"), start: changed[0], end: last + 1, status })
+    replaces = copy @slots[changed[0]..last + 1]
+    @edits.push(Edit { id: reply.int_at("id"), start: changed[0], end: last + 1, status, replaces })
   }
 }
 
-fn Model.answer(edit self, driver: Person, at: Int, accepts: Bool) {
+fn Model.answer(edit self, at: Int, accepts: Bool) {
   chosen = copy @edits[at]
-  reply = driver.answer(chosen.id, if accepts { "accept" } else { "reject" })
+  @check_view(chosen)
+  reply = @driver.answer(chosen.id, if accepts { "accept" } else { "reject" })
   expect reply.status() == if chosen.state == "pending" { 200 } else { 409 }
   if chosen.state != "pending" { return }
 
   @edits[at].state = if accepts { "accepted" } else { "rejected" }
-  if accepts {
-    for hour in chosen.start..chosen.end { @set_hour(hour, chosen.status) }
+  if accepts { @relabel(chosen.start, chosen.end, chosen.status) }
+}
+
+fn Model.correct(edit self, day: Int, slot: Int, status: Str) {
+  seen = @versions[day]
+  if @slots[slot] != status {
+    @relabel(slot, slot + 1, status)
+    expect @send_day(day, seen - 1) == 409
   }
+
+  expect @send_day(day, seen) == 200
 }
 
-fn Model.correct(edit self, driver: Person, day: Int, hour: Int, status: Str) {
-  if @hours[hour] != status { @set_hour(hour, status) }
-  body = replacing(version_of(driver, day), @body_of(day))
-  expect driver.client.put("/days/{dates[day]}", body).status() == 200
-}
+fn Model.certify(edit self, day: Int) {
+  for (version, status) in [(@versions[day] - 1, 409), (@versions[day], 200)] {
+    body = json.object().put("version", version).finish()
+    expect @driver.client.post("/days/{@dates[day]}/certify", body).status() == status
+  }
 
-fn Model.certify(edit self, driver: Person, day: Int) {
-  body = json.object().put("version", version_of(driver, day)).finish()
-  expect driver.client.post("/days/{dates[day]}/certify", body).status() == 200
   @states[day] = "certified"
 }
 
-// Reads a list of days back into hours, and fails at a gap or an overlap.
-fn hours_in(days: Reply) -> List<Text> {
-  var hours = List<Text>()
-  for day in json.parse(days.body).at("items").items() {
-    for period in day.at("periods").items() {
-      expect period.at("start").text() == time_of(hours.size)
-      while time_of(hours.size) < period.at("end").text() { hours.push(period.at("status").text()) }
-      expect period.at("end").text() == time_of(hours.size)
-    }
+fn Model.take_step(edit self, staff: Person, edit rng: random.Rng) {
+  (day, status, size) = (rng.below(3), statuses[rng.below(3)], @slots.size)
+
+  // This is near a midnight, where most mistakes would be.
+  slot = if rng.below(2) == 0 {
+    @midnights[day] + rng.below(5)
+  } else {
+    @midnights[day + 1] - 1 - rng.below(5)
   }
 
-  hours
+  match rng.below(10) {
+    0..=2 => @propose(staff, slot, min(slot + 1 + rng.below(8), size), status)
+    3 => @propose(staff, slot, slot + 1 + rng.below(size - slot), status)
+    4..=6 => if not @edits.is_empty() {
+      recent = @edits.size - 1 - rng.below(min(@edits.size, 4))
+      @answer(recent, rng.below(4) > 0)
+    }
+    7 => @correct(day, slot, status)
+    else => @certify(day)
+  }
+}
+
+// ## Checks
+
+// Reads periods that begin at tick `first` back into slots. It fails at a gap or an overlap, and at
+// neighbors that should have been joined.
+fn Model.slots_in(self, periods: json.Node, first: Int) -> List<Text> {
+  var slots = List<Text>()
+  for period in periods.items() {
+    (status, end) = (period.at("status").text(), moment(period.at("end").text()))
+    expect period.at("start").text() == @time_of(first + slots.size)
+    expect slots.last() != status
+    while @ticks[first + slots.size] < end { slots.push(status) }
+    expect end == @ticks[first + slots.size]
+  }
+
+  slots
+}
+
+fn Model.check_lists(self, staff: Person) {
+  listed = json.parse(staff.client.get("/days?driver_id={@driver.id}").body)
+  expect listed.at("items").items().count() == 3
+  for day in 0..3 {
+    shown = listed.at("items").item(day)
+    expect (shown.at("date").text(), shown.at("state").text(), shown.at("version").int())
+      == (@dates[day], @states[day], @versions[day])
+    expect @slots_in(shown.at("periods"), @midnights[day]) == @slots_of(day)
+  }
+
+  expect @driver.listed("/proposals?limit=100", "state") == @edits.map(each => copy each.state)
+}
+
+fn Model.check_view(self, proposed: Edit) {
+  Edit { id, start, end, .. } = proposed
+  (shown, touched) = (json.parse(@driver.client.get("/proposals/{id}").body), @days_of(start, end))
+  expect shown.at("span").at("start").text() == @time_of(start)
+  expect shown.at("span").at("end").text() == @time_of(end)
+  expect shown.at("first_day").text() == @dates[touched[0]]
+  expect shown.at("last_day").text() == @dates[touched[touched.size - 1]]
+  expect @slots_in(shown.at("replaces"), start) == proposed.replaces
+  if proposed.state != "pending" { return }
+
+  var after = copy self
+  after.relabel(start, end, proposed.status)
+  expect shown.at("days").items().count() == touched.size
+  for at, day in touched {
+    compared = shown.at("days").item(at)
+    expect (compared.at("date").text(), compared.at("state").text()) == (@dates[day], @states[day])
+    expect @slots_in(compared.at("before"), @midnights[day]) == @slots_of(day)
+    expect @slots_in(compared.at("after"), @midnights[day]) == after.slots_of(day)
+  }
 }
 
 test "the server agrees with the model" {
   set_time_limit(5m)
-  var rng = random.new(each(1, 2, 3, 4))
+  (pair, seed) = (each(0..4), each(0..2))
+  var rng = random.new(2 * pair + seed)
   with_server(() => {
-    (ann, sam) = (add_driver("ann"), add_staff("sam"))
-    var model = Model {}
-    for day in 0..3 {
-      expect ann.client.put("/days/{dates[day]}", model.body_of(day)).status() == 200
+    sam = add_staff("sam")
+    var models = [Model("ann", terminals[2 * pair]), Model("bo", terminals[2 * pair + 1])]
+    for model in models {
+      for day in 0..3 { expect model.send_day(day, 0) == 200 }
     }
 
-    for _ in 0..90 {
-      (day, status) = (rng.below(3), statuses[rng.below(3)])
-
-      // This is near a midnight, where most mistakes would be.
-      hour = if rng.below(2) == 0 {
-        midnights[day] + rng.below(3)
-      } else {
-        midnights[day + 1] - 1 - rng.below(3)
-      }
-
-      match rng.below(10) {
-        0..=2 => model.propose(sam, ann, hour, min(hour + 1 + rng.below(4), 73), status)
-        3 => model.propose(sam, ann, hour, hour + 1 + rng.below(73 - hour), status)
-        4..=6 => if not model.edits.is_empty() {
-          recent = model.edits.size - 1 - rng.below(min(model.edits.size, 4))
-          model.answer(ann, recent, rng.below(4) > 0)
-        }
-        7 => model.correct(ann, day, hour, status)
-        else => model.certify(ann, day)
-      }
-
-      expect hours_in(sam.client.get("/days")) == model.hours
-      expect sam.listed("/days", "state") == model.states
-      expect sam.listed("/proposals?limit=100", "state") == model.edits.map(each => copy each.state)
+    for step in 0..180 {
+      models[step % 2].take_step(sam, edit rng)
+      for model in models { model.check_lists(sam) }
     }
 
-    for state in ["accepted", "stale"] { expect model.edits.any(each => each.state == state) }
+    for model in models {
+      for state in ["accepted", "stale"] { expect model.edits.any(each => each.state == state) }
+    }
   })
 }
