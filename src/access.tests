@@ -1,7 +1,8 @@
 import server/access_test { Customer }
 import server/scenarios
 import server/test_db
-import ./fleet { add_driver, add_staff, feb, recording, replacing, with_server }
+import server/two_worlds
+import ./fleet { add_driver, add_staff, feb, recording, replacing, usual_day, with_server }
 
 with scenarios
 
@@ -47,4 +48,39 @@ test "no route lets a driver reach another's log, or staff change one" {
     [:shared_input("POST /join", "code")],
     read_rows: test_db.rows,
   )
+}
+
+// The access test looks for Ann's data in Bo's replies. This also finds a count, a version or a
+// refusal that depends on it. Proposals are numbered across the fleet, so Bo's are made first.
+test "nothing that a driver is sent depends on another's log" {
+  set_time_limit(5m)
+  two_worlds.run(with_server, worlds => {
+    (ann, bo, sam) = (add_driver("ann"), add_driver("bo"), add_staff("sam"))
+    for day in [20, 21] { bo.record(day) }
+    _ = sam.propose(bo, "21T07:00", "21T08:00", "on_duty")
+    own = sam.propose(bo, "20T07:00", "20T08:00", "on_duty")
+
+    hidden = worlds.secretly(owner: ann.client, outsiders: [bo.client], () => {
+      for day in 20..=22 {
+        ann.record(day)
+        ann.certify(day)
+      }
+
+      ann.accept(sam.propose(ann, "20T07:00", "21T08:00", "sleeper_berth"))
+      sam.try_propose(ann, "21T07:00", "22T08:00", "yard_move")
+    })
+
+    for answer in ["accept", "reject"] { _ = bo.answer(hidden.int_at("id"), answer) }
+    _ = bo.client.get("/proposals/{hidden.int_at("id")}")
+    _ = bo.try_certify(22, 1)
+    _ = bo.day(22)
+    _ = bo.client.put("/days/2027-02-22", usual_day(22))
+    _ = bo.answer(own, "accept")
+    worlds.also_get([
+      "/days?driver_id={ann.id}",
+      "/proposals?driver_id={ann.id}",
+      "/days?limit=3",
+      "/proposals?limit=2",
+    ])
+  })
 }
