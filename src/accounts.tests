@@ -1,4 +1,4 @@
-import server/scenarios { kill, start }
+import server/scenarios { kill, move_clock, start }
 import ./fleet { add_staff, password_of, try_login, with_server }
 
 with scenarios
@@ -17,6 +17,16 @@ test "each device has its own session, which outlasts a restart" {
     start([])
     expect phone.post("/logout", "").status() == 204
     expect phone.get("/drivers").status() == 401 and desk.get("/drivers").status() == 200
+  })
+}
+
+test "a session lasts 30 days, even if it's in use" {
+  with_server(() => {
+    desk = add_staff("sam").client
+    move_clock(24h * 30 - 1m)
+    expect desk.get("/drivers").status() == 200
+    move_clock(2m)
+    expect desk.get("/drivers").status() == 401
   })
 }
 

@@ -1,6 +1,7 @@
 import server/scenarios { move_clock, wait }
+import server/test_db
 import ./fleet {
-  add_driver, add_staff, periods_at, recording, usual_day, usual_periods, with_server,
+  add_driver, add_staff, feb, periods_at, recording, usual_day, usual_periods, with_server,
 }
 
 with scenarios
@@ -123,5 +124,40 @@ test "a driver's own correction reopens the day, unless it changes nothing" {
     corrected = ann.client.put("/days/2027-02-20", fleet.replacing(1, later))
     expect corrected.text_at("state") == "reopened" and corrected.int_at("version") == 2
     expect periods_at(corrected, "periods") == usual_periods.replace("17:00", "18:00")
+  })
+}
+
+// Moving the driver to Denver, which no route can do, stands in for a change in their zone's rules.
+test "a recorded day keeps its start and end when its zone's rules change" {
+  with_server(() => {
+    (ann, sam) = (add_driver("ann"), add_staff("sam"))
+    ann.record(20)
+    with db.Pool = db.new_pool(), db.Db = test_db.of_scene() {
+      expect db.execute("update driver set time_zone = 'America/Denver'") == 1
+    }
+
+    // The 21st now begins an hour after the 20th ends, and the 19th ends an hour after it begins.
+    for day in [19, 21] {
+      body = usual_day(day).replace("-06:00", "-07:00")
+      expect ann.client.put("/days/2027-02-{day}", body).status() == 200
+      ann.certify(day)
+    }
+
+    all_driving = recording([(feb("20T00:00"), "driving")], feb("21T00:00"))
+    expect ann.client.put("/days/2027-02-20", fleet.replacing(1, all_driving)).status() == 200
+    ann.certify(20)
+    expect sam.try_propose(ann, "19T23:00", "20T02:00", "on_duty").text_at("code") == "not_recorded"
+    expect sam.try_propose(ann, "20T23:00", "21T02:00", "on_duty").text_at("code") == "not_recorded"
+
+    ann.accept(sam.propose(ann, "20T01:00", "21T00:00", "on_duty"))
+    expect sam.listed("/days", "state") == ["certified", "reopened", "certified"]
+  })
+}
+
+test "a request's body can have 64 KiB" {
+  with_server(() => {
+    ann = add_driver("ann")
+    expect ann.client.put("/days/2027-02-20", usual_day(20).pad_end(65_537)).status() == 413
+    expect ann.client.put("/days/2027-02-20", usual_day(20).pad_end(65_536)).status() == 200
   })
 }

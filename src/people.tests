@@ -1,4 +1,4 @@
-import server/scenarios
+import server/scenarios { move_clock }
 import ./fleet {
   add_driver, add_staff, driver_invitation, staff_invitation, log_in, try_join, try_login,
   with_server,
@@ -31,6 +31,16 @@ test "a code works once, and the office can't take over an account by inviting i
   })
 }
 
+test "a code lasts a week" {
+  with_server(() => {
+    (early, late) = (driver_invitation("ann"), driver_invitation("bo"))
+    move_clock(24h * 7 - 1m)
+    expect try_join(early.text_at("code"), "what ann chose").status() == 204
+    move_clock(2m)
+    expect try_join(late.text_at("code"), "what bo chose").status() == 403
+  })
+}
+
 test "inviting someone again replaces their code and time zone, but not their role" {
   with_server(() => {
     (first, second) = (driver_invitation("ann"), driver_invitation("ann", "America/Denver"))
@@ -58,6 +68,22 @@ test "a disabled account is shut out until an admin enables it" {
 
     expect admin.post("/accounts/{sam.id}/enable", "").status() == 204
     expect log_in("sam").get("/drivers").status() == 200
+  })
+}
+
+test "a disabled driver's log stays, and so do a disabled person's proposals" {
+  with_server(() => {
+    (ann, sam, admin) = (add_driver("ann"), add_staff("sam"), log_in("admin"))
+    ann.record(20)
+    id = sam.propose(ann, "20T07:00", "20T08:00", "on_duty")
+    paths = ["/days", "/proposals", "/proposals/{id}"]
+    before = paths.map(path => admin.get(path).body)
+    for person in [ann, sam] {
+      expect admin.post("/accounts/{person.id}/disable", "").status() == 204
+    }
+
+    expect ann.answer(id, "accept").status() == 401
+    expect paths.map(path => admin.get(path).body) == before
   })
 }
 

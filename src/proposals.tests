@@ -1,5 +1,5 @@
 import server/scenarios
-import ./fleet { Person, add_driver, add_staff, periods_at, usual_periods, with_server }
+import ./fleet { Person, add_driver, add_staff, feb, periods_at, usual_periods, with_server }
 
 with scenarios
 
@@ -62,6 +62,27 @@ test "a proposal has to change days that are recorded" {
     expect sam.try_propose(ann, "21T10:00", "21T10:00", "on_duty").status() == 400
     expect sam.try_propose(ann, "21T11:00", "21T10:00", "on_duty").status() == 400
     expect sam.try_propose(sam, "21T10:00", "21T11:00", "on_duty").status() == 404
+  })
+}
+
+test "a reason has 1 to 500 characters" {
+  with_server(() => {
+    (ann, sam) = set_up()
+    cases: [(Text, Int)] = [
+      ("", 400),
+      ("  ", 400),
+      ("é".repeat(501), 400),
+      ("é".repeat(500), 201),
+      ("x", 201),
+    ]
+    for (reason, status) in cases {
+      body = json.object()
+        .put("driver_id", ann.id)
+        .object("span", json.object().put("start", feb("21T07:00")).put("end", feb("21T08:00")))
+        .put("status", "on_duty")
+        .put("reason", reason)
+      expect sam.client.post("/proposals", body.finish()).status() == status
+    }
   })
 }
 
