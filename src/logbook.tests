@@ -157,6 +157,45 @@ test "a proposal that's made while another is accepted is stale, or is against t
   })
 }
 
+fn Person.correct_to_sleeper(self) -> Int {
+  body = replacing(1, usual_day(21).replace("driving", "sleeper_berth"))
+  @client.put("/days/2027-02-21", body).status()
+}
+
+test "a proposal that's made during a correction is stale, or is against the corrected log" {
+  set_time_limit(5m)
+  with_server(() => {
+    (ann, sam) = set_up()
+    (id, corrected) = simulate(only: [], () => {
+      tasks.all(
+        () => sam.propose(ann, "21T09:00", "21T10:00", "on_duty"),
+        () => ann.correct_to_sleeper(),
+      )
+    })
+
+    expect corrected == 200
+    shown = sam.client.get("/proposals/{id}")
+    outcome = "{shown.text_at("state")} over {shown.text_at("replaces.0.status")}"
+    expect outcome is "stale over driving" | "pending over sleeper_berth"
+  })
+}
+
+test "of an acceptance and a correction under it that are sent at once, exactly one applies" {
+  set_time_limit(5m)
+  with_server(() => {
+    (ann, sam) = set_up()
+    id = sam.propose(ann, "21T09:00", "21T17:00", "yard_move")
+    (accepted, corrected) = simulate(only: [], () => {
+      tasks.all(() => ann.answer(id, "accept").status(), () => ann.correct_to_sleeper())
+    })
+
+    (state, status) =
+      (sam.listed("/proposals", "state")[0], ann.day(21).text_at("periods.2.status"))
+    outcome = "{accepted} {corrected} {state} {status}"
+    expect outcome is "200 409 accepted yard_move" | "409 200 stale sleeper_berth"
+  })
+}
+
 test "when two devices record a day at once, the one that's told so is kept" {
   set_time_limit(5m)
   with_server(() => {
