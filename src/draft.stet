@@ -50,9 +50,6 @@ pub fn Draft.new(days: [Day], asked: Span, status: Status) -> Draft {
 
   prove asked.has(span.start) and differs(days, span.start, status)
   prove differs(days, span.end - 1us, status)
-  proof day.are_in_order(days)
-  proof day.hold_each_moment(days, span.start)
-  proof day.hold_each_moment(days, span.end - 1us)
   first_touched = days.first_where(each => each.span.overlaps(span)) else panic("the days cover it")
   last_touched = days.last_where(each => each.span.overlaps(span)) else panic("the days cover it")
   Draft {

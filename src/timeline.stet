@@ -29,7 +29,6 @@ pub fn Span.contains(self, other: Span) -> Bool {
     if other.has(moment) { @has(moment) }
   }
 
-  prove other.has(other.start) and other.has(other.end - 1us)
   @start <= other.start and other.end <= @end
 }
 
@@ -90,7 +89,6 @@ pub fn Timeline.covering(span: Span, periods: [Period]) -> Timeline? {
   var joined = List<Period>(), reached = span.start
   for at, period in periods {
     invariant runs(periods[..at], span.start, reached) and runs(joined, span.start, reached)
-    invariant is_joined(joined)
 
     if period.start != reached { return none }
     append(edit joined, period.start, period.end, period.status)

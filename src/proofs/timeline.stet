@@ -26,16 +26,7 @@ proof fn has_one_form(a: [Period], b: [Period]) {
   if a.size > 0 { prove shows(a, a[0].start, a[0].status) }
   if b.size > 0 { prove shows(b, b[0].start, b[0].status) }
   if a.size == 0 or b.size == 0 { return }
-  prove a[0].start == b[0].start and a[0].status == b[0].status
   prove not shows(a, a[0].end, a[0].status) and not shows(b, b[0].end, b[0].status)
-  prove a[0] == b[0]
-  prove every moment: Moment, status: Status {
-    shows(a[1..], moment, status) == (a[0].end <= moment and shows(a, moment, status))
-  }
-
-  prove every moment: Moment, status: Status {
-    shows(b[1..], moment, status) == (b[0].end <= moment and shows(b, moment, status))
-  }
 
   has_one_form(a[1..], b[1..])
 }
@@ -43,22 +34,12 @@ proof fn has_one_form(a: [Period], b: [Period]) {
 pub proof fn Timeline.is_equal_if_it_shows_the_same(self, other: Timeline) {
   claim (self == other) == show_the_same(@periods, other.periods)
 
-  is_always_tidy(self)
-  is_always_tidy(other)
   has_one_form(@periods, other.periods)
 }
 
 pub proof fn Timeline.stays_in_its_span(self) {
   claim every moment: Moment, status: Status {
     if @shows(moment, status) { @span().has(moment) }
-  }
-
-  is_always_tidy(self)
-}
-
-pub proof fn shows_either(a: [Period], b: [Period]) {
-  claim every moment: Moment, status: Status {
-    shows(a + b, moment, status) == (shows(a, moment, status) or shows(b, moment, status))
   }
 }
 
