@@ -5,6 +5,7 @@
 2. **How does a log get in?** SPEC.md doesn't say. Here the driver sends a whole day at a time, and may correct it later. A day that was never sent isn't listed, and can't be edited or certified.
 3. **What if a driver forgets their password?** There's no reset, because the service sends no mail, and a reset by the office would let the office certify as that driver.
 4. **What if a driver moves to a terminal in another time zone?** Their zone is fixed once they've joined, since a change would move the midnights of days that they've certified.
+5. **May a driver know how many proposals the others get?** Proposals are numbered across the fleet, so the gaps between a driver's own give that count. They don't say whose those are, or what's in them. Hiding it would take ids of another form.
 
 ## Rules that must always hold
 1. An edit that I accept reopens exactly the days that its changed span touches, counted in my home terminal's time zone.

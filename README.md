@@ -70,14 +70,35 @@ call $ann /days/2026-12-01/certify --json '{"version": 2}'
 - To retry a write to a day or a proposal safely, send the same `Idempotency-Key` header.
 
 ## What's proved, and what's tested
-These are proved, of the days and proposals that a change has loaded:
-- A day's periods cover it, with exactly one period at each moment. A day that's read from the database is checked for that too.
-- Accepting an edit gives its span the proposed status, and changes no other moment. It uncertifies the days that its span overlaps, and leaves every other day as it was.
-- Accepting makes exactly the pending proposals that overlap it stale, and no outcome is ever changed. The log never changes under a proposal that stays pending.
-- Certifying works only on the version that the driver names. Any change to a day's periods leaves it uncertified or reopened, with a higher version.
-- A changed span holds all that the edit changes, and begins and ends with a change.
+### Proved
+The proofs are about the days and proposals that a request has loaded, and cover every call that doesn't panic.
+- **A day's** periods cover it, with exactly one period at each moment, and no two neighbors share a status.
+- **Certifying** works exactly if the day has ended and the driver names its current version. That day is then certified, and nothing else changes.
+- **A correction** leaves the day holding what the driver sent, and the other days as they were. If it changes anything, it needs the current version. A pending proposal goes stale exactly if some moment of its span has changed.
+- **Proposing** gets a span exactly if the days run on without a break over what was asked for, and something there would change. That span runs from the first moment that changes to the last. Its first and last day hold those moments, and what it `replaces` is what the span holds.
+- **Accepting** works exactly if the proposal is pending. It gives the span the proposed status, and changes no other moment. It uncertifies the days that the span overlaps, leaves the others as they were, and makes exactly the pending proposals that overlap it stale.
+- **The before-and-after view** of a day has its periods as `before`, and as `after` exactly those that accepting would now leave.
+- **Rejecting** works exactly if the proposal is pending. It's then rejected, and nothing else changes.
 
-These are only tested:
-- Where a day begins and ends in a time zone, and that a change loads the right days and proposals, and saves them together, even in a race or a crash. A plain model checks the whole server across midnights and a change of the clocks.
-- That a proposal is worked out from the right days, and that its before-and-after view matches what accepting does.
-- That only the driver certifies or answers, that staff can't write to a log, and that drivers are kept apart. Types and the limits in package.stet also keep a route from writing to a log without its driver.
+These are proved of every change to a recorded day or a proposal, including any that's added later (`keep_rules` in src/logbook.stet):
+- A change to a day's periods leaves it uncertified or reopened, with a higher version.
+- A proposal is never accepted without its edit, and no outcome is ever changed. Of two overlapping proposals that are pending together, accepting one makes the other stale.
+- The log never changes under a proposal that stays pending.
+
+### Checked by the compiler
+- Only four functions write to the database, apart from the library's own writes for accounts, sessions and retries. They change a log, add a day, add a proposal and invite a driver (src/main.stet).
+- Only the route that certifies calls the code that certifies, and likewise for accepting.
+- Types and the limits in package.stet keep a route from writing to a day without its driver.
+
+### Checked as it runs
+- A change is stopped unless the day or the proposal that it names lies inside the span that was loaded, and the loaded days cover it. Given that, it's proved that nothing outside that span would have changed, even with the whole log loaded, and that no part of an accepted edit is lost.
+- A day that's read from the database is checked for gaps, overlaps and neighbors that weren't joined.
+- The database refuses a proposal that's born answered, or is answered twice.
+
+### Only tested
+- That the queries find every day and pending proposal that overlaps a span. A test tries each way that two spans can lie around a midnight, to the microsecond.
+- That each route passes on what it was sent, and saves and shows what was worked out. A plain model checks the whole server, with two drivers at a time.
+- Where a day begins and ends in a time zone. The model has six, whose clocks go back, go forward, skip a midnight and skip a day.
+- That the checks above never stop a valid request, and that a change is saved whole or not at all, even in a race or a crash.
+- That only the driver certifies or answers, that staff can't answer for them, and that nothing a driver is sent depends on another's log. The exception is a new proposal's number (NOTES.md).
+- Accounts, invitations, sessions, and the limits on a request.
