@@ -1,7 +1,7 @@
 import server/scenarios { move_clock, wait }
 import server/test_db
 import ./fleet {
-  add_driver, add_staff, feb, periods_at, recording, usual_day, usual_periods, with_server,
+  Person, add_driver, add_staff, feb, periods_at, recording, usual_day, usual_periods, with_server,
 }
 
 with scenarios
@@ -127,14 +127,33 @@ test "a driver's own correction reopens the day, unless it changes nothing" {
   })
 }
 
-// Moving the driver to Denver, which no route can do, stands in for a change in their zone's rules.
+// Moving the driver, which no route can do, stands in for a change in their zone's rules.
+fn change_rules(driver: Person, time_zone: Str) {
+  with db.Pool = db.new_pool(), db.Db = test_db.of_scene() {
+    expect db.execute("update driver set time_zone = {time_zone} where id = {driver.id}") == 1
+  }
+}
+
+test "an hour isn't logged twice when a zone's rules change" {
+  with_server(() => {
+    ann = add_driver("ann")
+    ann.record(20)
+    change_rules(ann, "America/New_York")
+
+    // By the new rules, the 21st begins in what she has logged as the last hour of the 20th.
+    end = "2027-02-22T00:00:00-05:00"
+    overlapping = recording([("2027-02-21T00:00:00-05:00", "driving")], end)
+    expect ann.client.put("/days/2027-02-21", overlapping).status() == 400
+    following = recording([(feb("21T00:00"), "driving")], end)
+    expect ann.client.put("/days/2027-02-21", following).status() == 200
+  })
+}
+
 test "a recorded day keeps its start and end when its zone's rules change" {
   with_server(() => {
     (ann, sam) = (add_driver("ann"), add_staff("sam"))
     ann.record(20)
-    with db.Pool = db.new_pool(), db.Db = test_db.of_scene() {
-      expect db.execute("update driver set time_zone = 'America/Denver'") == 1
-    }
+    change_rules(ann, "America/Denver")
 
     // The 21st now begins an hour after the 20th ends, and the 19th ends an hour after it begins.
     for day in [19, 21] {
