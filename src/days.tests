@@ -1,3 +1,4 @@
+import random
 import server/scenarios { move_clock, wait }
 import server/test_db
 import ./fleet {
@@ -146,6 +147,52 @@ test "an hour isn't logged twice when a zone's rules change" {
     expect ann.client.put("/days/2027-02-21", overlapping).status() == 400
     following = recording([(feb("21T00:00"), "driving")], end)
     expect ann.client.put("/days/2027-02-21", following).status() == 200
+  })
+}
+
+// Records a day of February as off duty, from and to wherever the server says that it has to run.
+fn record_as_told(driver: Person, day: Int) {
+  words = driver.client.put("/days/2027-02-{day}", `{"periods":[]}`).text_at("error").words().list()
+  times = words.map(word => word.trim_suffix(",")).filter(word => time.parse(word) is not none)
+  body = recording([(times[0], "off_duty")], times[1])
+  expect driver.client.put("/days/2027-02-{day}", body).status() == 200
+}
+
+// Each zone's offset in February.
+const zones: [(Str, Str); 4] = [
+  ("America/Denver", "-07:00"),
+  ("America/Chicago", "-06:00"),
+  ("America/New_York", "-05:00"),
+  ("America/St_Johns", "-03:30"),
+]
+
+test "a log has no gaps or overlaps, in whatever order its days are recorded and its rules change" {
+  var rng = random.new(each(0..8))
+  with_server(() => {
+    (ann, bo, sam) = (add_driver("ann"), add_driver("bo", "UTC"), add_staff("sam"))
+    for day in 10..=17 { record_as_told(bo, day) }
+
+    // A midnight falls where the rules had it when the first day beside it was recorded.
+    var order: List<Int> = [10, 11, 12, 13, 14, 15, 16, 17], midnights = Map<Int, Text>()
+    rng.shuffle(edit order)
+    for day in order {
+      (name, offset) = zones[rng.below(4)]
+      change_rules(ann, name)
+      record_as_told(ann, day)
+      for next in [day, day + 1] {
+        _ = midnights.get_or_insert(next, "2027-02-{next}T00:00:00{offset}")
+      }
+    }
+
+    for day in 10..=17 {
+      shown = ann.day(day)
+      expect time.parse(shown.text_at("periods.0.start")) == time.parse(midnights[day])
+      expect time.parse(shown.text_at("periods.0.end")) == time.parse(midnights[day + 1])
+    }
+
+    // So the office can reach every moment of it.
+    ann.accept(sam.try_propose_between(ann, midnights[10], midnights[18], "on_duty").int_at("id"))
+    expect ann.listed("/days", "periods.0.status").count(status => status == "on_duty") == 8
   })
 }
 
