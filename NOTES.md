@@ -25,7 +25,7 @@
 - A proposal can cover at most 31 days, all of them recorded, and its reason has 1 to 500 characters. A driver can have 200 pending. Staff can't withdraw one, so the driver rejects it.
 - A driver's own correction reopens the day, and makes a pending proposal stale if it changes anything in that proposal's span. What it replaced isn't kept.
 - A request's body can have 64 KiB, which is about 800 periods.
-- A recorded day keeps its start and end if its zone's rules later change. If that leaves it out of step with the next day, a proposal can't cross the midnight between them.
+- A recorded day keeps its start and end if its zone's rules later change. A new day beside it has to meet it, so that one may be longer or shorter than the calendar's, and a refusal names the times to use. If an older build left two days out of step, no proposal can cover the time that they share or leave out, or cross it.
 - Nobody is both a driver and staff.
 - An invitation's code works once, within a week. Whoever holds it can use it, so a driver who finds theirs used should have that account disabled. Until someone joins, inviting them again replaces their code and their time zone.
 - Nothing is deleted. A disabled driver's log stays, and so do a disabled person's proposals.

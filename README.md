@@ -99,6 +99,7 @@ These are proved of every change to a recorded day or a proposal, including any 
 - That the queries find every day and pending proposal that overlaps a span. A test tries each way that two spans can lie around a midnight, to the microsecond.
 - That each route passes on what it was sent, and saves and shows what was worked out. A plain model checks the whole server, with two drivers at a time.
 - Where a day begins and ends in a time zone. The model has six, whose clocks go back, go forward, skip a midnight and skip a day.
+- That a day ends where the next one begins, even if the zone's rules changed between recording them.
 - That the checks above never stop a valid request, and that a change is saved whole or not at all, even in a race or a crash.
 - That only the driver certifies or answers, that staff can't answer for them, and that nothing a driver is sent depends on another's log. The exception is a new proposal's number (NOTES.md).
 - Accounts, invitations, sessions, and the limits on a request.

@@ -113,10 +113,14 @@ fn Day.check_version(self, seen: Int?) {
   }
 }
 
-// When the clocks change, a day isn't 24 hours long. This returns none for a date that the zone
-// skipped, and for the calendar's last.
-pub fn span_of(date: Date, home: Zone) -> Span? {
-  (start, end) = (home.start_of_day(date), home.start_of_day(try date.plus_days(1)))
+// Where a new day begins and ends. When the clocks change, it isn't 24 hours long. This returns
+// none for a date that the zone skipped, and for the calendar's last.
+//
+// `before` and `after` are the days on either side, if they're recorded. Those keep their midnights
+// even if the zone's rules have since changed, so the new day has to meet them.
+pub fn span_of(date: Date, home: Zone, before: Day?, after: Day?) -> Span? {
+  start = before?.span.end else home.start_of_day(date)
+  end = after?.span.start else home.start_of_day(try date.plus_days(1))
   if start < end { Span { start, end } } else { none }
 }
 

@@ -4,6 +4,8 @@ fn span_in(zone_name: Str, date: Str) -> Span? {
   span_of(
     Date.parse(date) else panic("not a date"),
     tzdata.load(zone_name) else panic("not a zone"),
+    before: none,
+    after: none,
   )
 }
 

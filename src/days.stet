@@ -87,7 +87,7 @@ fn record_day(driver: Driver, edit tx: Tx, date: Date, sent: Recording) -> DayVi
       excerpt.correct(date, sent.version, timeline, now)
     })
   } else {
-    span = error.found(day.span_of(date, driver.home()))
+    span = error.found(logbook.span_of_new_day(edit tx, driver, date))
     if now < span.start {
       fail error.conflict("That day hasn't begun.", code: "not_begun")
     }

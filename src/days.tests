@@ -196,18 +196,24 @@ test "a log has no gaps or overlaps, in whatever order its days are recorded and
   })
 }
 
-test "a recorded day keeps its start and end when its zone's rules change" {
+test "a recorded day keeps its start and end, even if it's out of step with those beside it" {
   with_server(() => {
-    (ann, sam) = (add_driver("ann"), add_staff("sam"))
+    (ann, bo, sam) = (add_driver("ann"), add_driver("bo", "America/Denver"), add_staff("sam"))
     ann.record(20)
     change_rules(ann, "America/Denver")
 
-    // The 21st now begins an hour after the 20th ends, and the 19th ends an hour after it begins.
+    // An older build could save such days, so Bo's stand in for those. The 21st begins an hour
+    // after the 20th ends, and the 19th ends an hour after it begins.
     for day in [19, 21] {
       body = usual_day(day).replace("-06:00", "-07:00")
-      expect ann.client.put("/days/2027-02-{day}", body).status() == 200
-      ann.certify(day)
+      expect bo.client.put("/days/2027-02-{day}", body).status() == 200
     }
+
+    with db.Pool = db.new_pool(), db.Db = test_db.of_scene() {
+      expect db.execute("update log_day set driver_id = {ann.id} where driver_id = {bo.id}") == 2
+    }
+
+    for day in [19, 21] { ann.certify(day) }
 
     all_driving = recording([(feb("20T00:00"), "driving")], feb("21T00:00"))
     expect ann.client.put("/days/2027-02-20", fleet.replacing(1, all_driving)).status() == 200

@@ -14,6 +14,13 @@ pub fn find_day(edit tx: Tx, driver: Driver, date: Date) -> Day? {
   tx.one<Day>("select * from {access.own_days(driver)} where date = {date}")
 }
 
+pub fn span_of_new_day(edit tx: Tx, driver: Driver, date: Date) -> Span? {
+  days = access.own_days(driver)
+  before = tx.one<Day>("select * from {days} where date = {date}::date - 1")
+  after = tx.one<Day>("select * from {days} where date = {date}::date + 1")
+  day.span_of(date, driver.home(), before, after)
+}
+
 pub fn add_day(edit tx: Tx, driver: Driver, date: Date, timeline: Timeline) {
   tx.insert(access.own_days(driver), Day(date, timeline))
 }
