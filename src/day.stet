@@ -27,6 +27,9 @@ pub type Day {
 pub Day is Row
 
 pub fn Day.new(date: Date, take timeline: Timeline) -> Day {
+  claim result.state == :uncertified
+  claim result.date == date and result.timeline.value == old timeline
+
   Day { date, span: timeline.span(), timeline: json.AsText(timeline) }
 }
 

@@ -22,6 +22,9 @@ pub fn span_of_new_day(edit tx: Tx, driver: Driver, date: Date) -> Span? {
 }
 
 pub fn add_day(edit tx: Tx, driver: Driver, date: Date, timeline: Timeline) {
+  // A day that's already recorded can only be changed by `update`.
+  claim never uses db.Db.write except [db.Tx.insert]
+
   tx.insert(access.own_days(driver), Day(date, timeline))
 }
 
