@@ -3,7 +3,7 @@
 An HTTP service on Postgres, where drivers certify their daily logs, and accept or reject the edits that office staff propose. NOTES.md has the open questions and the finer rules.
 
 ## Running it
-Build it with `stet release`, which writes it to out/. It needs Postgres 14 or later, creates its own tables, and reads these settings. Any number of copies can share one database.
+Build it with `stet release`, which writes it to out/. It needs Postgres 14 or later, creates its own tables, and reads these settings. Any number of copies can share one database. The time zones' rules are built in, so build it again with a newer Stet before a terminal's rules change.
 
 | Setting | Meaning |
 |-|-|
@@ -58,10 +58,10 @@ call $ann /days/2026-12-01/certify --json '{"version": 2}'
 | `POST /proposals/:id/accept`, `/reject` | The driver | Answers it |
 | `GET /drivers` | Staff | Lists the drivers |
 | `POST /drivers`, `POST /staff` | Admin | Invites a `name`, with a driver's `time_zone`, and returns a `code` to hand over |
-| `GET /accounts`, `POST /accounts/:id/disable`, `/enable` | Admin | Lists everyone, and shuts out or lets back one of them |
+| `GET /accounts`, `POST /accounts/:id/disable`, `/enable` | Admin | Lists everyone, and shuts out or lets back anyone but an admin |
 | `POST /join`, `POST /login` | Anyone | Sets a `password` by a `code`, and gives a bearer `token` for a `name` and `password` |
 | `GET /me`, `POST /logout`, `POST /password` | Anyone signed in | Says who the caller is, signs out, and changes `old_password` to `password` |
-| `GET /healthz` | Anyone | Says whether the server is ready |
+| `GET /healthz` | Anyone | Says whether the server is taking requests. It doesn't ask the database |
 
 - A duty status is `off_duty`, `sleeper_berth`, `driving`, `on_duty`, `yard_move` or `personal_conveyance`. A day is `uncertified`, `certified` or `reopened`. A proposal is `pending`, `accepted`, `rejected` or `stale`.
 - To move a period's start earlier, propose its status for the time in between. To move it later, propose the status of the period before it.
@@ -72,7 +72,7 @@ call $ann /days/2026-12-01/certify --json '{"version": 2}'
 ## What's proved, and what's tested
 ### Proved
 The proofs are about the days and proposals that a request has loaded, and cover every call that doesn't panic.
-- **A day's** periods cover it, with exactly one period at each moment, and no two neighbors share a status.
+- **A day's** periods cover it, with exactly one period at each moment, and no two neighbors share a status. A new day is uncertified.
 - **Certifying** works exactly if the day has ended and the driver names its current version. That day is then certified, and nothing else changes.
 - **A correction** leaves the day holding what the driver sent, and the other days as they were. If it changes anything, it needs the current version. A pending proposal goes stale exactly if some moment of its span has changed.
 - **Proposing** gets a span exactly if the days run on without a break over what was asked for, and something there would change. That span runs from the first moment that changes to the last. Its first and last day hold those moments, and what it `replaces` is what the span holds.
@@ -80,13 +80,13 @@ The proofs are about the days and proposals that a request has loaded, and cover
 - **The before-and-after view** of a day has its periods as `before`, and as `after` exactly those that accepting would now leave.
 - **Rejecting** works exactly if the proposal is pending. It's then rejected, and nothing else changes.
 
-These are proved of every change to a recorded day or a proposal, including any that's added later (`keep_rules` in src/logbook.stet):
+These are proved of every change that a driver makes to a recorded day or a proposal, including any that's added later through `update` in src/logbook.stet:
 - A change to a day's periods leaves it uncertified or reopened, with a higher version.
 - A proposal is never accepted without its edit, and no outcome is ever changed. Of two overlapping proposals that are pending together, accepting one makes the other stale.
 - The log never changes under a proposal that stays pending.
 
 ### Checked by the compiler
-- Only four functions write to the database, apart from the library's own writes for accounts, sessions and retries. They change a log, add a day, add a proposal and invite a driver (src/main.stet).
+- Only four functions write to the database, apart from the library's own writes for accounts, sessions and retries. They change a log, add a day, add a proposal and invite a driver (src/main.stet). The one that adds a day can only insert.
 - Only the route that certifies calls the code that certifies, and likewise for accepting.
 - Types and the limits in package.stet keep a route from writing to a day without its driver.
 
@@ -98,6 +98,7 @@ These are proved of every change to a recorded day or a proposal, including any 
 ### Only tested
 - That the queries find every day and pending proposal that overlaps a span. A test tries each way that two spans can lie around a midnight, to the microsecond.
 - That each route passes on what it was sent, and saves and shows what was worked out. A plain model checks the whole server, with two drivers at a time.
+- That making a proposal only adds a pending one, and answers or alters none.
 - Where a day begins and ends in a time zone. The model has six, whose clocks go back, go forward, skip a midnight and skip a day.
 - That a day ends where the next one begins, even if the zone's rules changed between recording them.
 - That the checks above never stop a valid request, and that a change is saved whole or not at all, even in a race or a crash.
