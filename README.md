@@ -9,6 +9,7 @@ Build it with `stet release`, which writes it to out/. It needs Postgres 14 or l
 |-|-|
 | `DATABASE_URL` | The database |
 | `ADMIN_NAME`, `ADMIN_PASSWORD` | The first admin, who is added once |
+| `DAYS_BACK` | How many days old a new day may be, from 1 to 36,500. It's 730 if unset or empty. Raise it to bring in old logs |
 | `HOST`, `PORT`, `HOSTS` | Where it listens, which is 127.0.0.1:8080 by default, and the host names that it answers to |
 
 ## A tour

@@ -1,6 +1,7 @@
 // The routes for the days of a log.
 import error
 import json { Json }
+import settings
 import sql { Row }
 import time { Date }
 import server/db { Page, Tx }
@@ -9,6 +10,7 @@ import server/owned
 import server/row_ids
 import server/verbs { Verbs }
 import ./access { Driver }
+import ./age_limit { AgeLimit }
 import ./day { Day, DayState }
 import ./logbook
 import ./timeline { Period, Span, Timeline }
@@ -87,6 +89,7 @@ fn record_day(driver: Driver, edit tx: Tx, date: Date, sent: Recording) -> DayVi
       excerpt.correct(date, sent.version, timeline, now)
     })
   } else {
+    settings.Given<AgeLimit>.get().check(date, today: driver.home().to_local(now).date)
     span = error.found(logbook.span_of_new_day(edit tx, driver, date))
     if now < span.start {
       fail error.conflict("That day hasn't begun.", code: "not_begun")

@@ -9,9 +9,11 @@ import server/test_db
 import ./database
 import ./main
 
-pub fn with_server(scene: fn()) {
-  settings: [Str] = ["ADMIN_NAME=admin", "ADMIN_PASSWORD={password_of("admin")}"]
-  test_db.run(main.main, database.Migrations.steps, settings: settings, scene)
+pub fn with_server(scene: fn()) { with_settings([], scene) }
+
+pub fn with_settings(extra: [Str], autostart: Bool = true, scene: fn()) {
+  admin: [Str] = ["ADMIN_NAME=admin", "ADMIN_PASSWORD={password_of("admin")}"]
+  test_db.run(main.main, database.Migrations.steps, autostart, admin + extra, scene)
 }
 
 pub fn password_of(name: Str) -> Text { "the password of {name}" }
@@ -65,6 +67,12 @@ pub fn recording(entries: [(Text, Text)], end: Str) -> Text {
   })
 
   "\{\"periods\":[{periods.join(",")}]\}"
+}
+
+// The body that gives one status to all of a winter's day in Chicago.
+pub fn whole_day(date: Str, status: Str) -> Text {
+  start = time.parse("{date}T00:00:00-06:00") else panic("not a date")
+  recording([(time.format(start), status)], time.format(start + 24h))
 }
 
 // Off duty until 08:00, on duty until 09:00, driving until 17:00, and then off duty again.

@@ -12,6 +12,7 @@ import server/session
 import server/session_sql
 import ./access { Role }
 import ./accounts
+import ./age_limit { AgeLimit }
 import ./database
 import ./day
 import ./days
@@ -49,6 +50,7 @@ pub fn main() {
 
   // Check the settings first, since a migration can't be undone.
   http_config.validate(host)
+  age_limit = AgeLimit.from_settings()
 
   // Transactions behave as if they ran one at a time, across all copies of the server. So what a
   // handler has checked is still true when it commits.
@@ -60,7 +62,9 @@ pub fn main() {
   }
 
   cores.each(config.core_count(port), _ => {
-    with Db = opened, session.Sessions = session_sql.in_db() {
+    with Db = opened,
+        session.Sessions = session_sql.in_db(),
+        settings.Given = settings.give(age_limit) {
       http.serve(host, port, http_config, accounts.identify, http.json_errors, add_routes)
     }
   })

@@ -5,7 +5,7 @@ import json
 import random
 import time
 import server/scenarios
-import ./fleet { Person, add_driver, add_staff, recording, replacing, with_server }
+import ./fleet { Person, add_driver, add_staff, recording, replacing, with_settings }
 
 with scenarios
 
@@ -259,7 +259,7 @@ test "the server agrees with the model" {
   set_time_limit(5m)
   (pair, seed) = (each(0..4), each(0..2))
   var rng = random.new(2 * pair + seed)
-  with_server(() => {
+  with_settings(["DAYS_BACK=36500"], () => {  // Samoa's days are from 2011.
     sam = add_staff("sam")
     var models = [Model("ann", terminals[2 * pair]), Model("bo", terminals[2 * pair + 1])]
     for model in models {

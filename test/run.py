@@ -12,8 +12,8 @@ from datetime import datetime, timedelta, timezone
 
 PORTS = [int(os.environ["PORT"]), int(os.environ["PORT"]) + 1]
 PASSWORD = "a password for tests"
-FIRST_DAY = datetime(2025, 1, 1, tzinfo=timezone.utc)
 DAY, HOUR = timedelta(days=1), timedelta(hours=1)
+FIRST_DAY = datetime.now(timezone.utc).replace(hour=0, minute=0, second=0, microsecond=0) - DAY * 200
 servers = []
 
 
