@@ -36,7 +36,7 @@ None.
 - A driver's time zone is fixed once they've joined, since a change would move the midnights of days that they've certified.
 - There's no password reset, because the service sends no mail, and a reset by the office would let the office certify as that driver.
 - The admin hands over an invitation's code, which works once, within a week. Whoever holds it can use it, so a driver who finds theirs used should have that account disabled. Until someone joins, inviting them again replaces their code and their time zone.
-- To disable or enable another admin, an admin sends their own password. A missing or wrong one is 403, and guessing is slowed as at login. A driver or staff needs none.
+- To disable or enable another admin, an admin sends their own password. A missing or wrong one is 403, and guessing is slowed as at login. After ten wrong ones, a try within 30 s of the last may get 429. Disabling or enabling a driver or staff needs no password.
 - Nobody can disable themselves (403), and if two admins disable each other at once, only one succeeds. Disabling ends that person's sessions, and starting the service with a disabled admin's `ADMIN_NAME` doesn't let them back.
 - Nothing is deleted. A disabled driver's log stays, and so do a disabled person's proposals, which can still be accepted.
 - A session lasts 30 days, and a new password ends all of that person's others. A person can have 20, and another login ends the one that was least recently used.

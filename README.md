@@ -59,7 +59,7 @@ call $ann /days/2026-12-01/certify --json '{"version": 2}'
 | `POST /proposals/:id/accept`, `/reject` | The driver | Answers it |
 | `GET /drivers` | Staff | Lists the drivers |
 | `POST /drivers`, `POST /staff` | Admin | Invites a `name`, with a driver's `time_zone`, and returns a `code` to hand over |
-| `GET /accounts`, `POST /accounts/:id/disable`, `/enable` | Admin | Lists everyone, and shuts out or lets back anyone but an admin |
+| `GET /accounts`, `POST /accounts/:id/disable`, `/enable` | Admin | Lists everyone, and shuts out or lets back anyone else. For another admin, send your own `password` |
 | `POST /join`, `POST /login` | Anyone | Sets a `password` by a `code`, and gives a bearer `token` for a `name` and `password` |
 | `GET /me`, `POST /logout`, `POST /password` | Anyone signed in | Says who the caller is, signs out, and changes `old_password` to `password` |
 | `GET /healthz` | Anyone | Says whether the server is taking requests. It doesn't ask the database |

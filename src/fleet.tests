@@ -52,6 +52,18 @@ pub fn add_driver(name: Str, time_zone: Str = "America/Chicago") -> Person {
 
 pub fn add_staff(name: Str) -> Person { join(name, staff_invitation(name)) }
 
+// This restarts the server, which is the only way to add one.
+pub fn add_admin(name: Str) -> Person {
+  restart_with_admin(name, password_of(name))
+  client = log_in(name)
+  Person { id: client.get("/me").text_at("id"), client }
+}
+
+pub fn restart_with_admin(name: Str, password: Str) {
+  scenarios.kill()
+  scenarios.start(["ADMIN_NAME={name}", "ADMIN_PASSWORD={password}"])
+}
+
 // A time in Chicago in February 2027, such as "27T08:00".
 pub fn feb(time: Str) -> Text { "2027-02-{time}:00-06:00" }
 

@@ -5,6 +5,7 @@ import json { Json }
 import sql { Row }
 import tzdata
 import client/new_token { NewToken }
+import server/account
 import server/auth
 import server/db { Page, Tx }
 import server/http { SignedIn, Staff }
@@ -25,8 +26,13 @@ pub fn add_routes(edit router: http.Router<Text>) {
   router.change("POST /staff", invite_staff, key: :ignored)
 
   router.read("GET /accounts", list_accounts)
-  router.change("POST /accounts/:id/disable", disable)
-  router.change("POST /accounts/:id/enable", enable)
+
+  // These may check a password. The library keeps nothing of a request that has one, and marking
+  // the others as sensitive would stop a retry from getting its first reply.
+  router.with(http.Options { ..members.slow, sensitive: false }, group => {
+    group.change_after("POST /accounts/:id/disable", check_target, disable)
+    group.change_after("POST /accounts/:id/enable", check_target, enable)
+  })
 }
 
 data Profile is Json, Row { id: Text, name: Text, time_zone: Text }
@@ -105,10 +111,30 @@ fn list_accounts(_: Admin, position: Position) -> Page<Account> {
   Page { items, next: page.next }
 }
 
-fn disable(admin: Admin, edit tx: Tx, id: Str) {
-  members.disable(edit tx, id, members.as_staff(admin.staff), accounts.all)
+// An account that the caller may disable or enable.
+type Target { id: Text, permission: members.Permission }
+
+// Another admin's account takes the caller's own password, so that a stolen session isn't enough.
+// The library refuses the change if the caller has been disabled since this check.
+fn check_target(admin: Admin, take _key: http.CallKey, request: http.Request, id: Str) -> Target {
+  member = error.found(members_sql.get(id))
+  if member.id == admin.staff.id {
+    fail error.forbidden("You can't do that to your own account.")
+  }
+
+  if member.role < Int(Role.admin) {
+    return Target { id: member.id, permission: members.as_staff(admin.staff) }
+  }
+
+  caller = http.caller_of_staff(admin.staff)
+  members.confirm_caller(request, caller, account.password_if_sent(request), accounts.all)
+  Target { id: member.id, permission: members.allowed_by_app() }
 }
 
-fn enable(admin: Admin, edit tx: Tx, id: Str) {
-  members.enable(edit tx, id, members.as_staff(admin.staff), accounts.all)
+fn disable(_: Admin, edit tx: Tx, target: Target) {
+  members.disable(edit tx, target.id, target.permission, accounts.all)
+}
+
+fn enable(_: Admin, edit tx: Tx, target: Target) {
+  members.enable(edit tx, target.id, target.permission, accounts.all)
 }

@@ -1,7 +1,9 @@
-import server/scenarios { move_clock }
+import json
+import tasks
+import server/scenarios { Reply, move_clock }
 import ./fleet {
-  add_driver, add_staff, driver_invitation, staff_invitation, log_in, try_join, try_login,
-  with_server,
+  Person, add_admin, add_driver, add_staff, driver_invitation, staff_invitation, log_in, try_join,
+  try_login, with_server,
 }
 
 with scenarios
@@ -106,5 +108,125 @@ test "only an admin lists the accounts" {
     expect accounts.text_at("items.1.id") == sam.id and accounts.text_at("items.1.role") == "staff"
     expect accounts.json_at("items.1.has_joined") == "true"
     expect accounts.json_at("items.2.has_joined") == "false"
+  })
+}
+
+// `action` is "disable" or "enable".
+fn Person.manage(self, action: Str, other: Person, password_of: Str) -> Reply {
+  body = json.object().put("password", fleet.password_of(password_of)).finish()
+  @client.post("/accounts/{other.id}/{action}", body)
+}
+
+fn login_status(name: Str) -> Int { try_login(name, fleet.password_of(name)).status() }
+
+test "disabling or enabling another admin takes the caller's own password" {
+  with_server(() => {
+    (al, vi) = (add_admin("al"), add_admin("vi"))
+    for (action, login_before, login_after) in [("disable", 200, 403), ("enable", 403, 200)] {
+      for body in ["", `{}`, `{"password":null}`, `{"password":""}`] {
+        expect vi.client.post("/accounts/{al.id}/{action}", body).status() == 403
+      }
+
+      expect vi.manage(action, al, password_of: "al").status() == 403
+      expect al.client.get("/days").status() == if action == "disable" { 200 } else { 401 }
+      expect login_status("al") == login_before
+
+      expect vi.manage(action, al, password_of: "vi").status() == 204
+      expect al.client.get("/days").status() == 401
+      expect login_status("al") == login_after
+    }
+  })
+}
+
+test "a disabled admin isn't let back by ADMIN_NAME, or by an invitation" {
+  with_server(() => {
+    (al, vi) = (add_admin("al"), add_admin("vi"))
+    expect vi.manage("disable", al, password_of: "vi").status() == 204
+    for name in ["al", "AL"] {
+      for password in [fleet.password_of("al"), "a new password"] {
+        fleet.restart_with_admin(name, password)
+        expect login_status("al") == 403 and try_login(name, "a new password").status() == 401
+      }
+    }
+
+    expect al.client.get("/days").status() == 401
+    expect staff_invitation("al").status() == 409
+  })
+}
+
+test "an admin can't disable themselves, and staff can't disable an admin" {
+  with_server(() => {
+    (vi, sam) = (add_admin("vi"), add_staff("sam"))
+    for action in ["disable", "enable"] {
+      expect vi.manage(action, vi, password_of: "vi").status() == 403
+      expect sam.manage(action, vi, password_of: "sam").status() == 403
+      expect vi.client.post("/accounts/nobody/{action}", "").status() == 404
+    }
+
+    expect vi.client.get("/accounts").status() == 200
+  })
+}
+
+// The whole seconds that ten wrong guesses in a row take.
+fn time_ten_guesses(guess: fn(Int)) -> Int {
+  began = scenarios.now()
+  for at in 0..10 { guess(at) }
+  (scenarios.now() - began) / 1_000
+}
+
+test "a stolen session's guesses are slowed as a login's are, and refused for a while after ten" {
+  with_server(() => {
+    (al, vi) = (add_admin("al"), add_admin("vi"))
+    at_login = time_ten_guesses(at => expect try_login("admin", "guess {at}").status() == 401)
+    by_session = time_ten_guesses(at => {
+      action = if at % 2 == 0 { "disable" } else { "enable" }
+      expect vi.manage(action, al, password_of: "guess {at}").status() == 403
+    })
+
+    expect (at_login, by_session) == (7, 7)
+    expect vi.manage("disable", al, password_of: "vi").status() == 429
+    scenarios.wait(30s)
+    expect vi.manage("disable", al, password_of: "vi").status() == 204
+  })
+}
+
+test "if two admins disable each other at once, only one succeeds" {
+  set_time_limit(5m)
+  is_third_left = each(false, true)
+  with_server(() => {
+    admins = [add_admin("admin"), add_admin("al"), add_admin("vi")]
+    (al, vi) = (admins[1], admins[2])
+    if not is_third_left { expect al.manage("disable", admins[0], "al").status() == 204 }
+
+    (by_al, by_vi) = simulate(only: [], () => {
+      tasks.all(
+        () => al.manage("disable", vi, password_of: "al").status(),
+        () => vi.manage("disable", al, password_of: "vi").status(),
+      )
+    })
+
+    outcome = "{by_al} {by_vi}, then {login_status("al")} {login_status("vi")}"
+    expect outcome is "204 401, then 200 403" | "401 204, then 403 200"
+  })
+}
+
+test "a retry under the same key doesn't disable anyone again" {
+  with_server(() => {
+    (al, vi, sam) = (add_admin("al"), add_admin("vi"), add_staff("sam"))
+    keyed = vi.client.with_header("idempotency-key", "for sam")
+    expect keyed.post("/accounts/{sam.id}/disable", "").status() == 204
+    expect vi.client.post("/accounts/{sam.id}/enable", "").status() == 204
+    expect keyed.post("/accounts/{sam.id}/disable", "").status() == 204
+    expect login_status("sam") == 200
+
+    // No hash of a request with a password is kept, so another password looks like a repeat.
+    again = Person { ..vi, client: vi.client.with_header("idempotency-key", "for al") }
+    expect again.manage("disable", al, password_of: "vi").status() == 204
+    expect vi.manage("enable", al, password_of: "vi").status() == 204
+    for name in ["vi", "al"] {
+      expect again.manage("disable", al, password_of: name).text_at("code") == "already_done"
+    }
+
+    expect login_status("al") == 200
   })
 }
