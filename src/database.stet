@@ -81,5 +81,12 @@ pub Migrations is db.Schema {
     // Whichever route or program tries, a proposal is never born accepted or answered twice.
     db_rules.on_insert("proposal_begins_pending", "proposal", "new.state = 'pending'"),
     db_rules.on_update("answer_is_final", "proposal", "old.state = 'pending'"),
+
+    // Nor is the last admin disabled or demoted. 2 is the number of `Role.admin`.
+    db_rules.on_update(
+      "an_admin_stays",
+      "st_member",
+      "old.role <> 2 or exists (select 1 from st_member where role = 2 and not disabled)",
+    ),
   ]
 }

@@ -29,3 +29,21 @@ test "the database refuses a proposal that's born accepted, or answered again" {
     expect sam.listed("/proposals", "state") == ["accepted"]
   })
 }
+
+test "the database refuses to disable or demote the last admin" {
+  with_server(() => {
+    (_, _) = (fleet.add_admin("vi"), add_staff("sam"))
+    with db.Pool = db.new_pool(), db.Db = test_db.of_scene() {
+      expect db.execute("update st_member set disabled = true where name = 'admin'") == 1
+      expect db.execute(
+        "update st_member set disabled = true where name = 'vi'"
+      ) fails error.Error { status: 500, .. }
+      expect db.execute("update st_member set role = 1 where name = 'vi'") fails error.Error {
+        status: 500,
+        ..,
+      }
+    }
+
+    expect fleet.log_in("vi").get("/accounts").status() == 200
+  })
+}

@@ -11,14 +11,15 @@ from concurrent.futures import ThreadPoolExecutor
 from datetime import datetime, timedelta, timezone
 
 PORTS = [int(os.environ["PORT"]), int(os.environ["PORT"]) + 1]
+ADMINS = ["admin", "vi"]
 PASSWORD = "a password for tests"
 DAY, HOUR = timedelta(days=1), timedelta(hours=1)
 FIRST_DAY = datetime.now(timezone.utc).replace(hour=0, minute=0, second=0, microsecond=0) - DAY * 200
 servers = []
 
 
-def start(port):
-    settings = {"PORT": str(port), "ADMIN_NAME": "admin", "ADMIN_PASSWORD": PASSWORD}
+def start(port, admin_name):
+    settings = {"PORT": str(port), "ADMIN_NAME": admin_name, "ADMIN_PASSWORD": PASSWORD}
     server = subprocess.Popen([os.environ["PROGRAM"]], env={**os.environ, **settings})
     servers.append(server)
     while server.poll() is None:
@@ -124,13 +125,32 @@ def test_largest():
     assert ok(driver, "GET", "/proposals?state=pending")["items"] == []
 
 
+def test_admins_disable_each_other():
+    tokens = [log_in(name) for name in ADMINS]
+    ids = [ok(token, "GET", "/me")["id"] for token in tokens]
+
+    def manage(action, by):
+        return call(tokens[by], "POST", f"/accounts/{ids[1 - by]}/{action}", {"password": PASSWORD}, by)[0]
+
+    for _ in range(10):
+        with ThreadPoolExecutor(2) as pool:
+            statuses = list(pool.map(lambda by: manage("disable", by), [0, 1]))
+        assert sorted(statuses) == [204, 401], statuses
+        winner = statuses.index(204)
+        accounts = ok(tokens[winner], "GET", "/accounts")["items"]
+        assert [account["id"] for account in accounts if account["is_disabled"]] == [ids[1 - winner]]
+        assert manage("enable", winner) == 204
+        tokens[1 - winner] = log_in(ADMINS[1 - winner])
+
+
 try:
-    for port in PORTS:
-        start(port)
+    for port, name in zip(PORTS, ADMINS):
+        start(port, name)
     admin = log_in("admin")
     _, staff = invite("/staff", "sam")
     test_races()
     test_largest()
+    test_admins_disable_each_other()
 finally:
     for server in servers:
         server.kill()
