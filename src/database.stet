@@ -88,5 +88,16 @@ pub Migrations is db.Schema {
       "st_member",
       "old.role <> 2 or exists (select 1 from st_member where role = 2 and not disabled)",
     ),
+
+    // An older build would change a day and leave it with the last version's origin.
+    db.step(
+      "add_log_day_origin",
+      """
+        alter table log_day
+          add column source text not null default 'earlier',
+          add column made_at timestamptz,
+          add column proposal_id bigint
+        """,
+    ).block_rollback(),
   ]
 }

@@ -12,11 +12,23 @@ part proofs/day
 pub type DayState = uncertified | certified | reopened
 pub DayState is Json, Row
 
+// A version is `earlier` if it was stored before days had histories.
+pub type Source = recorded | corrected | accepted | earlier
+pub Source is Json, Row
+
+// How one version of a day came to be.
+pub data Origin { source: Source, made_at: Moment?, proposal_id: Int? = none }
+  where (made_at is none) == (source == :earlier),
+    (proposal_id is not none) == (source == :accepted)
+
+pub Origin is Json, Row
+
 pub type Day {
   pub readonly date: Date,
   pub readonly span: Span,  // From midnight to midnight at the driver's home terminal.
   pub readonly timeline: json.AsText<Timeline>,
   pub readonly version: Int = 1,
+  pub readonly origin: Origin,
   pub readonly state: DayState = :uncertified,
   pub readonly certified_at: Moment? = none,
 }
@@ -26,11 +38,12 @@ pub type Day {
 
 pub Day is Row
 
-pub fn Day.new(date: Date, take timeline: Timeline) -> Day {
+pub fn Day.new(date: Date, take timeline: Timeline, now: Moment) -> Day {
   claim result.state == :uncertified
   claim result.date == date and result.timeline.value == old timeline
 
-  Day { date, span: timeline.span(), timeline: json.AsText(timeline) }
+  origin = Origin { source: :recorded, made_at: now }
+  Day { date, span: timeline.span(), timeline: json.AsText(timeline), origin }
 }
 
 pub spec fn Day.shows(self, moment: Moment, status: Status) -> Bool {
@@ -69,7 +82,7 @@ pub fn Day.certify(edit self, version: Int, now: Moment) {
 
 // Applies an edit that the driver has accepted. If its span touches this day, the day has to be
 // certified again.
-pub fn Day.relabel(edit self, span: Span, status: Status) {
+pub fn Day.relabel(edit self, span: Span, status: Status, origin: Origin) {
   claim if (old @span).overlaps(span) { @state != :certified } else { self == old self }
   claim (@state == :uncertified) == (old @state == :uncertified)
   claim if (old @span).overlaps(span) {
@@ -77,12 +90,12 @@ pub fn Day.relabel(edit self, span: Span, status: Status) {
       and @timeline.value == (old @timeline).value.relabeled(span, status)
   }
 
-  if @span.overlaps(span) { @replace(@timeline.value.relabeled(span, status)) }
+  if @span.overlaps(span) { @replace(@timeline.value.relabeled(span, status), origin) }
 }
 
 // Applies the driver's own correction to the version that they saw. Sending what the day already
 // holds changes nothing, so a retry is harmless.
-pub fn Day.correct(edit self, version: Int?, take sent: Timeline) {
+pub fn Day.correct(edit self, version: Int?, take sent: Timeline, now: Moment) {
   proved require sent.span() == @span
   spec is_same = every moment: Moment, status: Status {
     (old self).shows(moment, status) == (old sent).shows(moment, status)
@@ -95,16 +108,17 @@ pub fn Day.correct(edit self, version: Int?, take sent: Timeline) {
   proof sent.is_equal_if_it_shows_the_same(@timeline.value)
   if sent == @timeline.value { return }
   @check_version(version)
-  @replace(sent)
+  @replace(sent, Origin { source: :corrected, made_at: now })
 }
 
-fn Day.replace(edit self, take timeline: Timeline) {
+fn Day.replace(edit self, take timeline: Timeline, origin: Origin) {
   proved require timeline.span() == @span
 
   self = Day {
     ..self,
     timeline: json.AsText(timeline),
     version: @version + 1,
+    origin,
     state: if @state == :uncertified { :uncertified } else { :reopened },
     certified_at: none,
   }

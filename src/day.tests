@@ -32,13 +32,14 @@ fn hours(start: Int, end: Int) -> Span {
 fn day_off(number: Int) -> Day {
   span = hours(24 * number, 24 * number + 24)
   periods = [timeline.Period { start: span.start, end: span.end, status: :off_duty }]
-  Day(time.date(span.start), Timeline.covering(span, periods) else panic("this covers the day"))
+  covering = Timeline.covering(span, periods) else panic("this covers the day")
+  Day(time.date(span.start), covering, now: span.start)
 }
 
 fn state_after_edit(span: Span) -> DayState {
   var day = day_off(1)
   day.certify(1, day.span.end)
-  day.relabel(span, :driving)
+  day.relabel(span, :driving, Origin { source: :accepted, made_at: day.span.end, proposal_id: 1 })
   day.state
 }
 

@@ -95,7 +95,7 @@ fn record_day(driver: Driver, edit tx: Tx, date: Date, sent: Recording) -> DayVi
       fail error.conflict("That day hasn't begun.", code: "not_begun")
     }
 
-    logbook.add_day(edit tx, driver, date, covering(span, sent.periods))
+    logbook.add_day(edit tx, driver, date, covering(span, sent.periods), now)
   }
 
   view(driver.id, own_day(edit tx, driver, date))

@@ -1,7 +1,7 @@
 // The part of one driver's log that a change can affect, and the changes that can be made to it.
 import error
 import time { Date }
-import ./day { Day }
+import ./day { Day, Origin }
 import ./proposal { Proposal }
 import ./timeline { Span, Status, Timeline }
 
@@ -82,7 +82,7 @@ pub fn Excerpt.correct(edit self, date: Date, version: Int?, sent: Timeline, now
   proof was.stays_in_its_span()
   proof sent.stays_in_its_span()
   if sent.span() != was.span() { panic("the periods were checked against this day's span") }
-  @days[at].correct(version, sent)
+  @days[at].correct(version, sent, now)
   for edit waiting in @proposals {
     if waiting.is_pending() and not was.agrees_with(sent, waiting.span) {
       waiting.settle(:stale, now)
@@ -150,7 +150,8 @@ pub fn Excerpt.accept(edit self, id: Int, now: Moment) {
   at = @find_pending(id)
   Proposal { span, status, .. } = @proposals[at]
   @proposals[at].settle(:accepted, now)
-  for edit day in @days { day.relabel(span, status) }
+  origin = Origin { source: :accepted, made_at: now, proposal_id: id }
+  for edit day in @days { day.relabel(span, status, origin) }
   for edit other in @proposals {
     if other.is_pending() and other.span.overlaps(span) { other.settle(:stale, now) }
   }

@@ -10,7 +10,8 @@ fn hours(start: Int, end: Int) -> Span {
 fn day_off(number: Int) -> Day {
   span = hours(24 * number, 24 * number + 24)
   periods = [Period { start: span.start, end: span.end, status: :off_duty }]
-  Day(time.date(span.start), Timeline.covering(span, periods) else panic("this covers the day"))
+  covering = Timeline.covering(span, periods) else panic("this covers the day")
+  Day(time.date(span.start), covering, now: span.start)
 }
 
 // Accepts a proposal that touches days 0, 1 and 2, in an excerpt that has this span and these days.

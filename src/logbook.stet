@@ -21,11 +21,11 @@ pub fn span_of_new_day(edit tx: Tx, driver: Driver, date: Date) -> Span? {
   day.span_of(date, driver.home(), before, after)
 }
 
-pub fn add_day(edit tx: Tx, driver: Driver, date: Date, timeline: Timeline) {
+pub fn add_day(edit tx: Tx, driver: Driver, date: Date, timeline: Timeline, now: Moment) {
   // A day that's already recorded can only be changed by `update`.
   claim never uses db.Db.write except [db.Tx.insert]
 
-  tx.insert(access.own_days(driver), Day(date, timeline))
+  tx.insert(access.own_days(driver), Day(date, timeline, now))
 }
 
 // Locks the driver's log, calls `change` on the days and the pending proposals that overlap `span`,

@@ -17,6 +17,7 @@ import ./database
 import ./day
 import ./days
 import ./excerpt
+import ./history
 import ./logbook
 import ./people
 import ./proposals
@@ -37,6 +38,7 @@ fn add_routes(edit router: http.Router<Text>) {
   accounts.add_routes(edit router)
   people.add_routes(edit router)
   days.add_routes(edit router)
+  history.add_routes(edit router)
   proposals.add_routes(edit router)
   router.health("/healthz", () => true)
 }

@@ -12,14 +12,9 @@ pub fn compare(day: Day, span: Span, status: Status) -> Comparison {
   claim (result.date, result.state) == (day.date, day.state)
   claim result.before == day.timeline.value.periods
 
-  var after = copy day
-  after.relabel(span, status)
-  Comparison {
-    date: day.date,
-    state: day.state,
-    before: day.timeline.value.periods,
-    after: after.timeline.value.periods,
-  }
+  before = day.timeline.value
+  after = if day.span.overlaps(span) { before.relabeled(span, status) } else { before }
+  Comparison { date: day.date, state: day.state, before: before.periods, after: after.periods }
 }
 
 // Nothing calls this. It proves that accepting leaves each day with exactly the periods that the
