@@ -51,6 +51,7 @@ call $ann /days/2026-12-01/certify --json '{"version": 2}'
 |-|-|-|
 | `PUT /days/:date` | The driver | Records a day's `periods`. To correct one, also send its `version` |
 | `GET /days/:date` | The driver | Shows one day |
+| `GET /days/:date/history` | Driver, staff | Lists every version of a day, oldest first. Staff give a `driver_id` |
 | `POST /days/:date/certify` | The driver | Certifies that `version` of the day |
 | `GET /days` | Driver, staff | Lists days, by `driver_id`, `state`, `from` and `to` |
 | `POST /proposals` | Staff | Proposes one `status` for a `span` of a `driver_id`'s log, with a `reason` |
@@ -65,6 +66,7 @@ call $ann /days/2026-12-01/certify --json '{"version": 2}'
 | `GET /healthz` | Anyone | Says whether the server is taking requests. It doesn't ask the database |
 
 - A duty status is `off_duty`, `sleeper_berth`, `driving`, `on_duty`, `yard_move` or `personal_conveyance`. A day is `uncertified`, `certified` or `reopened`. A proposal is `pending`, `accepted`, `rejected` or `stale`.
+- A version has its `version`, `periods`, `made_at`, any `certified_at`, and a `source`: `recorded`, `corrected`, `accepted` with its `proposal_id`, or `earlier` if it was stored before histories began.
 - To move a period's start earlier, propose its status for the time in between. To move it later, propose the status of the period before it.
 - Times are sent in RFC 3339 with any offset, and come back in UTC. Dates are the home terminal's.
 - A driver's lists have only their own rows. A list has up to 100 `items`, and its `next` is the `after` of the following page.

@@ -10,7 +10,7 @@ limits src/main.stet
   nobody may use db.unchecked
 
   // A log is written only by its driver, through the rules in src/logbook.stet.
-  only src/logbook may use src/access.own_days, src/access.own_proposals
+  only src/logbook may use src/access.own_days, src/access.own_past_days, src/access.own_proposals
   only src/proposals may use src/access.proposals_for_staff
 
   only src/people may use password_reset.invite_by_hand, members.allowed_by_app

@@ -88,6 +88,21 @@ pub fn days_of(staff: Staff<Text>, driver_id: Str) -> sql.Rows<Days> {
   Days.whole().for_staff(staff).read_only().where("driver_id = {driver_id}")
 }
 
+// The versions of days that later ones have replaced.
+pub type PastDays {}
+
+PastDays is tables.OfMember {
+  name = "past_day"
+  member_column = "driver_id"
+}
+
+pub fn own_past_days(driver: Driver) -> sql.Writable<PastDays> { PastDays.writable(driver.owner) }
+
+pub fn visible_past_days(user: MaybeStaff<Text>) -> sql.Rows<PastDays> {
+  if user.staff is some(staff) { return PastDays.whole().for_staff(staff).read_only() }
+  PastDays.readable(user.caller.owner())
+}
+
 pub type Proposals {}
 
 Proposals is tables.OfMember {

@@ -99,5 +99,16 @@ pub Migrations is db.Schema {
           add column proposal_id bigint
         """,
     ).block_rollback(),
+
+    // Each row is a row of log_day as it stood when the next version replaced it.
+    db.step(
+      "create_past_day",
+      """
+        create table past_day (
+          like log_day,
+          primary key (driver_id, date, version),
+          foreign key (driver_id, date) references log_day)
+        """,
+    ),
   ]
 }

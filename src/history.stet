@@ -49,7 +49,9 @@ fn list_versions(
   current = access.visible_days(user).where("driver_id = {driver_id} and date = {date}")
   _ = error.found(tx.one<Int>("select version from {current}"))
 
-  versions: sql.Rows<Day> = "select * from {current}"
+  // The last entry is the day's own row, so the two can't differ.
+  past = access.visible_past_days(user).where("driver_id = {driver_id} and date = {date}")
+  versions: sql.Rows<Day> = "select * from {past} union all select * from {current}"
   page = tx.page<Day>(versions, "version", paging.page())
   Page { items: page.items.map(day => view(day)), next: page.next }
 }

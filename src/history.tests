@@ -1,5 +1,11 @@
+import server/db { Schema }
 import server/scenarios { Reply, wait }
-import ./fleet { Person, add_driver, add_staff, replacing, whole_day, with_server }
+import server/test_db
+import ./fleet {
+  Person, add_driver, add_staff, replacing, whole_day, with_server, periods_at, recording,
+}
+import ./database
+import ./main
 
 with scenarios
 
@@ -29,14 +35,16 @@ test "a version says how and when it was made" {
 
     wait(1h)
     expect ann.send("2027-02-20", 1, whole_day("2027-02-20", "on_duty")) == 200
-    expect ann.outline("2027-02-20") == ["2 corrected"]
-    expect ann.history("2027-02-20").is_time_near("items.0.made_at", 0s)
+    expect ann.outline("2027-02-20") == ["1 recorded", "2 corrected"]
+    expect ann.history("2027-02-20").is_time_near("items.1.made_at", 0s)
 
     id = sam.propose(ann, "20T07:00", "20T08:00", "driving")
     wait(1h)
     ann.accept(id)
-    expect ann.outline("2027-02-20") == ["3 accepted #{id}"]
-    expect ann.history("2027-02-20").is_time_near("items.0.made_at", 0s)
+    expect ann.outline("2027-02-20") == ["1 recorded", "2 corrected", "3 accepted #{id}"]
+    for at, ago in [2h, 1h, 0s] {
+      expect ann.history("2027-02-20").is_time_near("items.{at}.made_at", -ago)
+    }
   })
 }
 
@@ -44,13 +52,18 @@ test "staff name the driver whose history they want, and a driver gets only thei
   with_server(() => {
     (ann, bo, sam) = (add_driver("ann"), add_driver("bo"), add_staff("sam"))
     ann.record(20)
-    expect bo.send("2027-02-20", 0, whole_day("2027-02-20", "on_duty")) == 200
+    expect ann.send("2027-02-20", 1, whole_day("2027-02-20", "driving")) == 200
+    for version, status in ["on_duty", "off_duty", "on_duty"] {
+      expect bo.send("2027-02-20", version, whole_day("2027-02-20", status)) == 200
+    }
+
+    expect ann.outline("2027-02-20") == ["1 recorded", "2 corrected"]
     anns = "/days/2027-02-20/history?driver_id={ann.id}"
     for client in [ann.client, sam.client, fleet.log_in("admin")] {
       expect client.get(anns).body == ann.history("2027-02-20").body
     }
 
-    expect fleet.periods_at(sam.client.get(anns), "items.0.periods") == fleet.usual_periods
+    expect periods_at(sam.client.get(anns), "items.0.periods") == fleet.usual_periods
     for query in ["", "?driver_id="] {
       expect sam.client.get("/days/2027-02-20/history{query}").status() == 400
     }
@@ -64,5 +77,155 @@ test "staff name the driver whose history they want, and a driver gets only thei
     ] {
       expect refused.status() == 404 and refused.body == ann.history("2027-02-21").body
     }
+  })
+}
+
+const december_1: Str = "2026-12-01"
+
+// A time in Chicago in December 2026, such as "01T08:00".
+fn dec(time: Str) -> Text { "2026-12-{time}:00-06:00" }
+
+fn day_of_driving() -> Text {
+  entries: [(Text, Text)] = [
+    (dec("01T00:00"), "off_duty"),
+    (dec("01T08:00"), "driving"),
+    (dec("01T17:00"), "off_duty"),
+  ]
+  recording(entries, dec("02T00:00"))
+}
+
+// Returns the time of certifying.
+fn Person.certify_december_1(self, version: Int) -> Text {
+  body = json.object().put("version", version).finish()
+  @client.post("/days/{december_1}/certify", body).text_at("certified_at")
+}
+
+fn Person.propose_in_december(self, driver: Person, start: Str, end: Str, status: Str) -> Int {
+  @try_propose_between(driver, dec(start), dec(end), status).int_at("id")
+}
+
+// Ann certifies December 1, accepts an edit, certifies that, and then undoes it. Returns the
+// proposal's id, and the two times of certifying.
+fn accept_and_undo(ann: Person, sam: Person) -> (Int, Text, Text) {
+  expect ann.client.put("/days/{december_1}", day_of_driving()).status() == 200
+  first = ann.certify_december_1(1)
+  wait(1m)
+  id = sam.propose_in_december(ann, "01T07:30", "01T08:00", "on_duty")
+  ann.accept(id)
+  second = ann.certify_december_1(2)
+  expect ann.send(december_1, 2, day_of_driving()) == 200
+  (id, first, second)
+}
+
+test "an edit that's undone stays in the history, and each version keeps its certified_at" {
+  with_server(() => {
+    (ann, sam) = (add_driver("ann"), add_staff("sam"))
+    (id, first, second) = accept_and_undo(ann, sam)
+    expect ann.outline(december_1)
+      == ["1 recorded, certified", "2 accepted #{id}, certified", "3 corrected"]
+
+    history = ann.history(december_1)
+    expect first != second
+    expect history.text_at("items.0.certified_at") == first
+    expect history.text_at("items.1.certified_at") == second
+    expect [0, 1, 2].map(at => periods_at(history, "items.{at}.periods")) == [
+      "00:00 off_duty, 08:00 driving, 17:00 off_duty",
+      "00:00 off_duty, 07:30 on_duty, 08:00 driving, 17:00 off_duty",
+      "00:00 off_duty, 08:00 driving, 17:00 off_duty",
+    ]
+    expect sam.listed("/proposals", "state") == ["accepted"]
+  })
+}
+
+test "a request that's refused, retried or changes nothing adds no version" {
+  with_server(() => {
+    (ann, sam) = (add_driver("ann"), add_staff("sam"))
+    (id, _, _) = accept_and_undo(ann, sam)
+    before = ann.history(december_1).body
+
+    for version in [2, 3] {
+      expect ann.send(december_1, version, day_of_driving()) == 200
+    }
+
+    expect ann.send(december_1, 1, whole_day(december_1, "on_duty")) == 409
+    expect ann.answer(id, "accept").status() == 409
+    another = sam.propose_in_december(ann, "01T17:00", "01T18:00", "on_duty")
+    expect ann.answer(another, "reject").status() == 200
+    expect ann.history(december_1).body == before
+
+    first_time = ann.certify_december_1(3)
+    wait(1m)
+    _ = ann.certify_december_1(3)
+    expect ann.outline(december_1)[2..] == ["3 corrected, certified"]
+    expect ann.history(december_1).text_at("items.2.certified_at") == first_time
+  })
+}
+
+test "an acceptance adds a version to every day that it touches, even one that it leaves the same" {
+  with_server(() => {
+    (ann, sam) = (add_driver("ann"), add_staff("sam"))
+    for day in 10..=13 {
+      status = if day == 11 { "sleeper_berth" } else { "off_duty" }
+      expect ann.send("2026-12-{day}", 0, whole_day("2026-12-{day}", status)) == 200
+    }
+
+    id = sam.propose_in_december(ann, "10T22:00", "12T02:00", "sleeper_berth")
+    keyed = Person { ..ann, client: ann.client.with_header("idempotency-key", "k") }
+    for _ in 0..2 { keyed.accept(id) }
+    for day in 10..=12 {
+      expect ann.outline("2026-12-{day}") == ["1 recorded", "2 accepted #{id}"]
+    }
+
+    expect ann.outline("2026-12-13") == ["1 recorded"]
+
+    middle = ann.history("2026-12-11")
+    expect middle.json_at("items.0.periods") == middle.json_at("items.1.periods")
+  })
+}
+
+test "a history comes in pages of 100, oldest first" {
+  with_server(() => {
+    ann = add_driver("ann")
+    for version in 0..=120 {
+      status = if version % 2 == 0 { "off_duty" } else { "on_duty" }
+      expect ann.send(december_1, version, whole_day(december_1, status)) == 200
+    }
+
+    path = "/days/{december_1}/history"
+    second = "{path}?after={ann.client.get(path).text_at("next")}"
+    expect ann.listed(path, "version") == List.filled_by(100, at => "{1 + at}")
+    expect ann.listed(second, "version") == List.filled_by(21, at => "{101 + at}")
+    expect json.parse(ann.client.get(second).body).at("next").opt_text() is none
+  })
+}
+
+// The migrations that had shipped before days had histories.
+const steps_before_histories = 14
+
+const day_certified_at_version_4: [Sql; 1] = [
+  """
+    insert into st_member (id, name, login_name, stamp, login)
+      values ('old', 'ann', 'ann', 'unset$' || repeat('a', 64), 'invited');
+    insert into driver values ('old', 'ann', 'America/Chicago');
+    insert into log_day values ('old', '2026-12-01', '2026-12-01T06:00Z', '2026-12-02T06:00Z',
+      '\{"periods": [\{"start": "2026-12-01T06:00:00.000Z", "end": "2026-12-02T06:00:00.000Z",
+        "status": "on_duty"\}]\}',
+      4, 'certified', '2026-12-02T15:00Z')
+    """,
+]
+
+test "a day from before histories starts its own with the version that it holds" {
+  admin: [Str] = ["ADMIN_NAME=admin", "ADMIN_PASSWORD={fleet.password_of("admin")}"]
+  steps = database.Migrations.steps[..steps_before_histories]
+  test_db.run(main.main, steps, settings: admin, inserts: day_certified_at_version_4, () => {
+    ann = add_driver("ann")
+    expect ann.outline(december_1) == ["4 earlier, undated, certified"]
+    before = ann.history(december_1)
+    expect before.text_at("items.0.certified_at") == "2026-12-02T15:00:00.000Z"
+    expect periods_at(before, "items.0.periods") == "00:00 on_duty"
+
+    expect ann.send(december_1, 4, day_of_driving()) == 200
+    expect ann.outline(december_1) == ["4 earlier, undated, certified", "5 corrected"]
+    expect ann.history(december_1).json_at("items.0") == before.json_at("items.0")
   })
 }

@@ -29,7 +29,8 @@ pub fn add_day(edit tx: Tx, driver: Driver, date: Date, timeline: Timeline, now:
 }
 
 // Locks the driver's log, calls `change` on the days and the pending proposals that overlap `span`,
-// and saves the result. `keep_rules` proves that the change has no need of any other row.
+// and saves the result, along with each version that it replaces. `keep_rules` proves that the
+// change has no need of any other row.
 //
 // A log grows for years, so each row is a group of its own, and they all share the driver's lock.
 // The transaction is serializable, so it's run again if another one changes which rows those are.
@@ -39,7 +40,7 @@ pub fn update(
   span: Span,
   change: pure fn(edit Excerpt) fails error.Error,
 ) {
-  claim never uses db.Db.write except [db_group.update_several]
+  claim never uses db.Db.write except [db_group.update_several, add_to_history]
   claim if succeeds { keep_rules returned _ }
 
   (days, proposals) = (access.own_days(driver), access.own_proposals(driver))
@@ -53,7 +54,7 @@ pub fn update(
   }
 
   tables = db_group.owned_tables(days).with_table(proposals)
-  _ = db_group.update_several(
+  (replaced, _) = db_group.update_several(
     edit tx,
     found,
     (excerpt, groups) => {
@@ -65,8 +66,31 @@ pub fn update(
         groups.add(tables.key(["{proposal.id}"]), edit proposal, proposal_table, _ => true)
       }
     },
-    excerpt => keep_rules(edit excerpt, change),
+    excerpt => {
+      before = copy excerpt.days
+      keep_rules(edit excerpt, change)
+      replaced_versions(before, excerpt.days)
+    },
   )
+  add_to_history(edit tx, driver, replaced)
+}
+
+// The days in `before` whose version isn't the one at the same place in `after`.
+fn replaced_versions(before: [Day], after: [Day]) -> List<Day> {
+  require before.size == after.size
+
+  var replaced = List<Day>()
+  for at, was in before {
+    if after[at].version != was.version { replaced.push(was) }
+  }
+
+  replaced
+}
+
+fn add_to_history(edit tx: Tx, driver: Driver, replaced: [Day]) {
+  claim never uses db.Db.write except [db.Tx.insert]
+
+  for version in replaced { tx.insert(access.own_past_days(driver), version) }
 }
 
 // `days` are one driver's.
