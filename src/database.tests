@@ -1,4 +1,5 @@
 import error
+import sql
 import server/scenarios
 import server/test_db
 import ./fleet { add_driver, add_staff, with_server }
@@ -45,5 +46,58 @@ test "the database refuses to disable or demote the last admin" {
     }
 
     expect fleet.log_in("vi").get("/accounts").status() == 200
+  })
+}
+
+fn is_refused(statement: sql.Statement) -> Bool {
+  _ = db.execute(statement) catch e { return e.status == 500 }
+  false
+}
+
+test "the database refuses to alter or remove a version, or to put one after the day's own" {
+  with_server(() => {
+    (ann, sam) = (add_driver("ann"), add_staff("sam"))
+    for day in [20, 21] {
+      ann.record(day)
+      ann.certify(day)
+    }
+
+    ann.accept(sam.propose(ann, "20T07:00", "20T08:00", "on_duty"))
+    paths = ["/days/2027-02-20/history", "/days/2027-02-21/history"]
+    before = paths.map(path => ann.client.get(path).body)
+
+    with db.Pool = db.new_pool(), db.Db = test_db.of_scene() {
+      expect is_refused("update past_day set certified_at = null")
+      expect is_refused("delete from past_day")
+      expect is_refused("insert into past_day select * from log_day")
+      expect is_refused("delete from log_day where version = 1")
+      expect is_refused("update log_day set date = date + 1 where version = 1")
+      expect is_refused("update log_day set timeline = (select timeline from past_day)")
+      expect is_refused("update log_day set source = 'corrected'")
+      expect is_refused("update log_day set certified_at = null")
+      expect is_refused("update log_day set certified_at = now() + interval '1 hour'")
+
+      // An older build does this.
+      expect is_refused("update log_day set version = version + 1")
+
+      // These keep the last version, but lose when it was certified, or skip the next.
+      expect is_refused("""
+        with kept as (
+          insert into past_day select driver_id, date, starts_at, ends_at, timeline, version, state,
+            null, source, made_at, proposal_id
+          from log_day)
+        update log_day set version = version + 1
+        """)
+      expect is_refused("""
+        with kept as (insert into past_day select * from log_day)
+        update log_day set version = version + 2
+        """)
+      expect paths.map(path => ann.client.get(path).body) == before
+
+      expect not is_refused("""
+        with kept as (insert into past_day select * from log_day)
+        update log_day set version = version + 1
+        """)
+    }
   })
 }

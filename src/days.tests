@@ -210,7 +210,12 @@ test "a recorded day keeps its start and end, even if it's out of step with thos
     }
 
     with db.Pool = db.new_pool(), db.Db = test_db.of_scene() {
-      expect db.execute("update log_day set driver_id = {ann.id} where driver_id = {bo.id}") == 2
+      expect db.execute("""
+        insert into log_day (driver_id, date, starts_at, ends_at, timeline, version, state)
+        select {ann.id}, date, starts_at, ends_at, timeline, version, state
+        from log_day where driver_id = {bo.id}
+        """)
+        == 2
     }
 
     for day in [19, 21] { ann.certify(day) }
@@ -222,7 +227,7 @@ test "a recorded day keeps its start and end, even if it's out of step with thos
     expect sam.try_propose(ann, "20T23:00", "21T02:00", "on_duty").text_at("code") == "not_recorded"
 
     ann.accept(sam.propose(ann, "20T01:00", "21T00:00", "on_duty"))
-    expect sam.listed("/days", "state") == ["certified", "reopened", "certified"]
+    expect sam.listed("/days?driver_id={ann.id}", "state") == ["certified", "reopened", "certified"]
   })
 }
 
