@@ -23,7 +23,7 @@ fn set_up_driver(name: Str) -> Customer {
     _ = staff.propose(driver, "{day}T17:00", "{day}T18:00", "driving")
   }
 
-  for list in ["/days", "/proposals"] {
+  for list in ["/days", "/days/2027-02-23/history", "/proposals"] {
     _ = driver.client.get("{list}?after={driver.client.get("{list}?limit=1").text_at("next")}")
   }
 
@@ -34,6 +34,7 @@ fn set_up_driver(name: Str) -> Customer {
     staff_only: ["/drivers", "/staff", "/accounts/*", "POST /proposals"],
     never_changes: [
       (copy office, "select * from log_day"),
+      (copy office, "select * from past_day"),
       (office, "select * from proposal where state <> 'pending'"),
     ],
   }
@@ -79,6 +80,9 @@ test "nothing that a driver is sent depends on another's log" {
     worlds.also_get([
       "/days?driver_id={ann.id}",
       "/proposals?driver_id={ann.id}",
+      "/days/2027-02-20/history?driver_id={ann.id}",
+      "/days/2027-02-20/history?limit=1",
+      "/days/2027-02-21/history",
       "/days?limit=3",
       "/proposals?limit=2",
     ])

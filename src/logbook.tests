@@ -1,4 +1,5 @@
 // Which rows a change loads, calls that race, and calls that meet faults.
+import json
 import tasks
 import time
 import server/scenarios
@@ -126,6 +127,7 @@ test "separate edits to one day that are accepted at once both apply" {
     _ = simulate(only: [], () => tasks.map_index(2, i => ann.accept(ids[i])))
     expect periods_at(ann.day(21), "periods")
       == "00:00 off_duty, 07:00 on_duty, 09:00 driving, 16:00 yard_move, 17:00 off_duty"
+    expect ann.listed("/days/2027-02-21/history", "source") == ["recorded", "accepted", "accepted"]
   })
 }
 
@@ -139,6 +141,11 @@ test "certifying while an edit is accepted never leaves the edit certified" {
       simulate(only: [], () => tasks.all(() => ann.try_certify(23, 1), () => ann.accept(id)))
     expect ann.day(23).text_at("state")
       == if certified.status() == 200 { "reopened" } else { "uncertified" }
+
+    // If she was told that it's certified, the history says when.
+    history = json.parse(ann.client.get("/days/2027-02-23/history").body)
+    expect history.at("items").item(0).at("certified_at").opt_text()
+      == json.parse(certified.body).at("certified_at").opt_text()
   })
 }
 
@@ -221,10 +228,12 @@ test "an acceptance happens in full or not at all, whatever fails" {
     // One statement, since the acceptance may still be on its way.
     stored = test_db.rows("""
       select (select string_agg(state, ' ' order by id) from proposal),
-        (select string_agg(state || version, ' ' order by date) from log_day)
+        (select string_agg(state || version, ' ' order by date) from log_day),
+        (select string_agg(state || version, ' ' order by date) from past_day)
       """)[0]
-    is_done = stored == [some("accepted stale"), some("reopened2 reopened2")]
-    expect is_done or stored == [some("pending pending"), some("certified1 certified1")]
+    is_done =
+      stored == [some("accepted stale"), some("reopened2 reopened2"), some("certified1 certified1")]
+    expect is_done or stored == [some("pending pending"), some("certified1 certified1"), none]
     expect is_done or reply.end is not :status(200)
   })
 }

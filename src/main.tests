@@ -67,6 +67,13 @@ data Edit {
   state: Text = "pending",
 }
 
+data Version {
+  slots: List<Text>,
+  source: Text,
+  proposal_id: Int? = none,
+  certified_at: Text? = none,
+}
+
 // One driver's log. Slot i runs from `ticks[i]` to `ticks[i + 1]`, and `midnights` are positions
 // in `ticks`.
 data Model {
@@ -78,6 +85,7 @@ data Model {
   states: List<Text> = List.filled(3, "uncertified"),
   versions: List<Int> = List.filled(3, 1),
   edits: List<Edit> = [],
+  histories: List<List<Version>> = [[], [], []],
 }
 
 fn moment(text: Str) -> Moment { time.parse(text) else panic("not a time") }
@@ -133,6 +141,10 @@ fn Model.relabel(edit self, start: Int, end: Int, status: Str) {
   }
 }
 
+fn Model.add_version(edit self, day: Int, source: Str, proposal_id: Int? = none) {
+  @histories[day].push(Version { slots: @slots_of(day), source, proposal_id })
+}
+
 // ## Steps
 
 fn Model.send_day(self, day: Int, version: Int) -> Int {
@@ -160,13 +172,16 @@ fn Model.answer(edit self, at: Int, accepts: Bool) {
   if chosen.state != "pending" { return }
 
   @edits[at].state = if accepts { "accepted" } else { "rejected" }
-  if accepts { @relabel(chosen.start, chosen.end, chosen.status) }
+  if not accepts { return }
+  @relabel(chosen.start, chosen.end, chosen.status)
+  for day in @days_of(chosen.start, chosen.end) { @add_version(day, "accepted", chosen.id) }
 }
 
 fn Model.correct(edit self, day: Int, slot: Int, status: Str) {
   seen = @versions[day]
   if @slots[slot] != status {
     @relabel(slot, slot + 1, status)
+    @add_version(day, "corrected")
     expect @send_day(day, seen - 1) == 409
   }
 
@@ -176,7 +191,11 @@ fn Model.correct(edit self, day: Int, slot: Int, status: Str) {
 fn Model.certify(edit self, day: Int) {
   for (version, status) in [(@versions[day] - 1, 409), (@versions[day], 200)] {
     body = json.object().put("version", version).finish()
-    expect @driver.client.post("/days/{@dates[day]}/certify", body).status() == status
+    reply = @driver.client.post("/days/{@dates[day]}/certify", body)
+    expect reply.status() == status
+    if status == 200 and @states[day] != "certified" {
+      @histories[day][version - 1].certified_at = reply.text_at("certified_at")
+    }
   }
 
   @states[day] = "certified"
@@ -234,6 +253,23 @@ fn Model.check_lists(self, staff: Person) {
   expect @driver.listed("/proposals?limit=100", "state") == @edits.map(each => copy each.state)
 }
 
+fn Model.check_histories(self, staff: Person) {
+  for day, versions in @histories {
+    shown = json.parse(staff.client.get("/days/{@dates[day]}/history?driver_id={@driver.id}").body)
+    expect shown.at("items").items().count() == versions.size
+    for at, version in versions {
+      entry = shown.at("items").item(at)
+      expect entry.at("version").int() == at + 1
+      expect version == Version {
+        slots: @slots_in(entry.at("periods"), @midnights[day]),
+        source: entry.at("source").text(),
+        proposal_id: entry.at("proposal_id").opt_int(),
+        certified_at: entry.at("certified_at").opt_text(),
+      }
+    }
+  }
+}
+
 fn Model.check_view(self, proposed: Edit) {
   Edit { id, start, end, .. } = proposed
   (shown, touched) = (json.parse(@driver.client.get("/proposals/{id}").body), @days_of(start, end))
@@ -262,13 +298,21 @@ test "the server agrees with the model" {
   with_settings(["DAYS_BACK=36500"], () => {  // Samoa's days are from 2011.
     sam = add_staff("sam")
     var models = [Model("ann", terminals[2 * pair]), Model("bo", terminals[2 * pair + 1])]
-    for model in models {
-      for day in 0..3 { expect model.send_day(day, 0) == 200 }
+    for edit model in models {
+      for day in 0..3 {
+        expect model.send_day(day, 0) == 200
+        model.add_version(day, "recorded")
+      }
     }
 
     for step in 0..180 {
       models[step % 2].take_step(sam, edit rng)
       for model in models { model.check_lists(sam) }
+
+      // An entry that's wrong stays wrong, so these needn't be read at every step.
+      if step % 30 == 29 {
+        for model in models { model.check_histories(sam) }
+      }
     }
 
     for model in models {

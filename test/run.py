@@ -65,14 +65,17 @@ def span(start, end):
     return {"start": f"{start:%FT%T}Z", "end": f"{end:%FT%T}Z"}
 
 
-def record_and_certify(driver, start, count):
-    """Gives a day this many periods of equal length."""
+def equal_periods(start, count, statuses=("driving", "on_duty")):
+    """Cuts a day into this many periods of equal length."""
     length = DAY / count
-    periods = [
-        {**span(start + length * i, start + length * (i + 1)), "status": ["driving", "on_duty"][i % 2]}
+    return [
+        {**span(start + length * i, start + length * (i + 1)), "status": statuses[i % 2]}
         for i in range(count)
     ]
-    ok(driver, "PUT", f"/days/{start:%F}", {"periods": periods})
+
+
+def record_and_certify(driver, start, count):
+    ok(driver, "PUT", f"/days/{start:%F}", {"periods": equal_periods(start, count)})
     ok(driver, "POST", f"/days/{start:%F}/certify", {"version": 1})
 
 
@@ -103,6 +106,9 @@ def test_races():
     assert accept_at_once(driver, separate) == [200] * 8
     day = ok(driver, "GET", f"/days/{FIRST_DAY:%F}", copy=1)
     assert [period["status"] for period in day["periods"]] == ["driving", "yard_move"] * 9, day
+    history = ok(driver, "GET", f"/days/{FIRST_DAY:%F}/history")["items"]
+    assert [len(entry["periods"]) for entry in history] == [1, *range(2, 19, 2)], history
+    assert sorted(entry["proposal_id"] for entry in history[2:]) == separate
 
 
 # 800 periods nearly fill a request's 64 KiB.
@@ -123,6 +129,13 @@ def test_largest():
     ok(driver, "POST", f"/proposals/{longest}/accept")
     assert len(ok(driver, "GET", "/days?state=reopened&limit=100")["items"]) == 32
     assert ok(driver, "GET", "/proposals?state=pending")["items"] == []
+
+    last = FIRST_DAY + DAY * 99
+    for version in range(1, 101):
+        periods = equal_periods(last, 800, ["on_duty", "driving"] if version % 2 else ["driving", "on_duty"])
+        ok(driver, "PUT", f"/days/{last:%F}", {"version": version, "periods": periods})
+    history = ok(staff, "GET", f"/days/{last:%F}/history?driver_id={id}")["items"]
+    assert [len(entry["periods"]) for entry in history] == [800] * 100
 
 
 def test_admins_disable_each_other():
