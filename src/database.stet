@@ -111,34 +111,34 @@ pub Migrations is db.Schema {
         """,
     ),
 
-    // No version is altered or removed. A day can be certified once, or else has to move on to its
-    // next version and leave the last in its history.
+    // No version is altered or removed. A day can be certified once, or move on to its next
+    // version.
     db_rules.on_update(
-      "day_keeps_its_versions",
+      "version_is_final",
       "log_day",
       """
-        (new.driver_id, new.date) = (old.driver_id, old.date) and case
-          when new.version = old.version then
-            (new.timeline, new.source, new.made_at, new.proposal_id)
-              is not distinct from (old.timeline, old.source, old.made_at, old.proposal_id)
-            and (old.certified_at is null or new.certified_at = old.certified_at)
-          else new.version = old.version + 1 and exists (
-            select 1 from past_day
-            where driver_id = old.driver_id and date = old.date and version = old.version
-              and (timeline, source, made_at, proposal_id, certified_at) is not distinct from
-                (old.timeline, old.source, old.made_at, old.proposal_id, old.certified_at))
-        end
+        (new.driver_id, new.date) = (old.driver_id, old.date) and (
+          new.version = old.version + 1
+          or (new.version, new.timeline, new.source, new.made_at, new.proposal_id)
+              is not distinct from (old.version, old.timeline, old.source, old.made_at, old.proposal_id)
+            and (old.certified_at is null or new.certified_at = old.certified_at))
         """,
     ),
     db_rules.on_delete("day_stays", "log_day", "false"),
     db_rules.on_update("past_day_is_final", "past_day", "false"),
     db_rules.on_delete("past_day_stays", "past_day", "false"),
 
-    // So that a history ends with the day as it stands.
-    db_rules.on_insert(
-      "past_day_was_replaced",
-      "past_day",
-      "new.version < (select version from log_day where driver_id = new.driver_id and date = new.date)",
+    // This stops an older build that's still serving from losing a version. It leaves out the
+    // timeline, since a rule with a subquery that reads that doubles the cost of a large day.
+    db_rules.on_update(
+      "replaced_version_is_kept",
+      "log_day",
+      """
+        new.version = old.version or exists (
+          select 1 from past_day
+          where driver_id = old.driver_id and date = old.date and version = old.version
+            and certified_at is not distinct from old.certified_at)
+        """,
     ),
   ]
 }

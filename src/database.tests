@@ -54,7 +54,7 @@ fn is_refused(statement: sql.Statement) -> Bool {
   false
 }
 
-test "the database refuses to alter or remove a version, or to put one after the day's own" {
+test "the database refuses to alter or remove a version" {
   with_server(() => {
     (ann, sam) = (add_driver("ann"), add_staff("sam"))
     for day in [20, 21] {
@@ -69,7 +69,6 @@ test "the database refuses to alter or remove a version, or to put one after the
     with db.Pool = db.new_pool(), db.Db = test_db.of_scene() {
       expect is_refused("update past_day set certified_at = null")
       expect is_refused("delete from past_day")
-      expect is_refused("insert into past_day select * from log_day")
       expect is_refused("delete from log_day where version = 1")
       expect is_refused("update log_day set date = date + 1 where version = 1")
       expect is_refused("update log_day set timeline = (select timeline from past_day)")

@@ -202,8 +202,6 @@ test "a history comes in pages of 100, oldest first" {
 // The migrations that had shipped before days had histories.
 const steps_before_histories = 14
 
-// The timeline is spelled as builds have stored it. The rule day_keeps_its_versions compares that
-// with a new copy, so a build that spelled it differently couldn't correct an older day.
 const day_certified_at_version_4: [Sql; 1] = [
   """
     insert into st_member (id, name, login_name, stamp, login)
