@@ -13,6 +13,8 @@ pub fn AgeLimit.from_settings() -> AgeLimit {
 
 // `today` is the date at the driver's home terminal.
 pub fn AgeLimit.check(self, date: Date, today: Date) {
+  claim succeeds == (today.day_number() - date.day_number() <= @days_back)
+
   earliest = today.plus_days(-@days_back) else return  // No date is that old.
   if date < earliest {
     fail error.conflict("A new day can't be earlier than {written(earliest)}.", code: "too_old")

@@ -41,6 +41,7 @@ pub Day is Row
 pub fn Day.new(date: Date, take timeline: Timeline, now: Moment) -> Day {
   claim result.state == :uncertified
   claim result.date == date and result.timeline.value == old timeline
+  claim result.version == 1 and result.origin == Origin { source: :recorded, made_at: now }
 
   origin = Origin { source: :recorded, made_at: now }
   Day { date, span: timeline.span(), timeline: json.AsText(timeline), origin }
@@ -56,6 +57,13 @@ pub spec fn Day.is_certified_form_of(self, was: Day, now: Moment) -> Bool {
   @state == :certified
     and @certified_at == some(was.certified_at else now)
     and (@date, @span, @timeline, @version) == (was.date, was.span, was.timeline, was.version)
+    and @origin == was.origin
+}
+
+// Whether this still shows all that `was` did in the day's history.
+pub spec fn Day.is_same_version_as(self, was: Day) -> Bool {
+  (@version, @timeline, @origin) == (was.version, was.timeline, was.origin)
+    and (was.certified_at is none or @certified_at == was.certified_at)
 }
 
 // Whether this is the version after `was`, and so has to be certified anew.
@@ -87,6 +95,7 @@ pub fn Day.relabel(edit self, span: Span, status: Status, origin: Origin) {
   claim (@state == :uncertified) == (old @state == :uncertified)
   claim if (old @span).overlaps(span) {
     @is_edited_form_of(old self)
+      and @origin == origin
       and @timeline.value == (old @timeline).value.relabeled(span, status)
   }
 
@@ -104,6 +113,7 @@ pub fn Day.correct(edit self, version: Int?, take sent: Timeline, now: Moment) {
   claim succeeds == (is_same or version == old @version)
   claim if succeeds and not is_same { @is_edited_form_of(old self) } else { self == old self }
   claim if succeeds { @timeline.value == old sent }
+  claim if succeeds and not is_same { @origin == Origin { source: :corrected, made_at: now } }
 
   proof sent.is_equal_if_it_shows_the_same(@timeline.value)
   if sent == @timeline.value { return }

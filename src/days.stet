@@ -80,6 +80,8 @@ fn own_day(edit tx: Tx, driver: Driver, date: Date) -> Day {
 data Recording is Json { periods: List<Period>, version: Int? }
 
 fn record_day(driver: Driver, edit tx: Tx, date: Date, sent: Recording) -> DayView {
+  claim before logbook.add_day(_, _, added, _, _) { AgeLimit.check(_, added, _) returned _ }
+
   now = Clock.now()
 
   // A day keeps the span that it was recorded with, even if its zone's rules have since changed.

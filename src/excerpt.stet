@@ -50,6 +50,7 @@ pub fn Excerpt.correct(edit self, date: Date, version: Int?, sent: Timeline, now
   claim every at, was in old @days {
     if succeeds and named == at and was.timeline.value != sent {
       @days[at].is_edited_form_of(was)
+        and @days[at].origin == Origin { source: :corrected, made_at: now }
     } else {
       @days[at] == was
     }
@@ -111,6 +112,7 @@ pub fn Excerpt.accept(edit self, id: Int, now: Moment) {
     every at, was in old @days {
       if was.span.overlaps(accepted.span) {
         @days[at].is_edited_form_of(was)
+          and @days[at].origin == Origin { source: :accepted, made_at: now, proposal_id: id }
           and @days[at].timeline.value
             == was.timeline.value.relabeled(accepted.span, accepted.status)
       } else {

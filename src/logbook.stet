@@ -42,6 +42,7 @@ pub fn update(
 ) {
   claim never uses db.Db.write except [db_group.update_several, add_to_history]
   claim if succeeds { keep_rules returned _ }
+  claim if succeeds { add_to_history returned _ }
 
   (days, proposals) = (access.own_days(driver), access.own_proposals(driver))
   found = Excerpt {
@@ -66,18 +67,48 @@ pub fn update(
         groups.add(tables.key(["{proposal.id}"]), edit proposal, proposal_table, _ => true)
       }
     },
-    excerpt => {
-      before = copy excerpt.days
-      keep_rules(edit excerpt, change)
-      replaced_versions(before, excerpt.days)
-    },
+    excerpt => keep_versions(edit excerpt, change),
   )
   add_to_history(edit tx, driver, replaced)
 }
 
-// The days in `before` whose version isn't the one at the same place in `after`.
+// Makes the change, and returns the versions that it replaced.
+fn keep_versions(
+  edit excerpt: Excerpt,
+  change: pure fn(edit Excerpt) fails error.Error,
+) -> List<Day> {
+  claim if succeeds { keep_rules returned _ }
+  claim if succeeds { excerpt.days.size == (old excerpt.days).size }
+
+  // No version is lost, altered or skipped. Each is returned whole, or else it still stands.
+  claim if succeeds {
+    every at, was in old excerpt.days {
+      is_now = excerpt.days[at]
+      is_now.is_same_version_as(was) or (is_now.version == was.version + 1 and result.has(was))
+    }
+  }
+
+  // Nothing else goes into a history.
+  claim if succeeds {
+    every kept in result {
+      any at, was in old excerpt.days { kept == was and excerpt.days[at].version > was.version }
+    }
+  }
+
+  before = copy excerpt.days
+  keep_rules(edit excerpt, change)
+  replaced_versions(before, excerpt.days)
+}
+
 fn replaced_versions(before: [Day], after: [Day]) -> List<Day> {
-  require before.size == after.size
+  proved require before.size == after.size
+  claim every at, was in before {
+    if after[at].version != was.version { result.has(was) }
+  }
+
+  claim every kept in result {
+    any at, was in before { kept == was and after[at].version != was.version }
+  }
 
   var replaced = List<Day>()
   for at, was in before {
@@ -139,6 +170,13 @@ fn keep_rules(edit excerpt: Excerpt, change: pure fn(edit Excerpt) fails error.E
       is_now == was
         or is_now.is_edited_form_of(was)
         or (was.state != :certified and is_now.state == :certified)
+    }
+  }
+
+  // A version is never altered, or skipped.
+  claim if succeeds {
+    every at, was in old excerpt.days {
+      excerpt.days[at].is_same_version_as(was) or excerpt.days[at].version == was.version + 1
     }
   }
 

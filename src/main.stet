@@ -34,6 +34,9 @@ claim never uses Db.write except [
 claim never uses day.Day.certify except [days.certify_day]
 claim never uses excerpt.Excerpt.accept except [proposals.accept]
 
+// Only this gives one admin power over another's account, and it asks for their password first.
+claim never uses members.allowed_by_app except [people.check_target]
+
 fn add_routes(edit router: http.Router<Text>) {
   accounts.add_routes(edit router)
   people.add_routes(edit router)

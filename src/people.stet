@@ -117,6 +117,9 @@ type Target { id: Text, permission: members.Permission }
 // Another admin's account takes the caller's own password, so that a stolen session isn't enough.
 // The library refuses the change if the caller has been disabled since this check.
 fn check_target(admin: Admin, take _key: http.CallKey, request: http.Request, id: Str) -> Target {
+  claim before members.allowed_by_app() { members.confirm_caller returned _ }
+  claim if succeeds { result.id != admin.staff.id }
+
   member = error.found(members_sql.get(id))
   if member.id == admin.staff.id {
     fail error.forbidden("You can't do that to your own account.")
