@@ -17,7 +17,7 @@ None.
 
 ## Other rules
 - The driver sends a whole day at a time, and may correct it later. A day that was never sent isn't listed, and can't be edited or certified.
-- A new day is refused with 409 `too_old` if its date is more than 730 days, or `DAYS_BACK`, before today's date at the home terminal. The refusal names the earliest date allowed. A day that's already recorded can be corrected, edited and certified at any age.
+- A new day is refused with 409 `too_old` if its date is more than 730 days, or `DAYS_BACK`, before today's date at the home terminal. The refusal names the earliest date allowed. The year 0 isn't a valid date, so it gets 400. A day that's already recorded can be corrected, edited and certified at any age.
 - A day can be recorded once it has begun at the home terminal, and certified once it has ended there. Pending proposals don't hold up certifying.
 - A day that was never certified stays `uncertified` when it's edited. `reopened` is for one that was.
 - Neighboring periods with the same status are joined into one.
@@ -35,7 +35,7 @@ None.
 - Nobody is both a driver and staff.
 - A driver's time zone is fixed once they've joined, since a change would move the midnights of days that they've certified.
 - There's no password reset, because the service sends no mail, and a reset by the office would let the office certify as that driver.
-- The admin hands over an invitation's code, which works once, within a week. Whoever holds it can use it, so a driver who finds theirs used should have that account disabled. Until someone joins, inviting them again replaces their code and their time zone.
+- The admin hands over an invitation's code, which works once, within a week. Whoever holds it can use it, even after the admin who made it is disabled, so a driver who finds theirs used should have that account disabled. Until someone joins, inviting them again replaces their code and their time zone.
 - To disable or enable another admin, an admin sends their own password. A missing or wrong one is 403, and guessing is slowed as at login. After ten wrong ones, a try within 30 s of the last may get 429. Disabling or enabling a driver or staff needs no password.
 - Nobody can disable themselves (403), and if two admins disable each other at once, only one succeeds. Disabling ends that person's sessions, and starting the service with a disabled admin's `ADMIN_NAME` doesn't let them back.
 - Nothing is deleted. A disabled driver's log stays, and so do a disabled person's proposals, which can still be accepted.

@@ -1,6 +1,6 @@
 # Driver Log Certification Portal
 
-An HTTP service on Postgres, where drivers certify their daily logs, and accept or reject the edits that office staff propose. NOTES.md has the open questions and the finer rules.
+An HTTP service on Postgres, where drivers certify their daily logs, and accept or reject the edits that office staff propose. NOTES.md has the finer rules.
 
 ## Running it
 Build it with `stet release`, which writes it to out/. It needs Postgres 14 or later, creates its own tables, and reads these settings. Any number of copies can share one database. The time zones' rules are built in, so build it again with a newer Stet before a terminal's rules change.
@@ -8,9 +8,16 @@ Build it with `stet release`, which writes it to out/. It needs Postgres 14 or l
 | Setting | Meaning |
 |-|-|
 | `DATABASE_URL` | The database |
-| `ADMIN_NAME`, `ADMIN_PASSWORD` | The first admin, who is added once |
+| `ADMIN_NAME`, `ADMIN_PASSWORD` | An admin, who is added once. Start it with a new name to add another |
 | `DAYS_BACK` | How many days old a new day may be, from 1 to 36,500. It's 730 if unset or empty. Raise it to bring in old logs |
 | `HOST`, `PORT`, `HOSTS` | Where it listens, which is 127.0.0.1:8080 by default, and the host names that it answers to |
+
+When you upgrade from a build without histories, stop its copies first. Once a newer one has started, they can't correct a day or accept an edit, and won't start again.
+
+## Looking after accounts
+- **There's no password reset.** Someone who forgets theirs is locked out for good, and has to be invited under a new name. A driver's old log stays under the old name, where staff can read it but nobody can certify it.
+- **Have a driver join at once,** as you hand over the code, because whoever holds it can join as them. If they find it used, disable that account and invite them under a new name. Trust nothing that the first account recorded or certified.
+- **When an admin leaves,** have another disable them, and then go through `GET /accounts`. The codes that they were given still work, so invite again anyone who hasn't joined, and disable any account that you don't recognize.
 
 ## A tour
 This assumes that the admin is `admin`, with the password in `ADMIN_PASSWORD`. An admin is one of the staff too.
@@ -75,32 +82,40 @@ call $ann /days/2026-12-01/certify --json '{"version": 2}'
 ## What's proved, and what's tested
 ### Proved
 The proofs are about the days and proposals that a request has loaded, and cover every call that doesn't panic.
-- **A day's** periods cover it, with exactly one period at each moment, and no two neighbors share a status. A new day is uncertified.
+- **A day's** periods cover it, with exactly one period at each moment, and no two neighbors share a status. A new day is uncertified, and is version 1, `recorded`.
+- **The age limit** lets a date through exactly if it's at most the set number of days before the "today" that it's given. The route that records a day adds none without passing that check.
 - **Certifying** works exactly if the day has ended and the driver names its current version. That day is then certified, and nothing else changes.
-- **A correction** leaves the day holding what the driver sent, and the other days as they were. If it changes anything, it needs the current version. A pending proposal goes stale exactly if some moment of its span has changed.
+- **A correction** leaves the day holding what the driver sent, and the other days as they were. If it changes anything, it needs the current version, and makes the next, as `corrected`. A pending proposal goes stale exactly if some moment of its span has changed.
 - **Proposing** gets a span exactly if the days run on without a break over what was asked for, and something there would change. That span runs from the first moment that changes to the last. Its first and last day hold those moments, and what it `replaces` is what the span holds.
-- **Accepting** works exactly if the proposal is pending. It gives the span the proposed status, and changes no other moment. It uncertifies the days that the span overlaps, leaves the others as they were, and makes exactly the pending proposals that overlap it stale.
+- **Accepting** works exactly if the proposal is pending. It gives the span the proposed status, and changes no other moment. It uncertifies the days that the span overlaps, gives each its next version, as `accepted` with that proposal's id, leaves the others as they were, and makes exactly the pending proposals that overlap it stale.
 - **The before-and-after view** of a day has its periods as `before`, and as `after` exactly those that accepting would now leave.
 - **Rejecting** works exactly if the proposal is pending. It's then rejected, and nothing else changes.
+- **Disabling or enabling** never gets the permission that covers an admin until the library's password check has passed, and never picks the caller's own account.
 
 These are proved of every change that a driver makes to a recorded day or a proposal, including any that's added later through `update` in src/logbook.stet:
 - A change to a day's periods leaves it uncertified or reopened, with a higher version.
+- A day's version either stands, with the same periods, source and `made_at` and any `certified_at` that it had, or is replaced by the next. Exactly the replaced ones are handed back whole, to be kept.
 - A proposal is never accepted without its edit, and no outcome is ever changed. Of two overlapping proposals that are pending together, accepting one makes the other stale.
 - The log never changes under a proposal that stays pending.
 
 ### Checked by the compiler
-- Only four functions write to the database, apart from the library's own writes for accounts, sessions and retries. They change a log, add a day, add a proposal and invite a driver (src/main.stet). The one that adds a day can only insert.
+- Only four functions write to the database, apart from the library's own writes for accounts, sessions and retries. They change a log, add a day, add a proposal and invite a driver (src/main.stet). The one that adds a day can only insert, and so can the code that keeps a replaced version.
 - Only the route that certifies calls the code that certifies, and likewise for accepting.
-- Types and the limits in package.stet keep a route from writing to a day without its driver.
+- Types and the limits in package.stet keep a route from writing to a day or its history without its driver.
 
 ### Checked as it runs
 - A change is stopped unless the day or the proposal that it names lies inside the span that was loaded, and the loaded days cover it. Given that, it's proved that nothing outside that span would have changed, even with the whole log loaded, and that no part of an accepted edit is lost.
 - A day that's read from the database is checked for gaps, overlaps and neighbors that weren't joined.
 - The database refuses a proposal that's born answered, or is answered twice.
+- It refuses to alter or delete a version, or to move a day on to its next unless a row for the last one is kept, with its `certified_at`.
+- It refuses to disable or demote the last admin who isn't disabled.
 
 ### Only tested
 - That the queries find every day and pending proposal that overlaps a span. A test tries each way that two spans can lie around a midnight, to the microsecond.
 - That each route passes on what it was sent, and saves and shows what was worked out. A plain model checks the whole server, with two drivers at a time.
+- That the replaced versions are saved, and that a history lists them in order and ends with the day's own row. That includes a day from before histories.
+- Which date is today at the home terminal, and reading `DAYS_BACK`.
+- That the password that's checked is the caller's, that guessing is slowed, and that of two admins who disable each other at once only one succeeds.
 - That making a proposal only adds a pending one, and answers or alters none.
 - Where a day begins and ends in a time zone. The model has six, whose clocks go back, go forward, skip a midnight and skip a day.
 - That a day ends where the next one begins, even if the zone's rules changed between recording them.
