@@ -14,6 +14,8 @@ None.
 8. Every version that my day has had since histories began is in its history, with the periods that it had and the time that I certified it, and nobody can alter or remove one.
 9. The last version in a day's history is the day as it stands.
 10. There's always an admin who isn't disabled.
+11. A proposal is applied whole or not at all, even in a race or a crash.
+12. Accepting a proposal changes nothing between its parts, reopens only the days that they touch, and makes stale only the proposals that they overlap.
 
 ## Other rules
 - The driver sends a whole day at a time, and may correct it later. A day that was never sent isn't listed, and can't be edited or certified.
@@ -24,14 +26,21 @@ None.
 - A span includes its start and not its end. So an edit that ends at midnight doesn't touch the next day, and proposals that only meet don't overlap.
 - A proposal that's made after an acceptance is made against the edited log, so it may cover the same time and be accepted too.
 - Proposals are numbered across the fleet, so the gaps between a driver's own show how many the others get.
-- A proposal's changed span runs from the first moment that it changes to the last, even if staff asked for more. Every day in between is touched. One that changes nothing is refused.
-- A proposal can cover at most 31 times 24 hours, so 31 calendar days are too long if the clocks go back in them. All of its days have to be recorded, and its reason has 1 to 500 characters. A driver can have 200 pending. Staff can't withdraw one, so the driver rejects it.
-- A driver's own correction reopens the day, and makes a pending proposal stale if it changes anything in that proposal's span.
-- Recording a day makes its first version, a correction adds one, and an acceptance adds one to every day that it touches, even if that day's periods stay the same. Certifying adds none, and nor does a request that's refused, retried or changes nothing. An edit that's later undone stays `accepted`.
+- A proposal has 1 to 20 changes, in any order. Their spans may meet, but an overlap is 400 `overlapping_changes`. A `span` and a `status` in place of `changes` are one change, and both forms or neither is 400. So is an `only` that's the change's own status.
+- A proposal's parts are fixed when it's made, and together they are its changed span. A change without `only` gives one part, from the first moment that it changes to the last, even if staff asked for more. A change with `only` gives one for each unbroken stretch of that status in its span, even across midnight. A change that changes nothing gives none.
+- Parts that meet and share a status are joined. A proposal that then has none is 409 `no_change`, and one with more than 100 is 409 `too_many_parts`.
+- A proposal's `span`, `first_day` and `last_day` run from its first part to its last, and it has a `status` only if it has one part. `replaces` has just what the parts held, and a period that runs on from one part into the next is shown as one. A proposal from before there were parts has one.
+- A proposal's changes can run for at most 31 times 24 hours, from the earliest start to the latest end, so 31 calendar days are too long if the clocks go back in them. Every day under a change has to be recorded, even if that change gives no part, but a day between changes needn't be.
+- A proposal's reason has 1 to 500 characters. A driver can have 200 pending, however many parts each has. Staff can't withdraw one, so the driver rejects it.
+- Two proposals overlap only if a part of one overlaps a part of the other. Accepting one makes the whole of the other stale.
+- A driver's own correction reopens the day, and makes a pending proposal stale if it changes a moment in one of that proposal's parts.
+- A stale proposal's `stale_because` has the `proposal_id` of the one that was accepted, or the `date` and new `version` of the day that was corrected. It never changes, and a proposal that went stale before causes were kept has none.
+- A rejection may have a `note`, which is checked as a reason is, and can't be changed or added later. A body that's sent has to be JSON with no other field, so a misspelled note is refused and not lost.
+- Recording a day makes its first version, a correction adds one, and an acceptance adds one to every day that a part touches, however many parts fall in it, and even if that day's periods stay the same. Certifying adds none, and nor does a request that's refused, retried or changes nothing. An edit that's later undone stays `accepted`.
 - A day that was stored before histories began starts its history with the version that it held then, and keeps any `certified_at`. That entry's `source` is `earlier`, and it has no `made_at`.
 - Staff who ask for a history without a `driver_id` get 400. An unrecorded day's history is 404, and so is a driver's request for anyone else's.
 - A request's body can have 64 KiB, which is about 800 periods, or 700 with times written as the server writes them.
-- A recorded day keeps its start and end if its zone's rules later change. A new day beside it has to meet it, so that one may be longer or shorter than the calendar's, and a refusal names the times to use. If an older build left two days out of step, no proposal can cover the time that they share or leave out, or cross it.
+- A recorded day keeps its start and end if its zone's rules later change. A new day beside it has to meet it, so that one may be longer or shorter than the calendar's, and a refusal names the times to use. If an older build left two days out of step, none of a proposal's changes can cover the time that they share or leave out, or cross it.
 - Nobody is both a driver and staff.
 - A driver's time zone is fixed once they've joined, since a change would move the midnights of days that they've certified.
 - There's no password reset, because the service sends no mail, and a reset by the office would let the office certify as that driver.
