@@ -140,5 +140,6 @@ pub Migrations is db.Schema {
             and certified_at is not distinct from old.certified_at)
         """,
     ),
+    db.step("add_proposal_note", "alter table proposal add column note text"),
   ]
 }

@@ -159,18 +159,19 @@ pub fn Excerpt.accept(edit self, id: Int, now: Moment) {
   }
 }
 
-pub fn Excerpt.reject(edit self, id: Int, now: Moment) {
+pub fn Excerpt.reject(edit self, id: Int, note: Text?, now: Moment) {
   spec named = (old @proposals).find_where(each => each.id == id and each.is_pending())
   claim succeeds == (named is not none)
 
-  // That proposal is rejected, and nothing else changes.
+  // That proposal is rejected with that note, and nothing else changes.
   claim @days == old @days and @proposals.size == (old @proposals).size
   claim every at, was in old @proposals {
-    @proposals[at] == if named == at { was.settled(:rejected, now) } else { was }
+    @proposals[at] == if named == at { was.rejected(note, now) } else { was }
   }
 
   at = @find_pending(id)
   @proposals[at].settle(:rejected, now)
+  @proposals[at].note = note
 }
 
 fn Excerpt.find_day(self, date: Date) -> Size {

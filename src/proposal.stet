@@ -13,6 +13,7 @@ pub data Proposal {
   status: Status,
   state: ProposalState,
   settled_at: Moment?,
+  note: Text? = none,  // Why the driver rejected it, if they said.
 }
 
 pub Proposal is Row
@@ -28,4 +29,8 @@ pub fn Proposal.settle(edit self, state: ProposalState, now: Moment) {
 
   @state = state
   @settled_at = now
+}
+
+pub spec fn Proposal.rejected(self, note: Text?, now: Moment) -> Proposal {
+  Proposal { ..@settled(:rejected, now), note }
 }

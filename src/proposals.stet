@@ -38,6 +38,7 @@ data Summary is Json, Row {
   proposed_at: Moment,
   state: ProposalState,
   settled_at: Moment?,
+  note: Text?,
 }
 
 // A proposal is never deleted, so a repeated reply can't show one that was.
@@ -47,12 +48,13 @@ Summary is row_ids.Searchable {
   skip first_day
   skip last_day
   skip proposed_by
+  skip note
 }
 
 fn summaries(proposals: sql.Rows<Proposals>) -> sql.Rows<Summary> {
   """
     select proposal.id, driver_id, starts_at, ends_at, status, reason, first_day, last_day,
-      author.name as proposed_by, proposed_at, state, settled_at
+      author.name as proposed_by, proposed_at, state, settled_at, note
     from {proposals} join {members_sql.member_names()} author on author.id = proposal.author_id
     """
 }
@@ -149,9 +151,18 @@ fn accept(driver: Driver, edit tx: Tx, id: Int) -> Summary {
   own_summary(edit tx, driver, id)
 }
 
-fn reject(driver: Driver, edit tx: Tx, id: Int) -> Summary {
+data Rejection is Json { note: Reason? }
+
+fn reject(
+  driver: Driver,
+  edit tx: Tx,
+  id: Int,
+  body: http.Body,
+  sent: http.Later<Rejection>,
+) -> Summary {
+  note = if body.bytes.is_empty() { none } else { sent.read().note }
   (span, now) = (own_summary(edit tx, driver, id).span, Clock.now())
-  logbook.update(edit tx, driver, span, excerpt => excerpt.reject(id, now))
+  logbook.update(edit tx, driver, span, excerpt => excerpt.reject(id, note, now))
   own_summary(edit tx, driver, id)
 }
 

@@ -1,0 +1,54 @@
+// What a proposal says about why it wasn't accepted.
+import json
+import server/scenarios { Reply }
+import ./december { dec, set_up, standings, untouched }
+import ./fleet { Person, with_server }
+
+with scenarios
+
+fn Person.propose_span(self, driver: Person, start: Str, end: Str, status: Str) -> Int {
+  @try_propose_between(driver, dec(start), dec(end), status).int_at("id")
+}
+
+fn Person.reject_with(self, id: Int, note: Str) -> Reply {
+  @client.post("/proposals/{id}/reject", json.object().put("note", note).finish())
+}
+
+test "a rejection's note is shown from then on, and can't be changed" {
+  with_server(() => {
+    (ann, sam) = set_up()
+    id = sam.propose_span(ann, "12:00", "12:30", "driving")
+    for unfit in ["", "  ", "é".repeat(501), "a\0b"] {
+      expect ann.reject_with(id, unfit).status() == 400
+    }
+
+    expect sam.listed("/proposals", "state") == ["pending"]
+
+    note = "My break was at noon."
+    expect ann.reject_with(id, note).text_at("note") == note
+    expect ann.reject_with(id, "Or was it?").status() == 409
+    expect ann.answer(id, "reject").status() == 409
+    expect sam.client.get("/proposals/{id}").text_at("note") == note
+    expect sam.listed("/proposals?state=rejected", "note") == [note]
+    expect standings(ann) == untouched
+
+    longest = "é".repeat(500)
+    another = sam.propose_span(ann, "12:00", "12:30", "driving")
+    expect ann.reject_with(another, longest).text_at("note") == longest
+  })
+}
+
+test "a rejection needs no note, and one can't be added later" {
+  body = each("", "\{\}", `{"note":null}`)
+  with_server(() => {
+    (ann, sam) = set_up()
+    id = sam.propose_span(ann, "12:00", "12:30", "driving")
+    for unfit in [`{"notes":"No."}`, `{"note":1}`, "No."] {
+      expect ann.client.post("/proposals/{id}/reject", unfit).status() == 400
+    }
+
+    expect ann.client.post("/proposals/{id}/reject", body).text_at("state") == "rejected"
+    expect ann.reject_with(id, "No.").status() == 409
+    expect not sam.client.get("/proposals/{id}").contains(`"note"`)
+  })
+}
