@@ -1,8 +1,8 @@
 // What a proposal says about why it wasn't accepted.
 import json
 import server/scenarios { Reply }
-import ./december { dec, set_up, standings, untouched }
-import ./fleet { Person, with_server }
+import ./december { dec, set_up, shift, standings, untouched }
+import ./fleet { Person, replacing, with_server }
 
 with scenarios
 
@@ -50,5 +50,32 @@ test "a rejection needs no note, and one can't be added later" {
     expect ann.client.post("/proposals/{id}/reject", body).text_at("state") == "rejected"
     expect ann.reject_with(id, "No.").status() == 409
     expect not sam.client.get("/proposals/{id}").contains(`"note"`)
+  })
+}
+
+test "a stale proposal says what made it so, whatever happens later" {
+  with_server(() => {
+    (ann, sam) = set_up()
+    chosen = sam.propose_span(ann, "09:00", "10:00", "on_duty")
+    overlapping = sam.propose_span(ann, "09:30", "12:30", "yard_move")
+    corrected = sam.propose_span(ann, "12:00", "02T01:00", "on_duty")
+    ann.accept(chosen)
+    without_break = shift(1).replace("T12:30", "T12:01")
+    expect ann.client.put("/days/2026-12-01", replacing(2, without_break)).status() == 200
+
+    // Both of these would make them stale again.
+    ann.accept(sam.propose_span(ann, "00:00", "02T06:00", "sleeper_berth"))
+    expect ann.client.put("/days/2026-12-01", replacing(4, shift(1))).status() == 200
+
+    listed = sam.client.get("/proposals?state=stale")
+    for at, (id, cause) in [
+      (overlapping, json.object().put("proposal_id", chosen).finish()),
+      (corrected, json.object().put("date", "2026-12-01").put("version", 3).finish()),
+    ] {
+      expect ann.client.get("/proposals/{id}").json_at("stale_because") == cause
+      expect listed.json_at("items.{at}.stale_because") == cause
+    }
+
+    expect not sam.client.get("/proposals?state=accepted").contains("stale_because")
   })
 }

@@ -141,5 +141,13 @@ pub Migrations is db.Schema {
         """,
     ),
     db.step("add_proposal_note", "alter table proposal add column note text"),
+
+    // A proposal that's already stale has no cause, since none was kept.
+    db.step("add_proposal_stale_because", "alter table proposal add column stale_because jsonb"),
+    db_rules.on_update(
+      "stale_says_why",
+      "proposal",
+      "(new.state = 'stale') = (new.stale_because is not null)",
+    ),
   ]
 }

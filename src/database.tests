@@ -100,3 +100,19 @@ test "the database refuses to alter or remove a version" {
     }
   })
 }
+
+test "the database refuses to make a proposal stale without a cause, or to alter a cause or a note" {
+  with_server(() => {
+    (ann, sam) = (add_driver("ann"), add_staff("sam"))
+    ann.record(20)
+    ids = List.filled_by(3, _ => sam.propose(ann, "20T07:00", "20T08:00", "on_duty"))
+    with db.Pool = db.new_pool(), db.Db = test_db.of_scene() {
+      expect is_refused("update proposal set state = 'stale'")  // An older build does this.
+
+      expect ann.client.post("/proposals/{ids[0]}/reject", `{"note":"No."}`).status() == 200
+      ann.accept(ids[1])
+      expect is_refused("update proposal set note = 'Yes.' where state = 'rejected'")
+      expect is_refused("update proposal set stale_because = '\{\}' where state = 'stale'")
+    }
+  })
+}

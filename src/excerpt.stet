@@ -2,7 +2,7 @@
 import error
 import time { Date }
 import ./day { Day, Origin }
-import ./proposal { Proposal }
+import ./proposal { Proposal, StaleCause }
 import ./timeline { Span, Status, Timeline }
 
 // It has the days and the pending proposals that overlap `span`.
@@ -64,8 +64,10 @@ pub fn Excerpt.correct(edit self, date: Date, version: Int?, sent: Timeline, now
     }
   }
 
-  // A pending proposal goes stale exactly if some moment of its span has changed.
+  // A pending proposal goes stale exactly if some moment of its span has changed, and then it names
+  // the version that was made.
   claim if succeeds and named is some(day_at) {
+    made = StaleCause { date, version: @days[day_at].version }
     every at, was in old @proposals {
       is_unaffected = every moment: Moment, status: Status {
         if was.span.has(moment) {
@@ -74,7 +76,7 @@ pub fn Excerpt.correct(edit self, date: Date, version: Int?, sent: Timeline, now
       }
 
       @proposals[at]
-        == if was.is_pending() and not is_unaffected { was.settled(:stale, now) } else { was }
+        == if was.is_pending() and not is_unaffected { was.made_stale(made, now) } else { was }
     }
   }
 
@@ -84,9 +86,10 @@ pub fn Excerpt.correct(edit self, date: Date, version: Int?, sent: Timeline, now
   proof sent.stays_in_its_span()
   if sent.span() != was.span() { panic("the periods were checked against this day's span") }
   @days[at].correct(version, sent, now)
+  cause = StaleCause { date, version: @days[at].version }
   for edit waiting in @proposals {
     if waiting.is_pending() and not was.agrees_with(sent, waiting.span) {
-      waiting.settle(:stale, now)
+      waiting.make_stale(cause, now)
     }
   }
 }
@@ -135,14 +138,14 @@ pub fn Excerpt.accept(edit self, id: Int, now: Moment) {
     }
   }
 
-  // It's accepted, and exactly the pending proposals that overlap it go stale.
+  // It's accepted, and exactly the pending proposals that overlap it go stale, and name it.
   claim if chosen is some(accepted) {
     every at, was in old @proposals {
       @proposals[at]
         == if named == at {
           was.settled(:accepted, now)
         } else if was.is_pending() and was.span.overlaps(accepted.span) {
-          was.settled(:stale, now)
+          was.made_stale(StaleCause { proposal_id: id }, now)
         } else {
           was
         }
@@ -154,8 +157,9 @@ pub fn Excerpt.accept(edit self, id: Int, now: Moment) {
   @proposals[at].settle(:accepted, now)
   origin = Origin { source: :accepted, made_at: now, proposal_id: id }
   for edit day in @days { day.relabel(span, status, origin) }
+  cause = StaleCause { proposal_id: id }
   for edit other in @proposals {
-    if other.is_pending() and other.span.overlaps(span) { other.settle(:stale, now) }
+    if other.is_pending() and other.span.overlaps(span) { other.make_stale(cause, now) }
   }
 }
 

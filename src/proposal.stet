@@ -1,11 +1,18 @@
 // An edit that staff have proposed to a driver: to give one span of time one duty status.
 import json { Json }
 import sql { Row }
+import time { Date }
 import ./timeline { Span, Status }
 
 // A proposal goes `stale` if the log changes inside its span while it's pending.
 pub type ProposalState = pending | accepted | rejected | stale
 pub ProposalState is Json, Row
+
+// What made a proposal stale: another that was accepted, or the version that a correction made.
+pub data StaleCause { proposal_id: Int? = none, date: Date? = none, version: Int? = none }
+  where (proposal_id is none) != (date is none), (date is none) == (version is none)
+
+pub StaleCause is Json
 
 pub data Proposal {
   id: Int,
@@ -14,6 +21,7 @@ pub data Proposal {
   state: ProposalState,
   settled_at: Moment?,
   note: Text? = none,  // Why the driver rejected it, if they said.
+  stale_because: json.AsText<StaleCause>? = none,
 }
 
 pub Proposal is Row
@@ -33,4 +41,15 @@ pub fn Proposal.settle(edit self, state: ProposalState, now: Moment) {
 
 pub spec fn Proposal.rejected(self, note: Text?, now: Moment) -> Proposal {
   Proposal { ..@settled(:rejected, now), note }
+}
+
+pub spec fn Proposal.made_stale(self, cause: StaleCause, now: Moment) -> Proposal {
+  Proposal { ..@settled(:stale, now), stale_because: json.AsText(cause) }
+}
+
+pub fn Proposal.make_stale(edit self, cause: StaleCause, now: Moment) {
+  proved require @is_pending()
+
+  @settle(:stale, now)
+  @stale_because = json.AsText(cause)
 }

@@ -15,7 +15,7 @@ import ./access { Driver, Proposals }
 import ./draft { Draft }
 import ./logbook
 import ./preview { Comparison }
-import ./proposal { Proposal, ProposalState }
+import ./proposal { Proposal, ProposalState, StaleCause }
 import ./timeline { Period, Span, Status }
 
 pub fn add_routes(edit router: http.Router<Text>) {
@@ -39,6 +39,7 @@ data Summary is Json, Row {
   state: ProposalState,
   settled_at: Moment?,
   note: Text?,
+  stale_because: json.AsText<StaleCause>?,
 }
 
 // A proposal is never deleted, so a repeated reply can't show one that was.
@@ -49,12 +50,13 @@ Summary is row_ids.Searchable {
   skip last_day
   skip proposed_by
   skip note
+  skip stale_because
 }
 
 fn summaries(proposals: sql.Rows<Proposals>) -> sql.Rows<Summary> {
   """
     select proposal.id, driver_id, starts_at, ends_at, status, reason, first_day, last_day,
-      author.name as proposed_by, proposed_at, state, settled_at, note
+      author.name as proposed_by, proposed_at, state, settled_at, note, stale_because
     from {proposals} join {members_sql.member_names()} author on author.id = proposal.author_id
     """
 }
