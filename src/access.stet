@@ -109,7 +109,7 @@ Proposals is tables.OfMember {
   name = "proposal"
   member_column = "driver_id"
   may_cross = ["author_id"]
-  fixed = ["starts_at", "ends_at", "status", "reason", "replaces", "author_id"]
+  fixed = ["starts_at", "ends_at", "status", "parts", "reason", "replaces", "author_id"]
 }
 
 pub fn proposals_for_staff(staff: Staff<Text>) -> sql.Writable<Proposals, sql.Everyone> {

@@ -149,5 +149,26 @@ pub Migrations is db.Schema {
       "proposal",
       "(new.state = 'stale') = (new.stale_because is not null)",
     ),
+
+    // From here on, `starts_at` and `ends_at` run from a proposal's first part to its last, and it
+    // has a `status` only if it has one part. An older build can't read one that has several.
+    //
+    // Each stored proposal gets its span as its one part. `replaces` covers exactly that span, and
+    // has its times as the server writes them. `answer_is_final` would refuse this for an answered
+    // one, so the table's rules are off for this one transaction, which has the table locked.
+    db.step(
+      "add_proposal_parts",
+      """
+        alter table proposal add column parts jsonb, alter column status drop not null;
+        alter table proposal disable trigger user;
+        update proposal set parts = jsonb_build_object('items', jsonb_build_array(jsonb_build_object(
+          'span', jsonb_build_object(
+            'start', replaces -> 'periods' -> 0 -> 'start',
+            'end', replaces -> 'periods' -> -1 -> 'end'),
+          'status', status)));
+        alter table proposal enable trigger user;
+        alter table proposal alter column parts set not null
+        """,
+    ).block_rollback(),
   ]
 }

@@ -1,8 +1,11 @@
 import error
 import sql
+import server/db { Schema }
 import server/scenarios
 import server/test_db
+import ./december
 import ./fleet { add_driver, add_staff, with_server }
+import ./main
 
 with scenarios
 
@@ -19,9 +22,9 @@ test "the database refuses a proposal that's born accepted, or answered again" {
       }
 
       expect db.execute("""
-        insert into proposal (driver_id, starts_at, ends_at, status, reason, first_day, last_day,
-          replaces, author_id, state)
-        select driver_id, starts_at, ends_at, status, reason, first_day, last_day, replaces,
+        insert into proposal (driver_id, starts_at, ends_at, status, parts, reason, first_day,
+          last_day, replaces, author_id, state)
+        select driver_id, starts_at, ends_at, status, parts, reason, first_day, last_day, replaces,
           author_id, state
         from proposal
         """) fails error.Error { status: 500, .. }
@@ -113,6 +116,64 @@ test "the database refuses to make a proposal stale without a cause, or to alter
       ann.accept(ids[1])
       expect is_refused("update proposal set note = 'Yes.' where state = 'rejected'")
       expect is_refused("update proposal set stale_because = '\{\}' where state = 'stale'")
+    }
+  })
+}
+
+// The migrations that had shipped before proposals had parts.
+const steps_before_parts = 22
+
+// Ann is off duty on December 1, apart from driving at 09:00. One proposal is pending, and one
+// stale.
+const old_proposals: [Sql; 1] = [
+  """
+    insert into st_member (id, name, login_name, stamp, login)
+      values ('old', 'ann', 'ann', 'unset$' || repeat('a', 64), 'invited'),
+        ('gone', 'al', 'al', 'unset$' || repeat('b', 64), 'invited');
+    insert into driver values ('old', 'ann', 'America/Chicago');
+    insert into log_day values ('old', '2026-12-01', '2026-12-01T06:00Z', '2026-12-02T06:00Z',
+      '\{"periods": [
+        \{"start": "2026-12-01T06:00:00.000Z", "end": "2026-12-01T15:00:00.000Z", "status": "off_duty"\},
+        \{"start": "2026-12-01T15:00:00.000Z", "end": "2026-12-01T16:00:00.000Z", "status": "driving"\},
+        \{"start": "2026-12-01T16:00:00.000Z", "end": "2026-12-02T06:00:00.000Z", "status": "off_duty"\}]\}',
+      1, 'certified', '2026-12-02T15:00Z');
+    insert into proposal
+      (driver_id, starts_at, ends_at, status, reason, first_day, last_day, replaces, author_id)
+    values
+      ('old', '2026-12-01T14:00Z', '2026-12-01T15:30Z', 'on_duty', 'gate', '2026-12-01', '2026-12-01',
+        '\{"periods": [
+          \{"start": "2026-12-01T14:00:00.000Z", "end": "2026-12-01T15:00:00.000Z", "status": "off_duty"\},
+          \{"start": "2026-12-01T15:00:00.000Z", "end": "2026-12-01T15:30:00.000Z", "status": "driving"\}]\}',
+        'gone'),
+      ('old', '2026-12-01T15:00Z', '2026-12-01T16:00:00.000001Z', 'yard_move', 'gate', '2026-12-01',
+        '2026-12-01', '\{"periods": [
+          \{"start": "2026-12-01T15:00:00.000Z", "end": "2026-12-01T16:00:00.000001Z", "status": "on_duty"\}]\}',
+        'gone');
+    update proposal set state = 'stale', settled_at = now() where status = 'yard_move'
+    """,
+]
+
+test "a proposal from before parts has its span as its one part, and can be accepted" {
+  admin: [Str] = ["ADMIN_NAME=admin", "ADMIN_PASSWORD={fleet.password_of("admin")}"]
+  steps = Migrations.steps[..steps_before_parts]
+  test_db.run(main.main, steps, settings: admin, inserts: old_proposals, () => {
+    ann = add_driver("ann")
+    for at, expected in ["08:00-09:30 on_duty", "09:00-10:00 yard_move"] {
+      shown = ann.client.get("/proposals/{at + 1}")
+      expect december.parts_of(shown) == [copy expected]
+      expect shown.json_at("parts.0.span") == shown.json_at("span")
+      expect shown.text_at("parts.0.status") == shown.text_at("status")
+      expect not shown.contains("stale_because")
+    }
+
+    ann.accept(1)
+    expect fleet.periods_at(ann.client.get("/days/2026-12-01"), "periods")
+      == "00:00 off_duty, 08:00 on_duty, 09:30 driving, 10:00 off_duty"
+    expect ann.listed("/proposals", "state") == ["accepted", "stale"]
+
+    // The migration has put the rules back.
+    with db.Pool = db.new_pool(), db.Db = test_db.of_scene() {
+      expect is_refused("update proposal set state = 'pending'")
     }
   })
 }

@@ -4,6 +4,7 @@ import json { Json }
 import sql { Row }
 import time { Date }
 import zone { Zone }
+import ./parts { Parts }
 import ./timeline { Period, Span, Status, Timeline }
 
 part proofs/day
@@ -88,18 +89,18 @@ pub fn Day.certify(edit self, version: Int, now: Moment) {
   @certified_at = now
 }
 
-// Applies an edit that the driver has accepted. If its span touches this day, the day has to be
-// certified again.
-pub fn Day.relabel(edit self, span: Span, status: Status, origin: Origin) {
-  claim if (old @span).overlaps(span) { @state != :certified } else { self == old self }
+// Applies an edit that the driver has accepted. If any of its parts touch this day, the day gets
+// one new version, which has to be certified.
+pub fn Day.relabel(edit self, changed: Parts, origin: Origin) {
+  claim if changed.touches(old @span) { @state != :certified } else { self == old self }
   claim (@state == :uncertified) == (old @state == :uncertified)
-  claim if (old @span).overlaps(span) {
+  claim if changed.touches(old @span) {
     @is_edited_form_of(old self)
       and @origin == origin
-      and @timeline.value == (old @timeline).value.relabeled(span, status)
+      and @timeline.value == changed.applied_to((old @timeline).value)
   }
 
-  if @span.overlaps(span) { @replace(@timeline.value.relabeled(span, status), origin) }
+  if changed.touches(@span) { @replace(changed.applied_to(@timeline.value), origin) }
 }
 
 // Applies the driver's own correction to the version that they saw. Sending what the day already

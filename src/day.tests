@@ -39,7 +39,8 @@ fn day_off(number: Int) -> Day {
 fn state_after_edit(span: Span) -> DayState {
   var day = day_off(1)
   day.certify(1, day.span.end)
-  day.relabel(span, :driving, Origin { source: :accepted, made_at: day.span.end, proposal_id: 1 })
+  changed = Parts([timeline.Period { start: span.start, end: span.end, status: :driving }])
+  day.relabel(changed, Origin { source: :accepted, made_at: day.span.end, proposal_id: 1 })
   day.state
 }
 

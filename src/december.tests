@@ -1,10 +1,31 @@
 // A log in Chicago in December 2026, for the scenes about a proposal's parts and how it's answered.
 import json
+import time
+import zone
+import server/scenarios { Reply }
 import ./fleet { Person, add_driver, add_staff, recording }
 
 // A time such as "02T08:00", or "08:00" for one on the 1st.
-pub fn dec(time: Str) -> Text {
-  if time.size == 5 { dec("01T{time}") } else { "2026-12-{time}:00-06:00" }
+pub fn dec(when: Str) -> Text {
+  if when.size == 5 { dec("01T{when}") } else { "2026-12-{when}:00-06:00" }
+}
+
+// A span or a period in a reply, with its times as `dec` takes them.
+pub fn times_of(span: json.Node) -> Text {
+  ["start", "end"]
+    .map(name => {
+      moment = time.parse(span.at(name).text()) else panic("not a time")
+      copy zone.format("%dT%H:%M", moment - 6h).trim_prefix("01T")
+    })
+    .join("-")
+}
+
+// A proposal's parts, each like "12:00-12:30 driving".
+pub fn parts_of(proposal: Reply) -> List<Text> {
+  json.parse(proposal.body)
+    .at("parts")
+    .items()
+    .map(each => { "{times_of(each.at("span"))} {each.at("status").text()}" })
 }
 
 pub fn date_of(day: Int) -> Text { "2026-12-{day.zero_pad(2)}" }
@@ -21,7 +42,7 @@ pub fn shift(day: Int) -> Text {
     ("17:00", "off_duty"),
   ]
   recording(
-    entries.map(((time, status)) => (dec("{day.zero_pad(2)}T{time}"), copy status)),
+    entries.map(((start, status)) => (dec("{day.zero_pad(2)}T{start}"), copy status)),
     dec("{(day + 1).zero_pad(2)}T00:00"),
   )
 }

@@ -5,7 +5,7 @@ import ./day { Day, Origin }
 import ./proposal { Proposal, StaleCause }
 import ./timeline { Span, Status, Timeline }
 
-// It has the days and the pending proposals that overlap `span`.
+// It has the days that overlap `span`, and the pending proposals whose extents do.
 pub data Excerpt { span: Span, days: List<Day>, proposals: List<Proposal> }
 
 // `version` is the one that the driver was shown.
@@ -35,7 +35,7 @@ pub fn Excerpt.certify(edit self, date: Date, version: Int, now: Moment) {
   @days[at].certify(version, now)
 }
 
-// The driver replaces a day's periods. A proposal goes stale if that changes what's in its span.
+// The driver replaces a day's periods. A proposal goes stale if that changes one of its parts.
 pub fn Excerpt.correct(edit self, date: Date, version: Int?, sent: Timeline, now: Moment) {
   spec named = (old @days).find_where(each => each.date == date)
   claim @days.size == (old @days).size and @proposals.size == (old @proposals).size
@@ -64,13 +64,13 @@ pub fn Excerpt.correct(edit self, date: Date, version: Int?, sent: Timeline, now
     }
   }
 
-  // A pending proposal goes stale exactly if some moment of its span has changed, and then it names
+  // A pending proposal goes stale exactly if some moment of a part has changed, and then it names
   // the version that was made.
   claim if succeeds and named is some(day_at) {
     made = StaleCause { date, version: @days[day_at].version }
     every at, was in old @proposals {
       is_unaffected = every moment: Moment, status: Status {
-        if was.span.has(moment) {
+        if was.parts.value.has(moment) {
           (old @days)[day_at].shows(moment, status) == sent.shows(moment, status)
         }
       }
@@ -88,7 +88,7 @@ pub fn Excerpt.correct(edit self, date: Date, version: Int?, sent: Timeline, now
   @days[at].correct(version, sent, now)
   cause = StaleCause { date, version: @days[at].version }
   for edit waiting in @proposals {
-    if waiting.is_pending() and not was.agrees_with(sent, waiting.span) {
+    if waiting.is_pending() and not waiting.parts.value.is_same_in(was, sent) {
       waiting.make_stale(cause, now)
     }
   }
@@ -99,38 +99,37 @@ pub fn Excerpt.accept(edit self, id: Int, now: Moment) {
   spec chosen = (old @proposals).first_where(each => each.id == id and each.is_pending())
   claim succeeds == (chosen is not none)
 
-  // All of its span was loaded.
+  // All of each part was loaded.
   claim if chosen is some(accepted) {
-    (old @span).contains(accepted.span) and every moment: Moment {
-      if accepted.span.has(moment) {
-        any was in old @days { was.span.has(moment) }
+    every moment: Moment {
+      if accepted.parts.value.has(moment) {
+        (old @span).has(moment) and any was in old @days { was.span.has(moment) }
       }
     }
   }
 
   claim @days.size == (old @days).size and @proposals.size == (old @proposals).size
 
-  // It reopens exactly the days that it touches, and leaves the others as they were.
+  // It reopens exactly the days that its parts touch, and leaves the others as they were.
   claim if chosen is some(accepted) {
     every at, was in old @days {
-      if was.span.overlaps(accepted.span) {
+      if accepted.parts.value.touches(was.span) {
         @days[at].is_edited_form_of(was)
           and @days[at].origin == Origin { source: :accepted, made_at: now, proposal_id: id }
-          and @days[at].timeline.value
-            == was.timeline.value.relabeled(accepted.span, accepted.status)
+          and @days[at].timeline.value == accepted.parts.value.applied_to(was.timeline.value)
       } else {
         @days[at] == was
       }
     }
   }
 
-  // The log gets the proposed status throughout the span, and is the same everywhere else.
+  // The log gets each part's status throughout that part, and is the same everywhere else.
   claim if chosen is some(accepted) {
     every at, was in old @days {
       every moment: Moment, status: Status {
         @days[at].shows(moment, status)
-          == if accepted.span.has(moment) and was.span.has(moment) {
-            status == accepted.status
+          == if accepted.parts.value.has(moment) and was.span.has(moment) {
+            accepted.parts.value.gives(moment, status)
           } else {
             was.shows(moment, status)
           }
@@ -144,7 +143,7 @@ pub fn Excerpt.accept(edit self, id: Int, now: Moment) {
       @proposals[at]
         == if named == at {
           was.settled(:accepted, now)
-        } else if was.is_pending() and was.span.overlaps(accepted.span) {
+        } else if was.is_pending() and was.parts.value.overlaps(accepted.parts.value) {
           was.made_stale(StaleCause { proposal_id: id }, now)
         } else {
           was
@@ -153,13 +152,13 @@ pub fn Excerpt.accept(edit self, id: Int, now: Moment) {
   }
 
   at = @find_pending(id)
-  Proposal { span, status, .. } = @proposals[at]
+  changed = copy @proposals[at].parts.value
   @proposals[at].settle(:accepted, now)
   origin = Origin { source: :accepted, made_at: now, proposal_id: id }
-  for edit day in @days { day.relabel(span, status, origin) }
+  for edit day in @days { day.relabel(changed, origin) }
   cause = StaleCause { proposal_id: id }
   for edit other in @proposals {
-    if other.is_pending() and other.span.overlaps(span) { other.make_stale(cause, now) }
+    if other.is_pending() and other.parts.value.overlaps(changed) { other.make_stale(cause, now) }
   }
 }
 
@@ -187,12 +186,12 @@ fn Excerpt.find_day(self, date: Date) -> Size {
 fn Excerpt.find_pending(self, id: Int) -> Size {
   at = @proposals.find_where(each => each.id == id and each.is_pending())
     else fail error.conflict("That proposal is no longer pending.", code: "not_pending")
-  @check_is_loaded(@proposals[at].span)
+  for each in @proposals[at].parts.value.items { @check_is_loaded(each.span) }
   at
 }
 
 // A row that's only partly in the excerpt's span may overlap others that weren't loaded. And a
-// proposal is only made over recorded days, so if one is missing, the query has lost it.
+// proposal's parts only lie in recorded days, so if one is missing, the query has lost it.
 fn Excerpt.check_is_loaded(self, needed: Span) {
   if not @span.contains(needed) { panic("the change reaches outside the span that was loaded") }
   if not day.hold_all_of(@days, needed) { panic("a day that the change reaches wasn't loaded") }

@@ -1,5 +1,7 @@
+import json
 import sim
 import tasks
+import ./parts { Parts }
 import ./timeline { Period }
 
 fn hours(start: Int, end: Int) -> Span {
@@ -14,13 +16,17 @@ fn day_off(number: Int) -> Day {
   Day(time.date(span.start), covering, now: span.start)
 }
 
-// Accepts a proposal that touches days 0, 1 and 2, in an excerpt that has this span and these days.
-fn accept_within(span: Span, days: [Int]) {
+// Accepts a proposal in an excerpt that has this span and these days. The proposal's parts are
+// given in hours, and by default it touches days 0, 1 and 2.
+fn accept_within(span: Span, days: [Int], changed: [(Int, Int)] = [(23, 49)]) {
+  periods = changed.map(((start, end)) => {
+    Period { start: hours(start, end).start, end: hours(start, end).end, status: :driving }
+  })
+
   tasks.isolated(() => {
     proposal = Proposal {
       id: 1,
-      span: hours(23, 49),
-      status: :driving,
+      parts: json.AsText(Parts(periods)),
       state: :pending,
       settled_at: none,
     }
@@ -42,4 +48,13 @@ test "an acceptance is stopped if one of its days wasn't loaded" {
   expect accept_within(hours(23, 49), [1, 2]) fails tasks.StopReport { .. }
   expect accept_within(hours(23, 49), [0, 2]) fails tasks.StopReport { .. }
   expect accept_within(hours(23, 49), [0, 1]) fails tasks.StopReport { .. }
+}
+
+test "an acceptance needs the day under each part, and none between them" {
+  sim.allow_panics(3)
+  apart = [(23, 24), (48, 49)]
+  expect accept_within(hours(23, 49), [0, 2], apart) succeeds
+  expect accept_within(hours(23, 49), [0, 1], apart) fails tasks.StopReport { .. }
+  expect accept_within(hours(23, 49), [1, 2], apart) fails tasks.StopReport { .. }
+  expect accept_within(hours(23, 48), [0, 2], apart) fails tasks.StopReport { .. }
 }

@@ -28,9 +28,9 @@ pub fn add_day(edit tx: Tx, driver: Driver, date: Date, timeline: Timeline, now:
   tx.insert(access.own_days(driver), Day(date, timeline, now))
 }
 
-// Locks the driver's log, calls `change` on the days and the pending proposals that overlap `span`,
-// and saves the result, along with each version that it replaces. `keep_rules` proves that the
-// change has no need of any other row.
+// Locks the driver's log, calls `change` on the days that overlap `span` and the pending proposals
+// whose extents do, and saves the result, along with each version that it replaces. `keep_rules`
+// proves that the change has no need of any other row.
 //
 // A log grows for years, so each row is a group of its own, and they all share the driver's lock.
 // The transaction is serializable, so it's run again if another one changes which rows those are.
@@ -188,19 +188,22 @@ fn keep_rules(edit excerpt: Excerpt, change: pure fn(edit Excerpt) fails error.E
         is_now == was
           or (was.is_pending()
             and not is_now.is_pending()
-            and (is_now.id, is_now.span, is_now.status) == (was.id, was.span, was.status))
+            and (is_now.id, is_now.parts) == (was.id, was.parts))
       }
   }
 
-  // A proposal is only accepted along with its edit, which leaves no day that it touches certified.
+  // A proposal is only accepted along with all of its parts, which leave no day that they touch
+  // certified.
   claim if succeeds {
     every at, was in old excerpt.proposals {
       every day in excerpt.days {
         if was.is_pending()
             and excerpt.proposals[at].state == :accepted
-            and day.span.overlaps(was.span) {
-          day.state != :certified and every moment: Moment {
-            if was.span.has(moment) and day.span.has(moment) { day.shows(moment, was.status) }
+            and was.parts.value.touches(day.span) {
+          day.state != :certified and every moment: Moment, status: Status {
+            if was.parts.value.gives(moment, status) and day.span.has(moment) {
+              day.shows(moment, status)
+            }
           }
         }
       }
@@ -211,7 +214,9 @@ fn keep_rules(edit excerpt: Excerpt, change: pure fn(edit Excerpt) fails error.E
   claim if succeeds {
     every at, was in old excerpt.proposals {
       every moment: Moment {
-        if was.is_pending() and excerpt.proposals[at].state == :accepted and was.span.has(moment) {
+        if was.is_pending()
+            and excerpt.proposals[at].state == :accepted
+            and was.parts.value.has(moment) {
           any day in old excerpt.days { day.span.has(moment) }
         }
       }
@@ -225,7 +230,7 @@ fn keep_rules(edit excerpt: Excerpt, change: pure fn(edit Excerpt) fails error.E
         if at != other_at
             and one.is_pending()
             and other.is_pending()
-            and one.span.overlaps(other.span)
+            and one.parts.value.overlaps(other.parts.value)
             and excerpt.proposals[at].state == :accepted {
           excerpt.proposals[other_at].state == :stale
         }
@@ -238,7 +243,7 @@ fn keep_rules(edit excerpt: Excerpt, change: pure fn(edit Excerpt) fails error.E
     every waiting in excerpt.proposals {
       every at, was in old excerpt.days {
         every moment: Moment, status: Status {
-          if waiting.is_pending() and waiting.span.has(moment) {
+          if waiting.is_pending() and waiting.parts.value.has(moment) {
             excerpt.days[at].shows(moment, status) == was.shows(moment, status)
           }
         }
@@ -261,9 +266,9 @@ fn keep_rules(edit excerpt: Excerpt, change: pure fn(edit Excerpt) fails error.E
     every at, was in old excerpt.proposals {
       excerpt.proposals[at] == was
         or if excerpt.proposals[at].state == :stale {
-          was.span.overlaps(loaded)
+          was.parts.value.touches(loaded)
         } else {
-          loaded.contains(was.span)
+          every each in was.parts.value.items { loaded.contains(each.span) }
         }
     }
   }

@@ -3,17 +3,18 @@ import json { Json }
 import time { Date }
 import ./day { Day, DayState }
 import ./excerpt { Excerpt }
-import ./timeline { Period, Span, Status }
+import ./parts { Parts }
+import ./timeline { Period }
 
 pub data Comparison { date: Date, state: DayState, before: List<Period>, after: List<Period> }
 pub Comparison is Json
 
-pub fn compare(day: Day, span: Span, status: Status) -> Comparison {
+pub fn compare(day: Day, changed: Parts) -> Comparison {
   claim (result.date, result.state) == (day.date, day.state)
   claim result.before == day.timeline.value.periods
 
   before = day.timeline.value
-  after = if day.span.overlaps(span) { before.relabeled(span, status) } else { before }
+  after = if changed.touches(day.span) { changed.applied_to(before) } else { before }
   Comparison { date: day.date, state: day.state, before: before.periods, after: after.periods }
 }
 
@@ -25,7 +26,7 @@ pub fn accepting_gives_what_is_shown(edit log: Excerpt, id: Int, at: Size, now: 
 
   chosen =
     copy log.proposals.first_where(each => each.id == id and each.is_pending()) else return true
-  shown = compare(log.days[at], chosen.span, chosen.status)
+  shown = compare(log.days[at], chosen.parts.value)
   log.accept(id, now)
   log.days[at].timeline.value.periods == shown.after
 }

@@ -1,10 +1,11 @@
-// An edit that staff have proposed to a driver: to give one span of time one duty status.
+// An edit that staff have proposed to a driver: to give new duty statuses to some parts of their
+// log.
 import json { Json }
 import sql { Row }
 import time { Date }
-import ./timeline { Span, Status }
+import ./parts { Parts }
 
-// A proposal goes `stale` if the log changes inside its span while it's pending.
+// A proposal goes `stale` if the log changes inside one of its parts while it's pending.
 pub type ProposalState = pending | accepted | rejected | stale
 pub ProposalState is Json, Row
 
@@ -16,8 +17,7 @@ pub StaleCause is Json
 
 pub data Proposal {
   id: Int,
-  span: Span,  // The changed span, which may be less than staff asked for.
-  status: Status,
+  parts: json.AsText<Parts>,  // The changed span, which may be less than staff asked for.
   state: ProposalState,
   settled_at: Moment?,
   note: Text? = none,  // Why the driver rejected it, if they said.

@@ -14,6 +14,7 @@ import server/verbs { Verbs }
 import ./access { Driver, Proposals }
 import ./draft { Draft }
 import ./logbook
+import ./parts { Part, Parts }
 import ./preview { Comparison }
 import ./proposal { Proposal, ProposalState, StaleCause }
 import ./timeline { Period, Span, Status }
@@ -29,8 +30,9 @@ pub fn add_routes(edit router: http.Router<Text>) {
 data Summary is Json, Row {
   id: Int,
   driver_id: Text,
-  span: Span,
-  status: Status,
+  span: Span,       // From the first part to the last.
+  status: Status?,  // Only if it has one part.
+  parts: json.AsText<List<Part>>,
   reason: Text,
   first_day: Date,
   last_day: Date,
@@ -55,8 +57,9 @@ Summary is row_ids.Searchable {
 
 fn summaries(proposals: sql.Rows<Proposals>) -> sql.Rows<Summary> {
   """
-    select proposal.id, driver_id, starts_at, ends_at, status, reason, first_day, last_day,
-      author.name as proposed_by, proposed_at, state, settled_at, note, stale_because
+    select proposal.id, driver_id, starts_at, ends_at, status, parts -> 'items' as parts, reason,
+      first_day, last_day, author.name as proposed_by, proposed_at, state, settled_at, note,
+      stale_because
     from {proposals} join {members_sql.member_names()} author on author.id = proposal.author_id
     """
 }
@@ -82,26 +85,28 @@ fn list_proposals(
 data Replaced { periods: List<Period> }
 Replaced is Json { is_saved = true }
 
+data Stored is Row { parts: json.AsText<Parts>, replaces: json.AsText<Replaced> }
+
 data Detail is Json {
   summary: format.Flat<Summary>,
-  replaces: List<Period>,   // What the span held when the edit was proposed.
+  replaces: List<Period>,   // What the parts held when the edit was proposed.
   days: List<Comparison>?,  // Only while it's pending.
 }
 
 fn show_proposal(user: MaybeStaff<Text>, edit tx: Tx, id: Int) -> Detail {
   proposals = access.visible_proposals(user)
   summary = find_summary(edit tx, proposals, id)
-  replaces =
-    row.required(tx.one<json.AsText<Replaced>>("select replaces from {proposals} where id = {id}"))
+  stored = row.required(tx.one<Stored>("select parts, replaces from {proposals} where id = {id}"))
   days = if summary.state == :pending {
     rows = access.visible_days(user).where("driver_id = {summary.driver_id}")
     touched = logbook.days_touching(edit tx, rows, summary.span)
-    some(touched.map(day => preview.compare(day, summary.span, summary.status)))
+      .filter(day => stored.parts.value.touches(day.span))
+    some(touched.map(day => preview.compare(day, stored.parts.value)))
   } else {
     none
   }
 
-  Detail { summary: format.Flat(summary), replaces: replaces.value.periods, days }
+  Detail { summary: format.Flat(summary), replaces: stored.replaces.value.periods, days }
 }
 
 // These two limit how many rows one acceptance has to load.
@@ -136,12 +141,15 @@ fn propose(staff: Staff<Text>, edit tx: Tx, new: NewProposal) -> Created<Summary
     fail error.conflict("That driver has {max_pending} proposals to answer.", code: "too_many")
   }
 
+  changed = Parts([Period { start: span.start, end: span.end, status: new.status }])
   replaced = Replaced { periods: replaces }
   id = row.required(tx.execute_one<Int>("""
     insert into {proposals}
-      (driver_id, starts_at, ends_at, status, reason, first_day, last_day, replaces, author_id)
-    values ({new.driver_id}, {span.start}, {span.end}, {new.status}, {new.reason}, {first_day},
-      {last_day}, {json.AsText(replaced)}, {staff.id})
+      (driver_id, starts_at, ends_at, status, parts, reason, first_day, last_day, replaces,
+        author_id)
+    values ({new.driver_id}, {span.start}, {span.end}, {changed.sole_status()},
+      {json.AsText(changed)}, {new.reason}, {first_day}, {last_day}, {json.AsText(replaced)},
+      {staff.id})
     returning id
     """))
   Created(find_summary(edit tx, proposals.read_only(), id))

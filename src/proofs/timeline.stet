@@ -2,7 +2,7 @@
 part of timeline
 
 // Whether each period is over before any later one begins, and those that meet differ in status.
-spec fn is_tidy(periods: [Period]) -> Bool {
+pub spec fn is_tidy(periods: [Period]) -> Bool {
   every j in 0..periods.size {
     every i in 0..j {
       periods[i].end < periods[j].start
