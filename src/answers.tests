@@ -17,7 +17,7 @@ fn Person.reject_with(self, id: Int, note: Str) -> Reply {
 test "a rejection's note is shown from then on, and can't be changed" {
   with_server(() => {
     (ann, sam) = set_up()
-    id = sam.propose_span(ann, "12:00", "12:30", "driving")
+    id = sam.try_propose_changes(ann, december.moved_break()).int_at("id")
     for unfit in ["", "  ", "é".repeat(501), "a\0b"] {
       expect ann.reject_with(id, unfit).status() == 400
     }

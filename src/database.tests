@@ -166,10 +166,17 @@ test "a proposal from before parts has its span as its one part, and can be acce
       expect not shown.contains("stale_because")
     }
 
+    overlapping = [
+      december.change("09:15", "09:45", "yard_move"),
+      december.change("20:00", "21:00", "on_duty"),
+    ]
+    new = add_staff("sam").try_propose_changes(ann, overlapping)
+    expect new.int_at("parts.size") == 2
     ann.accept(1)
+    expect ann.client.get("/proposals/{new.int_at("id")}").int_at("stale_because.proposal_id") == 1
     expect fleet.periods_at(ann.client.get("/days/2026-12-01"), "periods")
       == "00:00 off_duty, 08:00 on_duty, 09:30 driving, 10:00 off_duty"
-    expect ann.listed("/proposals", "state") == ["accepted", "stale"]
+    expect ann.listed("/proposals", "state") == ["accepted", "stale", "stale"]
 
     // The migration has put the rules back.
     with db.Pool = db.new_pool(), db.Db = test_db.of_scene() {

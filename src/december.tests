@@ -3,7 +3,7 @@ import json
 import time
 import zone
 import server/scenarios { Reply }
-import ./fleet { Person, add_driver, add_staff, recording }
+import ./fleet { Change, Person, Times, add_driver, add_staff, recording }
 
 // A time such as "02T08:00", or "08:00" for one on the 1st.
 pub fn dec(when: Str) -> Text {
@@ -30,9 +30,10 @@ pub fn parts_of(proposal: Reply) -> List<Text> {
 
 pub fn date_of(day: Int) -> Text { "2026-12-{day.zero_pad(2)}" }
 
-// The body that records a shift with a break at noon.
-pub fn shift(day: Int) -> Text {
-  entries = [
+// The body that records a shift with a break at noon. `extra` are more periods' starts and
+// statuses.
+pub fn shift(day: Int, extra: [(Str, Str)] = []) -> Text {
+  usual: [(Str, Str)] = [
     ("00:00", "off_duty"),
     ("06:00", "driving"),
     ("07:00", "on_duty"),
@@ -41,6 +42,7 @@ pub fn shift(day: Int) -> Text {
     ("12:30", "driving"),
     ("17:00", "off_duty"),
   ]
+  entries = (usual + extra).sorted()
   recording(
     entries.map(((start, status)) => (dec("{day.zero_pad(2)}T{start}"), copy status)),
     dec("{(day + 1).zero_pad(2)}T00:00"),
@@ -67,3 +69,17 @@ pub fn standings(driver: Person) -> List<Text> {
 }
 
 pub const untouched: List<Text> = ["certified 1", "certified 1", "certified 1", "certified 1"]
+
+pub fn change(start: Str, end: Str, status: Str) -> Change {
+  Change { span: Times { start: dec(start), end: dec(end) }, status }
+}
+
+// This moves the break on the 1st an hour later.
+pub fn moved_break() -> List<Change> {
+  [change("13:00", "13:30", "off_duty"), change("12:00", "12:30", "driving")]
+}
+
+// Corrects the 1st, from version 1, to have these periods too.
+pub fn correct_first(driver: Person, extra: [(Str, Str)]) {
+  expect driver.client.put("/days/2026-12-01", fleet.replacing(1, shift(1, extra))).status() == 200
+}

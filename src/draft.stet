@@ -1,66 +1,88 @@
 // Works out a proposal from what staff asked for, and the days that it's about.
 import error
 import time { Date }
+import ./changes { Change, Changes }
 import ./day { Day }
-import ./timeline { Period, Span, Status }
+import ./parts { Parts }
+import ./timeline { Period, Status }
 
-pub data Draft { span: Span, first_day: Date, last_day: Date, replaces: List<Period> }
+pub data Draft { parts: Parts, first_day: Date, last_day: Date, replaces: List<Period> }
 
-// `days` are the driver's days that overlap `asked`, in order.
-pub fn Draft.new(days: [Day], asked: Span, status: Status) -> Draft {
+// `days` are the driver's days that overlap the extent of `asked`, in order.
+pub fn Draft.new(days: [Day], asked: Changes) -> Draft {
   claim succeeds
-    == (day.covers(days, asked)
-      and any moment: Moment { asked.has(moment) and differs(days, moment, status) })
+    == ((every change in asked.items { is_recorded(days, change) }) and any change in asked.items {
+      any moment: Moment { alters(days, change, moment) }
+    })
 
-  // Its span runs from the first moment that would change to the last.
-  claim if succeeds {
-    asked.start <= result.span.start
-      and result.span.end <= asked.end
-      and differs(days, result.span.start, status)
-      and differs(days, result.span.end - 1us, status)
+  // Its parts are just what the changes take in, each with its own change's status.
+  claim every moment: Moment, status: Status {
+    if succeeds {
+      result.parts.gives(moment, status)
+        == any change in asked.items { change.status == status and takes_in(days, change, moment) }
+    }
   }
 
-  claim every moment: Moment {
-    if succeeds and asked.has(moment) and differs(days, moment, status) { result.span.has(moment) }
-  }
-
-  // It names the days that those two moments are in, and keeps what the span holds now.
+  // It names the days of its first moment and its last, and keeps what the parts hold now.
   claim if succeeds {
     (any first in days {
-      first.date == result.first_day and first.span.has(result.span.start)
+      first.date == result.first_day and first.span.has(result.parts.extent().start)
     })
       and (any last in days {
-        last.date == result.last_day and last.span.has(result.span.end - 1us)
+        last.date == result.last_day and last.span.has(result.parts.extent().end - 1us)
       })
   }
 
   claim every moment: Moment, shown: Status {
     if succeeds {
       timeline.shows(result.replaces, moment, shown)
-        == (result.span.has(moment) and day.any_shows(days, moment, shown))
+        == (result.parts.has(moment) and day.any_shows(days, moment, shown))
     }
   }
 
-  log = day.join(days, asked) else fail error.conflict(
-    "The driver hasn't recorded every day in that span.",
-    code: "not_recorded",
-  )
-  span = log.changed_span(asked, status)
-    else fail error.conflict("The log already shows that.", code: "no_change")
+  var proposed = List<Period>(), replaces = List<Period>()
+  for change in asked.items {
+    for period in replaced_by(days, change) {
+      timeline.append(edit proposed, period.start, period.end, change.status)
+      timeline.append(edit replaces, period.start, period.end, period.status)
+    }
+  }
 
-  prove asked.has(span.start) and differs(days, span.start, status)
-  prove differs(days, span.end - 1us, status)
+  if proposed.is_empty() {
+    fail error.conflict("The log already shows that.", code: "no_change")
+  }
+
+  changed = Parts(proposed)
+  span = changed.extent()
   first_touched = days.first_where(each => each.span.overlaps(span)) else panic("the days cover it")
   last_touched = days.last_where(each => each.span.overlaps(span)) else panic("the days cover it")
-  Draft {
-    span,
-    first_day: first_touched.date,
-    last_day: last_touched.date,
-    replaces: log.within(span),
+  Draft { parts: changed, first_day: first_touched.date, last_day: last_touched.date, replaces }
+}
+
+// Returns what the log now holds in the parts that one change gives.
+fn replaced_by(days: [Day], change: Change) -> List<Period> {
+  log = day.join(days.filter(each => each.span.overlaps(change.span)), change.span)
+    else fail error.conflict(
+      "The driver hasn't recorded every day in that span.",
+      code: "not_recorded",
+    )
+  log.within(log.changed_span(change.span, change.status) else return [])
+}
+
+// Whether the days run on without a break over the change's span.
+spec fn is_recorded(days: [Day], change: Change) -> Bool {
+  day.covers(days.filter(each => each.span.overlaps(change.span)), change.span)
+}
+
+// Whether the change asks for this moment to have another status than it has.
+spec fn alters(days: [Day], change: Change, moment: Moment) -> Bool {
+  change.span.has(moment) and any shown: Status {
+    shown != change.status and day.any_shows(days, moment, shown)
   }
 }
 
-// Whether the log gives this moment some other status.
-spec fn differs(days: [Day], moment: Moment, status: Status) -> Bool {
-  any shown: Status { shown != status and day.any_shows(days, moment, shown) }
+// Whether the moment is in the change's part, which runs from the first that it alters to the last.
+spec fn takes_in(days: [Day], change: Change, moment: Moment) -> Bool {
+  (any first: Moment { first <= moment and alters(days, change, first) })
+    and any last: Moment { moment <= last and alters(days, change, last) }
 }

@@ -1,6 +1,6 @@
 // What the scenes share. They run the real server beside an empty database, on a simulated network,
 // and their clock starts on 2027-03-01 just after 09:00 UTC.
-import json
+import json { Json }
 import time
 import zone
 import server/db { Schema }
@@ -163,3 +163,14 @@ pub fn Person.accept(self, id: Int) { expect @answer(id, "accept").text_at("stat
 
 // Adds the version that a correction replaces to the body of a recording.
 pub fn replacing(version: Int, body: Str) -> Text { "\{\"version\":{version},{body[1..]}" }
+
+pub data Change is Json { span: Times, status: Text }
+pub data Times is Json { start: Text, end: Text }
+
+pub fn Person.try_propose_changes(self, driver: Person, changes: [Change]) -> Reply {
+  body = json.object()
+    .put("driver_id", driver.id)
+    .put("changes", changes)
+    .put("reason", "the gate log for {driver.client.name}")
+  @client.post("/proposals", body.finish())
+}

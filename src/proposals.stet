@@ -12,6 +12,7 @@ import server/row
 import server/row_ids
 import server/verbs { Verbs }
 import ./access { Driver, Proposals }
+import ./changes { Change, Changes }
 import ./draft { Draft }
 import ./logbook
 import ./parts { Part, Parts }
@@ -116,20 +117,37 @@ const max_pending = 200
 type Reason = Text
   where not it.is_blank() and it.char_count() <= 500, "must have 1 to 500 characters"
 
-data NewProposal is Json { driver_id: Text, span: Span, status: Status, reason: Reason }
+type ChangeList = List<Change> where 1 <= it.size <= 20, "must have 1 to 20 changes"
+
+data NewProposal is Json {
+  driver_id: Text,
+  span: Span?,
+  status: Status?,
+  changes: ChangeList?,
+  reason: Reason,
+}
+
+fn NewProposal.asked(self) -> Changes {
+  match (@changes, @span, @status) {
+    (some(listed), none, none) => Changes(listed)
+    (none, some(span), some(status)) => Changes([Change { span, status }])
+    else => fail error.bad_request("Send either changes, or a span and a status.")
+  }
+}
 
 // The transaction is serializable, so the proposal is made against the log as it is at the commit.
 // Any later change to the log finds the proposal.
 fn propose(staff: Staff<Text>, edit tx: Tx, new: NewProposal) -> Created<Summary> {
-  if new.span.end - new.span.start > 24h * max_days {
+  asked = new.asked()
+  if asked.extent().end - asked.extent().start > 24h * max_days {
     fail error.bad_request("A proposal can cover at most {max_days} days.", code: "too_long")
   }
 
   _ = error.found(
     tx.one<Text>("select id from {access.drivers_for_staff(staff)} where id = {new.driver_id}")
   )
-  days = logbook.days_touching(edit tx, access.days_of(staff, new.driver_id), new.span)
-  Draft { span, first_day, last_day, replaces } = Draft(days, new.span, new.status)
+  days = logbook.days_touching(edit tx, access.days_of(staff, new.driver_id), asked.extent())
+  Draft { parts, first_day, last_day, replaces } = Draft(days, asked)
 
   proposals = access.proposals_for_staff(staff)
   pending = row.required(
@@ -141,15 +159,13 @@ fn propose(staff: Staff<Text>, edit tx: Tx, new: NewProposal) -> Created<Summary
     fail error.conflict("That driver has {max_pending} proposals to answer.", code: "too_many")
   }
 
-  changed = Parts([Period { start: span.start, end: span.end, status: new.status }])
-  replaced = Replaced { periods: replaces }
+  (span, replaced) = (parts.extent(), Replaced { periods: replaces })
   id = row.required(tx.execute_one<Int>("""
     insert into {proposals}
       (driver_id, starts_at, ends_at, status, parts, reason, first_day, last_day, replaces,
         author_id)
-    values ({new.driver_id}, {span.start}, {span.end}, {changed.sole_status()},
-      {json.AsText(changed)}, {new.reason}, {first_day}, {last_day}, {json.AsText(replaced)},
-      {staff.id})
+    values ({new.driver_id}, {span.start}, {span.end}, {parts.sole_status()}, {json.AsText(parts)},
+      {new.reason}, {first_day}, {last_day}, {json.AsText(replaced)}, {staff.id})
     returning id
     """))
   Created(find_summary(edit tx, proposals.read_only(), id))

@@ -201,23 +201,27 @@ spec fn reached(periods: [Period], count: Int) -> Moment {
   if count == 0 { periods[0].start } else { periods[count - 1].end }
 }
 
-// Adds a stretch of time, which may be empty, to the last period if that has the same status, and
-// otherwise as a new period.
-fn append(edit periods: List<Period>, start: Moment, end: Moment, status: Status) {
+// Adds a stretch of time, which may be empty, to the last period if it meets that and has the same
+// status, and otherwise as a new period.
+pub fn append(edit periods: List<Period>, start: Moment, end: Moment, status: Status) {
   proved require start <= end
-  proved require periods.is_empty() or periods[periods.size - 1].end == start
+  proved require periods.is_empty() or periods[periods.size - 1].end <= start
   claim every first: Moment {
     if runs(old periods, first, start) { runs(periods, first, end) }
   }
 
-  claim if is_joined(old periods) { is_joined(periods) }
+  claim every first: Moment {
+    if runs(old periods, first, start) and is_joined(old periods) { is_joined(periods) }
+  }
+
+  claim if is_tidy(old periods) { is_tidy(periods) }
   claim every moment: Moment, shown: Status {
     shows(periods, moment, shown)
       == (shows(old periods, moment, shown) or (start <= moment < end and shown == status))
   }
 
   if start == end { return }
-  if periods.last() is some(last) and last.status == status {
+  if periods.last() is some(last) and last.end == start and last.status == status {
     periods[periods.size - 1] = Period { ..last, end }
   } else {
     periods.push(Period { start, end, status })

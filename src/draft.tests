@@ -1,0 +1,177 @@
+// Proposals of several changes, from making them to accepting them.
+import json
+import server/scenarios { Reply }
+import ./december { change, dec, moved_break, parts_of, set_up, standings, times_of, untouched }
+import ./fleet { periods_at, with_server }
+
+with scenarios
+
+fn replaces_of(proposal: Reply) -> List<Text> {
+  json.parse(proposal.body)
+    .at("replaces")
+    .items()
+    .map(period => { "{times_of(period)} {period.at("status").text()}" })
+}
+
+test "a break is moved by one proposal, which makes one version" {
+  with_server(() => {
+    (ann, sam) = set_up()
+    made = sam.try_propose_changes(ann, moved_break())
+    expect made.status() == 201
+    expect parts_of(made) == ["12:00-12:30 driving", "13:00-13:30 off_duty"]
+    expect times_of(json.parse(made.body).at("span")) == "12:00-13:30"
+    expect json.parse(made.body).at("status").opt_text() is none
+    expect ann.client.get("/proposals").json_at("items.0.parts") == made.json_at("parts")
+
+    shown = ann.client.get("/proposals/{made.int_at("id")}")
+    expect replaces_of(shown) == ["12:00-12:30 off_duty", "13:00-13:30 driving"]
+    ann.accept(made.int_at("id"))
+    first = ann.client.get("/days/2026-12-01")
+    expect (first.text_at("state"), first.int_at("version")) == ("reopened", 2)
+    expect periods_at(first, "periods")
+      .ends_with("07:00 on_duty, 08:00 driving, 13:00 off_duty, 13:30 driving, 17:00 off_duty")
+    expect first.json_at("periods") == shown.json_at("days.0.after")
+    expect ann.listed("/days/2026-12-01/history", "source") == ["recorded", "accepted"]
+  })
+}
+
+test "a day between parts is left as it was, and needn't be recorded" {
+  with_server(() => {
+    (ann, sam) = set_up()
+    apart = [change("23:00", "02T00:00", "on_duty"), change("05T05:30", "05T06:00", "on_duty")]
+
+    refused = sam.try_propose_changes(ann, apart + [change("04T01:00", "04T02:00", "on_duty")])
+    expect (refused.status(), refused.text_at("code")) == (409, "not_recorded")
+
+    id = sam.try_propose_changes(ann, apart).int_at("id")
+    shown = ann.client.get("/proposals/{id}")
+    expect (shown.text_at("first_day"), shown.text_at("last_day")) == ("2026-12-01", "2026-12-05")
+    expect json.parse(shown.body).at("days").items().map(each => each.at("date").text())
+      == ["2026-12-01", "2026-12-05"]
+
+    between = ann.client.get("/days?from=2026-12-02&to=2026-12-04").body
+    expect ann.answer(sam.try_propose_changes(ann, apart).int_at("id"), "reject").status() == 200
+    ann.accept(id)
+    expect standings(ann) == ["reopened 2", "certified 1", "certified 1", "reopened 2"]
+    expect ann.client.get("/days?from=2026-12-02&to=2026-12-04").body == between
+  })
+}
+
+test "only an acceptance or a correction inside a part makes a proposal stale" {
+  accepts = each(true, false)
+  with_server(() => {
+    (ann, sam) = set_up()
+    a = sam.try_propose_changes(ann, moved_break()).int_at("id")
+    b = sam.try_propose_changes(ann, [change("12:30", "13:00", "on_duty")]).int_at("id")
+    late = [change("13:15", "13:45", "on_duty"), change("02T05:30", "02T06:00", "on_duty")]
+    c = sam.try_propose_changes(ann, late).int_at("id")
+
+    if accepts {
+      ann.accept(a)
+      expect sam.listed("/proposals", "state") == ["accepted", "pending", "stale"]
+      expect sam.client.get("/proposals/{c}").int_at("stale_because.proposal_id") == a
+      expect standings(ann) == ["reopened 2", "certified 1", "certified 1", "certified 1"]
+      ann.accept(b)
+    } else {
+      december.correct_first(ann, [("13:00", "on_duty"), ("13:10", "driving")])
+      expect sam.listed("/proposals", "state") == ["stale", "pending", "pending"]
+      expect sam.client.get("/proposals/{a}").json_at("stale_because")
+        == json.object().put("date", "2026-12-01").put("version", 2).finish()
+    }
+  })
+}
+
+test "each change is cut down to what it changes, and parts that meet are joined" {
+  with_server(() => {
+    (ann, sam) = set_up()
+    idle = change("05T20:00", "05T21:00", "off_duty")
+    for also in [change("20:00", "21:00", "off_duty"), idle] {
+      cut = sam.try_propose_changes(ann, [change("06:30", "07:30", "on_duty"), also])
+      expect parts_of(cut) == ["06:30-07:00 on_duty"] and cut.text_at("status") == "on_duty"
+      expect cut.text_at("last_day") == "2026-12-01"
+    }
+
+    expect sam.try_propose_changes(ann, [idle]).text_at("code") == "no_change"
+
+    nine = change("09:00", "10:00", "on_duty")
+    joined = sam.try_propose_changes(ann, [nine, change("10:00", "11:00", "on_duty")])
+    expect parts_of(joined) == ["09:00-11:00 on_duty"]
+    unlike = sam.try_propose_changes(ann, [nine, change("10:00", "11:00", "yard_move")])
+    expect parts_of(unlike) == ["09:00-10:00 on_duty", "10:00-11:00 yard_move"]
+    for made in [joined, unlike] {
+      expect replaces_of(ann.client.get("/proposals/{made.int_at("id")}"))
+        == ["09:00-11:00 driving"]
+    }
+
+    for made in [
+      sam.try_propose_changes(ann, [change("06:00", "09:00", "on_duty")]),
+      sam.try_propose_between(ann, dec("06:00"), dec("09:00"), "on_duty"),
+    ] {
+      expect parts_of(made) == ["06:00-09:00 on_duty"]
+    }
+  })
+}
+
+// Yard moves for the first minute of each hour on the 1st.
+fn hourly(count: Int) -> List<fleet.Change> {
+  List.filled_by(
+    count,
+    hour => change("{hour.zero_pad(2)}:00", "{hour.zero_pad(2)}:01", "yard_move"),
+  )
+}
+
+test "changes that are too many, overlap or run too long are 400, and store nothing" {
+  with_server(() => {
+    (ann, sam) = set_up()
+    for count in [0, 21] {
+      expect sam.try_propose_changes(ann, hourly(count)).status() == 400
+    }
+
+    nine = change("09:00", "10:00", "on_duty")
+    for other in [nine, change("09:59", "11:00", "on_duty"), change("08:00", "11:00", "driving")] {
+      refused = sam.try_propose_changes(ann, [other, change("20:00", "21:00", "on_duty"), nine])
+      expect (refused.status(), refused.text_at("code")) == (400, "overlapping_changes")
+    }
+
+    var last = change("31T23:00", "31T23:30", "on_duty")
+    last.span.end = "2027-01-01T00:01:00-06:00"
+    refused = sam.try_propose_changes(ann, [last, change("00:00", "01:00", "on_duty")])
+    expect (refused.status(), refused.text_at("code")) == (400, "too_long")
+    expect sam.listed("/proposals", "id").is_empty() and standings(ann) == untouched
+
+    // These are just within the limits.
+    expect sam.try_propose_changes(ann, hourly(20)).int_at("parts.size") == 20
+    last.span.end = "2027-01-01T00:00:00-06:00"
+    expect ann.client.put("/days/2026-12-31", fleet.whole_day("2026-12-31", "off_duty")).status()
+      == 200
+    expect sam.try_propose_changes(ann, [last, change("00:00", "01:00", "on_duty")]).status() == 201
+  })
+}
+
+test "a proposal has either changes, or a span and a status" {
+  with_server(() => {
+    (ann, sam) = set_up()
+    nine = change("09:00", "10:00", "on_duty")
+    (listed, span, status) = (
+      `"changes":` + json.encode([copy nine]),
+      `"span":` + json.encode(nine.span),
+      `"status":"on_duty"`,
+    )
+    cases: [(Text, Int)] = [
+      ("", 400),
+      (",{span}", 400),
+      (",{status}", 400),
+      (",{listed},{span}", 400),
+      (",{listed},{status}", 400),
+      (",{listed},{span},{status}", 400),
+      (",{listed}", 201),
+      (",{span},{status}", 201),
+    ]
+    for (fields, expected) in cases {
+      body = "\{\"driver_id\":\"{ann.id}\",\"reason\":\"gate\"{fields}\}"
+      expect sam.client.post("/proposals", body).status() == expected
+    }
+
+    expect sam.listed("/proposals", "id").size == 2
+  })
+}
