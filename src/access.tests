@@ -1,8 +1,11 @@
+import json
 import server/access_test { Customer }
 import server/scenarios
 import server/test_db
 import server/two_worlds
-import ./fleet { add_driver, add_staff, feb, recording, replacing, usual_day, with_server }
+import ./fleet {
+  Change, Times, add_driver, add_staff, feb, recording, replacing, usual_day, with_server,
+}
 
 with scenarios
 
@@ -19,6 +22,19 @@ fn set_up_driver(name: Str) -> Customer {
 
   driver.accept(staff.propose(driver, "21T07:00", "21T08:00", "on_duty"))
   _ = driver.answer(staff.propose(driver, "21T09:00", "21T10:00", "yard_move"), "reject")
+  changes = [
+    Change { span: Times { start: feb("20T09:00"), end: feb("20T10:00") }, status: "on_duty" },
+    Change {
+      span: Times { start: feb("22T00:00"), end: feb("23T00:00") },
+      status: "yard_move",
+      only: "driving",
+    },
+  ]
+  noted = staff.try_propose_changes(driver, changes).int_at("id")
+  _ = driver.client.post(
+    "/proposals/{noted}/reject",
+    json.object().put("note", "not {name}").finish(),
+  )
   for day in 20..=22 {
     _ = staff.propose(driver, "{day}T17:00", "{day}T18:00", "driving")
   }

@@ -3,7 +3,10 @@ import error
 import json { Json }
 import ./timeline { Span, Status }
 
-pub data Change { span: Span, status: Status }
+// If it has `only`, it relabels just the time that now has that status.
+pub data Change { span: Span, status: Status, only: Status? = none }
+  where only != status, "must have an `only` that differs from its status"
+
 pub Change is Json
 
 // They're in order of time, and may meet.

@@ -70,8 +70,8 @@ pub fn standings(driver: Person) -> List<Text> {
 
 pub const untouched: List<Text> = ["certified 1", "certified 1", "certified 1", "certified 1"]
 
-pub fn change(start: Str, end: Str, status: Str) -> Change {
-  Change { span: Times { start: dec(start), end: dec(end) }, status }
+pub fn change(start: Str, end: Str, status: Str, only: Text? = none) -> Change {
+  Change { span: Times { start: dec(start), end: dec(end) }, status, only }
 }
 
 // This moves the break on the 1st an hour later.

@@ -66,6 +66,10 @@ fn replaced_by(days: [Day], change: Change) -> List<Period> {
       "The driver hasn't recorded every day in that span.",
       code: "not_recorded",
     )
+  if change.only is some(only) {
+    return log.within(change.span).filter(period => period.status == only)
+  }
+
   log.within(log.changed_span(change.span, change.status) else return [])
 }
 
@@ -77,12 +81,16 @@ spec fn is_recorded(days: [Day], change: Change) -> Bool {
 // Whether the change asks for this moment to have another status than it has.
 spec fn alters(days: [Day], change: Change, moment: Moment) -> Bool {
   change.span.has(moment) and any shown: Status {
-    shown != change.status and day.any_shows(days, moment, shown)
+    shown != change.status
+      and (change.only else shown) == shown
+      and day.any_shows(days, moment, shown)
   }
 }
 
-// Whether the moment is in the change's part, which runs from the first that it alters to the last.
+// Whether the moment is in one of the change's parts. Without `only` there's at most one, from the
+// first moment that it alters to the last.
 spec fn takes_in(days: [Day], change: Change, moment: Moment) -> Bool {
+  if change.only is not none { return alters(days, change, moment) }
   (any first: Moment { first <= moment and alters(days, change, first) })
     and any last: Moment { moment <= last and alters(days, change, last) }
 }

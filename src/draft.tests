@@ -175,3 +175,72 @@ test "a proposal has either changes, or a span and a status" {
     expect sam.listed("/proposals", "id").size == 2
   })
 }
+
+test "a change with `only` leaves alone what lies between its parts, even if that's corrected" {
+  with_server(() => {
+    (ann, sam) = set_up()
+    made = sam.try_propose_changes(ann, [change("05:00", "09:00", "yard_move", only: "driving")])
+    expect parts_of(made) == ["06:00-07:00 yard_move", "08:00-09:00 yard_move"]
+    expect json.parse(made.body).at("status").opt_text() is none
+
+    december.correct_first(ann, [("07:15", "driving"), ("07:30", "on_duty")])
+    shown = ann.client.get("/proposals/{made.int_at("id")}")
+    expect shown.text_at("state") == "pending" and parts_of(shown) == parts_of(made)
+    expect replaces_of(shown) == ["06:00-07:00 driving", "08:00-09:00 driving"]
+
+    ann.accept(made.int_at("id"))
+    first = ann.client.get("/days/2026-12-01")
+    expect first.int_at("version") == 3
+    expect periods_at(first, "periods")
+      == "00:00 off_duty, 06:00 yard_move, 07:00 on_duty, 07:15 driving, 07:30 on_duty, "
+        + "08:00 yard_move, 09:00 driving, 12:00 off_duty, 12:30 driving, 17:00 off_duty"
+  })
+}
+
+test "`only` finds a stretch across midnight, and has to name another status that's there" {
+  with_server(() => {
+    (ann, sam) = set_up()
+    absent = sam.try_propose_changes(ann, [change("00:00", "06:00", "yard_move", only: "driving")])
+    expect (absent.status(), absent.text_at("code")) == (409, "no_change")
+    same = change("05:00", "09:00", "driving", only: "driving")
+    expect sam.try_propose_changes(ann, [same]).status() == 400
+    expect sam.listed("/proposals", "id").is_empty()
+
+    night = change("16:00", "02T06:30", "on_duty", only: "off_duty")
+    expect parts_of(sam.try_propose_changes(ann, [night])) == ["17:00-02T06:00 on_duty"]
+  })
+}
+
+// The 1st, with a minute of driving in every ten from 00:05 on, and the rest off duty.
+fn stop_and_go(count: Int) -> Text {
+  var entries: List<(Text, Text)> = [(dec("00:00"), "off_duty")]
+  for at in 0..count {
+    tens = "{(at / 6).zero_pad(2)}:{at % 6}"
+    entries.extend([(dec("{tens}5"), "driving"), (dec("{tens}6"), "off_duty")])
+  }
+
+  fleet.recording(entries, dec("02T00:00"))
+}
+
+test "a proposal can have 100 parts, once those that meet are joined" {
+  with_server(() => {
+    (ann, sam) = set_up()
+    all_driving = [change("00:00", "02T00:00", "yard_move", only: "driving")]
+    expect ann.client.put("/days/2026-12-01", fleet.replacing(1, stop_and_go(101))).status() == 200
+    refused = sam.try_propose_changes(ann, all_driving)
+    expect (refused.status(), refused.text_at("code")) == (409, "too_many_parts")
+    expect sam.listed("/proposals", "id").is_empty()
+
+    // These give 102, and the first three of those meet.
+    bridged = [
+      change("00:00", "00:06", "yard_move", only: "driving"),
+      change("00:06", "00:15", "yard_move"),
+      change("00:15", "02T00:00", "yard_move", only: "driving"),
+    ]
+    expect sam.try_propose_changes(ann, bridged).int_at("parts.size") == 100
+
+    expect ann.client.put("/days/2026-12-01", fleet.replacing(2, stop_and_go(100))).status() == 200
+    made = sam.try_propose_changes(ann, all_driving)
+    expect (made.status(), made.int_at("parts.size")) == (201, 100)
+  })
+}

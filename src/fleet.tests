@@ -164,7 +164,7 @@ pub fn Person.accept(self, id: Int) { expect @answer(id, "accept").text_at("stat
 // Adds the version that a correction replaces to the body of a recording.
 pub fn replacing(version: Int, body: Str) -> Text { "\{\"version\":{version},{body[1..]}" }
 
-pub data Change is Json { span: Times, status: Text }
+pub data Change is Json { span: Times, status: Text, only: Text? = none }
 pub data Times is Json { start: Text, end: Text }
 
 pub fn Person.try_propose_changes(self, driver: Person, changes: [Change]) -> Reply {

@@ -110,8 +110,9 @@ fn show_proposal(user: MaybeStaff<Text>, edit tx: Tx, id: Int) -> Detail {
   Detail { summary: format.Flat(summary), replaces: stored.replaces.value.periods, days }
 }
 
-// These two limit how many rows one acceptance has to load.
+// These limit how much one acceptance has to load.
 const max_days = 31
+const max_parts = 100
 const max_pending = 200
 
 type Reason = Text
@@ -148,6 +149,9 @@ fn propose(staff: Staff<Text>, edit tx: Tx, new: NewProposal) -> Created<Summary
   )
   days = logbook.days_touching(edit tx, access.days_of(staff, new.driver_id), asked.extent())
   Draft { parts, first_day, last_day, replaces } = Draft(days, asked)
+  if parts.items.size > max_parts {
+    fail error.conflict("A proposal can have at most {max_parts} parts.", code: "too_many_parts")
+  }
 
   proposals = access.proposals_for_staff(staff)
   pending = row.required(
