@@ -1,11 +1,11 @@
 // Compares the whole server with a plain model, which cuts a driver's log into slots and keeps one
 // status for each. The model is written from SPEC.md and NOTES.md, and calls nothing of the
 // server's.
-import json
+import json { Json }
 import random
 import time
-import server/scenarios
-import ./fleet { Person, add_driver, add_staff, recording, replacing, with_settings }
+import server/scenarios { Reply }
+import ./fleet { Change, Person, Times, add_driver, add_staff, recording, replacing, with_settings }
 
 with scenarios
 
@@ -58,13 +58,21 @@ const terminals: [Terminal; 8] = [
 
 const statuses: [Str; 3] = ["off_duty", "driving", "yard_move"]
 
+// A change that staff ask for, from one slot up to another.
+data Ask { start: Int, end: Int, status: Text, only: Text? = none }
+
+data Cause is Json { proposal_id: Int? = none, date: Text? = none, version: Int? = none }
+data Outcome is Json { state: Text, note: Text?, stale_because: Cause? }
+
+// `gives` and `replaces` have an entry for each of the log's slots, which is none outside the
+// parts.
 data Edit {
   id: Int,
-  start: Int,
-  end: Int,
-  status: Text,
-  replaces: List<Text>,
+  gives: List<Text?>,
+  replaces: List<Text?>,
   state: Text = "pending",
+  note: Text? = none,
+  stale_because: Cause? = none,
 }
 
 data Version {
@@ -123,23 +131,28 @@ fn Model.slots_of(self, day: Int) -> List<Text> {
   copy @slots[@midnights[day]..@midnights[day + 1]]
 }
 
-fn Model.days_of(self, start: Int, end: Int) -> List<Int> {
-  [0, 1, 2].filter(day => @midnights[day] < end and start < @midnights[day + 1])
+fn Model.days_of(self, gives: [Text?]) -> List<Int> {
+  [0, 1, 2].filter(day => gives[@midnights[day]..@midnights[day + 1]].any(each => each is not none))
 }
 
-fn Model.relabel(edit self, start: Int, end: Int, status: Str) {
-  for slot in start..end {
-    @slots[slot] = status
+fn Model.relabel(edit self, gives: [Text?], cause: Cause) {
+  for slot, given in gives {
+    @slots[slot] = given else continue
     for edit other in @edits {
-      if other.state == "pending" and other.start <= slot < other.end { other.state = "stale" }
+      if other.state == "pending" and other.gives[slot] is not none {
+        other.state = "stale"
+        other.stale_because = copy cause
+      }
     }
   }
 
-  for day in @days_of(start, end) {
+  for day in @days_of(gives) {
     @versions[day] += 1
     if @states[day] == "certified" { @states[day] = "reopened" }
   }
 }
+
+fn Model.nothing(self) -> List<Text?> { List.filled_by(@slots.size, _ => none) }
 
 fn Model.add_version(edit self, day: Int, source: Str, proposal_id: Int? = none) {
   @histories[day].push(Version { slots: @slots_of(day), source, proposal_id })
@@ -154,33 +167,80 @@ fn Model.send_day(self, day: Int, version: Int) -> Int {
   @driver.client.put("/days/{@dates[day]}", body).status()
 }
 
+// Uses the form that has a span and a status.
 fn Model.propose(edit self, staff: Person, start: Int, end: Int, status: Str) {
   reply = staff.try_propose_between(@driver, @time_of(start), @time_of(end), status)
-  changed = List.filled_by(end - start, i => start + i).filter(slot => @slots[slot] != status)
-  expect reply.status() == if changed.is_empty() { 409 } else { 201 }
-  if changed.last() is some(last) {
-    replaces = copy @slots[changed[0]..last + 1]
-    @edits.push(Edit { id: reply.int_at("id"), start: changed[0], end: last + 1, status, replaces })
+  @add_edit([Ask { start, end, status }], reply)
+}
+
+fn Model.propose_changes(edit self, staff: Person, asks: [Ask]) {
+  changes = asks.map(ask => Change {
+    span: Times { start: @time_of(ask.start), end: @time_of(ask.end) },
+    status: ask.status,
+    only: ask.only,
+  })
+
+  @add_edit(asks, staff.try_propose_changes(@driver, changes))
+}
+
+fn Model.add_edit(edit self, asks: [Ask], reply: Reply) {
+  var gives = @nothing(), replaces = @nothing(), asked = List<Int>()
+  for ask in asks {
+    inside = List.filled_by(ask.end - ask.start, i => ask.start + i)
+    asked.extend(inside)
+    changed = inside.filter(slot => @slots[slot] != ask.status)
+    for slot in inside {
+      is_in_part = if ask.only is some(only) {
+        @slots[slot] == only
+      } else {
+        changed.any(each => each <= slot) and changed.any(each => each >= slot)
+      }
+
+      if is_in_part {
+        gives[slot] = ask.status
+        replaces[slot] = @slots[slot]
+      }
+    }
+  }
+
+  if Set.of(asked).size < asked.size {
+    expect (reply.status(), reply.text_at("code")) == (400, "overlapping_changes")
+  } else if gives == @nothing() {
+    expect (reply.status(), reply.text_at("code")) == (409, "no_change")
+  } else {
+    expect reply.status() == 201
+    @edits.push(Edit { id: reply.int_at("id"), gives, replaces })
   }
 }
 
-fn Model.answer(edit self, at: Int, accepts: Bool) {
+fn Model.answer(edit self, at: Int, accepts: Bool, note: Text?) {
   chosen = copy @edits[at]
   @check_view(chosen)
-  reply = @driver.answer(chosen.id, if accepts { "accept" } else { "reject" })
+  reply = if not accepts and note is some(why) {
+    @driver.client.post("/proposals/{chosen.id}/reject", json.object().put("note", why).finish())
+  } else {
+    @driver.answer(chosen.id, if accepts { "accept" } else { "reject" })
+  }
+
   expect reply.status() == if chosen.state == "pending" { 200 } else { 409 }
   if chosen.state != "pending" { return }
 
   @edits[at].state = if accepts { "accepted" } else { "rejected" }
-  if not accepts { return }
-  @relabel(chosen.start, chosen.end, chosen.status)
-  for day in @days_of(chosen.start, chosen.end) { @add_version(day, "accepted", chosen.id) }
+  if not accepts {
+    @edits[at].note = note
+    return
+  }
+
+  @relabel(chosen.gives, Cause { proposal_id: chosen.id })
+  for day in @days_of(chosen.gives) { @add_version(day, "accepted", chosen.id) }
 }
 
 fn Model.correct(edit self, day: Int, slot: Int, status: Str) {
   seen = @versions[day]
   if @slots[slot] != status {
-    @relabel(slot, slot + 1, status)
+    var gives = @nothing()
+    gives[slot] = copy status
+    @relabel(gives, Cause { date: @dates[day], version: seen + 1 })
     @add_version(day, "corrected")
     expect @send_day(day, seen - 1) == 409
   }
@@ -201,6 +261,26 @@ fn Model.certify(edit self, day: Int) {
   @states[day] = "certified"
 }
 
+// Up to five changes from `first` on, in any order. They often meet, and now and then overlap.
+fn Model.draw_asks(self, first: Int, edit rng: random.Rng) -> List<Ask> {
+  var asks = List<Ask>(), start = first
+  for _ in 0..2 + rng.below(4) {
+    if start >= @slots.size { break }
+    (end, status) = (min(start + [1, 2, 3, 5, 40][rng.below(5)], @slots.size), rng.below(3))
+    only: Text? = if rng.below(3) == 0 {
+      copy statuses[(status + 1 + rng.below(2)) % 3]
+    } else {
+      none
+    }
+
+    asks.push(Ask { start, end, status: statuses[status], only })
+    start = end + if rng.below(20) == 0 { -1 } else { [0, 0, 1, 2, 4, 20, 35][rng.below(7)] }
+  }
+
+  rng.shuffle(edit asks)
+  asks
+}
+
 fn Model.take_step(edit self, staff: Person, edit rng: random.Rng) {
   (day, status, size) = (rng.below(3), statuses[rng.below(3)], @slots.size)
 
@@ -211,14 +291,16 @@ fn Model.take_step(edit self, staff: Person, edit rng: random.Rng) {
     @midnights[day + 1] - 1 - rng.below(5)
   }
 
-  match rng.below(10) {
+  match rng.below(14) {
     0..=2 => @propose(staff, slot, min(slot + 1 + rng.below(8), size), status)
     3 => @propose(staff, slot, slot + 1 + rng.below(size - slot), status)
-    4..=6 => if not @edits.is_empty() {
+    4..=6 => @propose_changes(staff, @draw_asks(slot, edit rng))
+    7..=10 => if not @edits.is_empty() {
       recent = @edits.size - 1 - rng.below(min(@edits.size, 4))
-      @answer(recent, rng.below(4) > 0)
+      note: Text? = if rng.below(2) == 0 { "about slot {slot}" } else { none }
+      @answer(recent, rng.below(4) > 0, note)
     }
-    7 => @correct(day, slot, status)
+    11 => @correct(day, slot, status)
     else => @certify(day)
   }
 }
@@ -250,7 +332,26 @@ fn Model.check_lists(self, staff: Person) {
     expect @slots_in(shown.at("periods"), @midnights[day]) == @slots_of(day)
   }
 
-  expect @driver.listed("/proposals?limit=100", "state") == @edits.map(each => copy each.state)
+  proposals = json.parse(@driver.client.get("/proposals?limit=100").body)
+  expect proposals.at("items").items().map(shown => shown.decode<Outcome>()) == @edits.map(each => {
+    Outcome { state: each.state, note: each.note, stale_because: each.stale_because }
+  })
+}
+
+// The start, the end and the status of each unbroken stretch of one status.
+fn Model.stretches(self, slots: [Text?]) -> List<(Text, Text, Text)> {
+  var found = List<(Text, Text, Text)>()
+  for slot, given in slots {
+    status = given else continue
+    if slot == 0 or slots[slot - 1] != given { found.push((@time_of(slot), "", status)) }
+    found[found.size - 1].1 = @time_of(slot + 1)
+  }
+
+  found
+}
+
+fn stretch(span: json.Node, status: json.Node) -> (Text, Text, Text) {
+  (span.at("start").text(), span.at("end").text(), status.text())
 }
 
 fn Model.check_histories(self, staff: Person) {
@@ -271,17 +372,20 @@ fn Model.check_histories(self, staff: Person) {
 }
 
 fn Model.check_view(self, proposed: Edit) {
-  Edit { id, start, end, .. } = proposed
-  (shown, touched) = (json.parse(@driver.client.get("/proposals/{id}").body), @days_of(start, end))
-  expect shown.at("span").at("start").text() == @time_of(start)
-  expect shown.at("span").at("end").text() == @time_of(end)
+  shown = json.parse(@driver.client.get("/proposals/{proposed.id}").body)
+  (parts, touched) = (@stretches(proposed.gives), @days_of(proposed.gives))
+  expect shown.at("parts").items().map(each => stretch(each.at("span"), each.at("status"))) == parts
+  expect shown.at("status").opt_text() == if parts.size == 1 { some(parts[0].2) } else { none }
+  expect shown.at("span").at("start").text() == parts[0].0
+  expect shown.at("span").at("end").text() == parts[parts.size - 1].1
   expect shown.at("first_day").text() == @dates[touched[0]]
   expect shown.at("last_day").text() == @dates[touched[touched.size - 1]]
-  expect @slots_in(shown.at("replaces"), start) == proposed.replaces
+  expect shown.at("replaces").items().map(each => stretch(each, each.at("status")))
+    == @stretches(proposed.replaces)
   if proposed.state != "pending" { return }
 
   var after = copy self
-  after.relabel(start, end, proposed.status)
+  after.relabel(proposed.gives, Cause {})
   expect shown.at("days").items().count() == touched.size
   for at, day in touched {
     compared = shown.at("days").item(at)
@@ -305,7 +409,7 @@ test "the server agrees with the model" {
       }
     }
 
-    for step in 0..180 {
+    for step in 0..240 {
       models[step % 2].take_step(sam, edit rng)
       for model in models { model.check_lists(sam) }
 
@@ -317,6 +421,12 @@ test "the server agrees with the model" {
 
     for model in models {
       for state in ["accepted", "stale"] { expect model.edits.any(each => each.state == state) }
+    }
+
+    for state in ["accepted", "stale"] {
+      expect models.any(model => {
+        model.edits.any(each => each.state == state and model.stretches(each.gives).size > 1)
+      })
     }
   })
 }
