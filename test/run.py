@@ -84,6 +84,10 @@ def propose(driver_id, start, end, status="yard_move"):
     return call(staff, "POST", "/proposals", edit)
 
 
+def propose_changes(driver_id, changes):
+    return call(staff, "POST", "/proposals", {"driver_id": driver_id, "changes": changes, "reason": "r" * 500})
+
+
 def accept_at_once(driver, ids):
     def accept(id):
         return call(driver, "POST", f"/proposals/{id}/accept", copy=id % 2)[0]
@@ -138,6 +142,45 @@ def test_largest():
     assert [len(entry["periods"]) for entry in history] == [800] * 100
 
 
+# 200 proposals of 20 changes and 100 parts each, over 31 of the largest days.
+def test_most_parts():
+    id, driver = invite("/drivers", "cy", time_zone="UTC")
+    for n in range(31):
+        record_and_certify(driver, FIRST_DAY + DAY * n, 800)
+
+    def relabel_driving(start, length):
+        return {"span": span(start, start + length), "status": "yard_move", "only": "driving"}
+
+    assert propose_changes(id, [relabel_driving(FIRST_DAY, DAY * 31)])[1]["code"] == "too_many_parts"
+
+    def propose_100_parts(days, slot):
+        """Each change covers ten periods, and those in different slots don't overlap."""
+        changes = [relabel_driving(FIRST_DAY + DAY * n + DAY / 80 * slot, DAY / 80) for n in days]
+        status, made = propose_changes(id, changes)
+        assert (status, len(made["parts"])) == (201, 100), made
+        return made["id"]
+
+    days = [*range(19), 30]
+    ids = [propose_100_parts(days, slot=n % 2) for n in range(200)]
+    assert propose_changes(id, [relabel_driving(FIRST_DAY, HOUR)])[1]["code"] == "too_many"
+    assert len(ok(driver, "GET", "/proposals?limit=100")["items"]) == 100
+    shown = ok(driver, "GET", f"/proposals/{ids[0]}")
+    assert (len(shown["days"]), len(shown["replaces"])) == (20, 100)
+
+    # This is outside every part, so each has to be compared.
+    periods = equal_periods(FIRST_DAY, 800)
+    periods[-1]["status"] = "off_duty"
+    ok(driver, "PUT", f"/days/{FIRST_DAY:%F}", {"version": 1, "periods": periods})
+    ok(driver, "POST", f"/days/{FIRST_DAY:%F}/certify", {"version": 2})
+    ok(driver, "POST", f"/proposals/{ids[-1]}/reject", {"note": "n" * 500})
+
+    assert accept_at_once(driver, ids[:4]) == [200, 200, 409, 409]
+    assert ok(driver, "GET", "/proposals?state=pending")["items"] == []
+    for n, day in enumerate(ok(driver, "GET", "/days?limit=100")["items"]):
+        yard_moves = sum(period["status"] == "yard_move" for period in day["periods"])
+        assert (day["state"], yard_moves) == (("reopened", 10) if n in days else ("certified", 0)), n
+
+
 def test_admins_disable_each_other():
     tokens = [log_in(name) for name in ADMINS]
     ids = [ok(token, "GET", "/me")["id"] for token in tokens]
@@ -163,6 +206,7 @@ try:
     _, staff = invite("/staff", "sam")
     test_races()
     test_largest()
+    test_most_parts()
     test_admins_disable_each_other()
 finally:
     for server in servers:
