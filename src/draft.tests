@@ -2,7 +2,7 @@
 import json
 import server/scenarios { Reply }
 import ./december { change, dec, moved_break, parts_of, set_up, standings, times_of, untouched }
-import ./fleet { periods_at, with_server }
+import ./fleet { Person, periods_at, with_server }
 
 with scenarios
 
@@ -148,6 +148,10 @@ test "changes that are too many, overlap or run too long are 400, and store noth
   })
 }
 
+fn Person.send_fields(self, driver: Person, fields: Str) -> Reply {
+  @client.post("/proposals", "\{\"driver_id\":\"{driver.id}\",\"reason\":\"gate\"{fields}\}")
+}
+
 test "a proposal has either changes, or a span and a status" {
   with_server(() => {
     (ann, sam) = set_up()
@@ -167,11 +171,9 @@ test "a proposal has either changes, or a span and a status" {
       (",{listed}", 201),
       (",{span},{status}", 201),
     ]
-    for (fields, expected) in cases {
-      body = "\{\"driver_id\":\"{ann.id}\",\"reason\":\"gate\"{fields}\}"
-      expect sam.client.post("/proposals", body).status() == expected
-    }
-
+    for (fields, expected) in cases { expect sam.send_fields(ann, fields).status() == expected }
+    expect sam.send_fields(ann, ",{span}").text_at("field") == "status"
+    expect sam.send_fields(ann, ",{status}").text_at("field") == "span"
     expect sam.listed("/proposals", "id").size == 2
   })
 }

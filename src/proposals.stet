@@ -129,11 +129,16 @@ data NewProposal is Json {
 }
 
 fn NewProposal.asked(self) -> Changes {
-  match (@changes, @span, @status) {
-    (some(listed), none, none) => Changes(listed)
-    (none, some(span), some(status)) => Changes([Change { span, status }])
-    else => fail error.bad_request("Send either changes, or a span and a status.")
+  if @changes is some(listed) {
+    if @span is not none or @status is not none {
+      fail error.bad_request("Send either changes, or a span and a status, but not both.")
+    }
+
+    return Changes(listed)
   }
+
+  span = error.check_field("span", @span, "is needed")
+  Changes([Change { span, status: error.check_field("status", @status, "is needed") }])
 }
 
 // The transaction is serializable, so the proposal is made against the log as it is at the commit.
