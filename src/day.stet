@@ -196,6 +196,7 @@ pub fn hold_all_of(days: [Day], span: Span) -> Bool {
 // Joins days that are in order into one timeline. Returns none if any part of `span` is missing.
 pub fn join(days: [Day], span: Span) -> Timeline? {
   claim (result is not none) == covers(days, span)
+  claim if result is some(joined) { joined.span().contains(span) }
   claim every moment: Moment, status: Status {
     if result is some(joined) {
       joined.shows(moment, status) == any_shows(days, moment, status)

@@ -4,7 +4,7 @@ import time { Date }
 import ./changes { Change, Changes }
 import ./day { Day }
 import ./parts { Parts }
-import ./timeline { Period, Status }
+import ./timeline { Period, Span, Status }
 
 pub data Draft { parts: Parts, first_day: Date, last_day: Date, replaces: List<Period> }
 
@@ -20,6 +20,16 @@ pub fn Draft.new(days: [Day], asked: Changes) -> Draft {
     if succeeds {
       result.parts.gives(moment, status)
         == any change in asked.items { change.status == status and takes_in(days, change, moment) }
+    }
+  }
+
+  // No time is relabeled that staff didn't ask about, or that an `only` was to leave alone.
+  claim every moment: Moment {
+    if succeeds and result.parts.has(moment) {
+      any change in asked.items {
+        change.span.has(moment)
+          and if change.only is some(only) { day.any_shows(days, moment, only) }
+      }
     }
   }
 
@@ -40,27 +50,93 @@ pub fn Draft.new(days: [Day], asked: Changes) -> Draft {
     }
   }
 
-  var proposed = List<Period>(), replaces = List<Period>()
-  for change in asked.items {
-    for period in replaced_by(days, change) {
-      timeline.append(edit proposed, period.start, period.end, change.status)
-      timeline.append(edit replaces, period.start, period.end, period.status)
-    }
-  }
-
+  (proposed, replaces) = gather(days, asked)
   if proposed.is_empty() {
     fail error.conflict("The log already shows that.", code: "no_change")
   }
 
   changed = Parts(proposed)
-  span = changed.extent()
-  first_touched = days.first_where(each => each.span.overlaps(span)) else panic("the days cover it")
-  last_touched = days.last_where(each => each.span.overlaps(span)) else panic("the days cover it")
-  Draft { parts: changed, first_day: first_touched.date, last_day: last_touched.date, replaces }
+  Span { start, end } = changed.extent()
+  prove timeline.shows(proposed, proposed[0].start, proposed[0].status)
+  prove every moment: Moment {
+    changed.has(moment) == any status: Status { changed.gives(moment, status) }
+  }
+
+  Draft {
+    parts: changed,
+    first_day: date_at(days, start),
+    last_day: date_at(days, end - 1us),
+    replaces,
+  }
+}
+
+fn date_at(days: [Day], moment: Moment) -> Date {
+  found = days.first_where(each => each.span.start <= moment < each.span.end)
+    else panic("the days cover each part")
+  found.date
+}
+
+// Returns what the changes would put in the log, and what it holds there now.
+fn gather(days: [Day], asked: Changes) -> (List<Period>, List<Period>) {
+  claim succeeds == every change in asked.items { is_recorded(days, change) }
+  claim if succeeds { timeline.is_tidy(result.0) and timeline.is_tidy(result.1) }
+  claim if succeeds { are_gathered(result.0, result.1, days, asked.items) }
+
+  var proposed = List<Period>(), replaces = List<Period>()
+  for at, change in asked.items {
+    invariant every done in asked.items[..at] { is_recorded(days, done) }
+    invariant timeline.is_tidy(proposed) and timeline.is_tidy(replaces)
+    invariant if at < asked.items.size {
+      timeline.ends_by(proposed, asked.items[at].span.start)
+        and timeline.ends_by(replaces, asked.items[at].span.start)
+    }
+
+    invariant are_gathered(proposed, replaces, days, asked.items[..at])
+
+    held = replaced_by(days, change)
+    timeline.append_all(edit proposed, held.map(period => Period {
+      ..period,
+      status: change.status,
+    }))
+
+    timeline.append_all(edit replaces, held)
+  }
+
+  (proposed, replaces)
+}
+
+// Whether the two lists cover just what these changes take in, with the new statuses and the old.
+spec fn are_gathered(proposed: [Period], replaces: [Period], days: [Day], asked: [Change]) -> Bool {
+  every moment: Moment, status: Status {
+    timeline.shows(proposed, moment, status)
+        == (any change in asked { change.status == status and takes_in(days, change, moment) })
+      and timeline.shows(replaces, moment, status)
+        == (day.any_shows(days, moment, status)
+          and any change in asked { takes_in(days, change, moment) })
+  }
 }
 
 // Returns what the log now holds in the parts that one change gives.
 fn replaced_by(days: [Day], change: Change) -> List<Period> {
+  claim succeeds == is_recorded(days, change)
+  claim if succeeds {
+    timeline.is_tidy(result) and every period in result { change.span.contains(period.span()) }
+  }
+
+  claim every moment: Moment, shown: Status {
+    if succeeds {
+      timeline.shows(result, moment, shown)
+        == (takes_in(days, change, moment) and day.any_shows(days, moment, shown))
+    }
+  }
+
+  claim every moment: Moment {
+    if succeeds and takes_in(days, change, moment) {
+      any period in result { period.span().has(moment) }
+    }
+  }
+
+  proof day.filter_keeps_what_a_span_shows(days, change.span)
   log = day.join(days.filter(each => each.span.overlaps(change.span)), change.span)
     else fail error.conflict(
       "The driver hasn't recorded every day in that span.",
@@ -70,7 +146,11 @@ fn replaced_by(days: [Day], change: Change) -> List<Period> {
     return log.within(change.span).filter(period => period.status == only)
   }
 
-  log.within(log.changed_span(change.span, change.status) else return [])
+  changed = log.changed_span(change.span, change.status) else return []
+  prove alters(days, change, changed.start) and alters(days, change, changed.end - 1us)
+  prove every moment: Moment { takes_in(days, change, moment) == changed.has(moment) }
+  proof log.has_no_gap()
+  log.within(changed)
 }
 
 // Whether the days run on without a break over the change's span.

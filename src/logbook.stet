@@ -192,6 +192,14 @@ fn keep_rules(edit excerpt: Excerpt, change: pure fn(edit Excerpt) fails error.E
       }
   }
 
+  // A proposal that goes stale says why.
+  claim if succeeds {
+    every at, was in old excerpt.proposals {
+      is_now = excerpt.proposals[at]
+      if was.is_pending() and is_now.state == :stale { is_now.stale_because is not none }
+    }
+  }
+
   // A proposal is only accepted along with all of its parts, which leave no day that they touch
   // certified.
   claim if succeeds {

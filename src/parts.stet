@@ -71,8 +71,19 @@ pub fn Parts.applied_to(self, before: Timeline) -> Timeline {
       }
   }
 
+  proof @are_in_order()
   var after = before
-  for each in @items {
+  for at, each in @items {
+    invariant after.span() == before.span()
+    invariant every moment: Moment, status: Status {
+      after.shows(moment, status)
+        == if before.span().has(moment) and @items[..at].any(done => done.span.has(moment)) {
+          any done in @items[..at] { done.span.has(moment) and done.status == status }
+        } else {
+          before.shows(moment, status)
+        }
+    }
+
     if each.span.overlaps(before.span()) { after = after.relabeled(each.span, each.status) }
   }
 
@@ -86,4 +97,10 @@ pub fn Parts.is_same_in(self, one: Timeline, other: Timeline) -> Bool {
   }
 
   @items.all(each => one.agrees_with(other, each.span))
+}
+
+proof fn Parts.are_in_order(self) {
+  claim every j in 0..@items.size {
+    every i in 0..j { @items[i].span.end <= @items[j].span.start }
+  }
 }

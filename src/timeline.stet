@@ -54,6 +54,10 @@ pub spec fn runs(periods: [Period], start: Moment, end: Moment) -> Bool {
     and every i in 1..periods.size { periods[i - 1].end == periods[i].start }
 }
 
+pub spec fn ends_by(periods: [Period], moment: Moment) -> Bool {
+  periods.size == 0 or periods[periods.size - 1].end <= moment
+}
+
 // Whether neighbors always have different statuses.
 spec fn is_joined(periods: [Period]) -> Bool {
   every i in 1..periods.size { periods[i - 1].status != periods[i].status }
@@ -203,9 +207,10 @@ spec fn reached(periods: [Period], count: Int) -> Moment {
 
 // Adds a stretch of time, which may be empty, to the last period if it meets that and has the same
 // status, and otherwise as a new period.
-pub fn append(edit periods: List<Period>, start: Moment, end: Moment, status: Status) {
+fn append(edit periods: List<Period>, start: Moment, end: Moment, status: Status) {
   proved require start <= end
-  proved require periods.is_empty() or periods[periods.size - 1].end <= start
+  proved require ends_by(periods, start)
+  claim ends_by(periods, end)
   claim every first: Moment {
     if runs(old periods, first, start) { runs(periods, first, end) }
   }
@@ -225,6 +230,35 @@ pub fn append(edit periods: List<Period>, start: Moment, end: Moment, status: St
     periods[periods.size - 1] = Period { ..last, end }
   } else {
     periods.push(Period { start, end, status })
+  }
+}
+
+// Appends periods that are in order.
+pub fn append_all(edit periods: List<Period>, more: [Period]) {
+  proved require is_tidy(periods)
+  proved require more.size == 0 or ends_by(periods, more[0].start)
+  proved require every i in 1..more.size { more[i - 1].end <= more[i].start }
+  claim is_tidy(periods)
+  claim if more.size == 0 {
+    periods == old periods
+  } else {
+    ends_by(periods, more[more.size - 1].end)
+  }
+
+  claim every moment: Moment, shown: Status {
+    shows(periods, moment, shown)
+      == (shows(old periods, moment, shown) or shows(more, moment, shown))
+  }
+
+  for at, period in more {
+    invariant is_tidy(periods)
+    invariant if at == 0 { periods == old periods } else { ends_by(periods, more[at - 1].end) }
+    invariant every moment: Moment, shown: Status {
+      shows(periods, moment, shown)
+        == (shows(old periods, moment, shown) or shows(more[..at], moment, shown))
+    }
+
+    append(edit periods, period.start, period.end, period.status)
   }
 }
 

@@ -30,3 +30,21 @@ proof fn run_on_if_consecutive(days: [Day]) {
     last.span.end,
   )
 }
+
+// Only the days that overlap a span say anything about it.
+pub proof fn filter_keeps_what_a_span_shows(days: [Day], span: Span) {
+  claim every moment: Moment, status: Status {
+    if span.has(moment) {
+      any_shows(days.filter(day => day.span.overlaps(span)), moment, status)
+        == any_shows(days, moment, status)
+    }
+  }
+
+  prove every day in days {
+    every moment: Moment, status: Status {
+      if day.shows(moment, status) { day.span.has(moment) }
+    }
+  } by {
+    day.timeline.value.stays_in_its_span()
+  }
+}

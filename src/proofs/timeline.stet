@@ -43,6 +43,14 @@ pub proof fn Timeline.stays_in_its_span(self) {
   }
 }
 
+pub proof fn Timeline.has_no_gap(self) {
+  claim every moment: Moment {
+    if @span().has(moment) {
+      any status: Status { @shows(moment, status) }
+    }
+  }
+}
+
 pub proof fn runs_on(a: [Period], b: [Period], start: Moment, end: Moment) {
   require a.size > 0, b.size > 0
   claim runs(a + b, start, end)
