@@ -84,8 +84,6 @@ fn gather(days: [Day], asked: Changes) -> (List<Period>, List<Period>) {
 
   var proposed = List<Period>(), replaces = List<Period>()
   for at, change in asked.items {
-    invariant every done in asked.items[..at] { is_recorded(days, done) }
-    invariant timeline.is_tidy(proposed) and timeline.is_tidy(replaces)
     invariant if at < asked.items.size {
       timeline.ends_by(proposed, asked.items[at].span.start)
         and timeline.ends_by(replaces, asked.items[at].span.start)

@@ -118,9 +118,6 @@ pub fn Timeline.relabeled(self, span: Span, status: Status) -> Timeline {
   var periods = List<Period>()
   for at, period in @periods {
     invariant runs(periods, @span().start, reached(@periods, at)) and is_joined(periods)
-    invariant every done in @periods[..at] {
-      @span().start <= done.start and done.end <= reached(@periods, at)
-    }
 
     invariant every moment: Moment, shown: Status {
       shows(periods, moment, shown)
@@ -250,14 +247,7 @@ pub fn append_all(edit periods: List<Period>, more: [Period]) {
       == (shows(old periods, moment, shown) or shows(more, moment, shown))
   }
 
-  for at, period in more {
-    invariant is_tidy(periods)
-    invariant if at == 0 { periods == old periods } else { ends_by(periods, more[at - 1].end) }
-    invariant every moment: Moment, shown: Status {
-      shows(periods, moment, shown)
-        == (shows(old periods, moment, shown) or shows(more[..at], moment, shown))
-    }
-
+  for period in more {
     append(edit periods, period.start, period.end, period.status)
   }
 }

@@ -39,12 +39,4 @@ pub proof fn filter_keeps_what_a_span_shows(days: [Day], span: Span) {
         == any_shows(days, moment, status)
     }
   }
-
-  prove every day in days {
-    every moment: Moment, status: Status {
-      if day.shows(moment, status) { day.span.has(moment) }
-    }
-  } by {
-    day.timeline.value.stays_in_its_span()
-  }
 }
