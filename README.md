@@ -12,7 +12,7 @@ Build it with `stet release`, which writes it to out/. It needs Postgres 14 or l
 | `DAYS_BACK` | How many days old a new day may be, from 1 to 36,500. It's 730 if unset or empty. Raise it to bring in old logs |
 | `HOST`, `PORT`, `HOSTS` | Where it listens, which is 127.0.0.1:8080 by default, and the host names that it answers to |
 
-When you upgrade from a build without histories, stop its copies first. Once a newer one has started, they can't correct a day or accept an edit, and won't start again.
+When you upgrade from a build whose proposals have no `parts`, stop its copies first. Once a newer one has started, they can't make a proposal, give 500 for much else, and won't start again. The first start gives each stored proposal its part, and serves nothing until that's done.
 
 ## Looking after accounts
 - **There's no password reset.** Someone who forgets theirs is locked out for good, and has to be invited under a new name. A driver's old log stays under the old name, where staff can read it but nobody can certify it.
@@ -51,6 +51,15 @@ call $ann /proposals/1
 call $ann /proposals/1/accept -X POST
 call $office '/days?state=reopened'
 call $ann /days/2026-12-01/certify --json '{"version": 2}'
+
+# One proposal can have several changes. This one adds a break, and relabels just the time on duty
+# after 16:00. She has to take both or neither, so she rejects it and says which is wrong.
+call $office /proposals --json '{"driver_id": "'$(call $ann /me | field id)'", "changes": [
+  {"span": {"start": "2026-12-01T13:00:00-06:00", "end": "2026-12-01T13:30:00-06:00"}, "status": "off_duty"},
+  {"span": {"start": "2026-12-01T16:00:00-06:00", "end": "2026-12-01T20:00:00-06:00"},
+    "status": "yard_move", "only": "on_duty"}],
+  "reason": "You signed out for lunch, and were in the yard from 16:00."}'
+call $ann /proposals/2/reject --json '{"note": "My break was at noon."}'
 ```
 
 ## Routes
@@ -61,10 +70,10 @@ call $ann /days/2026-12-01/certify --json '{"version": 2}'
 | `GET /days/:date/history` | Driver, staff | Lists every version of a day, oldest first. Staff give a `driver_id` |
 | `POST /days/:date/certify` | The driver | Certifies that `version` of the day |
 | `GET /days` | Driver, staff | Lists days, by `driver_id`, `state`, `from` and `to` |
-| `POST /proposals` | Staff | Proposes one `status` for a `span` of a `driver_id`'s log, with a `reason` |
+| `POST /proposals` | Staff | Proposes 1 to 20 `changes` to a `driver_id`'s log, with a `reason`. A single change's `span` and `status` can be sent in place of the list |
 | `GET /proposals` | Driver, staff | Lists proposals, by `driver_id` and `state` |
 | `GET /proposals/:id` | Driver, staff | Shows what it `replaces`, and while it's pending, its `days` `before` and `after` |
-| `POST /proposals/:id/accept`, `/reject` | The driver | Answers it |
+| `POST /proposals/:id/accept`, `/reject` | The driver | Answers the whole of it. A rejection may have a `note` |
 | `GET /drivers` | Staff | Lists the drivers |
 | `POST /drivers`, `POST /staff` | Admin | Invites a `name`, with a driver's `time_zone`, and returns a `code` to hand over |
 | `GET /accounts`, `POST /accounts/:id/disable`, `/enable` | Admin | Lists everyone, and shuts out or lets back anyone else. For another admin, send your own `password` |
@@ -74,6 +83,8 @@ call $ann /days/2026-12-01/certify --json '{"version": 2}'
 
 - A duty status is `off_duty`, `sleeper_berth`, `driving`, `on_duty`, `yard_move` or `personal_conveyance`. A day is `uncertified`, `certified` or `reopened`. A proposal is `pending`, `accepted`, `rejected` or `stale`.
 - A version has its `version`, `periods`, `made_at`, any `certified_at`, and a `source`: `recorded`, `corrected`, `accepted` with its `proposal_id`, or `earlier` if it was stored before histories began.
+- A change has a `span` and a `status`. With `only`, it relabels just the time in that span that now has that other status.
+- A proposal shows its `parts`, each a `span` and a `status`, in time order. It has a `status` of its own only if it has one part. A rejected one shows any `note`, and a stale one `stale_because`: the `proposal_id` that was accepted, or the `date` and `version` of a correction.
 - To move a period's start earlier, propose its status for the time in between. To move it later, propose the status of the period before it.
 - Times are sent in RFC 3339 with any offset, and come back in UTC. Dates are the home terminal's.
 - A driver's lists have only their own rows. A list has up to 100 `items`, and its `next` is the `after` of the following page.
@@ -85,18 +96,19 @@ The proofs are about the days and proposals that a request has loaded, and cover
 - **A day's** periods cover it, with exactly one period at each moment, and no two neighbors share a status. A new day is uncertified, and is version 1, `recorded`.
 - **The age limit** lets a date through exactly if it's at most the set number of days before the "today" that it's given. The route that records a day adds none without passing that check.
 - **Certifying** works exactly if the day has ended and the driver names its current version. That day is then certified, and nothing else changes.
-- **A correction** leaves the day holding what the driver sent, and the other days as they were. If it changes anything, it needs the current version, and makes the next, as `corrected`. A pending proposal goes stale exactly if some moment of its span has changed.
-- **Proposing** gets a span exactly if the days run on without a break over what was asked for, and something there would change. That span runs from the first moment that changes to the last. Its first and last day hold those moments, and what it `replaces` is what the span holds.
-- **Accepting** works exactly if the proposal is pending. It gives the span the proposed status, and changes no other moment. It uncertifies the days that the span overlaps, gives each its next version, as `accepted` with that proposal's id, leaves the others as they were, and makes exactly the pending proposals that overlap it stale.
+- **A correction** leaves the day holding what the driver sent, and the other days as they were. If it changes anything, it needs the current version, and makes the next, as `corrected`. A pending proposal goes stale exactly if some moment of one of its parts has changed, and then it names that day and its new version.
+- **A list of changes** is refused as overlapping exactly if two of them share a moment, and otherwise none is lost or altered by putting them in order.
+- **Proposing** gets parts exactly if the days run on without a break over each change, and something there would change. They cover just the time that has a change's `only`, or without one, the time from the first moment that it changes to the last, and give it that change's status. They're in order, don't overlap, and differ in status where they meet. The first and last day hold their first and last moment, and what the proposal `replaces` is what they hold and nothing else.
+- **Accepting** works exactly if the proposal is pending. It gives every part its status, and changes no other moment. It uncertifies the days that a part overlaps, gives each just its next version, as `accepted` with that proposal's id, and leaves the others as they were. Exactly the pending proposals that have a part overlapping one of its own go stale, and they name it.
 - **The before-and-after view** of a day has its periods as `before`, and as `after` exactly those that accepting would now leave.
-- **Rejecting** works exactly if the proposal is pending. It's then rejected, and nothing else changes.
+- **Rejecting** works exactly if the proposal is pending. It's then rejected with the note that was given, and nothing else changes.
 - **Disabling or enabling** never gets the permission that covers an admin until the library's password check has passed, and never picks the caller's own account.
 
 These are proved of every change that a driver makes to a recorded day or a proposal, including any that's added later through `update` in src/logbook.stet:
 - A change to a day's periods leaves it uncertified or reopened, with a higher version.
 - A day's version either stands, with the same periods, source and `made_at` and any `certified_at` that it had, or is replaced by the next. Exactly the replaced ones are handed back whole, to be kept.
-- A proposal is never accepted without its edit, and no outcome is ever changed. Of two overlapping proposals that are pending together, accepting one makes the other stale.
-- The log never changes under a proposal that stays pending.
+- A proposal is never accepted without all of its parts, and never goes stale without a cause. Its parts never change, and once it's settled, nor do its outcome, note or cause. Of two overlapping proposals that are pending together, accepting one makes the other stale.
+- The log never changes under a part of a proposal that stays pending.
 
 ### Checked by the compiler
 - Only four functions write to the database, apart from the library's own writes for accounts, sessions and retries. They change a log, add a day, add a proposal and invite a driver (src/main.stet). The one that adds a day can only insert, and so can the code that keeps a replaced version.
@@ -104,9 +116,9 @@ These are proved of every change that a driver makes to a recorded day or a prop
 - Types and the limits in package.stet keep a route from writing to a day or its history without its driver.
 
 ### Checked as it runs
-- A change is stopped unless the day or the proposal that it names lies inside the span that was loaded, and the loaded days cover it. Given that, it's proved that nothing outside that span would have changed, even with the whole log loaded, and that no part of an accepted edit is lost.
-- A day that's read from the database is checked for gaps, overlaps and neighbors that weren't joined.
-- The database refuses a proposal that's born answered, or is answered twice.
+- A change is stopped unless the day that it names, or each part of the proposal, lies inside the span that was loaded, and the loaded days cover it. Given that, it's proved that nothing outside that span would have changed, even with the whole log loaded, and that no part of an accepted edit is lost.
+- A day that's read from the database is checked for gaps, overlaps and neighbors that weren't joined, and a proposal's parts likewise, apart from gaps, before they're applied.
+- The database refuses a proposal that's born answered, is changed once it's settled, or goes stale without a cause.
 - It refuses to alter or delete a version, or to move a day on to its next unless a row for the last one is kept, with its `certified_at`.
 - It refuses to disable or demote the last admin who isn't disabled.
 
@@ -116,6 +128,8 @@ These are proved of every change that a driver makes to a recorded day or a prop
 - That the replaced versions are saved, and that a history lists them in order and ends with the day's own row. That includes a day from before histories.
 - Which date is today at the home terminal, and reading `DAYS_BACK`.
 - That the password that's checked is the caller's, that guessing is slowed, and that of two admins who disable each other at once only one succeeds.
+- The limits on a proposal's changes, days and parts and on its note, and which form of request is taken.
+- That a proposal's `span`, `status` and `days` are shown as its parts have them, and that one from before parts gets its own.
 - That making a proposal only adds a pending one, and answers or alters none.
 - Where a day begins and ends in a time zone. The model has six, whose clocks go back, go forward, skip a midnight and skip a day.
 - That a day ends where the next one begins, even if the zone's rules changed between recording them.
