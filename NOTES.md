@@ -1,7 +1,7 @@
 # Notes
 
 ## Open questions
-None.
+- May an amended proposal have a new `id`? The ticket on amending doesn't say, and it gets one. A driver accepts by `id` alone, so under the old one, a driver who still had the old proposal on their screen would accept parts that they never saw, against rule 6. To keep the `id`, accepting would have to name the revision that was shown, which changes every driver's app.
 
 ## Rules that must always hold
 1. An edit that I accept reopens exactly the days that its changed span touches, counted in my home terminal's time zone.
@@ -16,6 +16,8 @@ None.
 10. There's always an admin who isn't disabled.
 11. A proposal is applied whole or not at all, even in a race or a crash.
 12. Accepting a proposal changes nothing between its parts, reopens only the days that they touch, and makes stale only the proposals that they overlap.
+13. Amending a proposal never changes my log, or whether a day is certified.
+14. An amendment that's refused changes nothing, and one that's made leaves me one proposal to answer in place of the old one, even in a race or a crash.
 
 ## Other rules
 - The driver sends a whole day at a time, and may correct it later. A day that was never sent isn't listed, and can't be edited or certified.
@@ -31,7 +33,10 @@ None.
 - Parts that meet and share a status are joined. A proposal that then has none is 409 `no_change`, and one with more than 100 is 409 `too_many_parts`.
 - A proposal's `span`, `first_day` and `last_day` run from its first part to its last, and it has a `status` only if it has one part. `replaces` has just what the parts held, and a period that runs on from one part into the next is shown as one. A proposal from before there were parts has one.
 - A proposal's changes can run for at most 31 times 24 hours, from the earliest start to the latest end, so 31 calendar days are too long if the clocks go back in them. Every day under a change has to be recorded, even if that change gives no part, but a day between changes needn't be.
-- A proposal's reason has 1 to 500 characters. A driver can have 200 pending, however many parts each has. Staff can't withdraw one, so the driver rejects it.
+- A proposal's reason has 1 to 500 characters. A driver can have 200 pending, however many parts each has. Staff can amend one but can't withdraw it, so the driver rejects it.
+- Any of the staff can amend a pending proposal. That makes a new one for the same driver, with its own `id`, author and time, worked out against the log as it is then. It's refused as a new proposal would be, except that it's never `too_many`. So an amendment that would change nothing in the log is 409 `no_change`, but one that only changes the reason works.
+- The proposal that was amended becomes `superseded`, and names the new one in `superseded_by`. It stays in the lists and shows what it did, as a settled one does. Accepting, rejecting or amending it is 409 `not_pending`, so of two amendments that are sent at once, one is refused. To amend again, use the new `id`.
+- An amendment's body is checked first (400), then that the proposal exists (404) and is pending (409), and then its changes against the log.
 - Two proposals overlap only if a part of one overlaps a part of the other. Accepting one makes the whole of the other stale.
 - A driver's own correction reopens the day, and makes a pending proposal stale if it changes a moment in one of that proposal's parts.
 - A stale proposal's `stale_because` has the `proposal_id` of the one that was accepted, or the `date` and new `version` of the day that was corrected. It never changes, and a proposal that went stale before causes were kept has none.
