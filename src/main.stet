@@ -26,7 +26,7 @@ import ./proposals
 claim never uses Db.write except [
   logbook.update,
   logbook.add_day,
-  proposals.propose,
+  proposals.add_pending,
   people.invite_driver,
 ]
 

@@ -120,6 +120,26 @@ type Reason = Text
 
 type ChangeList = List<Change> where 1 <= it.size <= 20, "must have 1 to 20 changes"
 
+// Reads either form of request.
+fn changes_asked(listed: ChangeList?, span: Span?, status: Status?) -> Changes {
+  asked = if listed is some(items) {
+    if span is not none or status is not none {
+      fail error.bad_request("Send either changes, or a span and a status, but not both.")
+    }
+
+    Changes(items)
+  } else {
+    sole_span = error.check_field("span", span, "is needed")
+    Changes([Change { span: sole_span, status: error.check_field("status", status, "is needed") }])
+  }
+
+  if asked.extent().end - asked.extent().start > 24h * max_days {
+    fail error.bad_request("A proposal can cover at most {max_days} days.", code: "too_long")
+  }
+
+  asked
+}
+
 data NewProposal is Json {
   driver_id: Text,
   span: Span?,
@@ -128,37 +148,14 @@ data NewProposal is Json {
   reason: Reason,
 }
 
-fn NewProposal.asked(self) -> Changes {
-  if @changes is some(listed) {
-    if @span is not none or @status is not none {
-      fail error.bad_request("Send either changes, or a span and a status, but not both.")
-    }
-
-    return Changes(listed)
-  }
-
-  span = error.check_field("span", @span, "is needed")
-  Changes([Change { span, status: error.check_field("status", @status, "is needed") }])
-}
-
-// The transaction is serializable, so the proposal is made against the log as it is at the commit.
-// Any later change to the log finds the proposal.
 fn propose(staff: Staff<Text>, edit tx: Tx, new: NewProposal) -> Created<Summary> {
-  asked = new.asked()
-  if asked.extent().end - asked.extent().start > 24h * max_days {
-    fail error.bad_request("A proposal can cover at most {max_days} days.", code: "too_long")
-  }
-
+  asked = changes_asked(new.changes, new.span, new.status)
   _ = error.found(
     tx.one<Text>("select id from {access.drivers_for_staff(staff)} where id = {new.driver_id}")
   )
-  days = logbook.days_touching(edit tx, access.days_of(staff, new.driver_id), asked.extent())
-  Draft { parts, first_day, last_day, replaces } = Draft(days, asked)
-  if parts.items.size > max_parts {
-    fail error.conflict("A proposal can have at most {max_parts} parts.", code: "too_many_parts")
-  }
+  drafted = draft_for(edit tx, staff, new.driver_id, asked)
 
-  proposals = access.proposals_for_staff(staff)
+  proposals = access.proposals_for_staff(staff).read_only()
   pending = row.required(
     tx.one<Int>(
       "select count(*) from {proposals} where driver_id = {new.driver_id} and state = 'pending'"
@@ -168,16 +165,40 @@ fn propose(staff: Staff<Text>, edit tx: Tx, new: NewProposal) -> Created<Summary
     fail error.conflict("That driver has {max_pending} proposals to answer.", code: "too_many")
   }
 
+  id = add_pending(edit tx, staff, new.driver_id, drafted, new.reason)
+  Created(find_summary(edit tx, proposals, id))
+}
+
+// The transaction is serializable, so the proposal is made against the log as it is at the commit.
+// Any later change to the log finds the proposal.
+fn draft_for(edit tx: Tx, staff: Staff<Text>, driver_id: Str, asked: Changes) -> Draft {
+  days = logbook.days_touching(edit tx, access.days_of(staff, driver_id), asked.extent())
+  drafted = Draft(days, asked)
+  if drafted.parts.items.size > max_parts {
+    fail error.conflict("A proposal can have at most {max_parts} parts.", code: "too_many_parts")
+  }
+
+  drafted
+}
+
+// Returns the new proposal's id.
+fn add_pending(
+  edit tx: Tx,
+  staff: Staff<Text>,
+  driver_id: Str,
+  take drafted: Draft,
+  reason: Reason,
+) -> Int {
+  Draft { parts, first_day, last_day, replaces } = take drafted
   (span, replaced) = (parts.extent(), Replaced { periods: replaces })
-  id = row.required(tx.execute_one<Int>("""
-    insert into {proposals}
+  row.required(tx.execute_one<Int>("""
+    insert into {access.proposals_for_staff(staff)}
       (driver_id, starts_at, ends_at, status, parts, reason, first_day, last_day, replaces,
         author_id)
-    values ({new.driver_id}, {span.start}, {span.end}, {parts.sole_status()}, {json.AsText(parts)},
-      {new.reason}, {first_day}, {last_day}, {json.AsText(replaced)}, {staff.id})
+    values ({driver_id}, {span.start}, {span.end}, {parts.sole_status()}, {json.AsText(parts)},
+      {reason}, {first_day}, {last_day}, {json.AsText(replaced)}, {staff.id})
     returning id
     """))
-  Created(find_summary(edit tx, proposals.read_only(), id))
 }
 
 fn accept(driver: Driver, edit tx: Tx, id: Int) -> Summary {
