@@ -35,6 +35,8 @@ fn set_up_driver(name: Str) -> Customer {
     "/proposals/{noted}/reject",
     json.object().put("note", "not {name}").finish(),
   )
+  mistyped = staff.propose(driver, "20T06:00", "20T08:00", "on_duty")
+  _ = staff.amend(mistyped, changes)
   for day in 20..=22 {
     _ = staff.propose(driver, "{day}T17:00", "{day}T18:00", "driving")
   }
@@ -47,11 +49,18 @@ fn set_up_driver(name: Str) -> Customer {
   Customer {
     people: [driver.client],
     staff: copy office,
-    staff_only: ["/drivers", "/staff", "/accounts/*", "POST /proposals"],
+    staff_only: [
+      "/drivers",
+      "/staff",
+      "/accounts/*",
+      "POST /proposals",
+      "POST /proposals/:id/amend",
+    ],
     never_changes: [
       (copy office, "select * from log_day"),
       (copy office, "select * from past_day"),
-      (office, "select * from proposal where state <> 'pending'"),
+      (copy office, "select * from proposal where id = {mistyped}"),
+      (office, "select * from proposal where state not in ('pending', 'superseded')"),
     ],
   }
 }

@@ -170,5 +170,14 @@ pub Migrations is db.Schema {
         alter table proposal alter column parts set not null
         """,
     ).block_rollback(),
+
+    // An older build can't read a proposal that's `superseded`.
+    db.step("add_proposal_superseded_by", "alter table proposal add column superseded_by bigint")
+      .block_rollback(),
+    db_rules.on_update(
+      "superseded_says_by_which",
+      "proposal",
+      "(new.state = 'superseded') = (new.superseded_by is not null)",
+    ),
   ]
 }

@@ -120,6 +120,21 @@ test "the database refuses to make a proposal stale without a cause, or to alter
   })
 }
 
+test "the database refuses to supersede a proposal by nothing, or to bring one back" {
+  with_server(() => {
+    (ann, sam) = december.set_up()
+    id = sam.try_propose_changes(ann, december.moved_break()).int_at("id")
+    _ = sam.amend(id, december.moved_break())
+    with db.Pool = db.new_pool(), db.Db = test_db.of_scene() {
+      expect is_refused("update proposal set state = 'superseded' where id <> {id}")
+      expect is_refused("update proposal set superseded_by = {id} where id <> {id}")
+      expect is_refused(
+        "update proposal set state = 'pending', superseded_by = null where id = {id}"
+      )
+    }
+  })
+}
+
 // The migrations that had shipped before proposals had parts.
 const steps_before_parts = 22
 

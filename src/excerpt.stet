@@ -185,7 +185,7 @@ fn Excerpt.find_day(self, date: Date) -> Size {
 
 fn Excerpt.find_pending(self, id: Int) -> Size {
   at = @proposals.find_where(each => each.id == id and each.is_pending())
-    else fail error.conflict("That proposal is no longer pending.", code: "not_pending")
+    else fail proposal.not_pending()
   for each in @proposals[at].parts.value.items { @check_is_loaded(each.span) }
   at
 }

@@ -174,3 +174,13 @@ pub fn Person.try_propose_changes(self, driver: Person, changes: [Change]) -> Re
     .put("reason", "the gate log for {driver.client.name}")
   @client.post("/proposals", body.finish())
 }
+
+pub fn Person.try_amend(self, id: Int, changes: [Change], reason: Str = "a typing slip") -> Reply {
+  body = json.object().put("changes", changes).put("reason", reason)
+  @client.post("/proposals/{id}/amend", body.finish())
+}
+
+// Returns the amended proposal's id.
+pub fn Person.amend(self, id: Int, changes: [Change]) -> Int {
+  @try_amend(id, changes).int_at("id")
+}

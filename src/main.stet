@@ -27,6 +27,7 @@ claim never uses Db.write except [
   logbook.update,
   logbook.add_day,
   proposals.add_pending,
+  proposals.supersede,
   people.invite_driver,
 ]
 

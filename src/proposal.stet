@@ -1,12 +1,14 @@
 // An edit that staff have proposed to a driver: to give new duty statuses to some parts of their
 // log.
+import error
 import json { Json }
 import sql { Row }
 import time { Date }
 import ./parts { Parts }
 
-// A proposal goes `stale` if the log changes inside one of its parts while it's pending.
-pub type ProposalState = pending | accepted | rejected | stale
+// A proposal goes `stale` if the log changes inside one of its parts while it's pending. It's
+// `superseded` if staff amend it, which makes a new one.
+pub type ProposalState = pending | accepted | rejected | stale | superseded
 pub ProposalState is Json, Row
 
 // What made a proposal stale: another that was accepted, or the version that a correction made.
@@ -25,6 +27,10 @@ pub data Proposal {
 }
 
 pub Proposal is Row
+
+pub fn not_pending() -> error.Error {
+  error.conflict("That proposal is no longer pending.", code: "not_pending")
+}
 
 pub fn Proposal.is_pending(self) -> Bool { @state == :pending }
 

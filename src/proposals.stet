@@ -24,6 +24,7 @@ pub fn add_routes(edit router: http.Router<Text>) {
   router.query("GET /proposals", list_proposals)
   router.query("GET /proposals/:id", show_proposal)
   router.change("POST /proposals", propose)
+  router.change("POST /proposals/:id/amend", amend)
   router.change("POST /proposals/:id/accept", accept)
   router.change("POST /proposals/:id/reject", reject)
 }
@@ -43,6 +44,7 @@ data Summary is Json, Row {
   settled_at: Moment?,
   note: Text?,
   stale_because: json.AsText<StaleCause>?,
+  superseded_by: Int?,
 }
 
 // A proposal is never deleted, so a repeated reply can't show one that was.
@@ -60,7 +62,7 @@ fn summaries(proposals: sql.Rows<Proposals>) -> sql.Rows<Summary> {
   """
     select proposal.id, driver_id, starts_at, ends_at, status, parts -> 'items' as parts, reason,
       first_day, last_day, author.name as proposed_by, proposed_at, state, settled_at, note,
-      stale_because
+      stale_because, superseded_by
     from {proposals} join {members_sql.member_names()} author on author.id = proposal.author_id
     """
 }
@@ -167,6 +169,31 @@ fn propose(staff: Staff<Text>, edit tx: Tx, new: NewProposal) -> Created<Summary
 
   id = add_pending(edit tx, staff, new.driver_id, drafted, new.reason)
   Created(find_summary(edit tx, proposals, id))
+}
+
+data Amendment is Json { span: Span?, status: Status?, changes: ChangeList?, reason: Reason }
+
+// A driver accepts by id, and may have the old proposal on their screen. So an id's parts never
+// change, and the amended proposal is a new one. It takes the old one's place under `max_pending`.
+fn amend(staff: Staff<Text>, edit tx: Tx, id: Int, sent: Amendment) -> Summary {
+  asked = changes_asked(sent.changes, sent.span, sent.status)
+  proposals = access.proposals_for_staff(staff).read_only()
+  was = find_summary(edit tx, proposals, id)
+  if was.state != :pending { fail proposal.not_pending() }
+
+  drafted = draft_for(edit tx, staff, was.driver_id, asked)
+  new_id = add_pending(edit tx, staff, was.driver_id, drafted, sent.reason)
+  supersede(edit tx, staff, id, new_id)
+  find_summary(edit tx, proposals, new_id)
+}
+
+// If the proposal is settled in a race, the transaction is run again, and finds that it isn't
+// pending.
+fn supersede(edit tx: Tx, staff: Staff<Text>, id: Int, new_id: Int) {
+  tx.must_change("""
+    update {access.proposals_for_staff(staff)}
+    set state = 'superseded', settled_at = {Clock.now()}, superseded_by = {new_id} where id = {id}
+    """)
 }
 
 // The transaction is serializable, so the proposal is made against the log as it is at the commit.
