@@ -62,7 +62,7 @@ const statuses: [Str; 3] = ["off_duty", "driving", "yard_move"]
 data Ask { start: Int, end: Int, status: Text, only: Text? = none }
 
 data Cause is Json { proposal_id: Int? = none, date: Text? = none, version: Int? = none }
-data Outcome is Json { state: Text, note: Text?, stale_because: Cause? }
+data Outcome is Json { state: Text, note: Text?, stale_because: Cause?, superseded_by: Int? }
 
 // `gives` and `replaces` have an entry for each of the log's slots, which is none outside the
 // parts.
@@ -73,6 +73,7 @@ data Edit {
   state: Text = "pending",
   note: Text? = none,
   stale_because: Cause? = none,
+  superseded_by: Int? = none,
 }
 
 data Version {
@@ -173,17 +174,25 @@ fn Model.propose(edit self, staff: Person, start: Int, end: Int, status: Str) {
   @add_edit([Ask { start, end, status }], reply)
 }
 
-fn Model.propose_changes(edit self, staff: Person, asks: [Ask]) {
-  changes = asks.map(ask => Change {
+fn Model.changes_of(self, asks: [Ask]) -> List<Change> {
+  asks.map(ask => Change {
     span: Times { start: @time_of(ask.start), end: @time_of(ask.end) },
     status: ask.status,
     only: ask.only,
   })
-
-  @add_edit(asks, staff.try_propose_changes(@driver, changes))
 }
 
-fn Model.add_edit(edit self, asks: [Ask], reply: Reply) {
+fn Model.propose_changes(edit self, staff: Person, asks: [Ask]) {
+  @add_edit(asks, staff.try_propose_changes(@driver, @changes_of(asks)))
+}
+
+fn Model.amend(edit self, staff: Person, at: Int, asks: [Ask]) {
+  @add_edit(asks, staff.try_amend(@edits[at].id, @changes_of(asks)), amends: at)
+  @check_view(@edits[at])
+}
+
+// `amends` is a position in `edits`.
+fn Model.add_edit(edit self, asks: [Ask], reply: Reply, amends: Int? = none) {
   var gives = @nothing(), replaces = @nothing(), asked = List<Int>()
   for ask in asks {
     inside = List.filled_by(ask.end - ask.start, i => ask.start + i)
@@ -205,11 +214,17 @@ fn Model.add_edit(edit self, asks: [Ask], reply: Reply) {
 
   if Set.of(asked).size < asked.size {
     expect (reply.status(), reply.text_at("code")) == (400, "overlapping_changes")
+  } else if amends is some(at) and @edits[at].state != "pending" {
+    expect (reply.status(), reply.text_at("code")) == (409, "not_pending")
   } else if gives == @nothing() {
     expect (reply.status(), reply.text_at("code")) == (409, "no_change")
   } else {
-    expect reply.status() == 201
+    expect reply.status() == if amends is none { 201 } else { 200 }
     @edits.push(Edit { id: reply.int_at("id"), gives, replaces })
+    if amends is some(at) {
+      @edits[at].state = "superseded"
+      @edits[at].superseded_by = reply.int_at("id")
+    }
   }
 }
 
@@ -281,6 +296,11 @@ fn Model.draw_asks(self, first: Int, edit rng: random.Rng) -> List<Ask> {
   asks
 }
 
+// The position of one of the last few proposals.
+fn Model.draw_recent(self, edit rng: random.Rng) -> Int {
+  @edits.size - 1 - rng.below(min(@edits.size, 4))
+}
+
 fn Model.take_step(edit self, staff: Person, edit rng: random.Rng) {
   (day, status, size) = (rng.below(3), statuses[rng.below(3)], @slots.size)
 
@@ -291,16 +311,19 @@ fn Model.take_step(edit self, staff: Person, edit rng: random.Rng) {
     @midnights[day + 1] - 1 - rng.below(5)
   }
 
-  match rng.below(14) {
+  match rng.below(16) {
     0..=2 => @propose(staff, slot, min(slot + 1 + rng.below(8), size), status)
     3 => @propose(staff, slot, slot + 1 + rng.below(size - slot), status)
     4..=6 => @propose_changes(staff, @draw_asks(slot, edit rng))
     7..=10 => if not @edits.is_empty() {
-      recent = @edits.size - 1 - rng.below(min(@edits.size, 4))
+      recent = @draw_recent(edit rng)
       note: Text? = if rng.below(2) == 0 { "about slot {slot}" } else { none }
       @answer(recent, rng.below(4) > 0, note)
     }
     11 => @correct(day, slot, status)
+    12..=13 => if not @edits.is_empty() {
+      @amend(staff, @draw_recent(edit rng), @draw_asks(slot, edit rng))
+    }
     else => @certify(day)
   }
 }
@@ -334,7 +357,12 @@ fn Model.check_lists(self, staff: Person) {
 
   proposals = json.parse(@driver.client.get("/proposals?limit=100").body)
   expect proposals.at("items").items().map(shown => shown.decode<Outcome>()) == @edits.map(each => {
-    Outcome { state: each.state, note: each.note, stale_because: each.stale_because }
+    Outcome {
+      state: each.state,
+      note: each.note,
+      stale_because: each.stale_because,
+      superseded_by: each.superseded_by,
+    }
   })
 }
 
@@ -409,7 +437,7 @@ test "the server agrees with the model" {
       }
     }
 
-    for step in 0..240 {
+    for step in 0..270 {
       models[step % 2].take_step(sam, edit rng)
       for model in models { model.check_lists(sam) }
 
@@ -420,13 +448,20 @@ test "the server agrees with the model" {
     }
 
     for model in models {
-      for state in ["accepted", "stale"] { expect model.edits.any(each => each.state == state) }
+      for state in ["accepted", "stale", "superseded"] {
+        expect model.edits.any(each => each.state == state)
+      }
     }
 
     for state in ["accepted", "stale"] {
       expect models.any(model => {
         model.edits.any(each => each.state == state and model.stretches(each.gives).size > 1)
       })
+
+      // An amendment has ended that way too.
+      expect models.any(model => model.edits.any(each => {
+        each.state == state and model.edits.any(earlier => earlier.superseded_by == each.id)
+      }))
     }
   })
 }
