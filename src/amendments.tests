@@ -1,6 +1,8 @@
 // Staff amend a proposal that's still pending.
 import json
+import tasks
 import server/scenarios { Reply }
+import server/test_db
 import ./december { change, date_of, dec, parts_of, standings, times_of }
 import ./fleet { Change, Person, add_driver, add_staff, periods_at, replacing, with_server }
 
@@ -251,5 +253,90 @@ test "with 200 pending, one can be amended, retried and amended again" {
     expect (again.status(), again.text_at("reason")) == (200, "The gate log.")
     expect ann.count_pending() == 200
     expect refusal(sam.try_propose_changes(ann, from_half_past_five())) == "409 too_many"
+  })
+}
+
+// ## Races and faults
+
+test "of two amendments and an acceptance that are sent at once, exactly one applies" {
+  set_time_limit(5m)
+  with_server(() => {
+    ((ann, sam), tia) = (set_up(), add_staff("tia"))
+    id = sam.propose_one(ann, "05:00", "06:00", "on_duty")
+    replies = simulate(only: [], () => tasks.map_index(3, i => match i {
+      0 => ann.answer(id, "accept")
+      1 => sam.try_amend(id, [change("02T05:30", "02T06:00", "on_duty")])
+      else => tia.try_amend(id, [change("03T05:30", "03T06:00", "on_duty")])
+    }))
+
+    expect replies.map(reply => refusal(reply)).sorted()
+      == ["200 -", "409 not_pending", "409 not_pending"]
+    winner = replies.find_where(reply => reply.status() == 200) else panic("one applied")
+    if winner == 0 {
+      expect ann.listed("/proposals", "state") == ["accepted"]
+      expect standings(ann) == ["reopened 2", "certified 1", "certified 1"]
+    } else {
+      expect ann.listed("/proposals", "state") == ["superseded", "pending"]
+      expect ann.pending() == [replies[winner].int_at("id")]
+      expect standings(ann) == ["certified 1", "certified 1", "certified 1"]
+    }
+  })
+}
+
+test "an amendment that races a change under its new parts is stale, or is against the new log" {
+  set_time_limit(5m)
+  accepts = each(true, false)
+  with_server(() => {
+    (ann, sam) = set_up()
+    id = sam.propose_one(ann, "05:00", "06:00", "on_duty")
+    other = sam.propose_one(ann, "02T08:00", "02T17:00", "yard_move")
+    corrected = replacing(1, shift(2).replace("driving", "yard_move"))
+    (amended, changed) = simulate(
+      only: [],
+      () => tasks.all(
+        () => sam.amend(id, [change("02T09:00", "02T10:00", "on_duty")]),
+        () => if accepts {
+          ann.answer(other, "accept")
+        } else {
+          ann.client.put("/days/2026-12-02", corrected)
+        },
+      ),
+    )
+
+    expect changed.status() == 200
+    shown = sam.client.get("/proposals/{amended}")
+    outcome = "{shown.text_at("state")} over {shown.text_at("replaces.0.status")}"
+    expect outcome is "stale over driving" | "pending over yard_move"
+  })
+}
+
+test "an amendment happens in full or not at all, and leaves the log alone, whatever fails" {
+  set_time_limit(10m)
+  with_server(() => {
+    (ann, sam) = set_up()
+    id = sam.propose_one(ann, "05:00", "06:00", "on_duty")
+    log = test_db.rows("select * from log_day order by date")
+    reply = simulate(() => sam.try_amend(id, from_half_past_five()))
+
+    // One statement, since the amendment may still be on its way.
+    states = test_db.rows("select string_agg(state, ' ' order by id) from proposal")[0]
+    is_done = states == [some("superseded pending")]
+    expect is_done or states == [some("pending")]
+    expect is_done or reply.end is not :status(200)
+    expect test_db.rows("select * from log_day order by date") == log
+    expect test_db.rows("select * from past_day").is_empty()
+  })
+}
+
+test "a retry under the same key doesn't amend twice, even if a reply is lost" {
+  set_time_limit(5m)
+  with_server(() => {
+    (ann, sam) = set_up()
+    id = sam.propose_one(ann, "05:00", "06:00", "on_duty")
+    keyed = Person { ..sam, client: sam.client.with_header("idempotency-key", "k") }
+    _ = simulate(only: [:lost_reply], () => keyed.try_amend(id, from_half_past_five()))
+    amended = keyed.amend(id, from_half_past_five())
+    expect ann.listed("/proposals", "state") == ["superseded", "pending"]
+    expect ann.pending() == [amended]
   })
 }

@@ -88,6 +88,10 @@ def propose_changes(driver_id, changes):
     return call(staff, "POST", "/proposals", {"driver_id": driver_id, "changes": changes, "reason": "r" * 500})
 
 
+def amend(id, changes, copy=0):
+    return call(staff, "POST", f"/proposals/{id}/amend", {"changes": changes, "reason": "r" * 500}, copy)
+
+
 def accept_at_once(driver, ids):
     def accept(id):
         return call(driver, "POST", f"/proposals/{id}/accept", copy=id % 2)[0]
@@ -115,6 +119,31 @@ def test_races():
     assert sorted(entry["proposal_id"] for entry in history[2:]) == separate
 
 
+def test_amendment_races():
+    id, driver = invite("/drivers", "di", time_zone="UTC")
+    for n in range(10):
+        start = FIRST_DAY + DAY * n
+        record_and_certify(driver, start, 1)
+        mistyped = propose(id, start, start + HOUR)[1]["id"]
+
+        def act(turn):
+            if turn == n % 4:
+                return call(driver, "POST", f"/proposals/{mistyped}/accept", copy=turn % 2)
+            return amend(mistyped, [{"span": span(start + HOUR, start + HOUR * 2), "status": "on_duty"}], turn % 2)
+
+        with ThreadPoolExecutor(4) as pool:
+            replies = list(pool.map(act, range(4)))
+        assert sorted(status for status, _ in replies) == [200, 409, 409, 409], replies
+        [won] = [reply for status, reply in replies if status == 200]
+        pending = ok(driver, "GET", "/proposals?state=pending")["items"]
+        statuses = [period["status"] for period in ok(driver, "GET", f"/days/{start:%F}")["periods"]]
+        if won["state"] == "accepted":
+            assert (pending, statuses) == ([], ["yard_move", "driving"])
+        else:
+            assert (pending, statuses) == ([won], ["driving"])
+            ok(driver, "POST", f"/proposals/{won['id']}/reject")
+
+
 # 800 periods nearly fill a request's 64 KiB.
 def test_largest():
     id, driver = invite("/drivers", "bo", time_zone="UTC")
@@ -128,6 +157,7 @@ def test_largest():
     for _ in range(199):
         assert propose(id, start, start + HOUR)[0] == 201
     assert propose(id, start, start + HOUR)[1]["code"] == "too_many"
+    longest = amend(longest, [{"span": span(start, end), "status": "sleeper_berth"}])[1]["id"]
 
     assert len(ok(driver, "GET", f"/proposals/{longest}")["days"]) == 32
     ok(driver, "POST", f"/proposals/{longest}/accept")
@@ -153,16 +183,23 @@ def test_most_parts():
 
     assert propose_changes(id, [relabel_driving(FIRST_DAY, DAY * 31)])[1]["code"] == "too_many_parts"
 
-    def propose_100_parts(days, slot):
+    def in_100_parts(days, slot):
         """Each change covers ten periods, and those in different slots don't overlap."""
-        changes = [relabel_driving(FIRST_DAY + DAY * n + DAY / 80 * slot, DAY / 80) for n in days]
-        status, made = propose_changes(id, changes)
+        return [relabel_driving(FIRST_DAY + DAY * n + DAY / 80 * slot, DAY / 80) for n in days]
+
+    def propose_100_parts(days, slot):
+        status, made = propose_changes(id, in_100_parts(days, slot))
         assert (status, len(made["parts"])) == (201, 100), made
         return made["id"]
 
     days = [*range(19), 30]
     ids = [propose_100_parts(days, slot=n % 2) for n in range(200)]
     assert propose_changes(id, [relabel_driving(FIRST_DAY, HOUR)])[1]["code"] == "too_many"
+    assert amend(ids[0], [relabel_driving(FIRST_DAY, DAY * 31)])[1]["code"] == "too_many_parts"
+    for slot in [2, 0]:
+        status, amended = amend(ids[0], in_100_parts(days, slot))
+        assert (status, len(amended["parts"])) == (200, 100), amended
+        ids[0] = amended["id"]
     assert len(ok(driver, "GET", "/proposals?limit=100")["items"]) == 100
     shown = ok(driver, "GET", f"/proposals/{ids[0]}")
     assert (len(shown["days"]), len(shown["replaces"])) == (20, 100)
@@ -205,6 +242,7 @@ try:
     admin = log_in("admin")
     _, staff = invite("/staff", "sam")
     test_races()
+    test_amendment_races()
     test_largest()
     test_most_parts()
     test_admins_disable_each_other()
