@@ -35,6 +35,11 @@ claim never uses Db.write except [
 claim never uses day.Day.certify except [days.certify_day]
 claim never uses excerpt.Excerpt.accept except [proposals.accept]
 
+// Only these routes add a proposal, and staff can't take one back without putting another in its
+// place.
+claim never uses proposals.add_pending except [proposals.propose, proposals.amend]
+claim never uses proposals.supersede except [proposals.amend]
+
 // Only this gives one admin power over another's account, and it asks for their password first.
 claim never uses members.allowed_by_app except [people.check_target]
 

@@ -176,6 +176,28 @@ data Amendment is Json { span: Span?, status: Status?, changes: ChangeList?, rea
 // A driver accepts by id, and may have the old proposal on their screen. So an id's parts never
 // change, and the amended proposal is a new one. It takes the old one's place under `max_pending`.
 fn amend(staff: Staff<Text>, edit tx: Tx, id: Int, sent: Amendment) -> Summary {
+  // It has no way to write to a log.
+  claim never uses db.Db.write except [add_pending, supersede]
+
+  // Nothing is written until that proposal is found pending, and the new parts have been worked out
+  // for its driver.
+  claim before add_pending(_, _, driver_id, added, _) {
+    (any find_summary(_, _, found_id) returned found {
+      found_id == id and found.state == :pending and found.driver_id == driver_id
+    })
+      and any draft_for(_, _, drafted_for, _) returned made {
+        drafted_for == driver_id and made == added
+      }
+  }
+
+  // One proposal is added, and it supersedes just the one that was named.
+  claim add_pending.calls.size <= 1
+  claim before supersede(_, _, superseded, successor) {
+    superseded == id and any add_pending returned added_id { added_id == successor }
+  }
+
+  claim if succeeds { supersede returned _ }
+
   asked = changes_asked(sent.changes, sent.span, sent.status)
   proposals = access.proposals_for_staff(staff).read_only()
   was = find_summary(edit tx, proposals, id)
