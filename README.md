@@ -14,6 +14,8 @@ Build it with `stet release`, which writes it to out/. It needs Postgres 14 or l
 
 When you upgrade from a build whose proposals have no `parts`, stop its copies first. Once a newer one has started, they can't make a proposal, give 500 for much else, and won't start again. The first start gives each stored proposal its part, and serves nothing until that's done.
 
+When you upgrade from a build that can't amend proposals, stop its copies before anyone amends one. They give 500 for a `superseded` proposal and for any list that has one, and won't start again once a newer one has.
+
 ## Looking after accounts
 - **There's no password reset.** Someone who forgets theirs is locked out for good, and has to be invited under a new name. A driver's old log stays under the old name, where staff can read it but nobody can certify it.
 - **Have a driver join at once,** as you hand over the code, because whoever holds it can join as them. If they find it used, disable that account and invite them under a new name. Trust nothing that the first account recorded or certified.
@@ -60,6 +62,15 @@ call $office /proposals --json '{"driver_id": "'$(call $ann /me | field id)'", "
     "status": "yard_move", "only": "on_duty"}],
   "reason": "You signed out for lunch, and were in the yard from 16:00."}'
 call $ann /proposals/2/reject --json '{"note": "My break was at noon."}'
+
+# The office mistypes a time, and amends it. The reply is proposal 4, which supersedes 3.
+call $office /proposals --json '{"driver_id": "'$(call $ann /me | field id)'",
+  "span": {"start": "2026-12-01T12:00:00-06:00", "end": "2026-12-01T21:30:00-06:00"},
+  "status": "off_duty", "reason": "Your break was at noon."}'
+call $office /proposals/3/amend --json '{
+  "span": {"start": "2026-12-01T12:00:00-06:00", "end": "2026-12-01T12:30:00-06:00"},
+  "status": "off_duty", "reason": "Your break was from noon to 12:30."}'
+call $ann /proposals/4/accept -X POST
 ```
 
 ## Routes
@@ -71,6 +82,7 @@ call $ann /proposals/2/reject --json '{"note": "My break was at noon."}'
 | `POST /days/:date/certify` | The driver | Certifies that `version` of the day |
 | `GET /days` | Driver, staff | Lists days, by `driver_id`, `state`, `from` and `to` |
 | `POST /proposals` | Staff | Proposes 1 to 20 `changes` to a `driver_id`'s log, with a `reason`. A single change's `span` and `status` can be sent in place of the list |
+| `POST /proposals/:id/amend` | Staff | Replaces a pending proposal, and returns the amended one, which has a new `id`. The body is as for proposing, without `driver_id` |
 | `GET /proposals` | Driver, staff | Lists proposals, by `driver_id` and `state` |
 | `GET /proposals/:id` | Driver, staff | Shows what it `replaces`, and while it's pending, its `days` `before` and `after` |
 | `POST /proposals/:id/accept`, `/reject` | The driver | Answers the whole of it. A rejection may have a `note` |
@@ -81,10 +93,11 @@ call $ann /proposals/2/reject --json '{"note": "My break was at noon."}'
 | `GET /me`, `POST /logout`, `POST /password` | Anyone signed in | Says who the caller is, signs out, and changes `old_password` to `password` |
 | `GET /healthz` | Anyone | Says whether the server is taking requests. It doesn't ask the database |
 
-- A duty status is `off_duty`, `sleeper_berth`, `driving`, `on_duty`, `yard_move` or `personal_conveyance`. A day is `uncertified`, `certified` or `reopened`. A proposal is `pending`, `accepted`, `rejected` or `stale`.
+- A duty status is `off_duty`, `sleeper_berth`, `driving`, `on_duty`, `yard_move` or `personal_conveyance`. A day is `uncertified`, `certified` or `reopened`. A proposal is `pending`, `accepted`, `rejected`, `stale` or `superseded`.
 - A version has its `version`, `periods`, `made_at`, any `certified_at`, and a `source`: `recorded`, `corrected`, `accepted` with its `proposal_id`, or `earlier` if it was stored before histories began.
 - A change has a `span` and a `status`. With `only`, it relabels just the time in that span that now has that other status.
 - A proposal shows its `parts`, each a `span` and a `status`, in time order. It has a `status` of its own only if it has one part. A rejected one shows any `note`, and a stale one `stale_because`: the `proposal_id` that was accepted, or the `date` and `version` of a correction.
+- Amending a proposal leaves the old `id` `superseded`, with the new one in `superseded_by`. A driver who answers the old one gets 409 `not_pending`, so their app should then open the new one.
 - To move a period's start earlier, propose its status for the time in between. To move it later, propose the status of the period before it.
 - Times are sent in RFC 3339 with any offset, and come back in UTC. Dates are the home terminal's.
 - A driver's lists have only their own rows. A list has up to 100 `items`, and its `next` is the `after` of the following page.
@@ -99,6 +112,7 @@ The proofs are about the days and proposals that a request has loaded, and cover
 - **A correction** leaves the day holding what the driver sent, and the other days as they were. If it changes anything, it needs the current version, and makes the next, as `corrected`. A pending proposal goes stale exactly if some moment of one of its parts has changed, and then it names that day and its new version.
 - **A list of changes** is refused as overlapping exactly if two of them share a moment, and otherwise none is lost or altered by putting them in order.
 - **Proposing** gets parts exactly if the days run on without a break over each change, and something there would change. They cover just the time that has a change's `only`, or without one, the time from the first moment that it changes to the last, and give it that change's status. They're in order, don't overlap, and differ in status where they meet. The first and last day hold their first and last moment, and what the proposal `replaces` is what they hold and nothing else.
+- **Amending** writes nothing until the proposal has been read as pending, and the new parts have been worked out for its driver as in proposing. If it succeeds, it has called once to add a proposal, and has called to supersede the one that was named, and no other, by that one. What those two statements store is only tested.
 - **Accepting** works exactly if the proposal is pending. It gives every part its status, and changes no other moment. It uncertifies the days that a part overlaps, gives each just its next version, as `accepted` with that proposal's id, and leaves the others as they were. Exactly the pending proposals that have a part overlapping one of its own go stale, and they name it.
 - **The before-and-after view** of a day has its periods as `before`, and as `after` exactly those that accepting would now leave.
 - **Rejecting** works exactly if the proposal is pending. It's then rejected with the note that was given, and nothing else changes.
@@ -111,14 +125,14 @@ These are proved of every change that a driver makes to a recorded day or a prop
 - The log never changes under a part of a proposal that stays pending.
 
 ### Checked by the compiler
-- Only four functions write to the database, apart from the library's own writes for accounts, sessions and retries. They change a log, add a day, add a proposal and invite a driver (src/main.stet). The one that adds a day can only insert, and so can the code that keeps a replaced version.
-- Only the route that certifies calls the code that certifies, and likewise for accepting.
+- Only five functions write to the database, apart from the library's own writes for accounts, sessions and retries. They change a log, add a day, add a proposal, supersede one and invite a driver (src/main.stet). The one that adds a day can only insert, and so can the code that keeps a replaced version.
+- Only the route that certifies calls the code that certifies, and likewise for accepting and superseding. Amending writes only by adding a proposal and superseding one.
 - Types and the limits in package.stet keep a route from writing to a day or its history without its driver.
 
 ### Checked as it runs
 - A change is stopped unless the day that it names, or each part of the proposal, lies inside the span that was loaded, and the loaded days cover it. Given that, it's proved that nothing outside that span would have changed, even with the whole log loaded, and that no part of an accepted edit is lost.
 - A day that's read from the database is checked for gaps, overlaps and neighbors that weren't joined, and a proposal's parts likewise, apart from gaps, before they're applied.
-- The database refuses a proposal that's born answered, is changed once it's settled, or goes stale without a cause.
+- The database refuses a proposal that's born answered, is changed once it's settled, goes stale without a cause, or is superseded without a `superseded_by`.
 - It refuses to alter or delete a version, or to move a day on to its next unless a row for the last one is kept, with its `certified_at`.
 - It refuses to disable or demote the last admin who isn't disabled.
 
@@ -131,6 +145,7 @@ These are proved of every change that a driver makes to a recorded day or a prop
 - The limits on a proposal's changes, days and parts and on its note, and which form of request is taken.
 - That a proposal's `span`, `status` and `days` are shown as its parts have them, and that one from before parts gets its own.
 - That making a proposal only adds a pending one, and answers or alters none.
+- That an amendment leaves the log as it was and one proposal pending in place of the old, and that a refused one changes nothing. Of amendments and an acceptance that are sent at once, only one applies.
 - Where a day begins and ends in a time zone. The model has six, whose clocks go back, go forward, skip a midnight and skip a day.
 - That a day ends where the next one begins, even if the zone's rules changed between recording them.
 - That the checks above never stop a valid request, and that a change is saved whole or not at all, even in a race or a crash.
