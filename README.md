@@ -105,23 +105,25 @@ call $ann /proposals/4/accept -X POST
 
 ## What's proved, and what's tested
 ### Proved
-The proofs are about the days and proposals that a request has loaded, and cover every call that doesn't panic.
+The proofs cover what's worked out from the days and proposals that a request has loaded, in every call that doesn't panic. Who may call, reading the request and the clock, loading the right rows, and saving and showing the result are only tested.
 - **A day's** periods cover it, with exactly one period at each moment, and no two neighbors share a status. A new day is uncertified, and is version 1, `recorded`.
-- **The age limit** lets a date through exactly if it's at most the set number of days before the "today" that it's given. The route that records a day adds none without passing that check.
+- **The age limit** refuses a new day exactly if it's more than the set number of days before today. The route that records a day adds none without that check.
 - **Certifying** works exactly if the day has ended and the driver names its current version. That day is then certified, and nothing else changes.
 - **A correction** leaves the day holding what the driver sent, and the other days as they were. If it changes anything, it needs the current version, and makes the next, as `corrected`. A pending proposal goes stale exactly if some moment of one of its parts has changed, and then it names that day and its new version.
-- **A list of changes** is refused as overlapping exactly if two of them share a moment, and otherwise none is lost or altered by putting them in order.
-- **Proposing** gets parts exactly if the days run on without a break over each change, and something there would change. They cover just the time that has a change's `only`, or without one, the time from the first moment that it changes to the last, and give it that change's status. They're in order, don't overlap, and differ in status where they meet. The first and last day hold their first and last moment, and what the proposal `replaces` is what they hold and nothing else.
-- **Amending** writes nothing until the proposal has been read as pending, and the new parts have been worked out for its driver as in proposing. If it succeeds, it has called once to add a proposal, and has called to supersede the one that was named, and no other, by that one. What those two statements store is only tested.
-- **Accepting** works exactly if the proposal is pending. It gives every part its status, and changes no other moment. It uncertifies the days that a part overlaps, gives each just its next version, as `accepted` with that proposal's id, and leaves the others as they were. Exactly the pending proposals that have a part overlapping one of its own go stale, and they name it.
+- **A proposal's changes** are refused as overlapping exactly if two of them share a moment. Otherwise they're put in order, and none is lost or altered.
+- **Proposing** finds parts exactly if every change lies in recorded days with no break between them, and at least one would alter the log. The limits on a proposal can still refuse it.
+- **A proposal's parts** give each change's status to just this time: with `only`, the time in its span that now has that status, and otherwise from the first moment that it alters to the last. They're in order, don't overlap, and differ in status where they meet. `replaces` is just what they hold now, and `first_day` and `last_day` are the days of their first and last moment.
+- **Amending** writes nothing until it has found the proposal pending and worked out new parts for the same driver. If it succeeds, it has asked the database to add one proposal, and to supersede just the named one by it. That the new parts are the ones that staff asked for is only tested.
+- **Accepting** works exactly if the proposal is pending. It gives every part its status, and changes no other moment. Each day that a part overlaps loses any certification and gets one new version, `accepted` with that proposal's id. The other days stay as they were. Another pending proposal goes stale exactly if one of its parts overlaps one of these, and then it names the one that was accepted.
 - **The before-and-after view** of a day has its periods as `before`, and as `after` exactly those that accepting would now leave.
 - **Rejecting** works exactly if the proposal is pending. It's then rejected with the note that was given, and nothing else changes.
-- **Disabling or enabling** never gets the permission that covers an admin until the library's password check has passed, and never picks the caller's own account.
+- **The check before disabling or enabling** an account never picks the caller's own, and gives the extra permission that an admin's account needs only after a password check has passed.
 
 These are proved of every change that a driver makes to a recorded day or a proposal, including any that's added later through `update` in src/logbook.stet:
 - A change to a day's periods leaves it uncertified or reopened, with a higher version.
-- A day's version either stands, with the same periods, source and `made_at` and any `certified_at` that it had, or is replaced by the next. Exactly the replaced ones are handed back whole, to be kept.
-- A proposal is never accepted without all of its parts, and never goes stale without a cause. Its parts never change, and once it's settled, nor do its outcome, note or cause. Of two overlapping proposals that are pending together, accepting one makes the other stale.
+- No version is altered or skipped. It either stands, with its periods, source, `made_at` and any `certified_at`, or is replaced by the next. Exactly the replaced ones are passed on, whole, to be saved in the history.
+- A proposal is never accepted without all of its parts, and never goes stale without a cause. Its parts never change, and once it's settled, nor do its outcome, note or cause.
+- Of two overlapping proposals that are pending together, accepting one makes the other stale.
 - The log never changes under a part of a proposal that stays pending.
 
 ### Checked by the compiler
@@ -135,6 +137,8 @@ These are proved of every change that a driver makes to a recorded day or a prop
 - The database refuses a proposal that's born answered, is changed once it's settled, goes stale without a cause, or is superseded without a `superseded_by`.
 - It refuses to alter or delete a version, or to move a day on to its next unless a row for the last one is kept, with its `certified_at`.
 - It refuses to disable or demote the last admin who isn't disabled.
+
+The database's rules stop mistakes. Someone who has the server's `DATABASE_URL` can turn them off.
 
 ### Only tested
 - That the queries find every day and pending proposal that overlaps a span. A test tries each way that two spans can lie around a midnight, to the microsecond.
