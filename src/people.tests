@@ -1,6 +1,7 @@
 import json
 import tasks
 import server/scenarios { Reply, move_clock }
+import server/test_db
 import ./fleet {
   Person, add_admin, add_driver, add_staff, driver_invitation, staff_invitation, log_in, try_join,
   try_login, with_server,
@@ -57,6 +58,35 @@ test "inviting someone again replaces their code and time zone, but not their ro
 
 test "a driver needs a real time zone" {
   with_server(() => expect driver_invitation("ann", "Central Time").status() == 400)
+}
+
+test "a driver's zone has to be UTC or a place, and not an abbreviation or an offset" {
+  with_server(() => {
+    for name in ["EST", "MST", "CST6CDT", "GMT", "Etc/GMT-6", "Etc/UTC"] {
+      refused = driver_invitation("ann", name)
+      expect refused.status() == 400 and refused.contains("America/Chicago")
+    }
+
+    expect log_in("admin").get("/accounts").int_at("items.size") == 1
+    for at, name in ["UTC", "America/Phoenix", "US/Central", "America/Indiana/Knox"] {
+      expect driver_invitation("driver {at}", name).status() == 201
+    }
+  })
+}
+
+test "a driver who was stored with EST keeps that zone and its midnights" {
+  with_server(() => {
+    ann = add_driver("ann")
+    with db.Pool = db.new_pool(), db.Db = test_db.of_scene() {
+      expect db.execute("update driver set time_zone = 'EST'") == 1
+    }
+
+    day = fleet.recording([("2026-07-01T05:00:00Z", "off_duty")], "2026-07-02T05:00:00Z")
+    expect ann.client.put("/days/2026-07-01", day).status() == 200
+    expect ann.client.post("/days/2026-07-01/certify", `{"version":1}`).status() == 200
+    expect ann.client.get("/me").text_at("time_zone") == "EST"
+    expect log_in("admin").get("/drivers").text_at("items.0.time_zone") == "EST"
+  })
 }
 
 test "a disabled account is shut out until an admin enables it" {
