@@ -74,6 +74,25 @@ test "a driver's zone has to be UTC or a place, and not an abbreviation or an of
   })
 }
 
+// The continents, oceans and countries under which the tz database names its places.
+const regions: Str = """
+  Africa America Antarctica Arctic Asia Atlantic Australia Europe Indian Pacific
+  Brazil Canada Chile Mexico US
+  """
+
+// Only a place's clocks follow its law. A newer Stet may bring other names, and this tries those
+// too.
+test "of all the known zones, an invitation takes just UTC and the places in a region" {
+  misjudged = tzdata.names().filter(name => {
+    (region, place) = name.cut('/')
+    is_place = regions.words().has(region) and place is not none
+    body = json.object().put("name", "ann").put("time_zone", name).finish()
+    (json.try_decode<NewDriver>(body) is not none) != (is_place or name == "UTC")
+  })
+
+  expect misjudged == []
+}
+
 test "a driver who was stored with EST keeps that zone and its midnights" {
   with_server(() => {
     ann = add_driver("ann")
