@@ -47,6 +47,7 @@
 - A request's body can have 64 KiB, which is about 800 periods, or 700 with times written as the server writes them.
 - A recorded day keeps its start and end if its zone's rules later change. A new day beside it has to meet it, so that one may be longer or shorter than the calendar's, and a refusal names the times to use. If an older build left two days out of step, none of a proposal's changes can cover the time that they share or leave out, or cross it.
 - Nobody is both a driver and staff.
+- An invitation's time zone is `UTC`, or a known name that has a slash and doesn't begin `Etc/`. Any other is 400. A driver who was stored with another, such as `EST`, keeps it.
 - A driver's time zone is fixed once they've joined, since a change would move the midnights of days that they've certified.
 - There's no password reset, because the service sends no mail, and a reset by the office would let the office certify as that driver.
 - The admin hands over an invitation's code, which works once, within a week. Whoever holds it can use it, even after the admin who made it is disabled, so a driver who finds theirs used should have that account disabled. Until someone joins, inviting them again replaces their code and their time zone.

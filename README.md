@@ -99,6 +99,7 @@ call $ann /proposals/4/accept -X POST
 - A proposal shows its `parts`, each a `span` and a `status`, in time order. It has a `status` of its own only if it has one part. A rejected one shows any `note`, and a stale one `stale_because`: the `proposal_id` that was accepted, or the `date` and `version` of a correction.
 - Amending a proposal leaves the old `id` `superseded`, with the new one in `superseded_by`. A driver who answers the old one gets 409 `not_pending`, so their app should then open the new one.
 - To move a period's start earlier, propose its status for the time in between. To move it later, propose the status of the period before it.
+- A `time_zone` is a city's name, such as `America/Chicago`, or `UTC`. Names such as `EST` and `Etc/GMT-6` are refused.
 - Times are sent in RFC 3339 with any offset, and come back in UTC. Dates are the home terminal's.
 - A driver's lists have only their own rows. A list has up to 100 `items`, and its `next` is the `after` of the following page.
 - To retry a write to a day or a proposal safely, send the same `Idempotency-Key` header.

@@ -59,7 +59,7 @@ test "DAYS_BACK replaces the 730" {
     (36_500, "1927-03-27", "1927-03-26"),
   )
   with_settings(["DAYS_BACK={days_back}"], () => {
-    bo = add_driver("bo", "Etc/GMT+6")  // Chicago's winter time, all year
+    bo = add_driver("bo", "America/Costa_Rica")  // Chicago's winter time, all year
     skip_to_late_evening()
     move_clock(24h)
     expect bo.send_off_duty("2025-03-01").status() == if days_back == 1 { 409 } else { 200 }

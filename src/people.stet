@@ -52,7 +52,11 @@ fn list_drivers(staff: Staff<Text>, edit tx: Tx, paging: owned.Wanted<100>) -> P
   tx.page<Profile>(access.drivers_for_staff(staff), "name, id", paging.page())
 }
 
-type ZoneName = Text where tzdata.tzif(it) is not none, "must be a name such as America/Chicago"
+// A name such as EST or Etc/GMT-6 is a fixed offset, which a terminal's clocks needn't keep to.
+type ZoneName = Text
+  where tzdata.tzif(it) is not none
+      and (it == "UTC" or (it.has('/') and not it.starts_with("Etc/"))),
+    "must be UTC, or a city's name such as America/Chicago"
 
 data NewDriver is Json { name: Text, time_zone: ZoneName }
 data NewStaff is Json { name: Text }
