@@ -1,5 +1,6 @@
 // Whose code works, and when an invitation may replace another.
 import json
+import random
 import tasks
 import server/scenarios { Reply, move_clock }
 import ./fleet { Person, add_admin, log_in, password_of, try_join, with_server }
@@ -67,5 +68,112 @@ test "a retry under the same key doesn't replace an invitation" {
     first = keyed.invite("kim", time_zone)
     expect outcome(keyed.invite("kim", time_zone)) == "409 already_invited"
     expect join("kim", first) == "204"
+  })
+}
+
+test "of several invitations of one name that are sent at once, one is made, and its code joins" {
+  set_time_limit(5m)
+  time_zone: Str? = each(none, some("UTC"))
+  with_server(() => {
+    admins = [add_admin("admin"), add_admin("vi"), add_admin("al")]
+    replies = simulate(only: [], () => tasks.map(admins, admin => admin.invite("kim", time_zone)))
+    expect replies.map(reply => outcome(reply)).sorted()
+      == ["201", "409 already_invited", "409 already_invited"]
+    made = replies.first_where(reply => reply.status() == 201) else panic("one was made")
+    expect join("kim", made) == "204"
+  })
+}
+
+// ## A plain model, written from NOTES.md
+
+// Staff have no `time_zone`.
+data Invitee { id: Text, time_zone: Text?, has_joined: Bool = false }
+data Code { text: Text, name: Text, age: Duration = 0s, has_ended: Bool = false }
+
+data Office {
+  admins: List<Person>,
+  invitees: Map<Text, Invitee> = Map(),  // By name, in lower case.
+  codes: List<Code> = [],
+  outcomes: Set<Text> = Set(),
+}
+
+fn Office.expect_outcome(edit self, reply: Reply, expected: Str) {
+  expect outcome(reply) == expected
+  @outcomes.add(expected)
+}
+
+fn Office.invite(edit self, by: Int, spelled: Str, time_zone: Str?, again: Bool?) {
+  (name, reply) = (spelled.lower_ascii(), @admins[by].invite(spelled, time_zone, again))
+  if @invitees.get(name) is some(known) {
+    if known.has_joined or (known.time_zone is none) != (time_zone is none) {
+      return @expect_outcome(reply, "409 taken")
+    }
+
+    if again != true { return @expect_outcome(reply, "409 already_invited") }
+    expect reply.text_at("id") == known.id
+  } else if again == true {
+    return @expect_outcome(reply, "404 not_found")
+  }
+
+  @expect_outcome(reply, "201")
+  for edit code in @codes {
+    if code.name == name { code.has_ended = true }
+  }
+
+  @codes.push(Code { text: reply.text_at("code"), name })
+  @invitees[name] = Invitee { id: reply.text_at("id"), time_zone }
+}
+
+fn Office.try_code(edit self, at: Int) {
+  code = copy @codes[at]
+  reply = try_join(code.text, password_of(code.name))
+  if code.has_ended or code.age > 24h * 7 { return @expect_outcome(reply, "403 bad_code") }
+
+  @expect_outcome(reply, "204")
+  @codes[at].has_ended = true
+  edit invitee = @invitees.get(code.name) else panic("a code is for someone")
+  invitee.has_joined = true
+}
+
+fn Office.let_four_days_pass(edit self) {
+  move_clock(24h * 4)
+  for edit code in @codes { code.age += 24h * 4 }
+}
+
+// The names drift with `step`, so that there are always some that haven't joined.
+fn Office.take_step(edit self, step: Int, edit rng: random.Rng) {
+  by = rng.below(@admins.size)
+  if rng.below(3) > 0 {
+    name = "{["kim", "KIM"][rng.below(2)]} {step / 6 + rng.below(3)}"
+    time_zone = [none, some("America/Chicago"), some("America/Denver")][rng.below(3)]
+    @invite(by, name, time_zone, again: [none, some(false), some(true), some(true)][rng.below(4)])
+  } else if not @codes.is_empty() {
+    @try_code(@codes.size - 1 - rng.below(min(@codes.size, 8)))
+  }
+
+  if step % 25 == 24 { @let_four_days_pass() }
+}
+
+fn Office.check_lists(self) {
+  admin = @admins[0]
+  expect admin.listed("/accounts", "id").size == @admins.size + @invitees.size
+  drivers = json.parse(admin.client.get("/drivers").body).at("items").items()
+  expect drivers.map(shown => (shown.at("id").text(), shown.at("time_zone").text())).sorted()
+    == @invitees.filter_map((_, invitee) => (copy invitee.id, copy try invitee.time_zone)).sorted()
+}
+
+test "invitations and codes agree with the model" {
+  set_time_limit(5m)
+  var rng = random.new(each(0..4))
+  with_server(() => {
+    var office = Office { admins: [add_admin("admin"), add_admin("vi"), add_admin("al")] }
+    for step in 0..140 {
+      office.take_step(step, edit rng)
+      office.check_lists()
+    }
+
+    for at in 0..office.codes.size { office.try_code(at) }
+    expect office.outcomes.keys().sorted()
+      == ["201", "204", "403 bad_code", "404 not_found", "409 already_invited", "409 taken"]
   })
 }
