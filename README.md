@@ -19,6 +19,7 @@ When you upgrade from a build that can't amend proposals, stop its copies before
 ## Looking after accounts
 - **There's no password reset.** Someone who forgets theirs is locked out for good, and has to be invited under a new name. A driver's old log stays under the old name, where staff can read it but nobody can certify it.
 - **Have a driver join at once,** as you hand over the code, because whoever holds it can join as them. If they find it used, disable that account and invite them under a new name. Trust nothing that the first account recorded or certified.
+- **If an invitation gets 409 `already_invited`,** that name is waiting to join. For the same person, send it with `"again": true`, which ends their old code. For a namesake, choose another name.
 - **When an admin leaves,** have another disable them, and then go through `GET /accounts`. The codes that they were given still work, so invite again anyone who hasn't joined, and disable any account that you don't recognize.
 
 ## A tour
@@ -87,7 +88,7 @@ call $ann /proposals/4/accept -X POST
 | `GET /proposals/:id` | Driver, staff | Shows what it `replaces`, and while it's pending, its `days` `before` and `after` |
 | `POST /proposals/:id/accept`, `/reject` | The driver | Answers the whole of it. A rejection may have a `note` |
 | `GET /drivers` | Staff | Lists the drivers |
-| `POST /drivers`, `POST /staff` | Admin | Invites a `name`, with a driver's `time_zone`, and returns a `code` to hand over |
+| `POST /drivers`, `POST /staff` | Admin | Invites a `name`, with a driver's `time_zone`, and returns a `code` to hand over. To replace an invitation, add `"again": true` |
 | `GET /accounts`, `POST /accounts/:id/disable`, `/enable` | Admin | Lists everyone, and shuts out or lets back anyone else. For another admin, send your own `password` |
 | `POST /join`, `POST /login` | Anyone | Sets a `password` by a `code`, and gives a bearer `token` for a `name` and `password` |
 | `GET /me`, `POST /logout`, `POST /password` | Anyone signed in | Says who the caller is, signs out, and changes `old_password` to `password` |

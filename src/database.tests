@@ -172,7 +172,7 @@ test "a proposal from before parts has its span as its one part, and can be acce
   admin: [Str] = ["ADMIN_NAME=admin", "ADMIN_PASSWORD={fleet.password_of("admin")}"]
   steps = Migrations.steps[..steps_before_parts]
   test_db.run(main.main, steps, settings: admin, inserts: old_proposals, () => {
-    ann = add_driver("ann")
+    ann = fleet.join("ann", fleet.driver_invitation("ann", again: true))
     for at, expected in ["08:00-09:30 on_duty", "09:00-10:00 yard_move"] {
       shown = ann.client.get("/proposals/{at + 1}")
       expect december.parts_of(shown) == [copy expected]

@@ -32,13 +32,17 @@ pub fn try_join(code: Str, password: Str) -> Reply {
 
 pub data Person { id: Text, client: TestClient }
 
-fn join(name: Str, invitation: Reply) -> Person {
+pub fn join(name: Str, invitation: Reply) -> Person {
   expect try_join(invitation.text_at("code"), password_of(name)).status() == 204
   Person { id: invitation.text_at("id"), client: log_in(name) }
 }
 
-pub fn driver_invitation(name: Str, time_zone: Str = "America/Chicago") -> Reply {
-  body = json.object().put("name", name).put("time_zone", time_zone).finish()
+pub fn driver_invitation(
+  name: Str,
+  time_zone: Str = "America/Chicago",
+  again: Bool = false,
+) -> Reply {
+  body = json.object().put("name", name).put("time_zone", time_zone).put("again", again).finish()
   log_in("admin").post("/drivers", body)
 }
 

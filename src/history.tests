@@ -218,7 +218,7 @@ test "a day from before histories starts its own with the version that it holds"
   admin: [Str] = ["ADMIN_NAME=admin", "ADMIN_PASSWORD={fleet.password_of("admin")}"]
   steps = database.Migrations.steps[..steps_before_histories]
   test_db.run(main.main, steps, settings: admin, inserts: day_certified_at_version_4, () => {
-    ann = add_driver("ann")
+    ann = fleet.join("ann", fleet.driver_invitation("ann", again: true))
     expect ann.outline(december_1) == ["4 earlier, undated, certified"]
     before = ann.history(december_1)
     expect before.text_at("items.0.certified_at") == "2026-12-02T15:00:00.000Z"

@@ -15,9 +15,10 @@ fn Person.invite(self, name: Str, time_zone: Str? = none, again: Bool? = none) -
   @client.post(if time_zone is none { "/staff" } else { "/drivers" }, body.finish())
 }
 
-// The status, and a refusal's code.
+// The status, and any refusal's code.
 fn outcome(reply: Reply) -> Text {
-  if reply.status() < 400 { "{reply.status()}" } else { "{reply.status()} {reply.text_at("code")}" }
+  status = reply.status()
+  if status is 201 | 204 | 404 { "{status}" } else { "{status} {reply.text_at("code")}" }
 }
 
 fn join(name: Str, invitation: Reply) -> Text {
@@ -112,7 +113,7 @@ fn Office.invite(edit self, by: Int, spelled: Str, time_zone: Str?, again: Bool?
     if again != true { return @expect_outcome(reply, "409 already_invited") }
     expect reply.text_at("id") == known.id
   } else if again == true {
-    return @expect_outcome(reply, "404 not_found")
+    return @expect_outcome(reply, "404")
   }
 
   @expect_outcome(reply, "201")
@@ -174,6 +175,6 @@ test "invitations and codes agree with the model" {
 
     for at in 0..office.codes.size { office.try_code(at) }
     expect office.outcomes.keys().sorted()
-      == ["201", "204", "403 bad_code", "404 not_found", "409 already_invited", "409 taken"]
+      == ["201", "204", "403 bad_code", "404", "409 already_invited", "409 taken"]
   })
 }

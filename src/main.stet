@@ -8,6 +8,7 @@ import server/config
 import server/db { Db }
 import server/http
 import server/members
+import server/password_reset
 import server/session
 import server/session_sql
 import ./access { Role }
@@ -39,6 +40,9 @@ claim never uses excerpt.Excerpt.accept except [proposals.accept]
 // place.
 claim never uses proposals.add_pending except [proposals.propose, proposals.amend]
 claim never uses proposals.supersede except [proposals.amend]
+
+// Only this makes a code, and it doesn't replace an invitation unless it's asked to.
+claim never uses password_reset.invite_by_hand except [people.invite]
 
 // Only this gives one admin power over another's account, and it asks for their password first.
 claim never uses members.allowed_by_app except [people.check_target]

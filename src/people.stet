@@ -21,7 +21,7 @@ pub fn add_routes(edit router: http.Router<Text>) {
   router.query("GET /me", show_caller)
   router.query("GET /drivers", list_drivers)
 
-  // A code is never stored, so a retry can't be sent the same one. It gets a new one.
+  // A code is never stored, so a retry can't be sent the same one. With `again` it gets a new one.
   router.change("POST /drivers", invite_driver, key: :ignored)
   router.change("POST /staff", invite_staff, key: :ignored)
 
@@ -58,15 +58,13 @@ type ZoneName = Text
       and (it == "UTC" or (it.has('/') and not it.starts_with("Etc/"))),
     "must be UTC, or a city's name such as America/Chicago"
 
-data NewDriver is Json { name: Text, time_zone: ZoneName }
-data NewStaff is Json { name: Text }
+data NewDriver is Json { name: Text, time_zone: ZoneName, again: Bool = false }
+data NewStaff is Json { name: Text, again: Bool = false }
 
-// Until they've joined, inviting someone again replaces their code, and a driver's time zone.
+// Until they've joined, inviting someone `again` replaces their code, and a driver's time zone.
 fn invite_driver(admin: Admin, edit tx: Tx, new: NewDriver) -> http.Response {
   code = auth.new_token()
-  member = invite(admin, edit tx, new.name, code)
-  if member.role != Int(Role.driver) { fail invited_in_other_role() }
-
+  member = invite(admin, edit tx, new.name, :driver, new.again, code)
   tx.execute("""
     insert into {access.drivers_for_admin(admin)} (id, name, time_zone)
     values ({member.id}, {member.name}, {new.time_zone})
@@ -77,26 +75,54 @@ fn invite_driver(admin: Admin, edit tx: Tx, new: NewDriver) -> http.Response {
 
 fn invite_staff(admin: Admin, edit tx: Tx, new: NewStaff) -> http.Response {
   code = auth.new_token()
-  member = invite(admin, edit tx, new.name, code)
-  if tx.find<Profile>(access.drivers_for_admin(admin), member.id) is not none {
-    fail invited_in_other_role()
-  }
-
+  member = invite(admin, edit tx, new.name, :staff, new.again, code)
   members.set_role(edit tx, member.id, Int(Role.staff), members.as_staff(admin.staff), accounts.all)
   invitation(member, code)
 }
 
-fn invite(admin: Admin, edit tx: Tx, name: Str, code: NewToken) -> members.Member {
-  password_reset.invite_by_hand(edit tx, name, code, members.as_staff(admin.staff), accounts.all)
+// Only the library knows which names are the same, so it's asked first. A refusal then undoes what
+// it did, along with the rest of the transaction.
+fn invite(
+  admin: Admin,
+  edit tx: Tx,
+  name: Str,
+  role: Role,
+  again: Bool,
+  code: NewToken,
+) -> members.Member {
+  permission = members.as_staff(admin.staff)
+  member = password_reset.invite_by_hand(edit tx, name, code, permission, accounts.all)
+  check_repeat(earlier_role(admin, edit tx, member), role, again)
+  member
+}
+
+// Returns none for a member who has just been added. They have a driver's rank, but no profile yet.
+fn earlier_role(admin: Admin, edit tx: Tx, member: members.Member) -> Role? {
+  role = Role.all[member.role]
+  is_new = role == :driver and tx.find<Profile>(access.drivers_for_admin(admin), member.id) is none
+  if is_new { none } else { role }
+}
+
+fn check_repeat(earlier: Role?, role: Role, again: Bool) {
+  claim succeeds == if again { earlier == role } else { earlier is none }
+
+  if earlier is none {
+    if again {
+      fail error.not_found("Nobody has been invited by that name.")
+    }
+  } else if earlier != role {
+    // Nobody is both a driver and staff, or they could accept their own proposals.
+    fail error.conflict("That name has been invited in another role.", code: "taken")
+  } else if not again {
+    fail error.conflict(
+      "That name has been invited. If this is the same person, set again to true.",
+      code: "already_invited",
+    )
+  }
 }
 
 fn invitation(member: members.Member, code: NewToken) -> http.Response {
   http.json(201, json.object().put("id", member.id).finish()).with_token("code", code)
-}
-
-// Nobody is both a driver and staff, or they could accept their own proposals.
-fn invited_in_other_role() -> error.Error {
-  error.conflict("That name has been invited in another role.", code: "taken")
 }
 
 data Account is Json { id: Text, name: Text, role: Role, has_joined: Bool, is_disabled: Bool }

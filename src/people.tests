@@ -29,7 +29,10 @@ test "a code works once, and the office can't take over an account by inviting i
     code = driver_invitation("ann").text_at("code")
     expect try_join(code, "what ann chose").status() == 204
     expect try_join(code, "what the office chose").status() == 403
-    expect driver_invitation("ann").status() == 409
+    for again in [false, true] {
+      expect driver_invitation("ann", again: again).status() == 409
+    }
+
     expect try_login("ann", "what ann chose").status() == 200
   })
 }
@@ -46,7 +49,8 @@ test "a code lasts a week" {
 
 test "inviting someone again replaces their code and time zone, but not their role" {
   with_server(() => {
-    (first, second) = (driver_invitation("ann"), driver_invitation("ann", "America/Denver"))
+    first = driver_invitation("ann")
+    second = driver_invitation("ann", "America/Denver", again: true)
     expect staff_invitation("ann").status() == 409
     expect try_join(first.text_at("code"), "what ann chose").status() == 403
     expect try_join(second.text_at("code"), "what ann chose").status() == 204
@@ -285,7 +289,7 @@ test "a code outlasts the admin who made it, until another admin replaces it" {
     (kept, replaced) = (staff_invitation("sam"), staff_invitation("pat"))
     (admin, vi) = (add_admin("admin"), add_admin("vi"))
     expect vi.manage("disable", admin, password_of: "vi").status() == 204
-    expect vi.client.post("/staff", `{"name":"pat"}`).status() == 201
+    expect vi.client.post("/staff", `{"name":"pat","again":true}`).status() == 201
 
     expect try_join(kept.text_at("code"), "what sam chose").status() == 204
     expect try_join(replaced.text_at("code"), "what the admin chose").status() == 403
