@@ -85,6 +85,35 @@ test "of several invitations of one name that are sent at once, one is made, and
   })
 }
 
+// ## Disabling an admin
+
+// `action` is "disable" or "enable".
+fn Person.manage(self, action: Str, other: Person) {
+  body = json.object().put("password", password_of(@client.name)).finish()
+  expect @client.post("/accounts/{other.id}/{action}", body).status() == 204
+}
+
+test "disabling an admin cancels their unused codes for good, and nobody else's" {
+  with_server(() => {
+    (admin, vi) = (add_admin("admin"), add_admin("vi"))
+    (sam, bo) = (vi.invite("sam"), vi.invite("bo", "UTC"))
+    (_, di) = (vi.invite("cy", "UTC"), fleet.join("di", vi.invite("di", "UTC")))
+    (ed, cy) = (admin.invite("ed", "UTC"), admin.invite("cy", "UTC", again: true))
+    for action in ["disable", "enable"] {
+      admin.manage(action, vi)
+      expect join("sam", sam) == "403 bad_code" and join("bo", bo) == "403 bad_code"
+    }
+
+    expect join("ed", ed) == "204" and join("cy", cy) == "204"
+    expect di.client.get("/days").status() == 200 and zone_of("di") == "UTC"
+
+    expect outcome(admin.invite("bo", "UTC")) == "409 already_invited"
+    renewed = admin.invite("bo", "UTC", again: true)
+    expect join("bo", renewed) == "204"
+    expect log_in("bo").get("/me").text_at("id") == bo.text_at("id")
+  })
+}
+
 // ## A plain model, written from NOTES.md
 
 // Staff have no `time_zone`.

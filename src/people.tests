@@ -283,15 +283,3 @@ test "a retry under the same key doesn't disable anyone again" {
     expect login_status("al") == 200
   })
 }
-
-test "a code outlasts the admin who made it, until another admin replaces it" {
-  with_server(() => {
-    (kept, replaced) = (staff_invitation("sam"), staff_invitation("pat"))
-    (admin, vi) = (add_admin("admin"), add_admin("vi"))
-    expect vi.manage("disable", admin, password_of: "vi").status() == 204
-    expect vi.client.post("/staff", `{"name":"pat","again":true}`).status() == 201
-
-    expect try_join(kept.text_at("code"), "what sam chose").status() == 204
-    expect try_join(replaced.text_at("code"), "what the admin chose").status() == 403
-  })
-}
