@@ -2,7 +2,7 @@
 import json
 import random
 import tasks
-import server/scenarios { Reply, move_clock }
+import server/scenarios { Reply, TestClient, move_clock }
 import ./fleet { Person, add_admin, log_in, password_of, try_join, with_server }
 
 with scenarios
@@ -114,14 +114,63 @@ test "disabling an admin cancels their unused codes for good, and nobody else's"
   })
 }
 
+test "once an admin is disabled, no code of theirs works, whatever was under way" {
+  set_time_limit(5m)
+  again = each(false, true)
+  with_server(() => {
+    (admin, vi) = (add_admin("admin"), add_admin("vi"))
+    if again { expect outcome(admin.invite("sam")) == "201" }
+    (made, _) = simulate(
+      only: [],
+      () => tasks.all(() => vi.invite("sam", again: again), () => admin.manage("disable", vi)),
+    )
+    expect made.status() == 401 or join("sam", made) == "403 bad_code"
+  })
+}
+
+test "a join that races the disabling is done before it and stands, or is refused" {
+  set_time_limit(5m)
+  with_server(() => {
+    (admin, vi) = (add_admin("admin"), add_admin("vi"))
+    invitation = vi.invite("sam")
+    (joined, had_joined) = simulate(
+      only: [],
+      () => tasks.all(
+        () => join("sam", invitation),
+        () => {
+          admin.manage("disable", vi)
+          admin.client.get("/accounts").json_at("items.2.has_joined")
+        },
+      ),
+    )
+    login = fleet.try_login("sam", password_of("sam")).status()
+    expect "{joined} {had_joined} {login}" is "204 true 200" | "403 bad_code false 401"
+  })
+}
+
+test "an admin is never disabled with their code still working, whatever fails" {
+  set_time_limit(10m)
+  with_server(() => {
+    (admin, vi) = (add_admin("admin"), add_admin("vi"))
+    invitation = vi.invite("sam")
+    body = json.object().put("password", password_of("admin")).finish()
+    _ = simulate(() => admin.client.post("/accounts/{vi.id}/disable", body))
+    scenarios.wait(2m)  // The request may still be on its way.
+    expect "{vi.client.get("/me").status()} {join("sam", invitation)}" is "401 403 bad_code"
+      | "200 204"
+  })
+}
+
 // ## A plain model, written from NOTES.md
 
-// Staff have no `time_zone`.
-data Invitee { id: Text, time_zone: Text?, has_joined: Bool = false }
-data Code { text: Text, name: Text, age: Duration = 0s, has_ended: Bool = false }
+// Staff have no `time_zone`, and `by` is a position in `admins`.
+// They log in as they join.
+data Invitee { id: Text, time_zone: Text?, session: TestClient? = none }
+data Code { text: Text, name: Text, by: Int, age: Duration = 0s, has_ended: Bool = false }
 
 data Office {
   admins: List<Person>,
+  disabled: Set<Int> = Set(),
   invitees: Map<Text, Invitee> = Map(),  // By name, in lower case.
   codes: List<Code> = [],
   outcomes: Set<Text> = Set(),
@@ -135,7 +184,7 @@ fn Office.expect_outcome(edit self, reply: Reply, expected: Str) {
 fn Office.invite(edit self, by: Int, spelled: Str, time_zone: Str?, again: Bool?) {
   (name, reply) = (spelled.lower_ascii(), @admins[by].invite(spelled, time_zone, again))
   if @invitees.get(name) is some(known) {
-    if known.has_joined or (known.time_zone is none) != (time_zone is none) {
+    if known.session is not none or (known.time_zone is none) != (time_zone is none) {
       return @expect_outcome(reply, "409 taken")
     }
 
@@ -150,7 +199,7 @@ fn Office.invite(edit self, by: Int, spelled: Str, time_zone: Str?, again: Bool?
     if code.name == name { code.has_ended = true }
   }
 
-  @codes.push(Code { text: reply.text_at("code"), name })
+  @codes.push(Code { text: reply.text_at("code"), name, by })
   @invitees[name] = Invitee { id: reply.text_at("id"), time_zone }
 }
 
@@ -162,7 +211,26 @@ fn Office.try_code(edit self, at: Int) {
   @expect_outcome(reply, "204")
   @codes[at].has_ended = true
   edit invitee = @invitees.get(code.name) else panic("a code is for someone")
-  invitee.has_joined = true
+  invitee.session = log_in(code.name)
+}
+
+// Disables an admin other than the first, or enables one who is disabled.
+fn Office.switch_admin(edit self, at: Int) {
+  if @disabled.has(at) {
+    @admins[0].manage("enable", @admins[at])
+    @admins[at].client = log_in(@admins[at].client.name)
+    _ = @disabled.swap_remove(at)
+  } else {
+    @admins[0].manage("disable", @admins[at])
+    @disabled.add(at)
+    for edit code in @codes {
+      if code.by == at { code.has_ended = true }
+    }
+
+    for _, invitee in @invitees {
+      if invitee.session is some(client) { expect client.get("/me").status() == 200 }
+    }
+  }
 }
 
 fn Office.let_four_days_pass(edit self) {
@@ -173,7 +241,9 @@ fn Office.let_four_days_pass(edit self) {
 // The names drift with `step`, so that there are always some that haven't joined.
 fn Office.take_step(edit self, step: Int, edit rng: random.Rng) {
   by = rng.below(@admins.size)
-  if rng.below(3) > 0 {
+  if @disabled.has(by) or (by > 0 and rng.below(6) == 0) {
+    @switch_admin(by)
+  } else if rng.below(3) > 0 {
     name = "{["kim", "KIM"][rng.below(2)]} {step / 6 + rng.below(3)}"
     time_zone = [none, some("America/Chicago"), some("America/Denver")][rng.below(3)]
     @invite(by, name, time_zone, again: [none, some(false), some(true), some(true)][rng.below(4)])
