@@ -19,6 +19,7 @@
 13. Amending a proposal never changes my log, or whether a day is certified.
 14. An amendment that's refused changes nothing, and one that's made leaves me one proposal to answer in place of the old one, even in a race or a crash.
 15. An invitation never replaces another unless the admin asks it to.
+16. Once an admin is disabled, no code that they made lets anyone in, even in a race. Only a code from before the service kept who made it may run out its week.
 
 ## Other rules
 - The driver sends a whole day at a time, and may correct it later. A day that was never sent isn't listed, and can't be edited or certified.
@@ -51,7 +52,8 @@
 - An invitation's time zone is `UTC`, or a known name that has a slash and doesn't begin `Etc/`. Any other is 400. A driver who was stored with another, such as `EST`, keeps it.
 - A driver's time zone is fixed once they've joined, since a change would move the midnights of days that they've certified.
 - There's no password reset, because the service sends no mail, and a reset by the office would let the office certify as that driver.
-- The admin hands over an invitation's code, which works once, within a week. Whoever holds it can use it, even after the admin who made it is disabled, so a driver who finds theirs used should have that account disabled.
+- The admin hands over an invitation's code, which works once, within a week. Whoever holds it can use it, so a driver who finds theirs used should have that account disabled.
+- Disabling an admin cancels each unused code that they made, which then gets 403 `bad_code`, even once they're enabled. The invitee's account stays, to be invited `again`. Other admins' codes, and people who have joined, are untouched.
 - Inviting a name that's already invited is 409 `already_invited`, even as a retry, in other capitals, or after its code has ended. With `"again": true` it keeps the `id` and replaces the code and any time zone, and a name that nobody has is 404. Either way, a name that has joined, is disabled or is in the other role is 409 `taken`.
 - To disable or enable another admin, an admin sends their own password. A missing or wrong one is 403, and guessing is slowed as at login. After ten wrong ones, a try within 30 s of the last may get 429. Disabling or enabling a driver or staff needs no password.
 - Nobody can disable themselves (403), and if two admins disable each other at once, only one succeeds. Disabling ends that person's sessions, and starting the service with a disabled admin's `ADMIN_NAME` doesn't let them back.

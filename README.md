@@ -16,11 +16,13 @@ When you upgrade from a build whose proposals have no `parts`, stop its copies f
 
 When you upgrade from a build that can't amend proposals, stop its copies before anyone amends one. They give 500 for a `superseded` proposal and for any list that has one, and won't start again once a newer one has.
 
+When you upgrade from a build whose invitations have no `again`, stop its copies first. They don't keep track of who made a code, and won't start again once a newer one has. A code that they made runs out its week even if its admin is disabled, unless you replace it or disable the invitee.
+
 ## Looking after accounts
 - **There's no password reset.** Someone who forgets theirs is locked out for good, and has to be invited under a new name. A driver's old log stays under the old name, where staff can read it but nobody can certify it.
 - **Have a driver join at once,** as you hand over the code, because whoever holds it can join as them. If they find it used, disable that account and invite them under a new name. Trust nothing that the first account recorded or certified.
 - **If an invitation gets 409 `already_invited`,** that name is waiting to join. For the same person, send it with `"again": true`, which ends their old code. For a namesake, choose another name.
-- **When an admin leaves,** have another disable them, and then go through `GET /accounts`. The codes that they were given still work, so invite again anyone who hasn't joined, and disable any account that you don't recognize.
+- **When an admin leaves,** have another disable them, which cancels the unused codes that they made. Then go through `GET /accounts`. Invite `again` whoever was waiting on one of those, and disable any account that you don't recognize, since one that has joined stays.
 
 ## A tour
 This assumes that the admin is `admin`, with the password in `ADMIN_PASSWORD`. An admin is one of the staff too.

@@ -8,6 +8,7 @@ import zone { Zone }
 import server/auth
 import server/db { Tx }
 import server/http { MaybeStaff, SignedIn, Staff }
+import server/members
 import server/row
 import server/tables
 import server/verbs
@@ -66,6 +67,20 @@ pub fn drivers_for_admin(admin: Admin) -> sql.Writable<Drivers, sql.Everyone> {
 
 pub fn drivers_for_staff(staff: Staff<Text>) -> sql.Rows<Drivers> {
   Drivers.whole().for_staff(staff).read_only()
+}
+
+// There's one for each code that hasn't been used, replaced or canceled.
+pub type Invitations {}
+
+Invitations is tables.Shared { name = "invitation" }
+
+pub fn invitations_for_admin(_admin: Admin) -> sql.Writable<Invitations, sql.Everyone> {
+  Invitations.rows()
+}
+
+// Someone who is joining has shown their code, but isn't signed in.
+pub fn own_invitation(joining: members.Member) -> sql.Writable<Invitations, sql.Everyone> {
+  Invitations.rows().where("member_id = {joining.id}")
 }
 
 pub type Days {}

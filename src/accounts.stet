@@ -7,6 +7,7 @@ import server/members
 import server/members_sql
 import server/password_reset
 import server/verbs { Verbs }
+import ./invitations
 
 pub const all = members_sql.Accounts { options: members.Options { token_transport: :bearer } }
 
@@ -33,7 +34,10 @@ data Joining is Json { code: Text, password: account.Password }
 
 // Someone who was invited chooses their own password, so the office never knows it.
 fn join(_: Anyone<NoLimit>, request: Request, form: Joining) -> http.Response {
-  password_reset.finish(request, form.code, form.password, all, (_, _) => http.empty(204))
+  password_reset.finish(request, form.code, form.password, all, (tx, member) => {
+    invitations.close(edit tx, member)
+    http.empty(204)
+  })
 }
 
 fn log_out(caller: SignedIn<Text>, request: Request) -> http.Response {

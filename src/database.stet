@@ -179,5 +179,22 @@ pub Migrations is db.Schema {
       "proposal",
       "(new.state = 'superseded') = (new.superseded_by is not null)",
     ),
+
+    // A code that's already out has no row, since nobody kept who made it. An older build would
+    // make more of those.
+    db.step(
+      "create_invitation",
+      """
+        create table invitation (
+          member_id text primary key references st_member,
+          admin_id text not null references st_member);
+        create index invitation_by_admin on invitation (admin_id)
+        """,
+    ).block_rollback(),
+    db_rules.always(
+      "inviter_is_not_disabled",
+      "invitation",
+      "not exists (select 1 from st_member where id = invitation.admin_id and disabled)",
+    ),
   ]
 }

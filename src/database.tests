@@ -57,6 +57,18 @@ fn is_refused(statement: sql.Statement) -> Bool {
   false
 }
 
+test "the database refuses to leave a disabled admin with an invitation" {
+  with_server(() => {
+    (vi, sam) = (fleet.add_admin("vi"), add_staff("sam"))
+    expect vi.client.post("/staff", `{"name":"pat"}`).status() == 201
+    with db.Pool = db.new_pool(), db.Db = test_db.of_scene() {
+      expect is_refused("update st_member set disabled = true where id = {vi.id}")
+      expect not is_refused("update st_member set disabled = true where id = {sam.id}")
+      expect is_refused("update invitation set admin_id = {sam.id}")
+    }
+  })
+}
+
 test "the database refuses to alter or remove a version" {
   with_server(() => {
     (ann, sam) = (add_driver("ann"), add_staff("sam"))

@@ -19,6 +19,7 @@ import ./day
 import ./days
 import ./excerpt
 import ./history
+import ./invitations
 import ./logbook
 import ./people
 import ./proposals
@@ -30,6 +31,9 @@ claim never uses Db.write except [
   proposals.add_pending,
   proposals.supersede,
   people.invite_driver,
+  invitations.record,
+  invitations.close,
+  invitations.cancel_made_by,
 ]
 
 // A day is certified, or an edit accepted, only by the route where its driver asks for that.
@@ -41,7 +45,7 @@ claim never uses excerpt.Excerpt.accept except [proposals.accept]
 claim never uses proposals.add_pending except [proposals.propose, proposals.amend]
 claim never uses proposals.supersede except [proposals.amend]
 
-// Only this makes a code, and it doesn't replace an invitation unless it's asked to.
+// Only this makes a code. It records who did, and replaces an invitation only if it's asked to.
 claim never uses password_reset.invite_by_hand except [people.invite]
 
 // Only this gives one admin power over another's account, and it asks for their password first.

@@ -16,6 +16,7 @@ import server/password_reset
 import server/verbs { Verbs }
 import ./access { Admin, Role }
 import ./accounts
+import ./invitations
 
 pub fn add_routes(edit router: http.Router<Text>) {
   router.query("GET /me", show_caller)
@@ -93,6 +94,7 @@ fn invite(
   permission = members.as_staff(admin.staff)
   member = password_reset.invite_by_hand(edit tx, name, code, permission, accounts.all)
   check_repeat(earlier_role(admin, edit tx, member), role, again)
+  invitations.record(admin, edit tx, member)
   member
 }
 
@@ -164,8 +166,9 @@ fn check_target(admin: Admin, take _key: http.CallKey, request: http.Request, id
   Target { id: member.id, permission: members.allowed_by_app() }
 }
 
-fn disable(_: Admin, edit tx: Tx, target: Target) {
+fn disable(admin: Admin, edit tx: Tx, target: Target) {
   members.disable(edit tx, target.id, target.permission, accounts.all)
+  invitations.cancel_made_by(admin, edit tx, target.id)
 }
 
 fn enable(_: Admin, edit tx: Tx, target: Target) {

@@ -218,6 +218,31 @@ def test_most_parts():
         assert (day["state"], yard_moves) == (("reopened", 10) if n in days else ("certified", 0)), n
 
 
+# One copy disables an admin while the other takes their invitations, and joins by their codes.
+def test_disabling_cancels_codes():
+    vi = log_in("vi")
+    vi_id = ok(vi, "GET", "/me")["id"]
+
+    def try_invite(n):
+        return call(vi, "POST", "/drivers", {"name": f"new {n}", "time_zone": "UTC"}, copy=1)
+
+    def try_join(invitation):
+        return call(None, "POST", "/join", {"code": invitation["code"], "password": PASSWORD}, copy=1)[0]
+
+    def invite_until_disabled():
+        while (reply := try_invite(len(made)))[0] == 201:
+            made.append(reply[1])
+        return reply[0]
+
+    made = [try_invite(n)[1] for n in range(300)]
+    with ThreadPoolExecutor(5) as pool:
+        inviting, joins = pool.submit(invite_until_disabled), pool.map(try_join, made[:4])
+        ok(admin, "POST", f"/accounts/{vi_id}/disable", {"password": PASSWORD})
+    assert inviting.result() == 401 and set(joins) <= {204, 403}
+    ok(admin, "POST", f"/accounts/{vi_id}/enable", {"password": PASSWORD})
+    assert {try_join(invitation) for invitation in made} == {403}
+
+
 def test_admins_disable_each_other():
     tokens = [log_in(name) for name in ADMINS]
     ids = [ok(token, "GET", "/me")["id"] for token in tokens]
@@ -245,6 +270,7 @@ try:
     test_amendment_races()
     test_largest()
     test_most_parts()
+    test_disabling_cancels_codes()
     test_admins_disable_each_other()
 finally:
     for server in servers:
