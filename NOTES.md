@@ -20,9 +20,12 @@
 14. An amendment that's refused changes nothing, and one that's made leaves me one proposal to answer in place of the old one, even in a race or a crash.
 15. An invitation never replaces another unless the admin asks it to.
 16. Once an admin is disabled, no code that they made lets anyone in, even in a race. Only a code from before the service kept who made it may run out its week.
+17. Every ended day from a working driver's first is either recorded or listed as missing, and never both.
 
 ## Other rules
-- The driver sends a whole day at a time, and may correct it later. A day that was never sent isn't listed, and can't be edited or certified.
+- The driver sends a whole day at a time, and may correct it later. A day that was never sent is listed only by `GET /missing`, and can't be edited or certified.
+- An unrecorded day is missing if it's after the driver's earliest recorded day and has ended at their home terminal, even if it's now too old to record. A disabled driver owes none after their last recorded day, and owes those again once they're enabled.
+- A date that a zone skipped, as Samoa did 2011-12-30, isn't a day, so no missing run begins or ends with it. Leaving one out can make a page short.
 - A new day is refused with 409 `too_old` if its date is more than 730 days, or `DAYS_BACK`, before today's date at the home terminal. The refusal names the earliest date allowed. The year 0 isn't a valid date, so it gets 400. A day that's already recorded can be corrected, edited and certified at any age.
 - A day can be recorded once it has begun at the home terminal, and certified once it has ended there. Pending proposals don't hold up certifying.
 - A day that was never certified stays `uncertified` when it's edited. `reopened` is for one that was.

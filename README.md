@@ -84,6 +84,7 @@ call $ann /proposals/4/accept -X POST
 | `GET /days/:date/history` | Driver, staff | Lists every version of a day, oldest first. Staff give a `driver_id` |
 | `POST /days/:date/certify` | The driver | Certifies that `version` of the day |
 | `GET /days` | Driver, staff | Lists days, by `driver_id`, `state`, `from` and `to` |
+| `GET /missing` | Driver, staff | Lists the days that are owed and were never sent, by `driver_id` |
 | `POST /proposals` | Staff | Proposes 1 to 20 `changes` to a `driver_id`'s log, with a `reason`. A single change's `span` and `status` can be sent in place of the list |
 | `POST /proposals/:id/amend` | Staff | Replaces a pending proposal, and returns the amended one, which has a new `id`. The body is as for proposing, without `driver_id` |
 | `GET /proposals` | Driver, staff | Lists proposals, by `driver_id` and `state` |
@@ -98,6 +99,7 @@ call $ann /proposals/4/accept -X POST
 
 - A duty status is `off_duty`, `sleeper_berth`, `driving`, `on_duty`, `yard_move` or `personal_conveyance`. A day is `uncertified`, `certified` or `reopened`. A proposal is `pending`, `accepted`, `rejected`, `stale` or `superseded`.
 - A version has its `version`, `periods`, `made_at`, any `certified_at`, and a `source`: `recorded`, `corrected`, `accepted` with its `proposal_id`, or `earlier` if it was stored before histories began.
+- `GET /missing` gives each unbroken run of unrecorded days that have ended, as `driver_id`, `first_day` and `last_day`, in order of driver and then date. It counts from a driver's earliest recorded day, so **a driver who has recorded nothing has none,** and you have to check for yourself that a new driver has begun. A disabled driver owes none after their last recorded day.
 - A change has a `span` and a `status`. With `only`, it relabels just the time in that span that now has that other status.
 - A proposal shows its `parts`, each a `span` and a `status`, in time order. It has a `status` of its own only if it has one part. A rejected one shows any `note`, and a stale one `stale_because`: the `proposal_id` that was accepted, or the `date` and `version` of a correction.
 - Amending a proposal leaves the old `id` `superseded`, with the new one in `superseded_by`. A driver who answers the old one gets 409 `not_pending`, so their app should then open the new one.

@@ -45,8 +45,11 @@ pub Driver is verbs.Caller<Text> {
 }
 
 // The time zone of the driver's home terminal.
-pub fn Driver.home(self) -> Zone {
-  tzdata.load(@time_zone) else panic("the zone was checked when the driver was invited")
+pub fn Driver.home(self) -> Zone { home_in(@time_zone) }
+
+// `time_zone` is a driver's.
+pub fn home_in(time_zone: Str) -> Zone {
+  tzdata.load(time_zone) else panic("the zone was checked when the driver was invited")
 }
 
 // ## Tables
@@ -67,6 +70,11 @@ pub fn drivers_for_admin(admin: Admin) -> sql.Writable<Drivers, sql.Everyone> {
 
 pub fn drivers_for_staff(staff: Staff<Text>) -> sql.Rows<Drivers> {
   Drivers.whole().for_staff(staff).read_only()
+}
+
+pub fn visible_drivers(user: MaybeStaff<Text>) -> sql.Rows<Drivers> {
+  if user.staff is some(staff) { return drivers_for_staff(staff) }
+  own_profile(user.caller)
 }
 
 // There's one for each code that hasn't been used, replaced or canceled.

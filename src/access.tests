@@ -12,6 +12,7 @@ with scenarios
 fn set_up_driver(name: Str) -> Customer {
   (driver, staff, admin) = (add_driver(name), add_staff("{name}-office"), fleet.log_in("admin"))
   for day in 20..=22 { driver.record(day) }
+  for day in [16, 18] { driver.record(day) }
   driver.certify(20)
   for version, status in [
     "sleeper_berth", "driving", "on_duty", "yard_move", "personal_conveyance",
@@ -41,7 +42,7 @@ fn set_up_driver(name: Str) -> Customer {
     _ = staff.propose(driver, "{day}T17:00", "{day}T18:00", "driving")
   }
 
-  for list in ["/days", "/days/2027-02-23/history", "/proposals"] {
+  for list in ["/days", "/days/2027-02-23/history", "/missing", "/proposals"] {
     _ = driver.client.get("{list}?after={driver.client.get("{list}?limit=1").text_at("next")}")
   }
 
@@ -104,6 +105,8 @@ test "nothing that a driver is sent depends on another's log" {
     _ = bo.answer(own, "accept")
     worlds.also_get([
       "/days?driver_id={ann.id}",
+      "/missing?driver_id={ann.id}",
+      "/missing?limit=1",
       "/proposals?driver_id={ann.id}",
       "/days/2027-02-20/history?driver_id={ann.id}",
       "/days/2027-02-20/history?limit=1",

@@ -21,6 +21,7 @@ import ./excerpt
 import ./history
 import ./invitations
 import ./logbook
+import ./missing
 import ./people
 import ./proposals
 
@@ -56,6 +57,7 @@ fn add_routes(edit router: http.Router<Text>) {
   people.add_routes(edit router)
   days.add_routes(edit router)
   history.add_routes(edit router)
+  missing.add_routes(edit router)
   proposals.add_routes(edit router)
   router.health("/healthz", () => true)
 }

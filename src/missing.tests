@@ -73,6 +73,27 @@ test "a page has 100 runs" {
   })
 }
 
+// Samoa went from 2011-12-29 to the 31st.
+test "no run begins or ends with a date that the zone skipped" {
+  with_server(() => {
+    set_clock(moment("2012-01-02T12:00:00+14:00"))
+    starts = [
+      ("2011-12-28", "2011-12-28T10:00:00Z"),
+      ("2011-12-29", "2011-12-29T10:00:00Z"),
+      ("2011-12-31", "2011-12-30T10:00:00Z"),
+    ]
+    drivers = ["ann", "bo", "cy", "di"].map(name => add_driver(name, "Pacific/Apia"))
+    for (who, day) in [(0, 0), (1, 1), (2, 0), (2, 2), (3, 1), (3, 2)] {
+      (date, start) = starts[day]
+      body = recording([(copy start, "off_duty")], time.format(moment(start) + 24h))
+      expect drivers[who].client.put("/days/{date}", body).status() == 200
+    }
+
+    expect drivers.map(driver => driver.runs().join(", "))
+      == ["29 to 01", "31 to 01", "29 to 29, 01 to 01", "01 to 01"]
+  })
+}
+
 // ## A plain model, written from NOTES.md
 
 // `starts` has when each of some days begins there, and then when the next one does. They're
@@ -137,16 +158,18 @@ data Model {
   driver: Person,
   dates: List<Text>,
   midnights: List<Moment>,
+  never_sends: List<Int>,
   recorded: List<Int> = [],
   is_disabled: Bool = false,
 }
 
-fn Model.new(name: Str, home: Terminal) -> Model {
+fn Model.new(name: Str, home: Terminal, edit rng: random.Rng) -> Model {
   written = home.starts.words().list()
   Model {
     driver: add_driver(name, home.zone),
     dates: written[..written.size - 1].map(start => copy start[..10]),
     midnights: written.map(start => moment("{start[..13]}:00:00{start[13..]}")),
+    never_sends: List.filled_by(3, _ => rng.below(written.size - 1)),
   }
 }
 
@@ -179,7 +202,7 @@ fn Model.take_step(edit self, admin: Person, now: Moment, edit rng: random.Rng) 
     expect admin.client.post("/accounts/{@driver.id}/{action}", "").status() == 204
     @is_disabled = not @is_disabled
     if not @is_disabled { @driver.client = fleet.log_in(@driver.client.name) }
-  } else if @midnights[day] <= now and not @recorded.has(day) {
+  } else if @midnights[day] <= now and not @recorded.has(day) and not @never_sends.has(day) {
     (start, end) = (time.format(@midnights[day]), time.format(@midnights[day + 1]))
     body = recording([(start, "off_duty")], end)
     expect @driver.client.put("/days/{@dates[day]}", body).status() == 200
@@ -204,7 +227,7 @@ test "every ended day from a working driver's first is either recorded or missin
   with_server(() => {
     set_clock(moment("{terminals[2 * pair].starts[..10]}T00:00:00Z"))
     admin = add_admin("admin")
-    var models = List.filled_by(8, n => Model("driver {n}", terminals[2 * pair + n % 2]))
+    var models = List.filled_by(8, n => Model("driver {n}", terminals[2 * pair + n % 2], edit rng))
     midnights = (models[0].midnights + models[1].midnights).sorted()
     models.sort_by(model => copy model.driver.id)
 
