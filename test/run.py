@@ -1,57 +1,12 @@
 #!/usr/bin/env python3
 # Runs two copies of the built server on one database. It races them, and sends the largest requests
 # that they allow. It's given PROGRAM, a free PORT, and an empty database in DATABASE_URL.
-import http.client
-import json
-import os
-import socket
-import subprocess
-import time
 from concurrent.futures import ThreadPoolExecutor
-from datetime import datetime, timedelta, timezone
+from datetime import timedelta
 
-PORTS = [int(os.environ["PORT"]), int(os.environ["PORT"]) + 1]
+from service import DAY, FIRST_DAY, HOUR, PASSWORD, PORTS, call, log_in, ok, span, start, stop_all
+
 ADMINS = ["admin", "vi"]
-PASSWORD = "a password for tests"
-DAY, HOUR = timedelta(days=1), timedelta(hours=1)
-FIRST_DAY = datetime.now(timezone.utc).replace(hour=0, minute=0, second=0, microsecond=0) - DAY * 200
-servers = []
-
-
-def start(port, admin_name):
-    settings = {"PORT": str(port), "ADMIN_NAME": admin_name, "ADMIN_PASSWORD": PASSWORD}
-    server = subprocess.Popen([os.environ["PROGRAM"]], env={**os.environ, **settings})
-    servers.append(server)
-    while server.poll() is None:
-        try:
-            socket.create_connection(("127.0.0.1", port)).close()
-            return
-        except ConnectionRefusedError:
-            time.sleep(0.05)
-    raise AssertionError("the server didn't start")
-
-
-def call(token, method, path, body=None, copy=0):
-    """Returns the response's status and its JSON body."""
-    headers = {"Content-Type": "application/json"}
-    if token:
-        headers["Authorization"] = f"Bearer {token}"
-    connection = http.client.HTTPConnection("127.0.0.1", PORTS[copy], timeout=60)
-    connection.request(method, path, body and json.dumps(body, separators=(",", ":")), headers)
-    response = connection.getresponse()
-    text = response.read()
-    connection.close()
-    return response.status, text and json.loads(text)
-
-
-def ok(token, method, path, body=None, copy=0):
-    status, reply = call(token, method, path, body, copy)
-    assert status < 300, (method, path, status, reply)
-    return reply
-
-
-def log_in(name):
-    return ok(None, "POST", "/login", {"name": name, "password": PASSWORD})["token"]
 
 
 def invite(path, name, **fields):
@@ -59,10 +14,6 @@ def invite(path, name, **fields):
     invitation = ok(admin, "POST", path, {"name": name, **fields})
     ok(None, "POST", "/join", {"code": invitation["code"], "password": PASSWORD})
     return invitation["id"], log_in(name)
-
-
-def span(start, end):
-    return {"start": f"{start:%FT%T}Z", "end": f"{end:%FT%T}Z"}
 
 
 def equal_periods(start, count, statuses=("driving", "on_duty")):
@@ -273,5 +224,4 @@ try:
     test_disabling_cancels_codes()
     test_admins_disable_each_other()
 finally:
-    for server in servers:
-        server.kill()
+    stop_all()
