@@ -24,6 +24,23 @@ When you upgrade from a build whose invitations have no `again`, stop its copies
 - **If an invitation gets 409 `already_invited`,** that name is waiting to join. For the same person, send it with `"again": true`, which ends their old code. For a namesake, choose another name.
 - **When an admin leaves,** have another disable them, which cancels the unused codes that they made. Then go through `GET /accounts`. Invite `again` whoever was waiting on one of those, and disable any account that you don't recognize, since one that has joined stays.
 
+## Backing up and restoring
+To back up, run this. The service can keep running.
+
+```sh
+pg_dump --format=custom --file=logs.dump "$DATABASE_URL"
+```
+
+To restore:
+1. Stop every copy of the service.
+2. Make an empty database that the service's database user owns, and set `DATABASE_URL` to it.
+3. Load the backup, and mark it as a copy:
+   ```sh
+   pg_restore --single-transaction --no-owner --no-privileges --dbname="$DATABASE_URL" logs.dump &&
+     psql --dbname="$DATABASE_URL" --command="update st_origin set is_copy = true"
+   ```
+4. Start the service.
+
 ## A tour
 This assumes that the admin is `admin`, with the password in `ADMIN_PASSWORD`. An admin is one of the staff too.
 
