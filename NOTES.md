@@ -1,17 +1,17 @@
 # Notes
 
 ## Open questions
-- May an amended proposal have a new `id`? The ticket on amending doesn't say, and it gets one. A driver accepts by `id` alone, so under the old one, a driver who still had the old proposal on their screen would accept parts that they never saw, against rule 6. To keep the `id`, accepting would have to name the revision that was shown, which changes every driver's app.
+None.
 
 ## Rules that must always hold
 1. An edit that I accept reopens exactly the days that its changed span touches, counted in my home terminal's time zone.
 2. Every moment of a day in my log has exactly one duty status: no gaps, and no overlaps, within a day or between it and the next.
 3. Of two overlapping proposals that wait at the same time, I can only ever accept one, and the other is then stale.
 4. Only I can certify my days or answer my proposals, and the office can't change my log unless I accept.
-5. A day never stands as certified with anything in it but what I saw when I certified it.
+5. A day never stands as certified with anything in it but what I saw when I certified it. After a restore, that relies on my app loading its days afresh when I log in.
 6. Accepting a proposal changes what it showed me, and nothing else.
 7. No other driver sees my log.
-8. Every version that my day has had since histories began is in its history, with the periods that it had and the time that I certified it, and nobody can alter or remove one.
+8. Every version that my day has had since histories began is in its history, with the periods that it had and the time that I certified it, and nobody can alter or remove one. That doesn't cover whoever has the database's password.
 9. The last version in a day's history is the day as it stands.
 10. There's always an admin who isn't disabled.
 11. A proposal is applied whole or not at all, even in a race or a crash.
@@ -21,6 +21,7 @@
 15. An invitation never replaces another unless the admin asks it to.
 16. Once an admin is disabled, no code that they made lets anyone in, even in a race. Only a code from before the service kept who made it may run out its week.
 17. Every ended day from a working driver's first is either recorded or listed as missing, and never both.
+18. No proposal's number is given out twice, even after a restore by README.md's steps.
 
 ## Other rules
 - The driver sends a whole day at a time, and may correct it later. A day that was never sent is listed only by `GET /missing`, and can't be edited or certified.
@@ -32,7 +33,7 @@
 - Neighboring periods with the same status are joined into one.
 - A span includes its start and not its end. So an edit that ends at midnight doesn't touch the next day, and proposals that only meet don't overlap.
 - A proposal that's made after an acceptance is made against the edited log, so it may cover the same time and be accepted too.
-- Proposals are numbered across the fleet, so the gaps between a driver's own show how many the others get.
+- Proposals are numbered across the fleet, so the gaps between a driver's own show how many the others get. The numbers jump ahead at a restore.
 - A proposal has 1 to 20 changes, in any order. Their spans may meet, but an overlap is 400 `overlapping_changes`. A `span` and a `status` in place of `changes` are one change, and both forms or neither is 400. So is an `only` that's the change's own status.
 - A proposal's parts are fixed when it's made, and together they are its changed span. A change without `only` gives one part, from the first moment that it changes to the last, even if staff asked for more. A change with `only` gives one for each unbroken stretch of that status in its span, even across midnight. A change that changes nothing gives none.
 - Parts that meet and share a status are joined. A proposal that then has none is 409 `no_change`, and one with more than 100 is 409 `too_many_parts`.

@@ -39,7 +39,19 @@ To restore:
    pg_restore --single-transaction --no-owner --no-privileges --dbname="$DATABASE_URL" logs.dump &&
      psql --dbname="$DATABASE_URL" --command="update st_origin set is_copy = true"
    ```
-4. Start the service.
+4. Start this build of the service, or a newer one, where only the office can reach it. Its log says that the database "was marked as a copy". That start ends every session and every unused code, and moves the proposals' numbers on.
+5. Redo what's listed below, and then let everyone in.
+
+Mark any other kind of restore in the same way, such as one from a snapshot, before the service starts. No proposal's number is then given out again, so accepting one that was lost gets 404. The new numbers come from the database's clock, so that has to be right. They have 15 digits, which is too many for a 32-bit integer.
+
+**A day's version numbers are used again.** If an app kept a day from before the restore, its driver could certify or correct a version that they never saw. A restore ends all sessions, so an app must load days afresh after logging in, and never resend a `version` from before.
+
+All that happened after the backup is lost, so the office has to:
+- **Disable again** everyone who has been disabled since, beginning with admins, because they can log in once more. Enable again anyone who was let back.
+- Add again any admin who was added since, and invite again anyone else who was. They get a new `id`. Whoever `GET /accounts` shows as not joined needs a new code, by `"again": true`.
+- Tell people that their password is the one that they had at the backup. Anyone who has changed it since should change it again.
+- Make again the proposals and amendments that were lost. One that was answered or amended since the backup is pending again.
+- Have drivers record, correct, answer and certify again whatever they did since. `GET /missing` and `GET /days?state=` show which days are owed.
 
 ## A tour
 This assumes that the admin is `admin`, with the password in `ADMIN_PASSWORD`. An admin is one of the staff too.

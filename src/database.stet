@@ -196,5 +196,13 @@ pub Migrations is db.Schema {
       "invitation",
       "not exists (select 1 from st_member where id = invitation.admin_id and disabled)",
     ),
+
+    // A driver may have a proposal open that a restore has lost, so its number mustn't be reused.
+    // The backup can't say how far the numbers had got, but this count of the clock's outruns them.
+    // It has 15 digits, which any reader of JSON keeps exact.
+    db.clear_in_copies("""
+      select setval('proposal_id_seq',
+        greatest(nextval('proposal_id_seq'), (extract(epoch from now()) * 100000)::bigint))
+      """),
   ]
 }
