@@ -153,6 +153,7 @@ The proofs cover what's worked out from the days and proposals that a request ha
 - **The before-and-after view** of a day has its periods as `before`, and as `after` exactly those that accepting would now leave.
 - **Rejecting** works exactly if the proposal is pending. It's then rejected with the note that was given, and nothing else changes.
 - **The check before disabling or enabling** an account never picks the caller's own, and gives the extra permission that an admin's account needs only after a password check has passed.
+- **The check on an invitation** passes exactly if the name is new and `again` isn't set, or it was invited in the same role and `again` is set. Inviting never succeeds without it. Finding out whether a name is new is only tested.
 
 These are proved of every change that a driver makes to a recorded day or a proposal, including any that's added later through `update` in src/logbook.stet:
 - A change to a day's periods leaves it uncertified or reopened, with a higher version.
@@ -162,8 +163,9 @@ These are proved of every change that a driver makes to a recorded day or a prop
 - The log never changes under a part of a proposal that stays pending.
 
 ### Checked by the compiler
-- Only five functions write to the database, apart from the library's own writes for accounts, sessions and retries. They change a log, add a day, add a proposal, supersede one and invite a driver (src/main.stet). The one that adds a day can only insert, and so can the code that keeps a replaced version.
+- Only eight functions write to the database, apart from the library's own writes for accounts, sessions and retries. They change a log, add a day, add a proposal, supersede one, invite a driver, and keep track of who made a code as it's made, used or canceled (src/main.stet). The one that adds a day can only insert, and so can the code that keeps a replaced version.
 - Only the route that certifies calls the code that certifies, and likewise for accepting and superseding. Amending writes only by adding a proposal and superseding one.
+- Only one function makes a code, for drivers and staff alike.
 - Types and the limits in package.stet keep a route from writing to a day or its history without its driver.
 
 ### Checked as it runs
@@ -171,7 +173,7 @@ These are proved of every change that a driver makes to a recorded day or a prop
 - A day that's read from the database is checked for gaps, overlaps and neighbors that weren't joined, and a proposal's parts likewise, apart from gaps, before they're applied.
 - The database refuses a proposal that's born answered, is changed once it's settled, goes stale without a cause, or is superseded without a `superseded_by`.
 - It refuses to alter or delete a version, or to move a day on to its next unless a row for the last one is kept, with its `certified_at`.
-- It refuses to disable or demote the last admin who isn't disabled.
+- It refuses to disable or demote the last admin who isn't disabled, or to leave a disabled admin on record as the maker of a waiting code.
 
 The database's rules stop mistakes. Someone who has the server's `DATABASE_URL` can turn them off.
 
@@ -189,4 +191,8 @@ The database's rules stop mistakes. Someone who has the server's `DATABASE_URL` 
 - That a day ends where the next one begins, even if the zone's rules changed between recording them.
 - That the checks above never stop a valid request, and that a change is saved whole or not at all, even in a race or a crash.
 - That only the driver certifies or answers, that staff can't answer for them, and that nothing a driver is sent depends on another's log. The exception is a new proposal's number (NOTES.md).
-- Accounts, invitations, sessions, and the limits on a request.
+- That disabling an admin ends just their unused codes, even in a race or a crash, and that a refused invitation changes nothing. A plain model checks invitations and codes.
+- Which zones an invitation takes. A test tries every known name.
+- Which days are missing. A plain model checks that on both sides of each midnight.
+- That a restore ends sessions and codes, and gives out no number again. test/restore.py runs the commands above as they're written.
+- Accounts, sessions, and the limits on a request.

@@ -91,6 +91,10 @@ fn invite(
   again: Bool,
   code: NewToken,
 ) -> members.Member {
+  claim if succeeds {
+    check_repeat(_, role, again) returned _ and invitations.record returned _
+  }
+
   permission = members.as_staff(admin.staff)
   member = password_reset.invite_by_hand(edit tx, name, code, permission, accounts.all)
   check_repeat(earlier_role(admin, edit tx, member), role, again)
