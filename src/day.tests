@@ -1,4 +1,5 @@
 import tzdata
+import ./epoch { day_off, hours, period }
 
 fn span_in(zone_name: Str, date: Str) -> Span? {
   span_of(
@@ -24,30 +25,18 @@ expect span_in("America/Havana", "2024-03-10")?.start == time.parse("2024-03-10T
 expect span_in("Pacific/Apia", "2011-12-30") is none
 expect span_in("UTC", "9999-12-31") is none
 
-fn hours(start: Int, end: Int) -> Span {
-  Span { start: Moment.epoch() + 1h * start, end: Moment.epoch() + 1h * end }
-}
-
-// A day in UTC, counted from the start of 1970.
-fn day_off(number: Int) -> Day {
-  span = hours(24 * number, 24 * number + 24)
-  periods = [timeline.Period { start: span.start, end: span.end, status: :off_duty }]
-  covering = Timeline.covering(span, periods) else panic("this covers the day")
-  Day(time.date(span.start), covering, now: span.start)
-}
-
-fn state_after_edit(span: Span) -> DayState {
+fn state_after_edit(start: Int, end: Int) -> DayState {
   var day = day_off(1)
   day.certify(1, day.span.end)
-  changed = Parts([timeline.Period { start: span.start, end: span.end, status: :driving }])
-  day.relabel(changed, Origin { source: :accepted, made_at: day.span.end, proposal_id: 1 })
+  origin = Origin { source: :accepted, made_at: day.span.end, proposal_id: 1 }
+  day.relabel(Parts([period(start, end, :driving)]), origin)
   day.state
 }
 
-expect state_after_edit(hours(22, 24)) == :certified
-expect state_after_edit(hours(22, 25)) == :reopened
-expect state_after_edit(hours(47, 50)) == :reopened
-expect state_after_edit(hours(48, 50)) == :certified
+expect state_after_edit(22, 24) == :certified
+expect state_after_edit(22, 25) == :reopened
+expect state_after_edit(47, 50) == :reopened
+expect state_after_edit(48, 50) == :certified
 
 test "days join only if none is missing" {
   expect join([day_off(0), day_off(1)], hours(22, 26))?.periods.size == 1

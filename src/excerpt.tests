@@ -1,28 +1,13 @@
 import json
 import sim
 import tasks
+import ./epoch { day_off, hours, period }
 import ./parts { Parts }
-import ./timeline { Period }
-
-fn hours(start: Int, end: Int) -> Span {
-  Span { start: Moment.epoch() + 1h * start, end: Moment.epoch() + 1h * end }
-}
-
-// A day in UTC, counted from the start of 1970.
-fn day_off(number: Int) -> Day {
-  span = hours(24 * number, 24 * number + 24)
-  periods = [Period { start: span.start, end: span.end, status: :off_duty }]
-  covering = Timeline.covering(span, periods) else panic("this covers the day")
-  Day(time.date(span.start), covering, now: span.start)
-}
 
 // Accepts a proposal in an excerpt that has this span and these days. The proposal's parts are
 // given in hours, and by default it touches days 0, 1 and 2.
 fn accept_within(span: Span, days: [Int], changed: [(Int, Int)] = [(23, 49)]) {
-  periods = changed.map(((start, end)) => {
-    Period { start: hours(start, end).start, end: hours(start, end).end, status: :driving }
-  })
-
+  periods = changed.map(((start, end)) => period(start, end, :driving))
   tasks.isolated(() => {
     proposal = Proposal {
       id: 1,

@@ -1,14 +1,4 @@
-fn hours(start: Int, end: Int) -> Span {
-  Span { start: Moment.epoch() + 1h * start, end: Moment.epoch() + 1h * end }
-}
-
-fn period(start: Int, end: Int, status: Status) -> Period {
-  Period { start: hours(start, end).start, end: hours(start, end).end, status }
-}
-
-fn day_of(periods: [Period]) -> Timeline {
-  Timeline.covering(hours(0, 24), periods) else panic("these cover the day")
-}
+import ./epoch { hours, period, timeline_of }
 
 fn two_apart() -> Parts { Parts([period(6, 7, :yard_move), period(23, 25, :driving)]) }
 
@@ -20,7 +10,7 @@ test "the time between parts isn't theirs" {
 }
 
 test "each part is applied, as far as the timeline goes" {
-  expect two_apart().applied_to(day_of([period(0, 24, :on_duty)])).periods == [
+  expect two_apart().applied_to(timeline_of([period(0, 24, :on_duty)])).periods == [
     period(0, 6, :on_duty),
     period(6, 7, :yard_move),
     period(7, 23, :on_duty),

@@ -1,16 +1,9 @@
-fn hour(n: Int) -> Moment { Moment.epoch() + 1h * n }
-
-fn hours(start: Int, end: Int) -> Span { Span { start: hour(start), end: hour(end) } }
-
-fn period(start: Int, end: Int, status: Status) -> Period {
-  Period { start: hour(start), end: hour(end), status }
-}
+import ./epoch { hour, hours, period, timeline_of }
 
 fn day_of(periods: [Period]) -> Timeline? { Timeline.covering(hours(0, 24), periods) }
 
-fn shift() -> Timeline {
-  day_of([period(0, 8, :off_duty), period(8, 16, :on_duty), period(16, 24, :off_duty)])
-    else panic("these cover the day")
+fn workday() -> Timeline {
+  timeline_of([period(0, 8, :off_duty), period(8, 16, :on_duty), period(16, 24, :off_duty)])
 }
 
 test "spans that only meet don't overlap" {
@@ -33,40 +26,41 @@ test "neighbors with the same status are joined" {
 }
 
 test "relabeling moves a period's start either way" {
-  expect shift().relabeled(hours(7, 8), :on_duty).periods
+  expect workday().relabeled(hours(7, 8), :on_duty).periods
     == [period(0, 7, :off_duty), period(7, 16, :on_duty), period(16, 24, :off_duty)]
-  expect shift().relabeled(hours(8, 9), :off_duty).periods
+  expect workday().relabeled(hours(8, 9), :off_duty).periods
     == [period(0, 9, :off_duty), period(9, 16, :on_duty), period(16, 24, :off_duty)]
 }
 
 test "relabeling splits a period, and stops at the timeline's ends" {
-  expect shift().relabeled(hours(9, 10), :yard_move).periods[1..4]
+  expect workday().relabeled(hours(9, 10), :yard_move).periods[1..4]
     == [period(8, 9, :on_duty), period(9, 10, :yard_move), period(10, 16, :on_duty)]
-  expect shift().relabeled(hours(-5, 30), :driving).periods == [period(0, 24, :driving)]
-  expect shift().relabeled(hours(24, 30), :driving) == shift()
+  expect workday().relabeled(hours(-5, 30), :driving).periods == [period(0, 24, :driving)]
+  expect workday().relabeled(hours(24, 30), :driving) == workday()
 }
 
 test "a stored timeline with a gap isn't read" {
-  stored = json.encode(shift())
-  expect json.decode<Timeline>(stored) == shift()
+  stored = json.encode(workday())
+  expect json.decode<Timeline>(stored) == workday()
   expect json.try_decode<Timeline>(stored.replace(`"end":"1970-01-01T08`, `"end":"1970-01-01T07`))
     is none
 }
 
 test "a stored timeline whose neighbors aren't joined isn't read" {
-  expect json.try_decode<Timeline>(json.encode(shift()).replace("on_duty", "off_duty")) is none
+  expect json.try_decode<Timeline>(json.encode(workday()).replace("on_duty", "off_duty")) is none
 }
 
 test "timelines agree up to the moment that they differ" {
-  longer = shift().relabeled(hours(16, 17), :on_duty)
-  expect shift().agrees_with(longer, hours(0, 16)) and shift().agrees_with(longer, hours(17, 30))
-  expect not shift().agrees_with(longer, Span { start: hour(0), end: hour(16) + 1us })
+  longer = workday().relabeled(hours(16, 17), :on_duty)
+  expect workday().agrees_with(longer, hours(0, 16))
+    and workday().agrees_with(longer, hours(17, 30))
+  expect not workday().agrees_with(longer, Span { start: hour(0), end: hour(16) + 1us })
 }
 
 test "a changed span leaves out the ends that already have the status" {
-  expect shift().changed_span(hours(7, 16), :on_duty) == hours(7, 8)
-  expect shift().changed_span(hours(0, 24), :off_duty) == hours(8, 16)
-  expect shift().changed_span(hours(7, 17), :on_duty) == hours(7, 17)
-  expect shift().changed_span(hours(9, 10), :on_duty) is none
-  expect shift().within(hours(7, 9)) == [period(7, 8, :off_duty), period(8, 9, :on_duty)]
+  expect workday().changed_span(hours(7, 16), :on_duty) == hours(7, 8)
+  expect workday().changed_span(hours(0, 24), :off_duty) == hours(8, 16)
+  expect workday().changed_span(hours(7, 17), :on_duty) == hours(7, 17)
+  expect workday().changed_span(hours(9, 10), :on_duty) is none
+  expect workday().within(hours(7, 9)) == [period(7, 8, :off_duty), period(8, 9, :on_duty)]
 }
