@@ -1,13 +1,14 @@
-import error
 import sql
-import server/db { Schema }
 import server/scenarios
-import server/test_db
 import ./december
-import ./fleet { add_driver, add_staff, with_server }
-import ./main
+import ./fleet { add_driver, add_staff, run_sql, with_old_database, with_server }
 
 with scenarios
+
+fn is_refused(statement: sql.Statement) -> Bool {
+  _ = run_sql(statement) catch e { return e.status == 500 }
+  false
+}
 
 test "the database refuses a proposal that's born accepted, or answered again" {
   with_server(() => {
@@ -15,20 +16,15 @@ test "the database refuses a proposal that's born accepted, or answered again" {
     ann.record(20)
     ann.accept(sam.propose(ann, "20T07:00", "20T08:00", "on_duty"))
 
-    with db.Pool = db.new_pool(), db.Db = test_db.of_scene() {
-      expect db.execute("update proposal set state = 'pending'") fails error.Error {
-        status: 500,
-        ..,
-      }
+    expect is_refused("update proposal set state = 'pending'")
 
-      expect db.execute("""
-        insert into proposal (driver_id, starts_at, ends_at, status, parts, reason, first_day,
-          last_day, replaces, author_id, state)
-        select driver_id, starts_at, ends_at, status, parts, reason, first_day, last_day, replaces,
-          author_id, state
-        from proposal
-        """) fails error.Error { status: 500, .. }
-    }
+    expect is_refused("""
+      insert into proposal (driver_id, starts_at, ends_at, status, parts, reason, first_day,
+        last_day, replaces, author_id, state)
+      select driver_id, starts_at, ends_at, status, parts, reason, first_day, last_day, replaces,
+        author_id, state
+      from proposal
+      """)
 
     expect sam.listed("/proposals", "state") == ["accepted"]
   })
@@ -37,35 +33,21 @@ test "the database refuses a proposal that's born accepted, or answered again" {
 test "the database refuses to disable or demote the last admin" {
   with_server(() => {
     (_, _) = (fleet.add_admin("vi"), add_staff("sam"))
-    with db.Pool = db.new_pool(), db.Db = test_db.of_scene() {
-      expect db.execute("update st_member set disabled = true where name = 'admin'") == 1
-      expect db.execute(
-        "update st_member set disabled = true where name = 'vi'"
-      ) fails error.Error { status: 500, .. }
-      expect db.execute("update st_member set role = 1 where name = 'vi'") fails error.Error {
-        status: 500,
-        ..,
-      }
-    }
+    expect run_sql("update st_member set disabled = true where name = 'admin'") == 1
+    expect is_refused("update st_member set disabled = true where name = 'vi'")
+    expect is_refused("update st_member set role = 1 where name = 'vi'")
 
     expect fleet.log_in("vi").get("/accounts").status() == 200
   })
-}
-
-fn is_refused(statement: sql.Statement) -> Bool {
-  _ = db.execute(statement) catch e { return e.status == 500 }
-  false
 }
 
 test "the database refuses to leave a disabled admin with an invitation" {
   with_server(() => {
     (vi, sam) = (fleet.add_admin("vi"), add_staff("sam"))
     expect vi.client.post("/staff", `{"name":"pat"}`).status() == 201
-    with db.Pool = db.new_pool(), db.Db = test_db.of_scene() {
-      expect is_refused("update st_member set disabled = true where id = {vi.id}")
-      expect not is_refused("update st_member set disabled = true where id = {sam.id}")
-      expect is_refused("update invitation set admin_id = {sam.id}")
-    }
+    expect is_refused("update st_member set disabled = true where id = {vi.id}")
+    expect not is_refused("update st_member set disabled = true where id = {sam.id}")
+    expect is_refused("update invitation set admin_id = {sam.id}")
   })
 }
 
@@ -81,38 +63,36 @@ test "the database refuses to alter or remove a version" {
     paths = ["/days/2027-02-20/history", "/days/2027-02-21/history"]
     before = paths.map(path => ann.client.get(path).body)
 
-    with db.Pool = db.new_pool(), db.Db = test_db.of_scene() {
-      expect is_refused("update past_day set certified_at = null")
-      expect is_refused("delete from past_day")
-      expect is_refused("delete from log_day where version = 1")
-      expect is_refused("update log_day set date = date + 1 where version = 1")
-      expect is_refused("update log_day set timeline = (select timeline from past_day)")
-      expect is_refused("update log_day set source = 'corrected'")
-      expect is_refused("update log_day set certified_at = null")
-      expect is_refused("update log_day set certified_at = now() + interval '1 hour'")
+    expect is_refused("update past_day set certified_at = null")
+    expect is_refused("delete from past_day")
+    expect is_refused("delete from log_day where version = 1")
+    expect is_refused("update log_day set date = date + 1 where version = 1")
+    expect is_refused("update log_day set timeline = (select timeline from past_day)")
+    expect is_refused("update log_day set source = 'corrected'")
+    expect is_refused("update log_day set certified_at = null")
+    expect is_refused("update log_day set certified_at = now() + interval '1 hour'")
 
-      // An older build does this.
-      expect is_refused("update log_day set version = version + 1")
+    // An older build does this.
+    expect is_refused("update log_day set version = version + 1")
 
-      // These keep the last version, but lose when it was certified, or skip the next.
-      expect is_refused("""
-        with kept as (
-          insert into past_day select driver_id, date, starts_at, ends_at, timeline, version, state,
-            null, source, made_at, proposal_id
-          from log_day)
-        update log_day set version = version + 1
-        """)
-      expect is_refused("""
-        with kept as (insert into past_day select * from log_day)
-        update log_day set version = version + 2
-        """)
-      expect paths.map(path => ann.client.get(path).body) == before
+    // These keep the last version, but lose when it was certified, or skip the next.
+    expect is_refused("""
+      with kept as (
+        insert into past_day select driver_id, date, starts_at, ends_at, timeline, version, state,
+          null, source, made_at, proposal_id
+        from log_day)
+      update log_day set version = version + 1
+      """)
+    expect is_refused("""
+      with kept as (insert into past_day select * from log_day)
+      update log_day set version = version + 2
+      """)
+    expect paths.map(path => ann.client.get(path).body) == before
 
-      expect not is_refused("""
-        with kept as (insert into past_day select * from log_day)
-        update log_day set version = version + 1
-        """)
-    }
+    expect not is_refused("""
+      with kept as (insert into past_day select * from log_day)
+      update log_day set version = version + 1
+      """)
   })
 }
 
@@ -121,14 +101,12 @@ test "the database refuses to make a proposal stale without a cause, or to alter
     (ann, sam) = (add_driver("ann"), add_staff("sam"))
     ann.record(20)
     ids = List.filled_by(3, _ => sam.propose(ann, "20T07:00", "20T08:00", "on_duty"))
-    with db.Pool = db.new_pool(), db.Db = test_db.of_scene() {
-      expect is_refused("update proposal set state = 'stale'")  // An older build does this.
+    expect is_refused("update proposal set state = 'stale'")  // An older build does this.
 
-      expect ann.client.post("/proposals/{ids[0]}/reject", `{"note":"No."}`).status() == 200
-      ann.accept(ids[1])
-      expect is_refused("update proposal set note = 'Yes.' where state = 'rejected'")
-      expect is_refused("update proposal set stale_because = '\{\}' where state = 'stale'")
-    }
+    expect ann.client.post("/proposals/{ids[0]}/reject", `{"note":"No."}`).status() == 200
+    ann.accept(ids[1])
+    expect is_refused("update proposal set note = 'Yes.' where state = 'rejected'")
+    expect is_refused("update proposal set stale_because = '\{\}' where state = 'stale'")
   })
 }
 
@@ -137,13 +115,9 @@ test "the database refuses to supersede a proposal by nothing, or to bring one b
     (ann, sam) = december.set_up()
     id = sam.try_propose_changes(ann, december.moved_break()).int_at("id")
     _ = sam.amend(id, december.moved_break())
-    with db.Pool = db.new_pool(), db.Db = test_db.of_scene() {
-      expect is_refused("update proposal set state = 'superseded' where id <> {id}")
-      expect is_refused("update proposal set superseded_by = {id} where id <> {id}")
-      expect is_refused(
-        "update proposal set state = 'pending', superseded_by = null where id = {id}"
-      )
-    }
+    expect is_refused("update proposal set state = 'superseded' where id <> {id}")
+    expect is_refused("update proposal set superseded_by = {id} where id <> {id}")
+    expect is_refused("update proposal set state = 'pending', superseded_by = null where id = {id}")
   })
 }
 
@@ -181,9 +155,7 @@ const old_proposals: [Sql; 1] = [
 ]
 
 test "a proposal from before parts has its span as its one part, and can be accepted" {
-  admin: [Str] = ["ADMIN_NAME=admin", "ADMIN_PASSWORD={fleet.password_of("admin")}"]
-  steps = Migrations.steps[..steps_before_parts]
-  test_db.run(main.main, steps, settings: admin, inserts: old_proposals, () => {
+  with_old_database(steps_before_parts, old_proposals, () => {
     ann = fleet.join("ann", fleet.driver_invitation("ann", again: true))
     for at, expected in ["08:00-09:30 on_duty", "09:00-10:00 yard_move"] {
       shown = ann.client.get("/proposals/{at + 1}")
@@ -206,8 +178,6 @@ test "a proposal from before parts has its span as its one part, and can be acce
     expect ann.listed("/proposals", "state") == ["accepted", "stale", "stale"]
 
     // The migration has put the rules back.
-    with db.Pool = db.new_pool(), db.Db = test_db.of_scene() {
-      expect is_refused("update proposal set state = 'pending'")
-    }
+    expect is_refused("update proposal set state = 'pending'")
   })
 }

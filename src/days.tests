@@ -1,8 +1,8 @@
 import random
 import server/scenarios { move_clock, wait }
-import server/test_db
 import ./fleet {
-  Person, add_driver, add_staff, feb, periods_at, recording, usual_day, usual_periods, with_server,
+  Person, add_driver, add_staff, feb, periods_at, recording, run_sql, usual_day, usual_periods,
+  with_server,
 }
 
 with scenarios
@@ -130,9 +130,7 @@ test "a driver's own correction reopens the day, unless it changes nothing" {
 
 // Moving the driver, which no route can do, stands in for a change in their zone's rules.
 fn change_rules(driver: Person, time_zone: Str) {
-  with db.Pool = db.new_pool(), db.Db = test_db.of_scene() {
-    expect db.execute("update driver set time_zone = {time_zone} where id = {driver.id}") == 1
-  }
+  expect run_sql("update driver set time_zone = {time_zone} where id = {driver.id}") == 1
 }
 
 test "an hour isn't logged twice when a zone's rules change" {
@@ -209,14 +207,12 @@ test "a recorded day keeps its start and end, even if it's out of step with thos
       expect bo.client.put("/days/2027-02-{day}", body).status() == 200
     }
 
-    with db.Pool = db.new_pool(), db.Db = test_db.of_scene() {
-      expect db.execute("""
-        insert into log_day (driver_id, date, starts_at, ends_at, timeline, version, state)
-        select {ann.id}, date, starts_at, ends_at, timeline, version, state
-        from log_day where driver_id = {bo.id}
-        """)
-        == 2
-    }
+    expect run_sql("""
+      insert into log_day (driver_id, date, starts_at, ends_at, timeline, version, state)
+      select {ann.id}, date, starts_at, ends_at, timeline, version, state
+      from log_day where driver_id = {bo.id}
+      """)
+      == 2
 
     for day in [19, 21] { ann.certify(day) }
 

@@ -1,6 +1,7 @@
 // What the scenes share. They run the real server beside an empty database, on a simulated network,
 // and their clock starts on 2027-03-01 just after 09:00 UTC.
 import json { Json }
+import sql
 import time
 import zone
 import server/db { Schema }
@@ -9,12 +10,28 @@ import server/test_db
 import ./database
 import ./main
 
+// ## The server and its database
+
 pub fn with_server(scene: fn()) { with_settings([], scene) }
 
 pub fn with_settings(extra: [Str], autostart: Bool = true, scene: fn()) {
-  admin: [Str] = ["ADMIN_NAME=admin", "ADMIN_PASSWORD={password_of("admin")}"]
-  test_db.run(main.main, database.Migrations.steps, autostart, admin + extra, scene)
+  test_db.run(main.main, database.Migrations.steps, autostart, admin_settings + extra, scene)
 }
+
+// Starts the server on what an older build left: its first `step_count` migrations, and these rows.
+pub fn with_old_database(step_count: Int, inserts: [Sql], scene: fn()) {
+  steps = database.Migrations.steps[..step_count]
+  test_db.run(main.main, steps, settings: admin_settings, inserts: inserts, scene)
+}
+
+const admin_settings: [Str; 2] = ["ADMIN_NAME=admin", "ADMIN_PASSWORD=the password of admin"]
+
+// Goes around the server, straight to its database. Returns how many rows were changed.
+pub fn run_sql(statement: sql.Statement) -> Int {
+  with db.Pool = db.new_pool(), db.Db = test_db.of_scene() { db.execute(statement) }
+}
+
+// ## People
 
 pub fn password_of(name: Str) -> Text { "the password of {name}" }
 

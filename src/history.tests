@@ -1,11 +1,8 @@
-import server/db { Schema }
 import server/scenarios { Reply, wait }
-import server/test_db
 import ./fleet {
-  Person, add_driver, add_staff, replacing, whole_day, with_server, periods_at, recording,
+  Person, add_driver, add_staff, replacing, whole_day, with_old_database, with_server, periods_at,
+  recording,
 }
-import ./database
-import ./main
 
 with scenarios
 
@@ -215,9 +212,7 @@ const day_certified_at_version_4: [Sql; 1] = [
 ]
 
 test "a day from before histories starts its own with the version that it holds" {
-  admin: [Str] = ["ADMIN_NAME=admin", "ADMIN_PASSWORD={fleet.password_of("admin")}"]
-  steps = database.Migrations.steps[..steps_before_histories]
-  test_db.run(main.main, steps, settings: admin, inserts: day_certified_at_version_4, () => {
+  with_old_database(steps_before_histories, day_certified_at_version_4, () => {
     ann = fleet.join("ann", fleet.driver_invitation("ann", again: true))
     expect ann.outline(december_1) == ["4 earlier, undated, certified"]
     before = ann.history(december_1)

@@ -1,10 +1,9 @@
 import json
 import tasks
 import server/scenarios { Reply, move_clock }
-import server/test_db
 import ./fleet {
-  Person, add_admin, add_driver, add_staff, driver_invitation, staff_invitation, log_in, try_join,
-  try_login, with_server,
+  Person, add_admin, add_driver, add_staff, driver_invitation, staff_invitation, log_in, run_sql,
+  try_join, try_login, with_server,
 }
 
 with scenarios
@@ -100,9 +99,7 @@ test "of all the known zones, an invitation takes just UTC and the places in a r
 test "a driver who was stored with EST keeps that zone and its midnights" {
   with_server(() => {
     ann = add_driver("ann")
-    with db.Pool = db.new_pool(), db.Db = test_db.of_scene() {
-      expect db.execute("update driver set time_zone = 'EST'") == 1
-    }
+    expect run_sql("update driver set time_zone = 'EST'") == 1
 
     day = fleet.recording([("2026-07-01T05:00:00Z", "off_duty")], "2026-07-02T05:00:00Z")
     expect ann.client.put("/days/2026-07-01", day).status() == 200
