@@ -10,7 +10,8 @@ import ./fleet {
 with scenarios
 
 fn set_up_driver(name: Str) -> Customer {
-  (driver, staff, admin) = (add_driver(name), add_staff("{name}-office"), fleet.log_in("admin"))
+  (driver, staff, admin) =
+    (add_driver(name), add_staff("{name}-office"), fleet.first_admin().client)
   for day in 20..=22 { driver.record(day) }
   for day in [16, 18] { driver.record(day) }
   driver.certify(20)

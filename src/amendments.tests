@@ -4,7 +4,9 @@ import tasks
 import server/scenarios { Reply }
 import server/test_db
 import ./december { change, date_of, dec, parts_of, standings, times_of }
-import ./fleet { Change, Person, add_driver, add_staff, periods_at, replacing, with_server }
+import ./fleet {
+  Change, Person, add_driver, add_staff, outcome, periods_at, replacing, with_server,
+}
 
 with scenarios
 
@@ -53,10 +55,6 @@ fn open_pending(driver: Person) -> Reply {
 }
 
 fn from_half_past_five() -> List<Change> { [change("05:30", "06:00", "on_duty")] }
-
-fn refusal(reply: Reply) -> Text {
-  "{reply.status()} {json.parse(reply.body).at("code").opt_text() else "-"}"
-}
 
 test "an amendment puts a mistyped time right, and leaves the log for the driver to change" {
   with_server(() => {
@@ -135,7 +133,7 @@ test "a driver who opened a proposal before it was amended can't answer what the
       ann.answer(id, "reject"),
       sam.try_amend(id, from_half_past_five()),
     ] {
-      expect refusal(reply) == "409 not_pending"
+      expect outcome(reply) == "409 not_pending"
     }
 
     expect standings(ann) == ["certified 1", "certified 1", "certified 1"]
@@ -169,11 +167,11 @@ test "an amendment that's refused changes nothing" {
       ([change("01:00", "02:00", "off_duty")], "409 no_change"),
       ([far], "400 too_long"),
       ([change("03T00:00", "04T00:00", "yard_move", only: "driving")], "409 too_many_parts"),
-      ([], "400 -"),
+      ([], "400"),
     ]
     for (changes, expected) in cases {
       refused = sam.try_amend(id, changes)
-      expect refusal(refused) == expected
+      expect outcome(refused) == expected
       expect refused.body == sam.try_propose_changes(ann, changes).body
       expect paths.map(path => ann.client.get(path).body) == before
     }
@@ -217,7 +215,7 @@ test "a proposal that's accepted, rejected or stale can't be amended" {
 
       // The log already shows the first of these.
       for changes in [from_half_past_five(), [change("09:00", "10:00", "on_duty")]] {
-        expect refusal(sam.try_amend(id, changes)) == "409 not_pending"
+        expect outcome(sam.try_amend(id, changes)) == "409 not_pending"
       }
 
       expect ann.client.get("/proposals/{id}").body == before
@@ -241,7 +239,7 @@ test "with 200 pending, one can be amended, retried and amended again" {
   with_server(() => {
     (ann, sam) = set_up()
     ids = List.filled_by(200, _ => sam.propose_one(ann, "05:00", "06:00", "on_duty"))
-    keyed = Person { ..sam, client: sam.client.with_header("idempotency-key", "k") }
+    keyed = sam.with_key("k")
     (first, repeat) = (
       keyed.try_amend(ids[0], from_half_past_five()),
       keyed.try_amend(ids[0], from_half_past_five()),
@@ -252,7 +250,7 @@ test "with 200 pending, one can be amended, retried and amended again" {
     again = sam.try_amend(first.int_at("id"), from_half_past_five(), "The gate log.")
     expect (again.status(), again.text_at("reason")) == (200, "The gate log.")
     expect ann.count_pending() == 200
-    expect refusal(sam.try_propose_changes(ann, from_half_past_five())) == "409 too_many"
+    expect outcome(sam.try_propose_changes(ann, from_half_past_five())) == "409 too_many"
   })
 }
 
@@ -269,8 +267,8 @@ test "of two amendments and an acceptance that are sent at once, exactly one app
       else => tia.try_amend(id, [change("03T05:30", "03T06:00", "on_duty")])
     }))
 
-    expect replies.map(reply => refusal(reply)).sorted()
-      == ["200 -", "409 not_pending", "409 not_pending"]
+    expect replies.map(reply => outcome(reply)).sorted()
+      == ["200", "409 not_pending", "409 not_pending"]
     winner = replies.find_where(reply => reply.status() == 200) else panic("one applied")
     if winner == 0 {
       expect ann.listed("/proposals", "state") == ["accepted"]
@@ -305,8 +303,8 @@ test "an amendment that races a change under its new parts is stale, or is again
 
     expect changed.status() == 200
     shown = sam.client.get("/proposals/{amended}")
-    outcome = "{shown.text_at("state")} over {shown.text_at("replaces.0.status")}"
-    expect outcome is "stale over driving" | "pending over yard_move"
+    result = "{shown.text_at("state")} over {shown.text_at("replaces.0.status")}"
+    expect result is "stale over driving" | "pending over yard_move"
   })
 }
 
@@ -333,7 +331,7 @@ test "a retry under the same key doesn't amend twice, even if a reply is lost" {
   with_server(() => {
     (ann, sam) = set_up()
     id = sam.propose_one(ann, "05:00", "06:00", "on_duty")
-    keyed = Person { ..sam, client: sam.client.with_header("idempotency-key", "k") }
+    keyed = sam.with_key("k")
     _ = simulate(only: [:lost_reply], () => keyed.try_amend(id, from_half_past_five()))
     amended = keyed.amend(id, from_half_past_five())
     expect ann.listed("/proposals", "state") == ["superseded", "pending"]

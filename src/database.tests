@@ -156,7 +156,7 @@ const old_proposals: [Sql; 1] = [
 
 test "a proposal from before parts has its span as its one part, and can be accepted" {
   with_old_database(steps_before_parts, old_proposals, () => {
-    ann = fleet.join("ann", fleet.driver_invitation("ann", again: true))
+    ann = fleet.join("ann", fleet.first_admin().invite("ann", fleet.chicago, again: true))
     for at, expected in ["08:00-09:30 on_duty", "09:00-10:00 yard_move"] {
       shown = ann.client.get("/proposals/{at + 1}")
       expect december.parts_of(shown) == [copy expected]

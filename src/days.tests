@@ -15,7 +15,7 @@ test "a driver records a day in their own log, and staff can't" {
     expect ann.day(20).text_at("state") == "uncertified"
     expect ann.day(21).status() == 404 and bo.day(20).status() == 404
 
-    for staff in [sam.client, fleet.log_in("admin")] {
+    for staff in [sam.client, fleet.first_admin().client] {
       expect staff.put("/days/2027-02-20", usual_day(20)).status() == 403
     }
   })

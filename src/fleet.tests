@@ -49,41 +49,86 @@ pub fn try_join(code: Str, password: Str) -> Reply {
 
 pub data Person { id: Text, client: TestClient }
 
+// Returns someone who already has an account, in a new session.
+fn sign_in(name: Str) -> Person {
+  client = log_in(name)
+  Person { id: client.get("/me").text_at("id"), client }
+}
+
+// The admin whom the server is started with.
+pub fn first_admin() -> Person { sign_in("admin") }
+
+// The same person, sending this Idempotency-Key with every request.
+pub fn Person.with_key(self, key: Str) -> Person {
+  Person { ..self, client: @client.with_header("idempotency-key", key) }
+}
+
+pub const chicago: Str = "America/Chicago"
+
+// With a `time_zone` this invites a driver, and otherwise staff.
+pub fn Person.invite(self, name: Str, time_zone: Str? = none, again: Bool? = none) -> Reply {
+  var body = json.object().put("name", name)
+  if time_zone is some(home) { body = body.put("time_zone", home) }
+  if again is some(asked) { body = body.put("again", asked) }
+  @client.post(if time_zone is none { "/staff" } else { "/drivers" }, body.finish())
+}
+
 pub fn join(name: Str, invitation: Reply) -> Person {
   expect try_join(invitation.text_at("code"), password_of(name)).status() == 204
   Person { id: invitation.text_at("id"), client: log_in(name) }
 }
 
-pub fn driver_invitation(
-  name: Str,
-  time_zone: Str = "America/Chicago",
-  again: Bool = false,
-) -> Reply {
-  body = json.object().put("name", name).put("time_zone", time_zone).put("again", again).finish()
-  log_in("admin").post("/drivers", body)
+pub fn add_driver(name: Str, time_zone: Str = chicago) -> Person {
+  join(name, first_admin().invite(name, time_zone))
 }
 
-pub fn staff_invitation(name: Str) -> Reply {
-  log_in("admin").post("/staff", json.object().put("name", name).finish())
-}
+pub fn add_staff(name: Str) -> Person { join(name, first_admin().invite(name)) }
 
-pub fn add_driver(name: Str, time_zone: Str = "America/Chicago") -> Person {
-  join(name, driver_invitation(name, time_zone))
-}
-
-pub fn add_staff(name: Str) -> Person { join(name, staff_invitation(name)) }
-
-// This restarts the server, which is the only way to add one.
+// This restarts the server, which is the only way to add another.
 pub fn add_admin(name: Str) -> Person {
   restart_with_admin(name, password_of(name))
-  client = log_in(name)
-  Person { id: client.get("/me").text_at("id"), client }
+  sign_in(name)
 }
 
 pub fn restart_with_admin(name: Str, password: Str) {
   scenarios.kill()
   scenarios.start(["ADMIN_NAME={name}", "ADMIN_PASSWORD={password}"])
 }
+
+// `action` is "disable" or "enable".
+pub fn Person.try_manage(self, action: Str, other: Person, password: Str) -> Reply {
+  @client.post("/accounts/{other.id}/{action}", json.object().put("password", password).finish())
+}
+
+pub fn Person.manage(self, action: Str, other: Person) {
+  expect @try_manage(action, other, password_of(@client.name)).status() == 204
+}
+
+// ## Replies
+
+// The status, and the code of a refusal that has one, such as "201" or "409 taken".
+pub fn outcome(reply: Reply) -> Text {
+  code = if reply.status() < 400 { none } else { json.parse(reply.body).at("code").opt_text() }
+  if code is some(name) { "{reply.status()} {name}" } else { "{reply.status()}" }
+}
+
+// One field of each item in a list.
+pub fn Person.listed(self, path: Str, field: Str) -> List<Text> {
+  reply = @client.get(path)
+  List.filled_by(reply.int_at("items.size"), at => reply.text_at("items.{at}.{field}"))
+}
+
+// A list of periods in a reply, as each one's start in Chicago and its status.
+pub fn periods_at(reply: Reply, path: Str) -> Text {
+  List
+    .filled_by(reply.int_at("{path}.size"), at => {
+      start = time.parse(reply.text_at("{path}.{at}.start")) else panic("not a time")
+      "{zone.format("%H:%M", start - 6h)} {reply.text_at("{path}.{at}.status")}"
+    })
+    .join(", ")
+}
+
+// ## Days and proposals
 
 // A time in Chicago in February 2027, such as "27T08:00".
 pub fn feb(time: Str) -> Text { "2027-02-{time}:00-06:00" }
@@ -126,16 +171,6 @@ pub fn Person.record(self, day: Int) {
 
 pub fn Person.day(self, day: Int) -> Reply { @client.get("/days/2027-02-{day}") }
 
-// A list of periods in a reply, as each one's start in Chicago and its status.
-pub fn periods_at(reply: Reply, path: Str) -> Text {
-  List
-    .filled_by(reply.int_at("{path}.size"), at => {
-      start = time.parse(reply.text_at("{path}.{at}.start")) else panic("not a time")
-      "{zone.format("%H:%M", start - 6h)} {reply.text_at("{path}.{at}.status")}"
-    })
-    .join(", ")
-}
-
 pub const usual_periods: Str = "00:00 off_duty, 08:00 on_duty, 09:00 driving, 17:00 off_duty"
 
 pub fn Person.try_certify(self, day: Int, version: Int) -> Reply {
@@ -144,12 +179,6 @@ pub fn Person.try_certify(self, day: Int, version: Int) -> Reply {
 
 pub fn Person.certify(self, day: Int) {
   expect @try_certify(day, @day(day).int_at("version")).text_at("state") == "certified"
-}
-
-// One field of each item in a list.
-pub fn Person.listed(self, path: Str, field: Str) -> List<Text> {
-  reply = @client.get(path)
-  List.filled_by(reply.int_at("items.size"), at => reply.text_at("items.{at}.{field}"))
 }
 
 pub fn Person.try_propose(self, driver: Person, start: Str, end: Str, status: Str) -> Reply {

@@ -56,7 +56,7 @@ test "staff name the driver whose history they want, and a driver gets only thei
 
     expect ann.outline("2027-02-20") == ["1 recorded", "2 corrected"]
     anns = "/days/2027-02-20/history?driver_id={ann.id}"
-    for client in [ann.client, sam.client, fleet.log_in("admin")] {
+    for client in [ann.client, sam.client, fleet.first_admin().client] {
       expect client.get(anns).body == ann.history("2027-02-20").body
     }
 
@@ -167,7 +167,7 @@ test "an acceptance adds a version to every day that it touches, even one that i
     }
 
     id = sam.propose_in_december(ann, "10T22:00", "12T02:00", "sleeper_berth")
-    keyed = Person { ..ann, client: ann.client.with_header("idempotency-key", "k") }
+    keyed = ann.with_key("k")
     for _ in 0..2 { keyed.accept(id) }
     for day in 10..=12 {
       expect ann.outline("2026-12-{day}") == ["1 recorded", "2 accepted #{id}"]
@@ -213,7 +213,7 @@ const day_certified_at_version_4: [Sql; 1] = [
 
 test "a day from before histories starts its own with the version that it holds" {
   with_old_database(steps_before_histories, day_certified_at_version_4, () => {
-    ann = fleet.join("ann", fleet.driver_invitation("ann", again: true))
+    ann = fleet.join("ann", fleet.first_admin().invite("ann", fleet.chicago, again: true))
     expect ann.outline(december_1) == ["4 earlier, undated, certified"]
     before = ann.history(december_1)
     expect before.text_at("items.0.certified_at") == "2026-12-02T15:00:00.000Z"

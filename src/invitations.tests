@@ -3,25 +3,13 @@ import json
 import random
 import tasks
 import server/scenarios { Reply, TestClient, move_clock }
-import ./fleet { Person, add_admin, log_in, password_of, try_join, with_server }
+import ./fleet {
+  Person, add_admin, first_admin, join, log_in, outcome, password_of, try_join, with_server,
+}
 
 with scenarios
 
-// With a `time_zone` this invites a driver, and otherwise staff.
-fn Person.invite(self, name: Str, time_zone: Str? = none, again: Bool? = none) -> Reply {
-  var body = json.object().put("name", name)
-  if time_zone is some(home) { body = body.put("time_zone", home) }
-  if again is some(asked) { body = body.put("again", asked) }
-  @client.post(if time_zone is none { "/staff" } else { "/drivers" }, body.finish())
-}
-
-// The status, and any refusal's code.
-fn outcome(reply: Reply) -> Text {
-  status = reply.status()
-  if status is 201 | 204 | 404 { "{status}" } else { "{status} {reply.text_at("code")}" }
-}
-
-fn join(name: Str, invitation: Reply) -> Text {
+fn join_outcome(name: Str, invitation: Reply) -> Text {
   outcome(try_join(invitation.text_at("code"), password_of(name)))
 }
 
@@ -31,7 +19,7 @@ fn zone_of(name: Str) -> Text { log_in(name).get("/me").text_at("time_zone") }
 
 test "a namesake's invitation is refused, and changes nothing" {
   with_server(() => {
-    admin = add_admin("admin")
+    admin = first_admin()
     first = admin.invite("John Smith", "America/Chicago")
     for again in [none, some(false)] {
       expect outcome(admin.invite("john smith", "America/Denver", again)) == "409 already_invited"
@@ -41,19 +29,19 @@ test "a namesake's invitation is refused, and changes nothing" {
       expect outcome(admin.invite("john smith", again: again)) == "409 taken"
     }
 
-    expect join("John Smith", first) == "204" and zone_of("John Smith") == "America/Chicago"
+    expect join_outcome("John Smith", first) == "204" and zone_of("John Smith") == "America/Chicago"
     expect outcome(admin.invite("John Smith", "America/Chicago", again: true)) == "409 taken"
   })
 }
 
 test "`again` replaces a code and a zone, and adds nobody" {
   with_server(() => {
-    admin = add_admin("admin")
+    admin = first_admin()
     first = admin.invite("kim", "America/Chicago")
     second = admin.invite("kim", "America/Denver", again: true)
     expect second.status() == 201 and second.text_at("id") == first.text_at("id")
-    expect join("kim", first) == "403 bad_code"
-    expect join("kim", second) == "204" and zone_of("kim") == "America/Denver"
+    expect join_outcome("kim", first) == "403 bad_code"
+    expect join_outcome("kim", second) == "204" and zone_of("kim") == "America/Denver"
 
     expect admin.invite("kym", "America/Denver", again: true).status() == 404
     expect admin.invite("kym", again: true).status() == 404
@@ -64,11 +52,11 @@ test "`again` replaces a code and a zone, and adds nobody" {
 test "a retry under the same key doesn't replace an invitation" {
   time_zone: Str? = each(none, some("UTC"))
   with_server(() => {
-    admin = add_admin("admin")
-    keyed = Person { ..admin, client: admin.client.with_header("idempotency-key", "k") }
+    admin = first_admin()
+    keyed = admin.with_key("k")
     first = keyed.invite("kim", time_zone)
     expect outcome(keyed.invite("kim", time_zone)) == "409 already_invited"
-    expect join("kim", first) == "204"
+    expect join_outcome("kim", first) == "204"
   })
 }
 
@@ -76,40 +64,34 @@ test "of several invitations of one name that are sent at once, one is made, and
   set_time_limit(5m)
   time_zone: Str? = each(none, some("UTC"))
   with_server(() => {
-    admins = [add_admin("admin"), add_admin("vi"), add_admin("al")]
+    admins = [first_admin(), add_admin("vi"), add_admin("al")]
     replies = simulate(only: [], () => tasks.map(admins, admin => admin.invite("kim", time_zone)))
     expect replies.map(reply => outcome(reply)).sorted()
       == ["201", "409 already_invited", "409 already_invited"]
     made = replies.first_where(reply => reply.status() == 201) else panic("one was made")
-    expect join("kim", made) == "204"
+    expect join_outcome("kim", made) == "204"
   })
 }
 
 // ## Disabling an admin
 
-// `action` is "disable" or "enable".
-fn Person.manage(self, action: Str, other: Person) {
-  body = json.object().put("password", password_of(@client.name)).finish()
-  expect @client.post("/accounts/{other.id}/{action}", body).status() == 204
-}
-
 test "disabling an admin cancels their unused codes for good, and nobody else's" {
   with_server(() => {
-    (admin, vi) = (add_admin("admin"), add_admin("vi"))
+    (admin, vi) = (first_admin(), add_admin("vi"))
     (sam, bo) = (vi.invite("sam"), vi.invite("bo", "UTC"))
-    (_, di) = (vi.invite("cy", "UTC"), fleet.join("di", vi.invite("di", "UTC")))
+    (_, di) = (vi.invite("cy", "UTC"), join("di", vi.invite("di", "UTC")))
     (ed, cy) = (admin.invite("ed", "UTC"), admin.invite("cy", "UTC", again: true))
     for action in ["disable", "enable"] {
       admin.manage(action, vi)
-      expect join("sam", sam) == "403 bad_code" and join("bo", bo) == "403 bad_code"
+      expect join_outcome("sam", sam) == "403 bad_code" and join_outcome("bo", bo) == "403 bad_code"
     }
 
-    expect join("ed", ed) == "204" and join("cy", cy) == "204"
+    expect join_outcome("ed", ed) == "204" and join_outcome("cy", cy) == "204"
     expect di.client.get("/days").status() == 200 and zone_of("di") == "UTC"
 
     expect outcome(admin.invite("bo", "UTC")) == "409 already_invited"
     renewed = admin.invite("bo", "UTC", again: true)
-    expect join("bo", renewed) == "204"
+    expect join_outcome("bo", renewed) == "204"
     expect log_in("bo").get("/me").text_at("id") == bo.text_at("id")
   })
 }
@@ -118,25 +100,25 @@ test "once an admin is disabled, no code of theirs works, whatever was under way
   set_time_limit(5m)
   again = each(false, true)
   with_server(() => {
-    (admin, vi) = (add_admin("admin"), add_admin("vi"))
+    (admin, vi) = (first_admin(), add_admin("vi"))
     if again { expect outcome(admin.invite("sam")) == "201" }
     (made, _) = simulate(
       only: [],
       () => tasks.all(() => vi.invite("sam", again: again), () => admin.manage("disable", vi)),
     )
-    expect made.status() == 401 or join("sam", made) == "403 bad_code"
+    expect made.status() == 401 or join_outcome("sam", made) == "403 bad_code"
   })
 }
 
 test "a join that races the disabling is done before it and stands, or is refused" {
   set_time_limit(5m)
   with_server(() => {
-    (admin, vi) = (add_admin("admin"), add_admin("vi"))
+    (admin, vi) = (first_admin(), add_admin("vi"))
     invitation = vi.invite("sam")
     (joined, had_joined) = simulate(
       only: [],
       () => tasks.all(
-        () => join("sam", invitation),
+        () => join_outcome("sam", invitation),
         () => {
           admin.manage("disable", vi)
           admin.client.get("/accounts").json_at("items.2.has_joined")
@@ -151,12 +133,11 @@ test "a join that races the disabling is done before it and stands, or is refuse
 test "an admin is never disabled with their code still working, whatever fails" {
   set_time_limit(10m)
   with_server(() => {
-    (admin, vi) = (add_admin("admin"), add_admin("vi"))
+    (admin, vi) = (first_admin(), add_admin("vi"))
     invitation = vi.invite("sam")
-    body = json.object().put("password", password_of("admin")).finish()
-    _ = simulate(() => admin.client.post("/accounts/{vi.id}/disable", body))
+    _ = simulate(() => admin.try_manage("disable", vi, password_of("admin")))
     scenarios.wait(2m)  // The request may still be on its way.
-    expect "{vi.client.get("/me").status()} {join("sam", invitation)}" is "401 403 bad_code"
+    expect "{vi.client.get("/me").status()} {join_outcome("sam", invitation)}" is "401 403 bad_code"
       | "200 204"
   })
 }
@@ -266,7 +247,7 @@ test "invitations and codes agree with the model" {
   set_time_limit(5m)
   var rng = random.new(each(0..4))
   with_server(() => {
-    var office = Office { admins: [add_admin("admin"), add_admin("vi"), add_admin("al")] }
+    var office = Office { admins: [first_admin(), add_admin("vi"), add_admin("al")] }
     for step in 0..140 {
       office.take_step(step, edit rng)
       office.check_lists()

@@ -243,7 +243,7 @@ test "a retry under the same key doesn't propose twice, even if a reply is lost"
   set_time_limit(5m)
   with_server(() => {
     (ann, sam) = set_up()
-    keyed = Person { ..sam, client: sam.client.with_header("idempotency-key", "k") }
+    keyed = sam.with_key("k")
     _ = simulate(
       only: [:lost_reply],
       () => keyed.try_propose(ann, "21T07:00", "21T08:00", "on_duty"),

@@ -2,7 +2,7 @@ import json { Json }
 import random
 import time { Date }
 import server/scenarios { Reply, anonymous, checkpoint, move_clock }
-import ./fleet { Person, add_admin, add_driver, add_staff, recording, whole_day, with_server }
+import ./fleet { Person, add_driver, add_staff, first_admin, recording, whole_day, with_server }
 
 with scenarios
 
@@ -43,7 +43,7 @@ test "a day that's never sent is owed once it has ended at the home terminal" {
 test "a driver sees only their own, and owes none before a first day or, if disabled, after a last" {
   with_server(() => {
     set_clock(moment("2026-12-07T00:00:00-06:00"))
-    (admin, ann, bo) = (add_admin("admin"), add_driver("ann"), add_driver("bo"))
+    (admin, ann, bo) = (first_admin(), add_driver("ann"), add_driver("bo"))
     sam = add_staff("sam")
     for date in ["2026-12-01", "2026-12-03", "2026-12-05"] { ann.record_in_winter(date) }
     expect bo.runs() == [] and bo.runs("?driver_id={ann.id}") == []
@@ -226,7 +226,7 @@ test "every ended day from a working driver's first is either recorded or missin
   var rng = random.new(2 * pair + seed)
   with_server(() => {
     set_clock(moment("{terminals[2 * pair].starts[..10]}T00:00:00Z"))
-    admin = add_admin("admin")
+    admin = first_admin()
     var models = List.filled_by(8, n => Model("driver {n}", terminals[2 * pair + n % 2], edit rng))
     midnights = (models[0].midnights + models[1].midnights).sorted()
     models.sort_by(model => copy model.driver.id)

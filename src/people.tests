@@ -2,7 +2,7 @@ import json
 import tasks
 import server/scenarios { Reply, move_clock }
 import ./fleet {
-  Person, add_admin, add_driver, add_staff, driver_invitation, staff_invitation, log_in, run_sql,
+  Person, add_admin, add_driver, add_staff, chicago, first_admin, log_in, password_of, run_sql,
   try_join, try_login, with_server,
 }
 
@@ -25,11 +25,11 @@ test "only an admin invites people, and only staff list the drivers" {
 
 test "a code works once, and the office can't take over an account by inviting it again" {
   with_server(() => {
-    code = driver_invitation("ann").text_at("code")
+    code = first_admin().invite("ann", chicago).text_at("code")
     expect try_join(code, "what ann chose").status() == 204
     expect try_join(code, "what the office chose").status() == 403
     for again in [false, true] {
-      expect driver_invitation("ann", again: again).status() == 409
+      expect first_admin().invite("ann", chicago, again: again).status() == 409
     }
 
     expect try_login("ann", "what ann chose").status() == 200
@@ -38,7 +38,7 @@ test "a code works once, and the office can't take over an account by inviting i
 
 test "a code lasts a week" {
   with_server(() => {
-    (early, late) = (driver_invitation("ann"), driver_invitation("bo"))
+    (early, late) = (first_admin().invite("ann", chicago), first_admin().invite("bo", chicago))
     move_clock(24h * 7 - 1m)
     expect try_join(early.text_at("code"), "what ann chose").status() == 204
     move_clock(2m)
@@ -48,31 +48,32 @@ test "a code lasts a week" {
 
 test "inviting someone again replaces their code and time zone, but not their role" {
   with_server(() => {
-    first = driver_invitation("ann")
-    second = driver_invitation("ann", "America/Denver", again: true)
-    expect staff_invitation("ann").status() == 409
+    first = first_admin().invite("ann", chicago)
+    second = first_admin().invite("ann", "America/Denver", again: true)
+    expect first_admin().invite("ann").status() == 409
     expect try_join(first.text_at("code"), "what ann chose").status() == 403
     expect try_join(second.text_at("code"), "what ann chose").status() == 204
-    expect log_in("admin").get("/drivers").text_at("items.0.time_zone") == "America/Denver"
+    expect first_admin().client.get("/drivers").text_at("items.0.time_zone") == "America/Denver"
 
-    expect staff_invitation("sam").status() == 201 and driver_invitation("sam").status() == 409
+    expect first_admin().invite("sam").status() == 201
+      and first_admin().invite("sam", chicago).status() == 409
   })
 }
 
 test "a driver needs a real time zone" {
-  with_server(() => expect driver_invitation("ann", "Central Time").status() == 400)
+  with_server(() => expect first_admin().invite("ann", "Central Time").status() == 400)
 }
 
 test "a driver's zone has to be UTC or a place, and not an abbreviation or an offset" {
   with_server(() => {
     for name in ["EST", "MST", "CST6CDT", "GMT", "Etc/GMT-6", "Etc/UTC"] {
-      refused = driver_invitation("ann", name)
+      refused = first_admin().invite("ann", name)
       expect refused.status() == 400 and refused.contains("America/Chicago")
     }
 
-    expect log_in("admin").get("/accounts").int_at("items.size") == 1
+    expect first_admin().client.get("/accounts").int_at("items.size") == 1
     for at, name in ["UTC", "America/Phoenix", "US/Central", "America/Indiana/Knox"] {
-      expect driver_invitation("driver {at}", name).status() == 201
+      expect first_admin().invite("driver {at}", name).status() == 201
     }
   })
 }
@@ -105,18 +106,18 @@ test "a driver who was stored with EST keeps that zone and its midnights" {
     expect ann.client.put("/days/2026-07-01", day).status() == 200
     expect ann.client.post("/days/2026-07-01/certify", `{"version":1}`).status() == 200
     expect ann.client.get("/me").text_at("time_zone") == "EST"
-    expect log_in("admin").get("/drivers").text_at("items.0.time_zone") == "EST"
+    expect first_admin().client.get("/drivers").text_at("items.0.time_zone") == "EST"
   })
 }
 
 test "a disabled account is shut out until an admin enables it" {
   with_server(() => {
-    (admin, ann, sam) = (log_in("admin"), add_driver("ann"), add_staff("sam"))
+    (admin, ann, sam) = (first_admin().client, add_driver("ann"), add_staff("sam"))
     expect sam.client.post("/accounts/{ann.id}/disable", "").status() == 403
 
     expect admin.post("/accounts/{sam.id}/disable", "").status() == 204
     expect sam.client.get("/drivers").status() == 401
-    expect try_login("sam", fleet.password_of("sam")).status() == 403
+    expect try_login("sam", password_of("sam")).status() == 403
 
     expect admin.post("/accounts/{sam.id}/enable", "").status() == 204
     expect log_in("sam").get("/drivers").status() == 200
@@ -125,7 +126,7 @@ test "a disabled account is shut out until an admin enables it" {
 
 test "a disabled driver's log stays, and so do a disabled person's proposals" {
   with_server(() => {
-    (ann, sam, admin) = (add_driver("ann"), add_staff("sam"), log_in("admin"))
+    (ann, sam, admin) = (add_driver("ann"), add_staff("sam"), first_admin().client)
     ann.record(20)
     id = sam.propose(ann, "20T07:00", "20T08:00", "on_duty")
     paths = ["/days", "/proposals", "/proposals/{id}"]
@@ -150,10 +151,10 @@ test "people can look up their own role, and a driver their time zone" {
 test "only an admin lists the accounts" {
   with_server(() => {
     sam = add_staff("sam")
-    _ = driver_invitation("ann")
+    _ = first_admin().invite("ann", chicago)
     expect sam.client.get("/accounts").status() == 403
 
-    accounts = log_in("admin").get("/accounts")
+    accounts = first_admin().client.get("/accounts")
     expect accounts.int_at("items.size") == 3
     expect accounts.text_at("items.1.id") == sam.id and accounts.text_at("items.1.role") == "staff"
     expect accounts.json_at("items.1.has_joined") == "true"
@@ -161,13 +162,7 @@ test "only an admin lists the accounts" {
   })
 }
 
-// `action` is "disable" or "enable".
-fn Person.manage(self, action: Str, other: Person, password_of: Str) -> Reply {
-  body = json.object().put("password", fleet.password_of(password_of)).finish()
-  @client.post("/accounts/{other.id}/{action}", body)
-}
-
-fn login_status(name: Str) -> Int { try_login(name, fleet.password_of(name)).status() }
+fn login_status(name: Str) -> Int { try_login(name, password_of(name)).status() }
 
 test "disabling or enabling another admin takes the caller's own password" {
   with_server(() => {
@@ -177,11 +172,11 @@ test "disabling or enabling another admin takes the caller's own password" {
         expect vi.client.post("/accounts/{al.id}/{action}", body).status() == 403
       }
 
-      expect vi.manage(action, al, password_of: "al").status() == 403
+      expect vi.try_manage(action, al, password_of("al")).status() == 403
       expect al.client.get("/days").status() == if action == "disable" { 200 } else { 401 }
       expect login_status("al") == login_before
 
-      expect vi.manage(action, al, password_of: "vi").status() == 204
+      vi.manage(action, al)
       expect al.client.get("/days").status() == 401
       expect login_status("al") == login_after
     }
@@ -191,16 +186,16 @@ test "disabling or enabling another admin takes the caller's own password" {
 test "a disabled admin isn't let back by ADMIN_NAME, or by an invitation" {
   with_server(() => {
     (al, vi) = (add_admin("al"), add_admin("vi"))
-    expect vi.manage("disable", al, password_of: "vi").status() == 204
+    vi.manage("disable", al)
     for name in ["al", "AL"] {
-      for password in [fleet.password_of("al"), "a new password"] {
+      for password in [password_of("al"), "a new password"] {
         fleet.restart_with_admin(name, password)
         expect login_status("al") == 403 and try_login(name, "a new password").status() == 401
       }
     }
 
     expect al.client.get("/days").status() == 401
-    expect staff_invitation("al").status() == 409
+    expect first_admin().invite("al").status() == 409
   })
 }
 
@@ -208,8 +203,8 @@ test "an admin can't disable themselves, and staff can't disable an admin" {
   with_server(() => {
     (vi, sam) = (add_admin("vi"), add_staff("sam"))
     for action in ["disable", "enable"] {
-      expect vi.manage(action, vi, password_of: "vi").status() == 403
-      expect sam.manage(action, vi, password_of: "sam").status() == 403
+      expect vi.try_manage(action, vi, password_of("vi")).status() == 403
+      expect sam.try_manage(action, vi, password_of("sam")).status() == 403
       expect vi.client.post("/accounts/nobody/{action}", "").status() == 404
     }
 
@@ -230,13 +225,13 @@ test "a stolen session's guesses are slowed as a login's are, and refused for a 
     at_login = time_ten_guesses(at => expect try_login("admin", "guess {at}").status() == 401)
     by_session = time_ten_guesses(at => {
       action = if at % 2 == 0 { "disable" } else { "enable" }
-      expect vi.manage(action, al, password_of: "guess {at}").status() == 403
+      expect vi.try_manage(action, al, "guess {at}").status() == 403
     })
 
     expect (at_login, by_session) == (7, 7)
-    expect vi.manage("disable", al, password_of: "vi").status() == 429
+    expect vi.try_manage("disable", al, password_of("vi")).status() == 429
     scenarios.wait(30s)
-    expect vi.manage("disable", al, password_of: "vi").status() == 204
+    vi.manage("disable", al)
   })
 }
 
@@ -244,14 +239,14 @@ test "if two admins disable each other at once, only one succeeds" {
   set_time_limit(5m)
   is_third_left = each(false, true)
   with_server(() => {
-    admins = [add_admin("admin"), add_admin("al"), add_admin("vi")]
+    admins = [first_admin(), add_admin("al"), add_admin("vi")]
     (al, vi) = (admins[1], admins[2])
-    if not is_third_left { expect al.manage("disable", admins[0], "al").status() == 204 }
+    if not is_third_left { al.manage("disable", admins[0]) }
 
     (by_al, by_vi) = simulate(only: [], () => {
       tasks.all(
-        () => al.manage("disable", vi, password_of: "al").status(),
-        () => vi.manage("disable", al, password_of: "vi").status(),
+        () => al.try_manage("disable", vi, password_of("al")).status(),
+        () => vi.try_manage("disable", al, password_of("vi")).status(),
       )
     })
 
@@ -263,18 +258,18 @@ test "if two admins disable each other at once, only one succeeds" {
 test "a retry under the same key doesn't disable anyone again" {
   with_server(() => {
     (al, vi, sam) = (add_admin("al"), add_admin("vi"), add_staff("sam"))
-    keyed = vi.client.with_header("idempotency-key", "for sam")
+    keyed = vi.with_key("for sam").client
     expect keyed.post("/accounts/{sam.id}/disable", "").status() == 204
     expect vi.client.post("/accounts/{sam.id}/enable", "").status() == 204
     expect keyed.post("/accounts/{sam.id}/disable", "").status() == 204
     expect login_status("sam") == 200
 
     // No hash of a request with a password is kept, so another password looks like a repeat.
-    again = Person { ..vi, client: vi.client.with_header("idempotency-key", "for al") }
-    expect again.manage("disable", al, password_of: "vi").status() == 204
-    expect vi.manage("enable", al, password_of: "vi").status() == 204
+    again = vi.with_key("for al")
+    again.manage("disable", al)
+    vi.manage("enable", al)
     for name in ["vi", "al"] {
-      expect again.manage("disable", al, password_of: name).text_at("code") == "already_done"
+      expect again.try_manage("disable", al, password_of(name)).text_at("code") == "already_done"
     }
 
     expect login_status("al") == 200
