@@ -1,5 +1,5 @@
 // Staff amend a proposal that's still pending.
-import json
+import json { Json }
 import tasks
 import server/scenarios { Reply }
 import server/test_db
@@ -40,11 +40,10 @@ fn Person.propose_one(self, driver: Person, start: Str, end: Str, status: Str) -
   @try_propose_between(driver, dec(start), dec(end), status).int_at("id")
 }
 
+data Numbered is Json { id: Int }
+
 fn Person.pending(self) -> List<Int> {
-  json.parse(@client.get("/proposals?state=pending").body)
-    .at("items")
-    .items()
-    .map(each => each.at("id").int())
+  @all_pages<Numbered>("/proposals", "state=pending").map(each => each.id)
 }
 
 // The driver signs in afresh, and opens their one pending proposal.
@@ -225,15 +224,6 @@ test "a proposal that's accepted, rejected or stale can't be amended" {
   })
 }
 
-fn Person.count_pending(self) -> Int {
-  var page = json.parse(@client.get("/proposals?state=pending&limit=100").body), count = 0
-  loop {
-    count += page.at("items").items().count()
-    next = page.at("next").opt_text() else return count
-    page = json.parse(@client.get("/proposals?state=pending&limit=100&after={next}").body)
-  }
-}
-
 test "with 200 pending, one can be amended, retried and amended again" {
   set_time_limit(2m)
   with_server(() => {
@@ -249,7 +239,7 @@ test "with 200 pending, one can be amended, retried and amended again" {
     // This changes only the reason.
     again = sam.try_amend(first.int_at("id"), from_half_past_five(), "The gate log.")
     expect (again.status(), again.text_at("reason")) == (200, "The gate log.")
-    expect ann.count_pending() == 200
+    expect ann.pending().size == 200
     expect outcome(sam.try_propose_changes(ann, from_half_past_five())) == "409 too_many"
   })
 }

@@ -1,9 +1,8 @@
 // A log in Chicago in December 2026, for the scenes about a proposal's parts and how it's answered.
 import json
-import time
 import zone
 import server/scenarios { Reply }
-import ./fleet { Change, Person, Times, add_driver, add_staff, recording }
+import ./fleet { Change, Person, Times, add_driver, add_staff, moment, recording }
 
 // A time such as "02T08:00", or "08:00" for one on the 1st.
 pub fn dec(when: Str) -> Text {
@@ -14,8 +13,7 @@ pub fn dec(when: Str) -> Text {
 pub fn times_of(span: json.Node) -> Text {
   ["start", "end"]
     .map(name => {
-      moment = time.parse(span.at(name).text()) else panic("not a time")
-      copy zone.format("%dT%H:%M", moment - 6h).trim_prefix("01T")
+      copy zone.format("%dT%H:%M", moment(span.at(name).text()) - 6h).trim_prefix("01T")
     })
     .join("-")
 }

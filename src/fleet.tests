@@ -118,11 +118,23 @@ pub fn Person.listed(self, path: Str, field: Str) -> List<Text> {
   List.filled_by(reply.int_at("items.size"), at => reply.text_at("items.{at}.{field}"))
 }
 
+// The items on every page of a list.
+pub fn Person.all_pages<T: Json + Owned>(self, path: Str, query: Str) -> List<T> {
+  var items = List<T>(), after = ""
+  loop {
+    page = json.parse(@client.get("{path}?{query}&after={after}").body)
+    items.append(page.at("items").decode<List<T>>())
+    after = page.at("next").opt_text() else return items
+  }
+}
+
+pub fn moment(text: Str) -> Moment { time.parse(text) else panic("not a time") }
+
 // A list of periods in a reply, as each one's start in Chicago and its status.
 pub fn periods_at(reply: Reply, path: Str) -> Text {
   List
     .filled_by(reply.int_at("{path}.size"), at => {
-      start = time.parse(reply.text_at("{path}.{at}.start")) else panic("not a time")
+      start = moment(reply.text_at("{path}.{at}.start"))
       "{zone.format("%H:%M", start - 6h)} {reply.text_at("{path}.{at}.status")}"
     })
     .join(", ")
@@ -149,7 +161,7 @@ pub fn recording(entries: [(Text, Text)], end: Str) -> Text {
 
 // The body that gives one status to all of a winter's day in Chicago.
 pub fn whole_day(date: Str, status: Str) -> Text {
-  start = time.parse("{date}T00:00:00-06:00") else panic("not a date")
+  start = moment("{date}T00:00:00-06:00")
   recording([(time.format(start), status)], time.format(start + 24h))
 }
 

@@ -6,8 +6,8 @@ import server/scenarios
 import server/test_db
 import ./december { change, standings }
 import ./fleet {
-  Person, add_driver, add_staff, feb, periods_at, recording, replacing, usual_day, usual_entries,
-  with_server,
+  Person, add_driver, add_staff, feb, moment, periods_at, recording, replacing, usual_day,
+  usual_entries, with_server,
 }
 
 with scenarios
@@ -24,8 +24,7 @@ fn set_up() -> (Person, Person) {
 
 // Times around the midnight between February 21 and 22, which is at position 3.
 fn tick(at: Int) -> Text {
-  midnight = time.parse(feb("22T00:00")) else panic("that's a time")
-  time.format(midnight + [-24h, -1h, -1us, 0s, 1us, 1h, 24h][at])
+  time.format(moment(feb("22T00:00")) + [-24h, -1h, -1us, 0s, 1us, 1h, 24h][at])
 }
 
 // Every span between two of those.

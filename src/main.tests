@@ -5,56 +5,12 @@ import json { Json }
 import random
 import time
 import server/scenarios { Reply }
-import ./fleet { Change, Person, Times, add_driver, add_staff, recording, replacing, with_settings }
+import ./fleet {
+  Change, Person, Times, add_driver, add_staff, moment, recording, replacing, with_settings,
+}
+import ./terminals { Terminal }
 
 with scenarios
-
-// `starts` has when each of three days begins there, and then when the next one does. They're
-// written out, and not taken from the server's time zone data.
-data Terminal { zone: Str, starts: Str }
-
-// Each pair of these has days that overlap in time.
-const terminals: [Terminal; 8] = [
-  // The clocks go back, and in Havana that makes two midnights.
-  Terminal {
-    zone: "America/Chicago",
-    starts: "2025-11-01T00-05:00 2025-11-02T00-05:00 2025-11-03T00-06:00 2025-11-04T00-06:00",
-  },
-  Terminal {
-    zone: "America/Havana",
-    starts: "2025-11-01T00-04:00 2025-11-02T00-04:00 2025-11-03T00-05:00 2025-11-04T00-05:00",
-  },
-
-  // They go forward, and in Havana that skips midnight.
-  Terminal {
-    zone: "America/Chicago",
-    starts: "2026-03-07T00-06:00 2026-03-08T00-06:00 2026-03-09T00-05:00 2026-03-10T00-05:00",
-  },
-  Terminal {
-    zone: "America/Havana",
-    starts: "2026-03-07T00-05:00 2026-03-08T01-04:00 2026-03-09T00-04:00 2026-03-10T00-04:00",
-  },
-
-  // East of Greenwich, one moves by half an hour, and the other stays at an odd offset.
-  Terminal {
-    zone: "Australia/Lord_Howe",
-    starts: "2025-10-04T00+10:30 2025-10-05T00+10:30 2025-10-06T00+11:00 2025-10-07T00+11:00",
-  },
-  Terminal {
-    zone: "Asia/Kathmandu",
-    starts: "2025-10-04T00+05:45 2025-10-05T00+05:45 2025-10-06T00+05:45 2025-10-07T00+05:45",
-  },
-
-  // Samoa skips December 30, so these have the same midnights and different dates.
-  Terminal {
-    zone: "Pacific/Apia",
-    starts: "2011-12-29T00-10:00 2011-12-31T00+14:00 2012-01-01T00+14:00 2012-01-02T00+14:00",
-  },
-  Terminal {
-    zone: "Pacific/Honolulu",
-    starts: "2011-12-29T00-10:00 2011-12-30T00-10:00 2011-12-31T00-10:00 2012-01-01T00-10:00",
-  },
-]
 
 const statuses: [Str; 3] = ["off_duty", "driving", "yard_move"]
 
@@ -97,12 +53,9 @@ data Model {
   histories: List<List<Version>> = [[], [], []],
 }
 
-fn moment(text: Str) -> Moment { time.parse(text) else panic("not a time") }
-
 // A day is cut at each hour, and more finely at both of its ends.
 fn Model.new(name: Str, home: Terminal) -> Model {
-  written = home.starts.words().list()
-  starts = written.map(start => moment("{start[..13]}:00:00{start[13..]}"))
+  starts = home.midnights()
   var ticks = List<Moment>(), midnights = List<Int>()
   for day in 0..3 {
     (start, end) = (starts[day], starts[day + 1])
@@ -119,7 +72,7 @@ fn Model.new(name: Str, home: Terminal) -> Model {
   ticks.push(starts[3])
   Model {
     driver: add_driver(name, home.zone),
-    dates: List.filled_by(3, day => copy written[day][..10]),
+    dates: home.dates(),
     slots: List.filled(ticks.size - 1, "off_duty"),
     ticks,
     midnights,
@@ -429,7 +382,10 @@ test "the server agrees with the model" {
   var rng = random.new(2 * pair + seed)
   with_settings(["DAYS_BACK=36500"], () => {  // Samoa's days are from 2011.
     sam = add_staff("sam")
-    var models = [Model("ann", terminals[2 * pair]), Model("bo", terminals[2 * pair + 1])]
+    var models = [
+      Model("ann", terminals.three_days[2 * pair]),
+      Model("bo", terminals.three_days[2 * pair + 1]),
+    ]
     for edit model in models {
       for day in 0..3 {
         expect model.send_day(day, 0) == 200

@@ -2,11 +2,12 @@ import json { Json }
 import random
 import time { Date }
 import server/scenarios { Reply, anonymous, checkpoint, move_clock }
-import ./fleet { Person, add_driver, add_staff, first_admin, recording, whole_day, with_server }
+import ./fleet {
+  Person, add_driver, add_staff, first_admin, moment, recording, whole_day, with_server,
+}
+import ./terminals { Terminal }
 
 with scenarios
-
-fn moment(text: Str) -> Moment { time.parse(text) else panic("not a time") }
 
 fn set_clock(to: Moment) { move_clock(to - Moment.from_ms(checkpoint().at)) }
 
@@ -96,65 +97,10 @@ test "no run begins or ends with a date that the zone skipped" {
 
 // ## A plain model, written from NOTES.md
 
-// `starts` has when each of some days begins there, and then when the next one does. They're
-// written out, and not taken from the server's time zone data.
-data Terminal { zone: Str, starts: Str }
-
-// Each pair of these has days that overlap in time.
-const terminals: [Terminal; 6] = [
-  // Havana skips a midnight, and Kiritimati's date is ahead of UTC's.
-  Terminal {
-    zone: "America/Havana",
-    starts: """
-      2026-03-05T00-05:00 2026-03-06T00-05:00 2026-03-07T00-05:00 2026-03-08T01-04:00
-      2026-03-09T00-04:00 2026-03-10T00-04:00 2026-03-11T00-04:00
-      """,
-  },
-  Terminal {
-    zone: "Pacific/Kiritimati",
-    starts: """
-      2026-03-06T00+14:00 2026-03-07T00+14:00 2026-03-08T00+14:00 2026-03-09T00+14:00
-      2026-03-10T00+14:00 2026-03-11T00+14:00 2026-03-12T00+14:00
-      """,
-  },
-
-  // The clocks go back, and in Havana that makes two midnights.
-  Terminal {
-    zone: "America/Havana",
-    starts: """
-      2025-10-30T00-04:00 2025-10-31T00-04:00 2025-11-01T00-04:00 2025-11-02T00-04:00
-      2025-11-03T00-05:00 2025-11-04T00-05:00 2025-11-05T00-05:00
-      """,
-  },
-  Terminal {
-    zone: "America/Chicago",
-    starts: """
-      2025-10-30T00-05:00 2025-10-31T00-05:00 2025-11-01T00-05:00 2025-11-02T00-05:00
-      2025-11-03T00-06:00 2025-11-04T00-06:00 2025-11-05T00-06:00
-      """,
-  },
-
-  // Samoa skips December 30, so nobody there can owe it.
-  Terminal {
-    zone: "Pacific/Apia",
-    starts: """
-      2011-12-27T00-10:00 2011-12-28T00-10:00 2011-12-29T00-10:00 2011-12-31T00+14:00
-      2012-01-01T00+14:00 2012-01-02T00+14:00 2012-01-03T00+14:00
-      """,
-  },
-  Terminal {
-    zone: "Pacific/Honolulu",
-    starts: """
-      2011-12-27T00-10:00 2011-12-28T00-10:00 2011-12-29T00-10:00 2011-12-30T00-10:00
-      2011-12-31T00-10:00 2012-01-01T00-10:00 2012-01-02T00-10:00
-      """,
-  },
-]
-
 data Listed is Json { driver_id: Text, first_day: Text, last_day: Text }
 
 // Day i runs from `midnights[i]` to `midnights[i + 1]`.
-data Model {
+data Calendar {
   driver: Person,
   dates: List<Text>,
   midnights: List<Moment>,
@@ -163,24 +109,24 @@ data Model {
   is_disabled: Bool = false,
 }
 
-fn Model.new(name: Str, home: Terminal, edit rng: random.Rng) -> Model {
-  written = home.starts.words().list()
-  Model {
+fn Calendar.new(name: Str, home: Terminal, edit rng: random.Rng) -> Calendar {
+  dates = home.dates()
+  Calendar {
     driver: add_driver(name, home.zone),
-    dates: written[..written.size - 1].map(start => copy start[..10]),
-    midnights: written.map(start => moment("{start[..13]}:00:00{start[13..]}")),
-    never_sends: List.filled_by(3, _ => rng.below(written.size - 1)),
+    midnights: home.midnights(),
+    never_sends: List.filled_by(3, _ => rng.below(dates.size)),
+    dates,
   }
 }
 
-fn Model.owes(self, day: Int, now: Moment) -> Bool {
+fn Calendar.owes(self, day: Int, now: Moment) -> Bool {
   not @recorded.has(day)
     and @recorded.any(each => each < day)
     and @midnights[day + 1] <= now
     and (not @is_disabled or @recorded.any(each => each > day))
 }
 
-fn Model.runs(self, now: Moment) -> List<Listed> {
+fn Calendar.runs(self, now: Moment) -> List<Listed> {
   var runs = List<Listed>()
   for day, date in @dates {
     if not @owes(day, now) { continue }
@@ -195,7 +141,7 @@ fn Model.runs(self, now: Moment) -> List<Listed> {
 }
 
 // Records a day that has begun, which may be today, or is disabled or enabled.
-fn Model.take_step(edit self, admin: Person, now: Moment, edit rng: random.Rng) {
+fn Calendar.take_step(edit self, admin: Person, now: Moment, edit rng: random.Rng) {
   day = rng.below(@dates.size)
   if @is_disabled or rng.below(5) == 0 {
     action = if @is_disabled { "enable" } else { "disable" }
@@ -210,42 +156,36 @@ fn Model.take_step(edit self, admin: Person, now: Moment, edit rng: random.Rng) 
   }
 }
 
-// Reads every page.
-fn Person.all_runs(self, query: Str) -> List<Listed> {
-  var runs = List<Listed>(), after = ""
-  loop {
-    page = json.parse(@client.get("/missing?{query}&after={after}").body)
-    runs.append(page.at("items").decode<List<Listed>>())
-    after = page.at("next").opt_text() else return runs
-  }
-}
-
 test "every ended day from a working driver's first is either recorded or missing, and never both" {
   set_time_limit(5m)
   (pair, seed) = (each(0..3), each(0..2))
   var rng = random.new(2 * pair + seed)
   with_server(() => {
-    set_clock(moment("{terminals[2 * pair].starts[..10]}T00:00:00Z"))
+    set_clock(moment("{terminals.six_days[2 * pair].dates()[0]}T00:00:00Z"))
     admin = first_admin()
-    var models = List.filled_by(8, n => Model("driver {n}", terminals[2 * pair + n % 2], edit rng))
-    midnights = (models[0].midnights + models[1].midnights).sorted()
-    models.sort_by(model => copy model.driver.id)
+    var calendars =
+      List.filled_by(8, n => Calendar("driver {n}", terminals.six_days[2 * pair + n % 2], edit rng))
+    midnights = (calendars[0].midnights + calendars[1].midnights).sorted()
+    calendars.sort_by(calendar => copy calendar.driver.id)
 
     var most = 0
     for midnight in midnights {
       for now in [midnight - 1m, midnight] {
         set_clock(now)
-        for edit model in models { model.take_step(admin, now, edit rng) }
-        expected = models.flat_map(model => model.runs(now))
-        expect admin.all_runs("limit={1 + rng.below(6)}") == expected
+        for edit calendar in calendars { calendar.take_step(admin, now, edit rng) }
+        expected = calendars.flat_map(calendar => calendar.runs(now))
+        expect admin.all_pages<Listed>("/missing", "limit={1 + rng.below(6)}") == expected
         most = max(most, expected.size)
 
-        model = models[rng.below(models.size)]
-        expect admin.all_runs("driver_id={model.driver.id}") == model.runs(now)
-        if not model.is_disabled { expect model.driver.all_runs("limit=1") == model.runs(now) }
+        calendar = calendars[rng.below(calendars.size)]
+        expect admin.all_pages<Listed>("/missing", "driver_id={calendar.driver.id}")
+          == calendar.runs(now)
+        if not calendar.is_disabled {
+          expect calendar.driver.all_pages<Listed>("/missing", "limit=1") == calendar.runs(now)
+        }
       }
     }
 
-    expect most >= models.size
+    expect most >= calendars.size
   })
 }
