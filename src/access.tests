@@ -22,8 +22,8 @@ fn set_up_driver(name: Str) -> Customer {
     _ = driver.client.put("/days/2027-02-23", replacing(version, body))
   }
 
-  driver.accept(staff.propose(driver, "21T07:00", "21T08:00", "on_duty"))
-  _ = driver.answer(staff.propose(driver, "21T09:00", "21T10:00", "yard_move"), "reject")
+  driver.accept(staff.propose(driver, feb("21T07:00"), feb("21T08:00"), "on_duty"))
+  _ = driver.answer(staff.propose(driver, feb("21T09:00"), feb("21T10:00"), "yard_move"), "reject")
   changes = [
     Change { span: Times { start: feb("20T09:00"), end: feb("20T10:00") }, status: "on_duty" },
     Change {
@@ -32,15 +32,15 @@ fn set_up_driver(name: Str) -> Customer {
       only: "driving",
     },
   ]
-  noted = staff.try_propose_changes(driver, changes).int_at("id")
+  noted = staff.propose_changes(driver, changes)
   _ = driver.client.post(
     "/proposals/{noted}/reject",
     json.object().put("note", "not {name}").finish(),
   )
-  mistyped = staff.propose(driver, "20T06:00", "20T08:00", "on_duty")
+  mistyped = staff.propose(driver, feb("20T06:00"), feb("20T08:00"), "on_duty")
   _ = staff.amend(mistyped, changes)
   for day in 20..=22 {
-    _ = staff.propose(driver, "{day}T17:00", "{day}T18:00", "driving")
+    _ = staff.propose(driver, feb("{day}T17:00"), feb("{day}T18:00"), "driving")
   }
 
   for list in ["/days", "/days/2027-02-23/history", "/missing", "/proposals"] {
@@ -85,8 +85,8 @@ test "nothing that a driver is sent depends on another's log" {
   two_worlds.run(with_server, worlds => {
     (ann, bo, sam) = (add_driver("ann"), add_driver("bo"), add_staff("sam"))
     for day in [20, 21] { bo.record(day) }
-    _ = sam.propose(bo, "21T07:00", "21T08:00", "on_duty")
-    own = sam.propose(bo, "20T07:00", "20T08:00", "on_duty")
+    _ = sam.propose(bo, feb("21T07:00"), feb("21T08:00"), "on_duty")
+    own = sam.propose(bo, feb("20T07:00"), feb("20T08:00"), "on_duty")
 
     hidden = worlds.secretly(owner: ann.client, outsiders: [bo.client], () => {
       for day in 20..=22 {
@@ -94,8 +94,8 @@ test "nothing that a driver is sent depends on another's log" {
         ann.certify(day)
       }
 
-      ann.accept(sam.propose(ann, "20T07:00", "21T08:00", "sleeper_berth"))
-      sam.try_propose(ann, "21T07:00", "22T08:00", "yard_move")
+      ann.accept(sam.propose(ann, feb("20T07:00"), feb("21T08:00"), "sleeper_berth"))
+      sam.try_propose(ann, feb("21T07:00"), feb("22T08:00"), "yard_move")
     })
 
     for answer in ["accept", "reject"] { _ = bo.answer(hidden.int_at("id"), answer) }

@@ -45,8 +45,7 @@ test "a recorded day can be corrected, edited and certified at any age" {
 
     corrected = ann.client.put("/days/2025-03-01", replacing(1, whole_day("2025-03-01", "on_duty")))
     expect corrected.int_at("version") == 2
-    proposed =
-      sam.try_propose_between(ann, "2025-03-01T14:00:00Z", "2025-03-01T15:00:00Z", "driving")
+    proposed = sam.try_propose(ann, "2025-03-01T14:00:00Z", "2025-03-01T15:00:00Z", "driving")
     ann.accept(proposed.int_at("id"))
     expect ann.client.post("/days/2025-03-01/certify", `{"version":3}`).status() == 200
   })

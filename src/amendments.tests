@@ -36,10 +36,6 @@ fn set_up() -> (Person, Person) {
   (ann, add_staff("sam"))
 }
 
-fn Person.propose_one(self, driver: Person, start: Str, end: Str, status: Str) -> Int {
-  @try_propose_between(driver, dec(start), dec(end), status).int_at("id")
-}
-
 data Numbered is Json { id: Int }
 
 fn Person.pending(self) -> List<Int> {
@@ -58,7 +54,7 @@ fn from_half_past_five() -> List<Change> { [change("05:30", "06:00", "on_duty")]
 test "an amendment puts a mistyped time right, and leaves the log for the driver to change" {
   with_server(() => {
     (ann, sam) = set_up()
-    id = sam.propose_one(ann, "05:00", "06:00", "on_duty")
+    id = sam.propose(ann, dec("05:00"), dec("06:00"), "on_duty")
     (log, reason) = (ann.client.get("/days").body, "The gate log says 05:30.")
     body = json
       .object()
@@ -105,9 +101,9 @@ test "any of the staff can amend a proposal, to several changes on another day" 
 test "an amended proposal overlaps only what its new parts do" {
   with_server(() => {
     (ann, sam) = set_up()
-    a = sam.propose_one(ann, "09:00", "10:00", "on_duty")
-    b = sam.propose_one(ann, "09:30", "09:45", "yard_move")
-    c = sam.propose_one(ann, "14:15", "14:30", "yard_move")
+    a = sam.propose(ann, dec("09:00"), dec("10:00"), "on_duty")
+    b = sam.propose(ann, dec("09:30"), dec("09:45"), "yard_move")
+    c = sam.propose(ann, dec("14:15"), dec("14:30"), "yard_move")
     amended = sam.amend(a, [change("14:00", "15:00", "on_duty")])
     expect ann.pending() == [b, c, amended]
 
@@ -122,7 +118,7 @@ test "an amended proposal overlaps only what its new parts do" {
 test "a driver who opened a proposal before it was amended can't answer what they haven't seen" {
   with_server(() => {
     (ann, sam) = set_up()
-    id = sam.propose_one(ann, "05:00", "06:00", "on_duty")
+    id = sam.propose(ann, dec("05:00"), dec("06:00"), "on_duty")
     seen = ann.client.get("/proposals/{id}")
     amended = sam.amend(id, [change("02T09:00", "02T17:00", "yard_move")])
     _ = open_pending(ann)  // She does this on another device.
@@ -153,7 +149,7 @@ test "a driver who opened a proposal before it was amended can't answer what the
 test "an amendment that's refused changes nothing" {
   with_server(() => {
     (ann, sam) = set_up()
-    id = sam.propose_one(ann, "05:00", "06:00", "on_duty")
+    id = sam.propose(ann, dec("05:00"), dec("06:00"), "on_duty")
     expect ann.client.put("/days/2026-12-03", replacing(1, stop_and_go())).status() == 200
     paths: [Text] = ["/proposals", "/proposals/{id}", "/days"]
     before = paths.map(path => ann.client.get(path).body)
@@ -203,7 +199,9 @@ fn stop_and_go() -> Text {
 test "a proposal that's accepted, rejected or stale can't be amended" {
   with_server(() => {
     (ann, sam) = set_up()
-    ids = [1, 2, 3].map(day => sam.propose_one(ann, "0{day}T05:30", "0{day}T06:00", "on_duty"))
+    ids = [1, 2, 3].map(
+      day => sam.propose(ann, dec("0{day}T05:30"), dec("0{day}T06:00"), "on_duty")
+    )
     ann.accept(ids[0])
     expect ann.client.post("/proposals/{ids[1]}/reject", `{"note":"No."}`).status() == 200
     earlier = replacing(1, shift(3).replace("T06:00", "T05:45"))
@@ -228,7 +226,7 @@ test "with 200 pending, one can be amended, retried and amended again" {
   set_time_limit(2m)
   with_server(() => {
     (ann, sam) = set_up()
-    ids = List.filled_by(200, _ => sam.propose_one(ann, "05:00", "06:00", "on_duty"))
+    ids = List.filled_by(200, _ => sam.propose(ann, dec("05:00"), dec("06:00"), "on_duty"))
     keyed = sam.with_key("k")
     (first, repeat) = (
       keyed.try_amend(ids[0], from_half_past_five()),
@@ -250,7 +248,7 @@ test "of two amendments and an acceptance that are sent at once, exactly one app
   set_time_limit(5m)
   with_server(() => {
     ((ann, sam), tia) = (set_up(), add_staff("tia"))
-    id = sam.propose_one(ann, "05:00", "06:00", "on_duty")
+    id = sam.propose(ann, dec("05:00"), dec("06:00"), "on_duty")
     replies = simulate(only: [], () => tasks.map_index(3, i => match i {
       0 => ann.answer(id, "accept")
       1 => sam.try_amend(id, [change("02T05:30", "02T06:00", "on_duty")])
@@ -276,8 +274,8 @@ test "an amendment that races a change under its new parts is stale, or is again
   accepts = each(true, false)
   with_server(() => {
     (ann, sam) = set_up()
-    id = sam.propose_one(ann, "05:00", "06:00", "on_duty")
-    other = sam.propose_one(ann, "02T08:00", "02T17:00", "yard_move")
+    id = sam.propose(ann, dec("05:00"), dec("06:00"), "on_duty")
+    other = sam.propose(ann, dec("02T08:00"), dec("02T17:00"), "yard_move")
     corrected = replacing(1, shift(2).replace("driving", "yard_move"))
     (amended, changed) = simulate(
       only: [],
@@ -302,7 +300,7 @@ test "an amendment happens in full or not at all, and leaves the log alone, what
   set_time_limit(10m)
   with_server(() => {
     (ann, sam) = set_up()
-    id = sam.propose_one(ann, "05:00", "06:00", "on_duty")
+    id = sam.propose(ann, dec("05:00"), dec("06:00"), "on_duty")
     log = test_db.rows("select * from log_day order by date")
     reply = simulate(() => sam.try_amend(id, from_half_past_five()))
 
@@ -320,7 +318,7 @@ test "a retry under the same key doesn't amend twice, even if a reply is lost" {
   set_time_limit(5m)
   with_server(() => {
     (ann, sam) = set_up()
-    id = sam.propose_one(ann, "05:00", "06:00", "on_duty")
+    id = sam.propose(ann, dec("05:00"), dec("06:00"), "on_duty")
     keyed = sam.with_key("k")
     _ = simulate(only: [:lost_reply], () => keyed.try_amend(id, from_half_past_five()))
     amended = keyed.amend(id, from_half_past_five())

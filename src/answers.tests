@@ -6,10 +6,6 @@ import ./fleet { Person, replacing, with_server }
 
 with scenarios
 
-fn Person.propose_span(self, driver: Person, start: Str, end: Str, status: Str) -> Int {
-  @try_propose_between(driver, dec(start), dec(end), status).int_at("id")
-}
-
 fn Person.reject_with(self, id: Int, note: Str) -> Reply {
   @client.post("/proposals/{id}/reject", json.object().put("note", note).finish())
 }
@@ -17,7 +13,7 @@ fn Person.reject_with(self, id: Int, note: Str) -> Reply {
 test "a rejection's note is shown from then on, and can't be changed" {
   with_server(() => {
     (ann, sam) = set_up()
-    id = sam.try_propose_changes(ann, december.moved_break()).int_at("id")
+    id = sam.propose_changes(ann, december.moved_break())
     for unfit in ["", "  ", "é".repeat(501), "a\0b"] {
       expect ann.reject_with(id, unfit).status() == 400
     }
@@ -33,7 +29,7 @@ test "a rejection's note is shown from then on, and can't be changed" {
     expect standings(ann) == untouched
 
     longest = "é".repeat(500)
-    another = sam.propose_span(ann, "12:00", "12:30", "driving")
+    another = sam.propose(ann, dec("12:00"), dec("12:30"), "driving")
     expect ann.reject_with(another, longest).text_at("note") == longest
   })
 }
@@ -42,7 +38,7 @@ test "a rejection needs no note, and one can't be added later" {
   body = each("", "\{\}", `{"note":null}`)
   with_server(() => {
     (ann, sam) = set_up()
-    id = sam.propose_span(ann, "12:00", "12:30", "driving")
+    id = sam.propose(ann, dec("12:00"), dec("12:30"), "driving")
     for unfit in [`{"notes":"No."}`, `{"note":1}`, "No."] {
       expect ann.client.post("/proposals/{id}/reject", unfit).status() == 400
     }
@@ -56,15 +52,15 @@ test "a rejection needs no note, and one can't be added later" {
 test "a stale proposal says what made it so, whatever happens later" {
   with_server(() => {
     (ann, sam) = set_up()
-    chosen = sam.propose_span(ann, "09:00", "10:00", "on_duty")
-    overlapping = sam.propose_span(ann, "09:30", "12:30", "yard_move")
-    corrected = sam.propose_span(ann, "12:00", "02T01:00", "on_duty")
+    chosen = sam.propose(ann, dec("09:00"), dec("10:00"), "on_duty")
+    overlapping = sam.propose(ann, dec("09:30"), dec("12:30"), "yard_move")
+    corrected = sam.propose(ann, dec("12:00"), dec("02T01:00"), "on_duty")
     ann.accept(chosen)
     without_break = shift(1).replace("T12:30", "T12:01")
     expect ann.client.put("/days/2026-12-01", replacing(2, without_break)).status() == 200
 
     // Both of these would make them stale again.
-    ann.accept(sam.propose_span(ann, "00:00", "02T06:00", "sleeper_berth"))
+    ann.accept(sam.propose(ann, dec("00:00"), dec("02T06:00"), "sleeper_berth"))
     expect ann.client.put("/days/2026-12-01", replacing(4, shift(1))).status() == 200
 
     listed = sam.client.get("/proposals?state=stale")

@@ -1,7 +1,7 @@
 import sql
 import server/scenarios
 import ./december
-import ./fleet { add_driver, add_staff, run_sql, with_old_database, with_server }
+import ./fleet { add_driver, add_staff, feb, run_sql, with_old_database, with_server }
 
 with scenarios
 
@@ -14,7 +14,7 @@ test "the database refuses a proposal that's born accepted, or answered again" {
   with_server(() => {
     (ann, sam) = (add_driver("ann"), add_staff("sam"))
     ann.record(20)
-    ann.accept(sam.propose(ann, "20T07:00", "20T08:00", "on_duty"))
+    ann.accept(sam.propose(ann, feb("20T07:00"), feb("20T08:00"), "on_duty"))
 
     expect is_refused("update proposal set state = 'pending'")
 
@@ -59,7 +59,7 @@ test "the database refuses to alter or remove a version" {
       ann.certify(day)
     }
 
-    ann.accept(sam.propose(ann, "20T07:00", "20T08:00", "on_duty"))
+    ann.accept(sam.propose(ann, feb("20T07:00"), feb("20T08:00"), "on_duty"))
     paths = ["/days/2027-02-20/history", "/days/2027-02-21/history"]
     before = paths.map(path => ann.client.get(path).body)
 
@@ -100,7 +100,7 @@ test "the database refuses to make a proposal stale without a cause, or to alter
   with_server(() => {
     (ann, sam) = (add_driver("ann"), add_staff("sam"))
     ann.record(20)
-    ids = List.filled_by(3, _ => sam.propose(ann, "20T07:00", "20T08:00", "on_duty"))
+    ids = List.filled_by(3, _ => sam.propose(ann, feb("20T07:00"), feb("20T08:00"), "on_duty"))
     expect is_refused("update proposal set state = 'stale'")  // An older build does this.
 
     expect ann.client.post("/proposals/{ids[0]}/reject", `{"note":"No."}`).status() == 200
@@ -113,7 +113,7 @@ test "the database refuses to make a proposal stale without a cause, or to alter
 test "the database refuses to supersede a proposal by nothing, or to bring one back" {
   with_server(() => {
     (ann, sam) = december.set_up()
-    id = sam.try_propose_changes(ann, december.moved_break()).int_at("id")
+    id = sam.propose_changes(ann, december.moved_break())
     _ = sam.amend(id, december.moved_break())
     expect is_refused("update proposal set state = 'superseded' where id <> {id}")
     expect is_refused("update proposal set superseded_by = {id} where id <> {id}")

@@ -189,7 +189,7 @@ test "a log has no gaps or overlaps, in whatever order its days are recorded and
     }
 
     // So the office can reach every moment of it.
-    ann.accept(sam.try_propose_between(ann, midnights[10], midnights[18], "on_duty").int_at("id"))
+    ann.accept(sam.propose(ann, midnights[10], midnights[18], "on_duty"))
     expect ann.listed("/days", "periods.0.status").count(status => status == "on_duty") == 8
   })
 }
@@ -219,10 +219,12 @@ test "a recorded day keeps its start and end, even if it's out of step with thos
     all_driving = recording([(feb("20T00:00"), "driving")], feb("21T00:00"))
     expect ann.client.put("/days/2027-02-20", fleet.replacing(1, all_driving)).status() == 200
     ann.certify(20)
-    expect sam.try_propose(ann, "19T23:00", "20T02:00", "on_duty").text_at("code") == "not_recorded"
-    expect sam.try_propose(ann, "20T23:00", "21T02:00", "on_duty").text_at("code") == "not_recorded"
+    expect sam.try_propose(ann, feb("19T23:00"), feb("20T02:00"), "on_duty").text_at("code")
+      == "not_recorded"
+    expect sam.try_propose(ann, feb("20T23:00"), feb("21T02:00"), "on_duty").text_at("code")
+      == "not_recorded"
 
-    ann.accept(sam.propose(ann, "20T01:00", "21T00:00", "on_duty"))
+    ann.accept(sam.propose(ann, feb("20T01:00"), feb("21T00:00"), "on_duty"))
     expect sam.listed("/days?driver_id={ann.id}", "state") == ["certified", "reopened", "certified"]
   })
 }

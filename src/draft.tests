@@ -43,14 +43,14 @@ test "a day between parts is left as it was, and needn't be recorded" {
     refused = sam.try_propose_changes(ann, apart + [change("04T01:00", "04T02:00", "on_duty")])
     expect (refused.status(), refused.text_at("code")) == (409, "not_recorded")
 
-    id = sam.try_propose_changes(ann, apart).int_at("id")
+    id = sam.propose_changes(ann, apart)
     shown = ann.client.get("/proposals/{id}")
     expect (shown.text_at("first_day"), shown.text_at("last_day")) == ("2026-12-01", "2026-12-05")
     expect json.parse(shown.body).at("days").items().map(each => each.at("date").text())
       == ["2026-12-01", "2026-12-05"]
 
     between = ann.client.get("/days?from=2026-12-02&to=2026-12-04").body
-    expect ann.answer(sam.try_propose_changes(ann, apart).int_at("id"), "reject").status() == 200
+    expect ann.answer(sam.propose_changes(ann, apart), "reject").status() == 200
     ann.accept(id)
     expect standings(ann) == ["reopened 2", "certified 1", "certified 1", "reopened 2"]
     expect ann.client.get("/days?from=2026-12-02&to=2026-12-04").body == between
@@ -61,10 +61,10 @@ test "only an acceptance or a correction inside a part makes a proposal stale" {
   accepts = each(true, false)
   with_server(() => {
     (ann, sam) = set_up()
-    a = sam.try_propose_changes(ann, moved_break()).int_at("id")
-    b = sam.try_propose_changes(ann, [change("12:30", "13:00", "on_duty")]).int_at("id")
+    a = sam.propose_changes(ann, moved_break())
+    b = sam.propose_changes(ann, [change("12:30", "13:00", "on_duty")])
     late = [change("13:15", "13:45", "on_duty"), change("02T05:30", "02T06:00", "on_duty")]
-    c = sam.try_propose_changes(ann, late).int_at("id")
+    c = sam.propose_changes(ann, late)
 
     if accepts {
       ann.accept(a)
@@ -105,7 +105,7 @@ test "each change is cut down to what it changes, and parts that meet are joined
 
     for made in [
       sam.try_propose_changes(ann, [change("06:00", "09:00", "on_duty")]),
-      sam.try_propose_between(ann, dec("06:00"), dec("09:00"), "on_duty"),
+      sam.try_propose(ann, dec("06:00"), dec("09:00"), "on_duty"),
     ] {
       expect parts_of(made) == ["06:00-09:00 on_duty"]
     }

@@ -193,18 +193,8 @@ pub fn Person.certify(self, day: Int) {
   expect @try_certify(day, @day(day).int_at("version")).text_at("state") == "certified"
 }
 
+// The times are in RFC 3339.
 pub fn Person.try_propose(self, driver: Person, start: Str, end: Str, status: Str) -> Reply {
-  @try_propose_between(driver, feb(start), feb(end), status)
-}
-
-// Like `try_propose`, for any times in RFC 3339.
-pub fn Person.try_propose_between(
-  self,
-  driver: Person,
-  start: Str,
-  end: Str,
-  status: Str,
-) -> Reply {
   body = json.object()
     .put("driver_id", driver.id)
     .object("span", json.object().put("start", start).put("end", end))
@@ -213,6 +203,7 @@ pub fn Person.try_propose_between(
   @client.post("/proposals", body.finish())
 }
 
+// Returns the new proposal's id.
 pub fn Person.propose(self, driver: Person, start: Str, end: Str, status: Str) -> Int {
   @try_propose(driver, start, end, status).int_at("id")
 }
@@ -235,6 +226,10 @@ pub fn Person.try_propose_changes(self, driver: Person, changes: [Change]) -> Re
     .put("changes", changes)
     .put("reason", "the gate log for {driver.client.name}")
   @client.post("/proposals", body.finish())
+}
+
+pub fn Person.propose_changes(self, driver: Person, changes: [Change]) -> Int {
+  @try_propose_changes(driver, changes).int_at("id")
 }
 
 pub fn Person.try_amend(self, id: Int, changes: [Change], reason: Str = "a typing slip") -> Reply {

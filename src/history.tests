@@ -1,7 +1,8 @@
 import server/scenarios { Reply, wait }
+import ./december { dec }
 import ./fleet {
-  Person, add_driver, add_staff, replacing, whole_day, with_old_database, with_server, periods_at,
-  recording,
+  Person, add_driver, add_staff, feb, replacing, whole_day, with_old_database, with_server,
+  periods_at, recording,
 }
 
 with scenarios
@@ -35,7 +36,7 @@ test "a version says how and when it was made" {
     expect ann.outline("2027-02-20") == ["1 recorded", "2 corrected"]
     expect ann.history("2027-02-20").is_time_near("items.1.made_at", 0s)
 
-    id = sam.propose(ann, "20T07:00", "20T08:00", "driving")
+    id = sam.propose(ann, feb("20T07:00"), feb("20T08:00"), "driving")
     wait(1h)
     ann.accept(id)
     expect ann.outline("2027-02-20") == ["1 recorded", "2 corrected", "3 accepted #{id}"]
@@ -79,9 +80,6 @@ test "staff name the driver whose history they want, and a driver gets only thei
 
 const december_1: Str = "2026-12-01"
 
-// A time in Chicago in December 2026, such as "01T08:00".
-fn dec(time: Str) -> Text { "2026-12-{time}:00-06:00" }
-
 fn day_of_driving() -> Text {
   entries: [(Text, Text)] = [
     (dec("01T00:00"), "off_duty"),
@@ -97,17 +95,13 @@ fn Person.certify_december_1(self, version: Int) -> Text {
   @client.post("/days/{december_1}/certify", body).text_at("certified_at")
 }
 
-fn Person.propose_in_december(self, driver: Person, start: Str, end: Str, status: Str) -> Int {
-  @try_propose_between(driver, dec(start), dec(end), status).int_at("id")
-}
-
 // Ann certifies December 1, accepts an edit, certifies that, and then undoes it. Returns the
 // proposal's id, and the two times of certifying.
 fn accept_and_undo(ann: Person, sam: Person) -> (Int, Text, Text) {
   expect ann.client.put("/days/{december_1}", day_of_driving()).status() == 200
   first = ann.certify_december_1(1)
   wait(1m)
-  id = sam.propose_in_december(ann, "01T07:30", "01T08:00", "on_duty")
+  id = sam.propose(ann, dec("01T07:30"), dec("01T08:00"), "on_duty")
   ann.accept(id)
   second = ann.certify_december_1(2)
   expect ann.send(december_1, 2, day_of_driving()) == 200
@@ -146,7 +140,7 @@ test "a request that's refused, retried or changes nothing adds no version" {
 
     expect ann.send(december_1, 1, whole_day(december_1, "on_duty")) == 409
     expect ann.answer(id, "accept").status() == 409
-    another = sam.propose_in_december(ann, "01T17:00", "01T18:00", "on_duty")
+    another = sam.propose(ann, dec("01T17:00"), dec("01T18:00"), "on_duty")
     expect ann.answer(another, "reject").status() == 200
     expect ann.history(december_1).body == before
 
@@ -166,7 +160,7 @@ test "an acceptance adds a version to every day that it touches, even one that i
       expect ann.send("2026-12-{day}", 0, whole_day("2026-12-{day}", status)) == 200
     }
 
-    id = sam.propose_in_december(ann, "10T22:00", "12T02:00", "sleeper_berth")
+    id = sam.propose(ann, dec("10T22:00"), dec("12T02:00"), "sleeper_berth")
     keyed = ann.with_key("k")
     for _ in 0..2 { keyed.accept(id) }
     for day in 10..=12 {

@@ -45,9 +45,7 @@ fn set_up_every_span() -> (Person, List<Int>) {
     ann.certify(day)
   }
 
-  ids = all_spans().map(((start, end)) => {
-    sam.try_propose_between(ann, tick(start), tick(end), "yard_move").int_at("id")
-  })
+  ids = all_spans().map(((start, end)) => { sam.propose(ann, tick(start), tick(end), "yard_move") })
 
   (ann, ids)
 }
@@ -104,7 +102,7 @@ test "of overlapping proposals that are accepted at once, exactly one applies" {
   with_server(() => {
     (ann, sam) = set_up()
     statuses = ["on_duty", "yard_move", "sleeper_berth"]
-    ids = statuses.map(status => sam.propose(ann, "21T23:00", "22T01:00", status))
+    ids = statuses.map(status => sam.propose(ann, feb("21T23:00"), feb("22T01:00"), status))
     replies =
       simulate(only: [], () => tasks.map_index(3, i => ann.answer(ids[i], "accept").status()))
     expect replies.sorted() == [200, 409, 409]
@@ -121,8 +119,8 @@ test "separate edits to one day that are accepted at once both apply" {
   with_server(() => {
     (ann, sam) = set_up()
     ids = [
-      sam.propose(ann, "21T07:00", "21T08:00", "on_duty"),
-      sam.propose(ann, "21T16:00", "21T17:00", "yard_move"),
+      sam.propose(ann, feb("21T07:00"), feb("21T08:00"), "on_duty"),
+      sam.propose(ann, feb("21T16:00"), feb("21T17:00"), "yard_move"),
     ]
     _ = simulate(only: [], () => tasks.map_index(2, i => ann.accept(ids[i])))
     expect periods_at(ann.day(21), "periods")
@@ -136,7 +134,7 @@ test "certifying while an edit is accepted never leaves the edit certified" {
   with_server(() => {
     (ann, sam) = set_up()
     ann.record(23)
-    id = sam.propose(ann, "23T07:00", "23T08:00", "on_duty")
+    id = sam.propose(ann, feb("23T07:00"), feb("23T08:00"), "on_duty")
     (certified, _) =
       simulate(only: [], () => tasks.all(() => ann.try_certify(23, 1), () => ann.accept(id)))
     expect ann.day(23).text_at("state")
@@ -153,9 +151,12 @@ test "a proposal that's made while another is accepted is stale, or is against t
   set_time_limit(5m)
   with_server(() => {
     (ann, sam) = set_up()
-    first = sam.propose(ann, "21T09:00", "21T10:00", "yard_move")
+    first = sam.propose(ann, feb("21T09:00"), feb("21T10:00"), "yard_move")
     (second, _) = simulate(only: [], () => {
-      tasks.all(() => sam.propose(ann, "21T09:00", "21T10:00", "on_duty"), () => ann.accept(first))
+      tasks.all(
+        () => sam.propose(ann, feb("21T09:00"), feb("21T10:00"), "on_duty"),
+        () => ann.accept(first),
+      )
     })
 
     shown = sam.client.get("/proposals/{second}")
@@ -175,7 +176,7 @@ test "a proposal that's made during a correction is stale, or is against the cor
     (ann, sam) = set_up()
     (id, corrected) = simulate(only: [], () => {
       tasks.all(
-        () => sam.propose(ann, "21T09:00", "21T10:00", "on_duty"),
+        () => sam.propose(ann, feb("21T09:00"), feb("21T10:00"), "on_duty"),
         () => ann.correct_to_sleeper(),
       )
     })
@@ -191,7 +192,7 @@ test "of an acceptance and a correction under it that are sent at once, exactly 
   set_time_limit(5m)
   with_server(() => {
     (ann, sam) = set_up()
-    id = sam.propose(ann, "21T09:00", "21T17:00", "yard_move")
+    id = sam.propose(ann, feb("21T09:00"), feb("21T17:00"), "yard_move")
     (accepted, corrected) = simulate(only: [], () => {
       tasks.all(() => ann.answer(id, "accept").status(), () => ann.correct_to_sleeper())
     })
@@ -221,8 +222,8 @@ test "an acceptance happens in full or not at all, whatever fails" {
   set_time_limit(10m)
   with_server(() => {
     (ann, sam) = set_up()
-    id = sam.propose(ann, "21T23:00", "22T01:00", "on_duty")
-    _ = sam.propose(ann, "22T00:00", "22T02:00", "yard_move")
+    id = sam.propose(ann, feb("21T23:00"), feb("22T01:00"), "on_duty")
+    _ = sam.propose(ann, feb("22T00:00"), feb("22T02:00"), "yard_move")
     reply = simulate(() => ann.answer(id, "accept"))
 
     // One statement, since the acceptance may still be on its way.
@@ -245,9 +246,9 @@ test "a retry under the same key doesn't propose twice, even if a reply is lost"
     keyed = sam.with_key("k")
     _ = simulate(
       only: [:lost_reply],
-      () => keyed.try_propose(ann, "21T07:00", "21T08:00", "on_duty"),
+      () => keyed.try_propose(ann, feb("21T07:00"), feb("21T08:00"), "on_duty"),
     )
-    expect keyed.try_propose(ann, "21T07:00", "21T08:00", "on_duty").status() == 201
+    expect keyed.try_propose(ann, feb("21T07:00"), feb("21T08:00"), "on_duty").status() == 201
     expect ann.listed("/proposals", "state") == ["pending"]
   })
 }
@@ -255,7 +256,7 @@ test "a retry under the same key doesn't propose twice, even if a reply is lost"
 // Proposes this status for an hour of the night on each of these days in December.
 fn Person.propose_nights(self, driver: Person, days: [Int], status: Str) -> Int {
   changes = days.map(day => change("0{day}T01:00", "0{day}T02:00", status))
-  @try_propose_changes(driver, changes).int_at("id")
+  @propose_changes(driver, changes)
 }
 
 // The status at 01:00 on each day, given that it's `driving` from 06:00.

@@ -123,7 +123,7 @@ fn Model.send_day(self, day: Int, version: Int) -> Int {
 
 // Uses the form that has a span and a status.
 fn Model.propose(edit self, staff: Person, start: Int, end: Int, status: Str) {
-  reply = staff.try_propose_between(@driver, @time_of(start), @time_of(end), status)
+  reply = staff.try_propose(@driver, @time_of(start), @time_of(end), status)
   @add_edit([Ask { start, end, status }], reply)
 }
 

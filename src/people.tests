@@ -2,7 +2,7 @@ import json
 import tasks
 import server/scenarios { Reply, move_clock }
 import ./fleet {
-  Person, add_admin, add_driver, add_staff, chicago, first_admin, log_in, password_of, run_sql,
+  Person, add_admin, add_driver, add_staff, chicago, feb, first_admin, log_in, password_of, run_sql,
   try_join, try_login, with_server,
 }
 
@@ -128,7 +128,7 @@ test "a disabled driver's log stays, and so do a disabled person's proposals" {
   with_server(() => {
     (ann, sam, admin) = (add_driver("ann"), add_staff("sam"), first_admin().client)
     ann.record(20)
-    id = sam.propose(ann, "20T07:00", "20T08:00", "on_duty")
+    id = sam.propose(ann, feb("20T07:00"), feb("20T08:00"), "on_duty")
     paths = ["/days", "/proposals", "/proposals/{id}"]
     before = paths.map(path => admin.get(path).body)
     for person in [ann, sam] {

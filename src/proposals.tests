@@ -18,7 +18,7 @@ test "a proposal waits for the driver, and leaves the log as it was" {
   with_server(() => {
     (ann, sam) = set_up()
     before = ann.client.get("/days").body
-    id = sam.propose(ann, "21T23:00", "22T01:00", "on_duty")
+    id = sam.propose(ann, feb("21T23:00"), feb("22T01:00"), "on_duty")
     expect ann.client.get("/days").body == before
 
     for person in [ann, sam] {
@@ -32,14 +32,14 @@ test "a proposal waits for the driver, and leaves the log as it was" {
     bo = add_driver("bo")
     expect bo.listed("/proposals", "state").is_empty()
     expect sam.listed("/proposals?driver_id={bo.id}", "state").is_empty()
-    expect ann.try_propose(ann, "21T09:00", "21T10:00", "yard_move").status() == 403
+    expect ann.try_propose(ann, feb("21T09:00"), feb("21T10:00"), "yard_move").status() == 403
   })
 }
 
 test "a proposal is cut down to what it changes" {
   with_server(() => {
     (ann, sam) = set_up()
-    proposed = sam.try_propose(ann, "20T22:00", "21T08:30", "off_duty")
+    proposed = sam.try_propose(ann, feb("20T22:00"), feb("21T08:30"), "off_duty")
     expect proposed.text_at("span.start") == "2027-02-21T14:00:00.000Z"
     expect proposed.text_at("span.end") == "2027-02-21T14:30:00.000Z"
     expect proposed.text_at("first_day") == "2027-02-21"
@@ -55,13 +55,14 @@ test "a proposal has to change days that are recorded" {
       ("23T23:00", "24T00:01"),
       ("23T12:00", "25T12:00"),
     ] {
-      expect sam.try_propose(ann, start, end, "on_duty").text_at("code") == "not_recorded"
+      expect sam.try_propose(ann, feb(start), feb(end), "on_duty").text_at("code") == "not_recorded"
     }
 
-    expect sam.try_propose(ann, "21T10:00", "21T11:00", "driving").text_at("code") == "no_change"
-    expect sam.try_propose(ann, "21T10:00", "21T10:00", "on_duty").status() == 400
-    expect sam.try_propose(ann, "21T11:00", "21T10:00", "on_duty").status() == 400
-    expect sam.try_propose(sam, "21T10:00", "21T11:00", "on_duty").status() == 404
+    expect sam.try_propose(ann, feb("21T10:00"), feb("21T11:00"), "driving").text_at("code")
+      == "no_change"
+    expect sam.try_propose(ann, feb("21T10:00"), feb("21T10:00"), "on_duty").status() == 400
+    expect sam.try_propose(ann, feb("21T11:00"), feb("21T10:00"), "on_duty").status() == 400
+    expect sam.try_propose(sam, feb("21T10:00"), feb("21T11:00"), "on_duty").status() == 404
   })
 }
 
@@ -89,7 +90,7 @@ test "a reason has 1 to 500 characters" {
 test "a pending proposal shows each day that it affects, before and after" {
   with_server(() => {
     (ann, sam) = set_up()
-    id = sam.propose(ann, "21T16:00", "22T01:00", "on_duty")
+    id = sam.propose(ann, feb("21T16:00"), feb("22T01:00"), "on_duty")
     shown = ann.client.get("/proposals/{id}")
     expect shown.text_at("state") == "pending" and shown.int_at("days.size") == 2
     expect periods_at(shown, "replaces") == "16:00 driving, 17:00 off_duty"
@@ -114,7 +115,7 @@ test "a pending proposal shows each day that it affects, before and after" {
 
 // Returns the days that accepting this edit reopens, and certifies them again.
 fn reopened_by(driver: Person, staff: Person, start: Str, end: Str, status: Str) -> List<Int> {
-  driver.accept(staff.propose(driver, start, end, status))
+  driver.accept(staff.propose(driver, feb(start), feb(end), status))
   days = staff.listed("/days?state=reopened", "date")
     .map(date => date[8..].to_int() else panic("not a date"))
   expect staff.listed("/days?state=certified", "date").size == 4 - days.size
@@ -142,7 +143,7 @@ test "an accepted edit reopens exactly the days that it touches at the home term
 test "accepting gives the days that were shown, and the driver has to certify those" {
   with_server(() => {
     (ann, sam) = set_up()
-    id = sam.propose(ann, "21T16:00", "22T01:00", "yard_move")
+    id = sam.propose(ann, feb("21T16:00"), feb("22T01:00"), "yard_move")
     shown = ann.client.get("/proposals/{id}")
     ann.accept(id)
     expect ann.day(21).json_at("periods") == shown.json_at("days.0.after")
@@ -159,10 +160,10 @@ test "accepting a proposal makes those that overlap it stale, and no others" {
   with_server(() => {
     ((ann, sam), bo) = (set_up(), add_driver("bo"))
     bo.record(22)
-    chosen = sam.propose(ann, "21T23:00", "22T01:00", "on_duty")
-    overlapping = sam.propose(ann, "22T00:59", "22T02:00", "sleeper_berth")
-    adjacent = sam.propose(ann, "22T01:00", "22T03:00", "yard_move")
-    _ = sam.propose(bo, "22T00:00", "22T01:00", "on_duty")
+    chosen = sam.propose(ann, feb("21T23:00"), feb("22T01:00"), "on_duty")
+    overlapping = sam.propose(ann, feb("22T00:59"), feb("22T02:00"), "sleeper_berth")
+    adjacent = sam.propose(ann, feb("22T01:00"), feb("22T03:00"), "yard_move")
+    _ = sam.propose(bo, feb("22T00:00"), feb("22T01:00"), "on_duty")
 
     ann.accept(chosen)
     expect sam.listed("/proposals", "state") == ["accepted", "stale", "pending", "pending"]
@@ -172,7 +173,7 @@ test "accepting a proposal makes those that overlap it stale, and no others" {
       .starts_with("00:00 on_duty, 01:00 yard_move, 03:00 off_duty")
 
     // Staff can make the stale one again, against the log as it is now.
-    ann.accept(sam.propose(ann, "22T00:59", "22T02:00", "sleeper_berth"))
+    ann.accept(sam.propose(ann, feb("22T00:59"), feb("22T02:00"), "sleeper_berth"))
   })
 }
 
@@ -180,8 +181,8 @@ test "only the driver answers, and only once, and rejecting changes nothing" {
   with_server(() => {
     ((ann, sam), bo) = (set_up(), add_driver("bo"))
     before = ann.client.get("/days").body
-    first = sam.propose(ann, "21T07:00", "21T08:00", "on_duty")
-    second = sam.propose(ann, "21T07:30", "21T08:00", "on_duty")
+    first = sam.propose(ann, feb("21T07:00"), feb("21T08:00"), "on_duty")
+    second = sam.propose(ann, feb("21T07:30"), feb("21T08:00"), "on_duty")
     for answer in ["accept", "reject"] {
       expect sam.answer(first, answer).status() == 403 and bo.answer(first, answer).status() == 404
     }
@@ -200,10 +201,10 @@ test "only the driver answers, and only once, and rejecting changes nothing" {
 test "a driver's own correction makes just the proposals under it stale" {
   with_server(() => {
     (ann, sam) = set_up()
-    _ = sam.propose(ann, "21T07:00", "21T07:45", "on_duty")
-    _ = sam.propose(ann, "21T12:00", "21T13:00", "yard_move")
-    _ = sam.propose(ann, "21T17:59", "22T01:00", "on_duty")
-    _ = sam.propose(ann, "21T18:00", "22T01:00", "on_duty")
+    _ = sam.propose(ann, feb("21T07:00"), feb("21T07:45"), "on_duty")
+    _ = sam.propose(ann, feb("21T12:00"), feb("21T13:00"), "yard_move")
+    _ = sam.propose(ann, feb("21T17:59"), feb("22T01:00"), "on_duty")
+    _ = sam.propose(ann, feb("21T18:00"), feb("22T01:00"), "on_duty")
 
     longer = fleet.usual_day(21).replace("T08:00", "T07:30").replace("T17:00", "T18:00")
     expect ann.client.put("/days/2027-02-21", fleet.replacing(1, longer)).status() == 200
