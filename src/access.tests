@@ -100,7 +100,7 @@ test "nothing that a driver is sent depends on another's log" {
 
     for answer in ["accept", "reject"] { _ = bo.answer(hidden.int_at("id"), answer) }
     _ = bo.client.get("/proposals/{hidden.int_at("id")}")
-    _ = bo.try_certify(22, 1)
+    _ = bo.try_certify("2027-02-22", 1)
     _ = bo.day(22)
     _ = bo.client.put("/days/2027-02-22", usual_day(22))
     _ = bo.answer(own, "accept")

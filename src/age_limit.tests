@@ -1,22 +1,18 @@
 import server/scenarios { checkpoint, move_clock, start, wait }
-import ./fleet { Person, add_driver, add_staff, replacing, whole_day, with_server, with_settings }
+import ./fleet { add_driver, add_staff, replacing, whole_day, with_server, with_settings }
 
 with scenarios
 
 // It's then 23:30 on March 1 in Chicago, and already March 2 in UTC.
 fn skip_to_late_evening() { move_clock(20h + 30m) }
 
-fn Person.send_off_duty(self, date: Str) -> scenarios.Reply {
-  @client.put("/days/{date}", whole_day(date, "off_duty"))
-}
-
 test "a new day can be 730 days before today at the home terminal, and no more" {
   with_server(() => {
     ann = add_driver("ann")
     skip_to_late_evening()
-    expect ann.send_off_duty("2025-03-01").status() == 200
+    ann.record_off_duty("2025-03-01")
     for date in ["2025-02-28", "1970-01-01", "0001-01-01"] {
-      refused = ann.send_off_duty(date)
+      refused = ann.try_record_off_duty(date)
       expect refused.status() == 409 and refused.text_at("code") == "too_old"
       expect refused.text_at("error").contains("2025-03-01")
     }
@@ -29,9 +25,9 @@ test "a new day can be 730 days before today at the home terminal, and no more" 
 test "the limit moves at the home terminal's midnight, even if that comes before UTC's" {
   with_server(() => {
     kai = add_driver("kai", "Pacific/Kiritimati")
-    expect kai.send_off_duty("2025-02-28").text_at("error").contains("2025-03-01")
+    expect kai.try_record_off_duty("2025-02-28").text_at("error").contains("2025-03-01")
     move_clock(1h)
-    expect kai.send_off_duty("2025-02-28").text_at("error").contains("2025-03-02")
+    expect kai.try_record_off_duty("2025-02-28").text_at("error").contains("2025-03-02")
   })
 }
 
@@ -39,15 +35,15 @@ test "a recorded day can be corrected, edited and certified at any age" {
   with_server(() => {
     (ann, bo, sam) = (add_driver("ann"), add_driver("bo"), add_staff("sam"))
     skip_to_late_evening()
-    expect ann.send_off_duty("2025-03-01").status() == 200
+    ann.record_off_duty("2025-03-01")
     move_clock(24h)
-    expect bo.send_off_duty("2025-03-01").text_at("code") == "too_old"
+    expect bo.try_record_off_duty("2025-03-01").text_at("code") == "too_old"
 
     corrected = ann.client.put("/days/2025-03-01", replacing(1, whole_day("2025-03-01", "on_duty")))
     expect corrected.int_at("version") == 2
     proposed = sam.try_propose(ann, "2025-03-01T14:00:00Z", "2025-03-01T15:00:00Z", "driving")
     ann.accept(proposed.int_at("id"))
-    expect ann.client.post("/days/2025-03-01/certify", `{"version":3}`).status() == 200
+    expect ann.try_certify("2025-03-01", 3).status() == 200
   })
 }
 
@@ -61,9 +57,9 @@ test "DAYS_BACK replaces the 730" {
     bo = add_driver("bo", "America/Costa_Rica")  // Chicago's winter time, all year
     skip_to_late_evening()
     move_clock(24h)
-    expect bo.send_off_duty("2025-03-01").status() == if days_back == 1 { 409 } else { 200 }
-    expect bo.send_off_duty(earliest).status() == 200
-    expect bo.send_off_duty(too_old).text_at("error").contains(earliest)
+    expect bo.try_record_off_duty("2025-03-01").status() == if days_back == 1 { 409 } else { 200 }
+    bo.record_off_duty(earliest)
+    expect bo.try_record_off_duty(too_old).text_at("error").contains(earliest)
   })
 }
 

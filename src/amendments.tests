@@ -3,38 +3,12 @@ import json { Json }
 import tasks
 import server/scenarios { Reply }
 import server/test_db
-import ./december { change, date_of, dec, parts_of, standings, times_of }
-import ./fleet {
-  Change, Person, add_driver, add_staff, outcome, periods_at, replacing, with_server,
+import ./december {
+  certified_december, change, dec, parts_of, shift, standings, stop_and_go, times_of, untouched,
 }
+import ./fleet { Change, Person, add_staff, outcome, periods_at, replacing, with_server }
 
 with scenarios
-
-// The body that records a shift with no break.
-fn shift(day: Int) -> Text {
-  entries: [(Str, Str)] = [
-    ("00:00", "off_duty"),
-    ("06:00", "driving"),
-    ("07:00", "on_duty"),
-    ("08:00", "driving"),
-    ("17:00", "off_duty"),
-  ]
-  fleet.recording(
-    entries.map(((start, status)) => (dec("0{day}T{start}"), copy status)),
-    dec("0{day + 1}T00:00"),
-  )
-}
-
-// A driver who has certified that shift on December 1 to 3, and one of the staff.
-fn set_up() -> (Person, Person) {
-  ann = add_driver("ann")
-  for day in 1..=3 {
-    expect ann.client.put("/days/{date_of(day)}", shift(day)).status() == 200
-    expect ann.client.post("/days/{date_of(day)}/certify", `{"version":1}`).status() == 200
-  }
-
-  (ann, add_staff("sam"))
-}
 
 data Numbered is Json { id: Int }
 
@@ -53,7 +27,7 @@ fn from_half_past_five() -> List<Change> { [change("05:30", "06:00", "on_duty")]
 
 test "an amendment puts a mistyped time right, and leaves the log for the driver to change" {
   with_server(() => {
-    (ann, sam) = set_up()
+    (ann, sam) = certified_december()
     id = sam.propose(ann, dec("05:00"), dec("06:00"), "on_duty")
     (log, reason) = (ann.client.get("/days").body, "The gate log says 05:30.")
     body = json
@@ -71,7 +45,7 @@ test "an amendment puts a mistyped time right, and leaves the log for the driver
     expect shown.int_at("replaces.size") == 1 and shown.text_at("replaces.0.status") == "off_duty"
     expect times_of(json.parse(shown.body).at("replaces").item(0)) == "05:30-06:00"
     ann.accept(shown.int_at("id"))
-    expect standings(ann) == ["reopened 2", "certified 1", "certified 1"]
+    expect standings(ann) == ["reopened 2", "certified 1", "certified 1", "certified 1"]
     expect periods_at(ann.client.get("/days/2026-12-01"), "periods")
       .starts_with("00:00 off_duty, 05:30 on_duty, 06:00 driving")
   })
@@ -79,7 +53,7 @@ test "an amendment puts a mistyped time right, and leaves the log for the driver
 
 test "any of the staff can amend a proposal, to several changes on another day" {
   with_server(() => {
-    ((ann, sam), tia) = (set_up(), add_staff("tia"))
+    ((ann, sam), tia) = (certified_december(), add_staff("tia"))
     made = sam.try_propose_changes(ann, from_half_past_five())
     scenarios.wait(1m)
     amended = tia.try_amend(made.int_at("id"), [
@@ -94,13 +68,13 @@ test "any of the staff can amend a proposal, to several changes on another day" 
     expect amended.text_at("proposed_at") > made.text_at("proposed_at")
 
     ann.accept(open_pending(ann).int_at("id"))
-    expect standings(ann) == ["certified 1", "reopened 2", "certified 1"]
+    expect standings(ann) == ["certified 1", "reopened 2", "certified 1", "certified 1"]
   })
 }
 
 test "an amended proposal overlaps only what its new parts do" {
   with_server(() => {
-    (ann, sam) = set_up()
+    (ann, sam) = certified_december()
     a = sam.propose(ann, dec("09:00"), dec("10:00"), "on_duty")
     b = sam.propose(ann, dec("09:30"), dec("09:45"), "yard_move")
     c = sam.propose(ann, dec("14:15"), dec("14:30"), "yard_move")
@@ -117,7 +91,7 @@ test "an amended proposal overlaps only what its new parts do" {
 
 test "a driver who opened a proposal before it was amended can't answer what they haven't seen" {
   with_server(() => {
-    (ann, sam) = set_up()
+    (ann, sam) = certified_december()
     id = sam.propose(ann, dec("05:00"), dec("06:00"), "on_duty")
     seen = ann.client.get("/proposals/{id}")
     amended = sam.amend(id, [change("02T09:00", "02T17:00", "yard_move")])
@@ -131,7 +105,7 @@ test "a driver who opened a proposal before it was amended can't answer what the
       expect outcome(reply) == "409 not_pending"
     }
 
-    expect standings(ann) == ["certified 1", "certified 1", "certified 1"]
+    expect standings(ann) == untouched
     expect ann.pending() == [amended]
 
     // The old one is kept as she saw it, and leads to the new one.
@@ -148,9 +122,9 @@ test "a driver who opened a proposal before it was amended can't answer what the
 
 test "an amendment that's refused changes nothing" {
   with_server(() => {
-    (ann, sam) = set_up()
+    (ann, sam) = certified_december()
     id = sam.propose(ann, dec("05:00"), dec("06:00"), "on_duty")
-    expect ann.client.put("/days/2026-12-03", replacing(1, stop_and_go())).status() == 200
+    expect ann.client.put("/days/2026-12-03", replacing(1, stop_and_go(3, 101))).status() == 200
     paths: [Text] = ["/proposals", "/proposals/{id}", "/days"]
     before = paths.map(path => ann.client.get(path).body)
 
@@ -185,20 +159,9 @@ test "an amendment that's refused changes nothing" {
   })
 }
 
-// The 3rd, with 101 stretches of driving.
-fn stop_and_go() -> Text {
-  entries = List.filled_by(202, at => {
-    start = dec("03T{(at / 60).zero_pad(2)}:{(at % 60).zero_pad(2)}")
-    status: Text = if at % 2 == 0 { "driving" } else { "off_duty" }
-    (start, status)
-  })
-
-  fleet.recording(entries, dec("04T00:00"))
-}
-
 test "a proposal that's accepted, rejected or stale can't be amended" {
   with_server(() => {
-    (ann, sam) = set_up()
+    (ann, sam) = certified_december()
     ids = [1, 2, 3].map(
       day => sam.propose(ann, dec("0{day}T05:30"), dec("0{day}T06:00"), "on_duty")
     )
@@ -225,7 +188,7 @@ test "a proposal that's accepted, rejected or stale can't be amended" {
 test "with 200 pending, one can be amended, retried and amended again" {
   set_time_limit(2m)
   with_server(() => {
-    (ann, sam) = set_up()
+    (ann, sam) = certified_december()
     ids = List.filled_by(200, _ => sam.propose(ann, dec("05:00"), dec("06:00"), "on_duty"))
     keyed = sam.with_key("k")
     (first, repeat) = (
@@ -247,7 +210,7 @@ test "with 200 pending, one can be amended, retried and amended again" {
 test "of two amendments and an acceptance that are sent at once, exactly one applies" {
   set_time_limit(5m)
   with_server(() => {
-    ((ann, sam), tia) = (set_up(), add_staff("tia"))
+    ((ann, sam), tia) = (certified_december(), add_staff("tia"))
     id = sam.propose(ann, dec("05:00"), dec("06:00"), "on_duty")
     replies = simulate(only: [], () => tasks.map_index(3, i => match i {
       0 => ann.answer(id, "accept")
@@ -260,11 +223,11 @@ test "of two amendments and an acceptance that are sent at once, exactly one app
     winner = replies.find_where(reply => reply.status() == 200) else panic("one applied")
     if winner == 0 {
       expect ann.listed("/proposals", "state") == ["accepted"]
-      expect standings(ann) == ["reopened 2", "certified 1", "certified 1"]
+      expect standings(ann) == ["reopened 2", "certified 1", "certified 1", "certified 1"]
     } else {
       expect ann.listed("/proposals", "state") == ["superseded", "pending"]
       expect ann.pending() == [replies[winner].int_at("id")]
-      expect standings(ann) == ["certified 1", "certified 1", "certified 1"]
+      expect standings(ann) == untouched
     }
   })
 }
@@ -273,7 +236,7 @@ test "an amendment that races a change under its new parts is stale, or is again
   set_time_limit(5m)
   accepts = each(true, false)
   with_server(() => {
-    (ann, sam) = set_up()
+    (ann, sam) = certified_december()
     id = sam.propose(ann, dec("05:00"), dec("06:00"), "on_duty")
     other = sam.propose(ann, dec("02T08:00"), dec("02T17:00"), "yard_move")
     corrected = replacing(1, shift(2).replace("driving", "yard_move"))
@@ -299,7 +262,7 @@ test "an amendment that races a change under its new parts is stale, or is again
 test "an amendment happens in full or not at all, and leaves the log alone, whatever fails" {
   set_time_limit(10m)
   with_server(() => {
-    (ann, sam) = set_up()
+    (ann, sam) = certified_december()
     id = sam.propose(ann, dec("05:00"), dec("06:00"), "on_duty")
     log = test_db.rows("select * from log_day order by date")
     reply = simulate(() => sam.try_amend(id, from_half_past_five()))
@@ -317,7 +280,7 @@ test "an amendment happens in full or not at all, and leaves the log alone, what
 test "a retry under the same key doesn't amend twice, even if a reply is lost" {
   set_time_limit(5m)
   with_server(() => {
-    (ann, sam) = set_up()
+    (ann, sam) = certified_december()
     id = sam.propose(ann, dec("05:00"), dec("06:00"), "on_duty")
     keyed = sam.with_key("k")
     _ = simulate(only: [:lost_reply], () => keyed.try_amend(id, from_half_past_five()))

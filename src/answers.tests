@@ -1,7 +1,7 @@
 // What a proposal says about why it wasn't accepted.
 import json
 import server/scenarios { Reply }
-import ./december { dec, set_up, shift, standings, untouched }
+import ./december { certified_december, dec, shift, standings, untouched }
 import ./fleet { Person, replacing, with_server }
 
 with scenarios
@@ -12,7 +12,7 @@ fn Person.reject_with(self, id: Int, note: Str) -> Reply {
 
 test "a rejection's note is shown from then on, and can't be changed" {
   with_server(() => {
-    (ann, sam) = set_up()
+    (ann, sam) = certified_december()
     id = sam.propose_changes(ann, december.moved_break())
     for unfit in ["", "  ", "é".repeat(501), "a\0b"] {
       expect ann.reject_with(id, unfit).status() == 400
@@ -37,7 +37,7 @@ test "a rejection's note is shown from then on, and can't be changed" {
 test "a rejection needs no note, and one can't be added later" {
   body = each("", "\{\}", `{"note":null}`)
   with_server(() => {
-    (ann, sam) = set_up()
+    (ann, sam) = certified_december()
     id = sam.propose(ann, dec("12:00"), dec("12:30"), "driving")
     for unfit in [`{"notes":"No."}`, `{"note":1}`, "No."] {
       expect ann.client.post("/proposals/{id}/reject", unfit).status() == 400
@@ -51,7 +51,7 @@ test "a rejection needs no note, and one can't be added later" {
 
 test "a stale proposal says what made it so, whatever happens later" {
   with_server(() => {
-    (ann, sam) = set_up()
+    (ann, sam) = certified_december()
     chosen = sam.propose(ann, dec("09:00"), dec("10:00"), "on_duty")
     overlapping = sam.propose(ann, dec("09:30"), dec("12:30"), "yard_move")
     corrected = sam.propose(ann, dec("12:00"), dec("02T01:00"), "on_duty")

@@ -1,7 +1,9 @@
 import sql
 import server/scenarios
 import ./december
-import ./fleet { add_driver, add_staff, feb, run_sql, with_old_database, with_server }
+import ./fleet {
+  add_driver, add_staff, certified_february, feb, run_sql, with_old_database, with_server,
+}
 
 with scenarios
 
@@ -53,12 +55,7 @@ test "the database refuses to leave a disabled admin with an invitation" {
 
 test "the database refuses to alter or remove a version" {
   with_server(() => {
-    (ann, sam) = (add_driver("ann"), add_staff("sam"))
-    for day in [20, 21] {
-      ann.record(day)
-      ann.certify(day)
-    }
-
+    (ann, sam) = certified_february([20, 21])
     ann.accept(sam.propose(ann, feb("20T07:00"), feb("20T08:00"), "on_duty"))
     paths = ["/days/2027-02-20/history", "/days/2027-02-21/history"]
     before = paths.map(path => ann.client.get(path).body)
@@ -112,7 +109,7 @@ test "the database refuses to make a proposal stale without a cause, or to alter
 
 test "the database refuses to supersede a proposal by nothing, or to bring one back" {
   with_server(() => {
-    (ann, sam) = december.set_up()
+    (ann, sam) = december.certified_december()
     id = sam.propose_changes(ann, december.moved_break())
     _ = sam.amend(id, december.moved_break())
     expect is_refused("update proposal set state = 'superseded' where id <> {id}")

@@ -62,8 +62,9 @@ test "only the driver certifies a day, and only the version that they saw" {
   with_server(() => {
     (ann, bo, sam) = (add_driver("ann"), add_driver("bo"), add_staff("sam"))
     for day in [20, 21] { ann.record(day) }
-    expect sam.try_certify(20, 1).status() == 403 and bo.try_certify(20, 1).status() == 404
-    expect ann.try_certify(20, 2).text_at("code") == "changed"
+    expect sam.try_certify("2027-02-20", 1).status() == 403
+      and bo.try_certify("2027-02-20", 1).status() == 404
+    expect ann.try_certify("2027-02-20", 2).text_at("code") == "changed"
     expect ann.day(20).text_at("state") == "uncertified"
 
     ann.certify(20)
@@ -71,7 +72,7 @@ test "only the driver certifies a day, and only the version that they saw" {
 
     first_time = ann.day(20).text_at("certified_at")
     wait(1m)
-    expect ann.try_certify(20, 1).text_at("certified_at") == first_time
+    expect ann.try_certify("2027-02-20", 1).text_at("certified_at") == first_time
   })
 }
 
@@ -81,7 +82,7 @@ test "a day can be certified once it has ended at the home terminal" {
     kai = add_driver("kai", "Pacific/Honolulu")
     body = recording([("2027-02-28T00:00:00-10:00", "off_duty")], "2027-03-01T00:00:00-10:00")
     expect kai.client.put("/days/2027-02-28", body).status() == 200
-    expect kai.try_certify(28, 1).text_at("code") == "not_ended"
+    expect kai.try_certify("2027-02-28", 1).text_at("code") == "not_ended"
     move_clock(1h)
     kai.certify(28)
   })

@@ -47,12 +47,24 @@ pub fn shift(day: Int, extra: [(Str, Str)] = []) -> Text {
   )
 }
 
+// The body that records `count` minutes of driving, one in every ten from 00:05 on, and the rest of
+// the day off duty.
+pub fn stop_and_go(day: Int, count: Int) -> Text {
+  var entries: List<(Text, Text)> = [(dec("{day.zero_pad(2)}T00:00"), "off_duty")]
+  for at in 0..count {
+    tens = "{day.zero_pad(2)}T{(at / 6).zero_pad(2)}:{at % 6}"
+    entries.extend([(dec("{tens}5"), "driving"), (dec("{tens}6"), "off_duty")])
+  }
+
+  recording(entries, dec("{(day + 1).zero_pad(2)}T00:00"))
+}
+
 // A driver who has certified that shift on the 1st, 2nd, 3rd and 5th, and one of the staff.
-pub fn set_up() -> (Person, Person) {
+pub fn certified_december() -> (Person, Person) {
   ann = add_driver("ann")
   for day in [1, 2, 3, 5] {
     expect ann.client.put("/days/{date_of(day)}", shift(day)).status() == 200
-    expect ann.client.post("/days/{date_of(day)}/certify", `{"version":1}`).status() == 200
+    expect ann.try_certify(date_of(day), 1).status() == 200
   }
 
   (ann, add_staff("sam"))

@@ -1,7 +1,10 @@
 // Proposals of several changes, from making them to accepting them.
 import json
 import server/scenarios { Reply }
-import ./december { change, dec, moved_break, parts_of, set_up, standings, times_of, untouched }
+import ./december {
+  certified_december, change, dec, moved_break, parts_of, standings, stop_and_go, times_of,
+  untouched,
+}
 import ./fleet { Person, periods_at, with_server }
 
 with scenarios
@@ -15,7 +18,7 @@ fn replaces_of(proposal: Reply) -> List<Text> {
 
 test "a break is moved by one proposal, which makes one version" {
   with_server(() => {
-    (ann, sam) = set_up()
+    (ann, sam) = certified_december()
     made = sam.try_propose_changes(ann, moved_break())
     expect made.status() == 201
     expect parts_of(made) == ["12:00-12:30 driving", "13:00-13:30 off_duty"]
@@ -37,7 +40,7 @@ test "a break is moved by one proposal, which makes one version" {
 
 test "a day between parts is left as it was, and needn't be recorded" {
   with_server(() => {
-    (ann, sam) = set_up()
+    (ann, sam) = certified_december()
     apart = [change("23:00", "02T00:00", "on_duty"), change("05T05:30", "05T06:00", "on_duty")]
 
     refused = sam.try_propose_changes(ann, apart + [change("04T01:00", "04T02:00", "on_duty")])
@@ -60,7 +63,7 @@ test "a day between parts is left as it was, and needn't be recorded" {
 test "only an acceptance or a correction inside a part makes a proposal stale" {
   accepts = each(true, false)
   with_server(() => {
-    (ann, sam) = set_up()
+    (ann, sam) = certified_december()
     a = sam.propose_changes(ann, moved_break())
     b = sam.propose_changes(ann, [change("12:30", "13:00", "on_duty")])
     late = [change("13:15", "13:45", "on_duty"), change("02T05:30", "02T06:00", "on_duty")]
@@ -83,7 +86,7 @@ test "only an acceptance or a correction inside a part makes a proposal stale" {
 
 test "each change is cut down to what it changes, and parts that meet are joined" {
   with_server(() => {
-    (ann, sam) = set_up()
+    (ann, sam) = certified_december()
     idle = change("05T20:00", "05T21:00", "off_duty")
     for also in [change("20:00", "21:00", "off_duty"), idle] {
       cut = sam.try_propose_changes(ann, [change("06:30", "07:30", "on_duty"), also])
@@ -122,7 +125,7 @@ fn hourly(count: Int) -> List<fleet.Change> {
 
 test "changes that are too many, overlap or run too long are 400, and store nothing" {
   with_server(() => {
-    (ann, sam) = set_up()
+    (ann, sam) = certified_december()
     for count in [0, 21] {
       expect sam.try_propose_changes(ann, hourly(count)).status() == 400
     }
@@ -142,8 +145,7 @@ test "changes that are too many, overlap or run too long are 400, and store noth
     // These are just within the limits.
     expect sam.try_propose_changes(ann, hourly(20)).int_at("parts.size") == 20
     last.span.end = "2027-01-01T00:00:00-06:00"
-    expect ann.client.put("/days/2026-12-31", fleet.whole_day("2026-12-31", "off_duty")).status()
-      == 200
+    ann.record_off_duty("2026-12-31")
     expect sam.try_propose_changes(ann, [last, change("00:00", "01:00", "on_duty")]).status() == 201
   })
 }
@@ -154,7 +156,7 @@ fn Person.send_fields(self, driver: Person, fields: Str) -> Reply {
 
 test "a proposal has either changes, or a span and a status" {
   with_server(() => {
-    (ann, sam) = set_up()
+    (ann, sam) = certified_december()
     nine = change("09:00", "10:00", "on_duty")
     (listed, span, status) = (
       `"changes":` + json.encode([copy nine]),
@@ -180,7 +182,7 @@ test "a proposal has either changes, or a span and a status" {
 
 test "a change with `only` leaves alone what lies between its parts, even if that's corrected" {
   with_server(() => {
-    (ann, sam) = set_up()
+    (ann, sam) = certified_december()
     made = sam.try_propose_changes(ann, [change("05:00", "09:00", "yard_move", only: "driving")])
     expect parts_of(made) == ["06:00-07:00 yard_move", "08:00-09:00 yard_move"]
     expect json.parse(made.body).at("status").opt_text() is none
@@ -201,7 +203,7 @@ test "a change with `only` leaves alone what lies between its parts, even if tha
 
 test "`only` finds a stretch across midnight, and has to name another status that's there" {
   with_server(() => {
-    (ann, sam) = set_up()
+    (ann, sam) = certified_december()
     absent = sam.try_propose_changes(ann, [change("00:00", "06:00", "yard_move", only: "driving")])
     expect (absent.status(), absent.text_at("code")) == (409, "no_change")
     same = change("05:00", "09:00", "driving", only: "driving")
@@ -213,22 +215,12 @@ test "`only` finds a stretch across midnight, and has to name another status tha
   })
 }
 
-// The 1st, with a minute of driving in every ten from 00:05 on, and the rest off duty.
-fn stop_and_go(count: Int) -> Text {
-  var entries: List<(Text, Text)> = [(dec("00:00"), "off_duty")]
-  for at in 0..count {
-    tens = "{(at / 6).zero_pad(2)}:{at % 6}"
-    entries.extend([(dec("{tens}5"), "driving"), (dec("{tens}6"), "off_duty")])
-  }
-
-  fleet.recording(entries, dec("02T00:00"))
-}
-
 test "a proposal can have 100 parts, once those that meet are joined" {
   with_server(() => {
-    (ann, sam) = set_up()
+    (ann, sam) = certified_december()
     all_driving = [change("00:00", "02T00:00", "yard_move", only: "driving")]
-    expect ann.client.put("/days/2026-12-01", fleet.replacing(1, stop_and_go(101))).status() == 200
+    expect ann.client.put("/days/2026-12-01", fleet.replacing(1, stop_and_go(1, 101))).status()
+      == 200
     refused = sam.try_propose_changes(ann, all_driving)
     expect (refused.status(), refused.text_at("code")) == (409, "too_many_parts")
     expect sam.listed("/proposals", "id").is_empty()
@@ -241,7 +233,8 @@ test "a proposal can have 100 parts, once those that meet are joined" {
     ]
     expect sam.try_propose_changes(ann, bridged).int_at("parts.size") == 100
 
-    expect ann.client.put("/days/2026-12-01", fleet.replacing(2, stop_and_go(100))).status() == 200
+    expect ann.client.put("/days/2026-12-01", fleet.replacing(2, stop_and_go(1, 100))).status()
+      == 200
     made = sam.try_propose_changes(ann, all_driving)
     expect (made.status(), made.int_at("parts.size")) == (201, 100)
   })

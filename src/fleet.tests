@@ -140,10 +140,7 @@ pub fn periods_at(reply: Reply, path: Str) -> Text {
     .join(", ")
 }
 
-// ## Days and proposals
-
-// A time in Chicago in February 2027, such as "27T08:00".
-pub fn feb(time: Str) -> Text { "2027-02-{time}:00-06:00" }
+// ## Days
 
 // The body that records a day. Each entry is when a period starts, and its status.
 pub fn recording(entries: [(Text, Text)], end: Str) -> Text {
@@ -165,33 +162,21 @@ pub fn whole_day(date: Str, status: Str) -> Text {
   recording([(time.format(start), status)], time.format(start + 24h))
 }
 
-// Off duty until 08:00, on duty until 09:00, driving until 17:00, and then off duty again.
-pub fn usual_entries(day: Int) -> List<(Text, Text)> {
-  [
-    (feb("{day}T00:00"), "off_duty"),
-    (feb("{day}T08:00"), "on_duty"),
-    (feb("{day}T09:00"), "driving"),
-    (feb("{day}T17:00"), "off_duty"),
-  ]
+// Adds the version that a correction replaces to the body of a recording.
+pub fn replacing(version: Int, body: Str) -> Text { "\{\"version\":{version},{body[1..]}" }
+
+// The date has to be in winter.
+pub fn Person.try_record_off_duty(self, date: Str) -> Reply {
+  @client.put("/days/{date}", whole_day(date, "off_duty"))
 }
 
-pub fn usual_day(day: Int) -> Text { recording(usual_entries(day), feb("{day + 1}T00:00")) }
+pub fn Person.record_off_duty(self, date: Str) { expect @try_record_off_duty(date).status() == 200 }
 
-pub fn Person.record(self, day: Int) {
-  expect @client.put("/days/2027-02-{day}", usual_day(day)).status() == 200
+pub fn Person.try_certify(self, date: Str, version: Int) -> Reply {
+  @client.post("/days/{date}/certify", json.object().put("version", version).finish())
 }
 
-pub fn Person.day(self, day: Int) -> Reply { @client.get("/days/2027-02-{day}") }
-
-pub const usual_periods: Str = "00:00 off_duty, 08:00 on_duty, 09:00 driving, 17:00 off_duty"
-
-pub fn Person.try_certify(self, day: Int, version: Int) -> Reply {
-  @client.post("/days/2027-02-{day}/certify", json.object().put("version", version).finish())
-}
-
-pub fn Person.certify(self, day: Int) {
-  expect @try_certify(day, @day(day).int_at("version")).text_at("state") == "certified"
-}
+// ## Proposals
 
 // The times are in RFC 3339.
 pub fn Person.try_propose(self, driver: Person, start: Str, end: Str, status: Str) -> Reply {
@@ -213,9 +198,6 @@ pub fn Person.answer(self, id: Int, answer: Str) -> Reply {
 }
 
 pub fn Person.accept(self, id: Int) { expect @answer(id, "accept").text_at("state") == "accepted" }
-
-// Adds the version that a correction replaces to the body of a recording.
-pub fn replacing(version: Int, body: Str) -> Text { "\{\"version\":{version},{body[1..]}" }
 
 pub data Change is Json { span: Times, status: Text, only: Text? = none }
 pub data Times is Json { start: Text, end: Text }
@@ -240,4 +222,45 @@ pub fn Person.try_amend(self, id: Int, changes: [Change], reason: Str = "a typin
 // Returns the amended proposal's id.
 pub fn Person.amend(self, id: Int, changes: [Change]) -> Int {
   @try_amend(id, changes).int_at("id")
+}
+
+// ## A log in Chicago in February 2027, whose days are given by number
+
+// A time such as "27T08:00".
+pub fn feb(time: Str) -> Text { "2027-02-{time}:00-06:00" }
+
+// Off duty until 08:00, on duty until 09:00, driving until 17:00, and then off duty again.
+pub fn usual_entries(day: Int) -> List<(Text, Text)> {
+  [
+    (feb("{day}T00:00"), "off_duty"),
+    (feb("{day}T08:00"), "on_duty"),
+    (feb("{day}T09:00"), "driving"),
+    (feb("{day}T17:00"), "off_duty"),
+  ]
+}
+
+pub fn usual_day(day: Int) -> Text { recording(usual_entries(day), feb("{day + 1}T00:00")) }
+
+pub const usual_periods: Str = "00:00 off_duty, 08:00 on_duty, 09:00 driving, 17:00 off_duty"
+
+pub fn Person.record(self, day: Int) {
+  expect @client.put("/days/2027-02-{day}", usual_day(day)).status() == 200
+}
+
+pub fn Person.day(self, day: Int) -> Reply { @client.get("/days/2027-02-{day}") }
+
+pub fn Person.certify(self, day: Int) {
+  version = @day(day).int_at("version")
+  expect @try_certify("2027-02-{day}", version).text_at("state") == "certified"
+}
+
+// A driver who has certified the usual day on each of `days`, and one of the staff.
+pub fn certified_february(days: [Int] = [20, 21, 22, 23]) -> (Person, Person) {
+  ann = add_driver("ann")
+  for day in days {
+    ann.record(day)
+    ann.certify(day)
+  }
+
+  (ann, add_staff("sam"))
 }

@@ -1,8 +1,8 @@
 import server/scenarios { Reply, wait }
 import ./december { dec }
 import ./fleet {
-  Person, add_driver, add_staff, feb, replacing, whole_day, with_old_database, with_server,
-  periods_at, recording,
+  Person, add_driver, add_staff, feb, periods_at, recording, replacing, usual_periods, whole_day,
+  with_old_database, with_server,
 }
 
 with scenarios
@@ -61,7 +61,7 @@ test "staff name the driver whose history they want, and a driver gets only thei
       expect client.get(anns).body == ann.history("2027-02-20").body
     }
 
-    expect periods_at(sam.client.get(anns), "items.0.periods") == fleet.usual_periods
+    expect periods_at(sam.client.get(anns), "items.0.periods") == usual_periods
     for query in ["", "?driver_id="] {
       expect sam.client.get("/days/2027-02-20/history{query}").status() == 400
     }
@@ -89,21 +89,15 @@ fn day_of_driving() -> Text {
   recording(entries, dec("02T00:00"))
 }
 
-// Returns the time of certifying.
-fn Person.certify_december_1(self, version: Int) -> Text {
-  body = json.object().put("version", version).finish()
-  @client.post("/days/{december_1}/certify", body).text_at("certified_at")
-}
-
 // Ann certifies December 1, accepts an edit, certifies that, and then undoes it. Returns the
 // proposal's id, and the two times of certifying.
 fn accept_and_undo(ann: Person, sam: Person) -> (Int, Text, Text) {
   expect ann.client.put("/days/{december_1}", day_of_driving()).status() == 200
-  first = ann.certify_december_1(1)
+  first = ann.try_certify(december_1, 1).text_at("certified_at")
   wait(1m)
   id = sam.propose(ann, dec("01T07:30"), dec("01T08:00"), "on_duty")
   ann.accept(id)
-  second = ann.certify_december_1(2)
+  second = ann.try_certify(december_1, 2).text_at("certified_at")
   expect ann.send(december_1, 2, day_of_driving()) == 200
   (id, first, second)
 }
@@ -144,9 +138,9 @@ test "a request that's refused, retried or changes nothing adds no version" {
     expect ann.answer(another, "reject").status() == 200
     expect ann.history(december_1).body == before
 
-    first_time = ann.certify_december_1(3)
+    first_time = ann.try_certify(december_1, 3).text_at("certified_at")
     wait(1m)
-    _ = ann.certify_december_1(3)
+    expect ann.try_certify(december_1, 3).text_at("certified_at") == first_time
     expect ann.outline(december_1)[2..] == ["3 corrected, certified"]
     expect ann.history(december_1).text_at("items.2.certified_at") == first_time
   })

@@ -4,23 +4,13 @@ import tasks
 import time
 import server/scenarios
 import server/test_db
-import ./december { change, standings }
+import ./december { certified_december, change, standings }
 import ./fleet {
-  Person, add_driver, add_staff, feb, moment, periods_at, recording, replacing, usual_day,
+  Person, add_driver, certified_february, feb, moment, periods_at, recording, replacing, usual_day,
   usual_entries, with_server,
 }
 
 with scenarios
-
-fn set_up() -> (Person, Person) {
-  ann = add_driver("ann")
-  for day in [21, 22] {
-    ann.record(day)
-    ann.certify(day)
-  }
-
-  (ann, add_staff("sam"))
-}
 
 // Times around the midnight between February 21 and 22, which is at position 3.
 fn tick(at: Int) -> Text {
@@ -39,12 +29,7 @@ fn all_spans() -> List<(Int, Int)> {
 
 // A driver who has certified February 20 to 23, and has a proposal pending for each of the spans.
 fn set_up_every_span() -> (Person, List<Int>) {
-  (ann, sam) = set_up()
-  for day in [20, 23] {
-    ann.record(day)
-    ann.certify(day)
-  }
-
+  (ann, sam) = certified_february()
   ids = all_spans().map(((start, end)) => { sam.propose(ann, tick(start), tick(end), "yard_move") })
 
   (ann, ids)
@@ -100,7 +85,7 @@ test "a correction reaches each proposal that it overlaps, even by a microsecond
 test "of overlapping proposals that are accepted at once, exactly one applies" {
   set_time_limit(5m)
   with_server(() => {
-    (ann, sam) = set_up()
+    (ann, sam) = certified_february([21, 22])
     statuses = ["on_duty", "yard_move", "sleeper_berth"]
     ids = statuses.map(status => sam.propose(ann, feb("21T23:00"), feb("22T01:00"), status))
     replies =
@@ -117,7 +102,7 @@ test "of overlapping proposals that are accepted at once, exactly one applies" {
 test "separate edits to one day that are accepted at once both apply" {
   set_time_limit(5m)
   with_server(() => {
-    (ann, sam) = set_up()
+    (ann, sam) = certified_february([21, 22])
     ids = [
       sam.propose(ann, feb("21T07:00"), feb("21T08:00"), "on_duty"),
       sam.propose(ann, feb("21T16:00"), feb("21T17:00"), "yard_move"),
@@ -132,11 +117,13 @@ test "separate edits to one day that are accepted at once both apply" {
 test "certifying while an edit is accepted never leaves the edit certified" {
   set_time_limit(5m)
   with_server(() => {
-    (ann, sam) = set_up()
+    (ann, sam) = certified_february([21, 22])
     ann.record(23)
     id = sam.propose(ann, feb("23T07:00"), feb("23T08:00"), "on_duty")
-    (certified, _) =
-      simulate(only: [], () => tasks.all(() => ann.try_certify(23, 1), () => ann.accept(id)))
+    (certified, _) = simulate(
+      only: [],
+      () => tasks.all(() => ann.try_certify("2027-02-23", 1), () => ann.accept(id)),
+    )
     expect ann.day(23).text_at("state")
       == if certified.status() == 200 { "reopened" } else { "uncertified" }
 
@@ -150,7 +137,7 @@ test "certifying while an edit is accepted never leaves the edit certified" {
 test "a proposal that's made while another is accepted is stale, or is against the edited log" {
   set_time_limit(5m)
   with_server(() => {
-    (ann, sam) = set_up()
+    (ann, sam) = certified_february([21, 22])
     first = sam.propose(ann, feb("21T09:00"), feb("21T10:00"), "yard_move")
     (second, _) = simulate(only: [], () => {
       tasks.all(
@@ -173,7 +160,7 @@ fn Person.correct_to_sleeper(self) -> Int {
 test "a proposal that's made during a correction is stale, or is against the corrected log" {
   set_time_limit(5m)
   with_server(() => {
-    (ann, sam) = set_up()
+    (ann, sam) = certified_february([21, 22])
     (id, corrected) = simulate(only: [], () => {
       tasks.all(
         () => sam.propose(ann, feb("21T09:00"), feb("21T10:00"), "on_duty"),
@@ -191,7 +178,7 @@ test "a proposal that's made during a correction is stale, or is against the cor
 test "of an acceptance and a correction under it that are sent at once, exactly one applies" {
   set_time_limit(5m)
   with_server(() => {
-    (ann, sam) = set_up()
+    (ann, sam) = certified_february([21, 22])
     id = sam.propose(ann, feb("21T09:00"), feb("21T17:00"), "yard_move")
     (accepted, corrected) = simulate(only: [], () => {
       tasks.all(() => ann.answer(id, "accept").status(), () => ann.correct_to_sleeper())
@@ -221,7 +208,7 @@ test "when two devices record a day at once, the one that's told so is kept" {
 test "an acceptance happens in full or not at all, whatever fails" {
   set_time_limit(10m)
   with_server(() => {
-    (ann, sam) = set_up()
+    (ann, sam) = certified_february([21, 22])
     id = sam.propose(ann, feb("21T23:00"), feb("22T01:00"), "on_duty")
     _ = sam.propose(ann, feb("22T00:00"), feb("22T02:00"), "yard_move")
     reply = simulate(() => ann.answer(id, "accept"))
@@ -242,7 +229,7 @@ test "an acceptance happens in full or not at all, whatever fails" {
 test "a retry under the same key doesn't propose twice, even if a reply is lost" {
   set_time_limit(5m)
   with_server(() => {
-    (ann, sam) = set_up()
+    (ann, sam) = certified_february([21, 22])
     keyed = sam.with_key("k")
     _ = simulate(
       only: [:lost_reply],
@@ -268,7 +255,7 @@ fn Person.nights(self) -> List<Text> {
 test "of proposals that share one part and are accepted at once, one applies whole" {
   set_time_limit(5m)
   with_server(() => {
-    (ann, sam) = december.set_up()
+    (ann, sam) = certified_december()
     ids = [
       sam.propose_nights(ann, [1, 3], "on_duty"),
       sam.propose_nights(ann, [3, 5], "yard_move"),
@@ -294,7 +281,7 @@ test "of proposals that share one part and are accepted at once, one applies who
 test "an acceptance that races a correction under one part, and a rejection, is whole or absent" {
   set_time_limit(5m)
   with_server(() => {
-    (ann, sam) = december.set_up()
+    (ann, sam) = certified_december()
     id = sam.propose_nights(ann, [1, 5], "on_duty")
     asleep = replacing(1, december.shift(5, [("01:00", "sleeper_berth")]))
     replies = simulate(only: [], () => tasks.map_index(3, i => match i {
@@ -316,7 +303,7 @@ test "an acceptance that races a correction under one part, and a rejection, is 
 test "all of a proposal's parts are applied or none is, whatever fails" {
   set_time_limit(10m)
   with_server(() => {
-    (ann, sam) = december.set_up()
+    (ann, sam) = certified_december()
     id = sam.propose_nights(ann, [1, 3, 5], "sleeper_berth")
     _ = sam.propose_nights(ann, [2, 5], "yard_move")
     _ = sam.propose_nights(ann, [2], "yard_move")

@@ -218,8 +218,7 @@ fn Model.correct(edit self, day: Int, slot: Int, status: Str) {
 
 fn Model.certify(edit self, day: Int) {
   for (version, status) in [(@versions[day] - 1, 409), (@versions[day], 200)] {
-    body = json.object().put("version", version).finish()
-    reply = @driver.client.post("/days/{@dates[day]}/certify", body)
+    reply = @driver.try_certify(@dates[day], version)
     expect reply.status() == status
     if status == 200 and @states[day] != "certified" {
       @histories[day][version - 1].certified_at = reply.text_at("certified_at")

@@ -2,7 +2,7 @@ import json
 import tasks
 import server/scenarios { Reply, move_clock }
 import ./fleet {
-  Person, add_admin, add_driver, add_staff, chicago, feb, first_admin, log_in, password_of, run_sql,
+  add_admin, add_driver, add_staff, chicago, feb, first_admin, log_in, password_of, run_sql,
   try_join, try_login, with_server,
 }
 
@@ -104,7 +104,7 @@ test "a driver who was stored with EST keeps that zone and its midnights" {
 
     day = fleet.recording([("2026-07-01T05:00:00Z", "off_duty")], "2026-07-02T05:00:00Z")
     expect ann.client.put("/days/2026-07-01", day).status() == 200
-    expect ann.client.post("/days/2026-07-01/certify", `{"version":1}`).status() == 200
+    expect ann.try_certify("2026-07-01", 1).status() == 200
     expect ann.client.get("/me").text_at("time_zone") == "EST"
     expect first_admin().client.get("/drivers").text_at("items.0.time_zone") == "EST"
   })

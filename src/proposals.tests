@@ -1,22 +1,13 @@
 import server/scenarios
-import ./fleet { Person, add_driver, add_staff, feb, periods_at, usual_periods, with_server }
+import ./fleet {
+  Person, add_driver, certified_february, feb, periods_at, usual_day, usual_periods, with_server,
+}
 
 with scenarios
 
-// A driver who has certified February 20 to 23, and one of the staff.
-fn set_up() -> (Person, Person) {
-  ann = add_driver("ann")
-  for day in 20..=23 {
-    ann.record(day)
-    ann.certify(day)
-  }
-
-  (ann, add_staff("sam"))
-}
-
 test "a proposal waits for the driver, and leaves the log as it was" {
   with_server(() => {
-    (ann, sam) = set_up()
+    (ann, sam) = certified_february()
     before = ann.client.get("/days").body
     id = sam.propose(ann, feb("21T23:00"), feb("22T01:00"), "on_duty")
     expect ann.client.get("/days").body == before
@@ -38,7 +29,7 @@ test "a proposal waits for the driver, and leaves the log as it was" {
 
 test "a proposal is cut down to what it changes" {
   with_server(() => {
-    (ann, sam) = set_up()
+    (ann, sam) = certified_february()
     proposed = sam.try_propose(ann, feb("20T22:00"), feb("21T08:30"), "off_duty")
     expect proposed.text_at("span.start") == "2027-02-21T14:00:00.000Z"
     expect proposed.text_at("span.end") == "2027-02-21T14:30:00.000Z"
@@ -48,7 +39,7 @@ test "a proposal is cut down to what it changes" {
 
 test "a proposal has to change days that are recorded" {
   with_server(() => {
-    (ann, sam) = set_up()
+    (ann, sam) = certified_february()
     ann.record(25)
     for (start, end) in [
       ("19T23:00", "20T01:00"),
@@ -68,7 +59,7 @@ test "a proposal has to change days that are recorded" {
 
 test "a reason has 1 to 500 characters" {
   with_server(() => {
-    (ann, sam) = set_up()
+    (ann, sam) = certified_february()
     cases: [(Text, Int)] = [
       ("", 400),
       ("  ", 400),
@@ -89,7 +80,7 @@ test "a reason has 1 to 500 characters" {
 
 test "a pending proposal shows each day that it affects, before and after" {
   with_server(() => {
-    (ann, sam) = set_up()
+    (ann, sam) = certified_february()
     id = sam.propose(ann, feb("21T16:00"), feb("22T01:00"), "on_duty")
     shown = ann.client.get("/proposals/{id}")
     expect shown.text_at("state") == "pending" and shown.int_at("days.size") == 2
@@ -125,7 +116,7 @@ fn reopened_by(driver: Person, staff: Person, start: Str, end: Str, status: Str)
 
 test "an accepted edit reopens exactly the days that it touches at the home terminal" {
   with_server(() => {
-    (ann, sam) = set_up()
+    (ann, sam) = certified_february()
 
     // It crosses midnight in UTC.
     expect reopened_by(ann, sam, "21T17:30", "21T19:00", "on_duty") == [21]
@@ -142,13 +133,13 @@ test "an accepted edit reopens exactly the days that it touches at the home term
 
 test "accepting gives the days that were shown, and the driver has to certify those" {
   with_server(() => {
-    (ann, sam) = set_up()
+    (ann, sam) = certified_february()
     id = sam.propose(ann, feb("21T16:00"), feb("22T01:00"), "yard_move")
     shown = ann.client.get("/proposals/{id}")
     ann.accept(id)
     expect ann.day(21).json_at("periods") == shown.json_at("days.0.after")
     expect ann.day(22).json_at("periods") == shown.json_at("days.1.after")
-    expect ann.try_certify(21, 1).text_at("code") == "changed"
+    expect ann.try_certify("2027-02-21", 1).text_at("code") == "changed"
     expect not ann.day(21).contains("certified_at")
 
     // The original is kept.
@@ -158,7 +149,7 @@ test "accepting gives the days that were shown, and the driver has to certify th
 
 test "accepting a proposal makes those that overlap it stale, and no others" {
   with_server(() => {
-    ((ann, sam), bo) = (set_up(), add_driver("bo"))
+    ((ann, sam), bo) = (certified_february(), add_driver("bo"))
     bo.record(22)
     chosen = sam.propose(ann, feb("21T23:00"), feb("22T01:00"), "on_duty")
     overlapping = sam.propose(ann, feb("22T00:59"), feb("22T02:00"), "sleeper_berth")
@@ -179,7 +170,7 @@ test "accepting a proposal makes those that overlap it stale, and no others" {
 
 test "only the driver answers, and only once, and rejecting changes nothing" {
   with_server(() => {
-    ((ann, sam), bo) = (set_up(), add_driver("bo"))
+    ((ann, sam), bo) = (certified_february(), add_driver("bo"))
     before = ann.client.get("/days").body
     first = sam.propose(ann, feb("21T07:00"), feb("21T08:00"), "on_duty")
     second = sam.propose(ann, feb("21T07:30"), feb("21T08:00"), "on_duty")
@@ -200,13 +191,13 @@ test "only the driver answers, and only once, and rejecting changes nothing" {
 
 test "a driver's own correction makes just the proposals under it stale" {
   with_server(() => {
-    (ann, sam) = set_up()
+    (ann, sam) = certified_february()
     _ = sam.propose(ann, feb("21T07:00"), feb("21T07:45"), "on_duty")
     _ = sam.propose(ann, feb("21T12:00"), feb("21T13:00"), "yard_move")
     _ = sam.propose(ann, feb("21T17:59"), feb("22T01:00"), "on_duty")
     _ = sam.propose(ann, feb("21T18:00"), feb("22T01:00"), "on_duty")
 
-    longer = fleet.usual_day(21).replace("T08:00", "T07:30").replace("T17:00", "T18:00")
+    longer = usual_day(21).replace("T08:00", "T07:30").replace("T17:00", "T18:00")
     expect ann.client.put("/days/2027-02-21", fleet.replacing(1, longer)).status() == 200
     expect sam.listed("/proposals", "state") == ["stale", "pending", "stale", "pending"]
   })
