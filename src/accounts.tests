@@ -30,6 +30,15 @@ test "a session lasts 30 days, even if it's in use" {
   })
 }
 
+test "a 21st login ends the first session, if none has been used" {
+  with_server(() => {
+    code = fleet.first_admin().invite("ann", fleet.chicago).text_at("code")
+    expect fleet.try_join(code, password_of("ann")).status() == 204
+    devices = List.filled_by(21, _ => fleet.log_in("ann"))
+    expect devices.map(device => device.get("/me").status()) == [401] + List.filled(20, 200)
+  })
+}
+
 test "a new password ends the old sessions" {
   with_server(() => {
     (desk, phone) = (add_staff("sam").client, fleet.log_in("sam"))

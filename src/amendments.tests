@@ -185,6 +185,20 @@ test "a proposal that's accepted, rejected or stale can't be amended" {
   })
 }
 
+test "an amendment's body is checked before the proposal that it names" {
+  with_server(() => {
+    (ann, sam) = certified_december()
+    rejected = sam.propose(ann, dec("05:00"), dec("06:00"), "on_duty")
+    expect ann.answer(rejected, "reject").status() == 200
+
+    overlapping = [change("09:00", "10:00", "on_duty"), change("09:30", "11:00", "on_duty")]
+    for (id, if_valid) in [(rejected + 1, "404"), (rejected, "409 not_pending")] {
+      expect outcome(sam.try_amend(id, overlapping)) == "400 overlapping_changes"
+      expect outcome(sam.try_amend(id, from_half_past_five())) == if_valid
+    }
+  })
+}
+
 test "with 200 pending, one can be amended, retried and amended again" {
   set_time_limit(2m)
   with_server(() => {

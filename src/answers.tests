@@ -1,4 +1,4 @@
-// What a proposal says about why it wasn't accepted.
+// What's kept of a driver's answer, and of why a proposal went stale.
 import json
 import server/scenarios { Reply }
 import ./december { certified_december, dec, shift, standings, untouched }
@@ -46,6 +46,20 @@ test "a rejection needs no note, and one can't be added later" {
     expect ann.client.post("/proposals/{id}/reject", body).text_at("state") == "rejected"
     expect ann.reject_with(id, "No.").status() == 409
     expect not sam.client.get("/proposals/{id}").contains(`"note"`)
+  })
+}
+
+test "accepting ignores its body, so it keeps no note" {
+  with_server(() => {
+    (ann, sam) = certified_december()
+    for at, body in [`{"note": "under protest"}`, "no"] {
+      id = sam.propose(ann, dec("0{at + 1}T05:30"), dec("0{at + 1}T06:00"), "on_duty")
+      accepted = ann.client.post("/proposals/{id}/accept", body)
+      for shown in [accepted, sam.client.get("/proposals/{id}")] {
+        expect (shown.status(), shown.text_at("state")) == (200, "accepted")
+        expect not shown.contains(`"note"`)
+      }
+    }
   })
 }
 

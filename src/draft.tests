@@ -150,6 +150,31 @@ test "changes that are too many, overlap or run too long are 400, and store noth
   })
 }
 
+test "31 calendar days are too long if the clocks go back in them" {
+  with_server(() => {
+    (ann, sam) = (fleet.add_driver("ann"), fleet.add_staff("sam"))
+    midnight = "2026-10-15T00:00:00-05:00"
+    in_summer = fleet.recording([(midnight, "off_duty")], "2026-10-16T00:00:00-05:00")
+    expect ann.client.put("/days/2026-10-15", in_summer).status() == 200
+    ann.record_off_duty("2026-11-14")
+
+    first = fleet.Change {
+      span: fleet.Times { start: midnight, end: "2026-10-15T01:00:00-05:00" },
+      status: "on_duty",
+    }
+
+    var last = fleet.Change {
+      span: fleet.Times { start: "2026-11-14T22:00:00-06:00", end: "2026-11-15T00:00:00-06:00" },
+      status: "on_duty",
+    }
+
+    expect fleet.outcome(sam.try_propose_changes(ann, [first, last])) == "400 too_long"
+    last.span.end = "2026-11-14T23:00:00-06:00"
+    made = sam.try_propose_changes(ann, [first, last])
+    expect (made.status(), made.int_at("parts.size")) == (201, 2)
+  })
+}
+
 fn Person.send_fields(self, driver: Person, fields: Str) -> Reply {
   @client.post("/proposals", "\{\"driver_id\":\"{driver.id}\",\"reason\":\"gate\"{fields}\}")
 }

@@ -4,7 +4,8 @@ import random
 import tasks
 import server/scenarios { Reply, TestClient, move_clock }
 import ./fleet {
-  Person, add_admin, first_admin, join, log_in, outcome, password_of, try_join, with_server,
+  Person, add_admin, chicago, first_admin, join, log_in, outcome, password_of, try_join,
+  with_server,
 }
 
 with scenarios
@@ -14,6 +15,39 @@ fn join_outcome(name: Str, invitation: Reply) -> Text {
 }
 
 fn zone_of(name: Str) -> Text { log_in(name).get("/me").text_at("time_zone") }
+
+// ## Joining
+
+test "a retry of a join is told that the code is bad, though the first one worked" {
+  with_server(() => {
+    admin = first_admin()
+    invitation = admin.invite("ann", chicago)
+    expect join_outcome("ann", invitation) == "204"
+    expect join_outcome("ann", invitation) == "403 bad_code"
+    expect fleet.try_login("ann", password_of("ann")).status() == 200
+
+    accounts = admin.client.get("/accounts")
+    expect (accounts.text_at("items.1.name"), accounts.json_at("items.1.has_joined"))
+      == ("ann", "true")
+  })
+}
+
+test "disabling an invitee ends their code for good, and they can be invited again once enabled" {
+  with_server(() => {
+    admin = first_admin()
+    first = admin.invite("bo", chicago)
+    id = first.text_at("id")
+    expect admin.client.post("/accounts/{id}/disable", "").status() == 204
+    expect join_outcome("bo", first) == "403 bad_code"
+    expect outcome(admin.invite("bo", chicago, again: true)) == "409 taken"
+
+    expect admin.client.post("/accounts/{id}/enable", "").status() == 204
+    expect join_outcome("bo", first) == "403 bad_code"
+    second = admin.invite("bo", chicago, again: true)
+    expect (second.status(), second.text_at("id")) == (201, id)
+    expect join_outcome("bo", second) == "204"
+  })
+}
 
 // ## Inviting again
 

@@ -52,6 +52,20 @@ test "a driver sees only their own, and owes none before a first day or, if disa
   })
 }
 
+test "a day that's too old to record is still missing" {
+  fleet.with_settings(["DAYS_BACK=7"], () => {
+    set_clock(moment("2026-12-04T12:00:00-06:00"))
+    var ann = add_driver("ann")
+    for date in ["2026-12-01", "2026-12-03"] { ann.record_off_duty(date) }
+
+    set_clock(moment("2027-01-04T12:00:00-06:00"))
+    ann.client = fleet.log_in("ann")  // Her session has run out.
+    expect fleet.outcome(ann.try_record_off_duty("2026-12-02")) == "409 too_old"
+    expect ann.listed("/missing", "first_day") == ["2026-12-02", "2026-12-04"]
+    expect ann.listed("/missing", "last_day") == ["2026-12-02", "2027-01-03"]
+  })
+}
+
 test "a page has 100 runs" {
   with_server(() => {
     ann = add_driver("ann", "America/Costa_Rica")  // Chicago's winter time, all year

@@ -140,6 +140,18 @@ test "a disabled driver's log stays, and so do a disabled person's proposals" {
   })
 }
 
+test "a proposal can be accepted after its author is disabled" {
+  with_server(() => {
+    (ann, sam) = fleet.certified_february([20])
+    id = sam.propose(ann, feb("20T07:00"), feb("20T08:00"), "on_duty")
+    first_admin().manage("disable", sam)
+
+    accepted = ann.answer(id, "accept")
+    expect (accepted.status(), accepted.text_at("proposed_by")) == (200, "sam")
+    expect (ann.day(20).text_at("state"), ann.day(20).int_at("version")) == ("reopened", 2)
+  })
+}
+
 test "people can look up their own role, and a driver their time zone" {
   with_server(() => {
     (ann, sam) = (add_driver("ann").client.get("/me"), add_staff("sam").client.get("/me"))
