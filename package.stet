@@ -13,7 +13,8 @@ limits src/main.stet
   only src/logbook may use src/access.own_days, src/access.own_past_days, src/access.own_proposals
   only src/proposals may use src/access.proposals_for_staff
 
-  only src/people may use password_reset.invite_by_hand, members.allowed_by_app
+  only src/invitations may use password_reset.invite_by_hand
+  only src/people may use members.allowed_by_app
   only src/proposals may use members_sql.member_names
   only src/access may use tables.any_owner_references
   nobody may use other opt-outs

@@ -5,15 +5,12 @@ import server/auth
 import server/http { Anyone, NoLimit, Request, SignedIn }
 import server/members
 import server/members_sql
-import server/password_reset
 import server/verbs { Verbs }
-import ./invitations
 
 pub const all = members_sql.Accounts { options: members.Options { token_transport: :bearer } }
 
 pub fn add_routes(edit router: http.Router<Text>) {
   router.with(members.slow, group => {
-    group.write("POST /join", join)
     group.write("POST /login", log_in)
     group.write("POST /password", change_password)
   })
@@ -28,16 +25,6 @@ pub fn identify(request: http.SignInRequest) -> auth.SignIn<Text> {
 // The library slows down whoever guesses passwords, so this needs no limit of its own.
 fn log_in(_: Anyone<NoLimit>, request: Request) -> http.Response {
   members.log_in_by_name(request, all)
-}
-
-data Joining is Json { code: Text, password: account.Password }
-
-// Someone who was invited chooses their own password, so the office never knows it.
-fn join(_: Anyone<NoLimit>, request: Request, form: Joining) -> http.Response {
-  password_reset.finish(request, form.code, form.password, all, (tx, member) => {
-    invitations.close(edit tx, member)
-    http.empty(204)
-  })
 }
 
 fn log_out(caller: SignedIn<Text>, request: Request) -> http.Response {

@@ -1,10 +1,10 @@
-// Whose code works, and when an invitation may replace another.
+// Who can be invited, whose code works, and when an invitation may replace another.
 import json
 import random
 import tasks
 import server/scenarios { Reply, TestClient, move_clock }
 import ./fleet {
-  Person, add_admin, chicago, first_admin, join, log_in, outcome, password_of, try_join,
+  Person, add_admin, chicago, first_admin, log_in, outcome, password_of, try_join, try_login,
   with_server,
 }
 
@@ -16,7 +16,77 @@ fn join_outcome(name: Str, invitation: Reply) -> Text {
 
 fn zone_of(name: Str) -> Text { log_in(name).get("/me").text_at("time_zone") }
 
+// ## Inviting
+
+test "only an admin invites people" {
+  with_server(() => {
+    for person in [fleet.add_driver("ann"), fleet.add_staff("sam")] {
+      expect person.invite("bo", "UTC").status() == 403 and person.invite("bo").status() == 403
+    }
+  })
+}
+
+test "a driver needs a real time zone" {
+  with_server(() => expect first_admin().invite("ann", "Central Time").status() == 400)
+}
+
+test "a driver's zone has to be UTC or a place, and not an abbreviation or an offset" {
+  with_server(() => {
+    for name in ["EST", "MST", "CST6CDT", "GMT", "Etc/GMT-6", "Etc/UTC"] {
+      refused = first_admin().invite("ann", name)
+      expect refused.status() == 400 and refused.contains("America/Chicago")
+    }
+
+    expect first_admin().client.get("/accounts").int_at("items.size") == 1
+    for at, name in ["UTC", "America/Phoenix", "US/Central", "America/Indiana/Knox"] {
+      expect first_admin().invite("driver {at}", name).status() == 201
+    }
+  })
+}
+
+// The continents, oceans and countries under which the tz database names its places.
+const regions: Str = """
+  Africa America Antarctica Arctic Asia Atlantic Australia Europe Indian Pacific
+  Brazil Canada Chile Mexico US
+  """
+
+// Only a place's clocks follow its law. A newer Stet may bring other names, and this tries those
+// too.
+test "of all the known zones, an invitation takes just UTC and the places in a region" {
+  misjudged = tzdata.names().filter(name => {
+    (region, place) = name.cut('/')
+    is_place = regions.words().has(region) and place is not none
+    body = json.object().put("name", "ann").put("time_zone", name).finish()
+    (json.try_decode<NewDriver>(body) is not none) != (is_place or name == "UTC")
+  })
+
+  expect misjudged == []
+}
+
 // ## Joining
+
+test "a code works once, and the office can't take over an account by inviting it again" {
+  with_server(() => {
+    code = first_admin().invite("ann", chicago).text_at("code")
+    expect try_join(code, "what ann chose").status() == 204
+    expect try_join(code, "what the office chose").status() == 403
+    for again in [false, true] {
+      expect first_admin().invite("ann", chicago, again: again).status() == 409
+    }
+
+    expect try_login("ann", "what ann chose").status() == 200
+  })
+}
+
+test "a code lasts a week" {
+  with_server(() => {
+    (early, late) = (first_admin().invite("ann", chicago), first_admin().invite("bo", chicago))
+    move_clock(24h * 7 - 1m)
+    expect try_join(early.text_at("code"), "what ann chose").status() == 204
+    move_clock(2m)
+    expect try_join(late.text_at("code"), "what bo chose").status() == 403
+  })
+}
 
 test "a retry of a join is told that the code is bad, though the first one worked" {
   with_server(() => {
@@ -24,7 +94,7 @@ test "a retry of a join is told that the code is bad, though the first one worke
     invitation = admin.invite("ann", chicago)
     expect join_outcome("ann", invitation) == "204"
     expect join_outcome("ann", invitation) == "403 bad_code"
-    expect fleet.try_login("ann", password_of("ann")).status() == 200
+    expect try_login("ann", password_of("ann")).status() == 200
 
     accounts = admin.client.get("/accounts")
     expect (accounts.text_at("items.1.name"), accounts.json_at("items.1.has_joined"))
@@ -54,7 +124,7 @@ test "disabling an invitee ends their code for good, and they can be invited aga
 test "a namesake's invitation is refused, and changes nothing" {
   with_server(() => {
     admin = first_admin()
-    first = admin.invite("John Smith", "America/Chicago")
+    first = admin.invite("John Smith", chicago)
     for again in [none, some(false)] {
       expect outcome(admin.invite("john smith", "America/Denver", again)) == "409 already_invited"
     }
@@ -63,15 +133,18 @@ test "a namesake's invitation is refused, and changes nothing" {
       expect outcome(admin.invite("john smith", again: again)) == "409 taken"
     }
 
+    expect outcome(admin.invite("sam")) == "201"
+    expect outcome(admin.invite("sam", chicago)) == "409 taken"
+
     expect join_outcome("John Smith", first) == "204" and zone_of("John Smith") == "America/Chicago"
-    expect outcome(admin.invite("John Smith", "America/Chicago", again: true)) == "409 taken"
+    expect outcome(admin.invite("John Smith", chicago, again: true)) == "409 taken"
   })
 }
 
 test "`again` replaces a code and a zone, and adds nobody" {
   with_server(() => {
     admin = first_admin()
-    first = admin.invite("kim", "America/Chicago")
+    first = admin.invite("kim", chicago)
     second = admin.invite("kim", "America/Denver", again: true)
     expect second.status() == 201 and second.text_at("id") == first.text_at("id")
     expect join_outcome("kim", first) == "403 bad_code"
@@ -113,7 +186,7 @@ test "disabling an admin cancels their unused codes for good, and nobody else's"
   with_server(() => {
     (admin, vi) = (first_admin(), add_admin("vi"))
     (sam, bo) = (vi.invite("sam"), vi.invite("bo", "UTC"))
-    (_, di) = (vi.invite("cy", "UTC"), join("di", vi.invite("di", "UTC")))
+    (_, di) = (vi.invite("cy", "UTC"), fleet.join("di", vi.invite("di", "UTC")))
     (ed, cy) = (admin.invite("ed", "UTC"), admin.invite("cy", "UTC", again: true))
     for action in ["disable", "enable"] {
       admin.manage(action, vi)
@@ -159,7 +232,7 @@ test "a join that races the disabling is done before it and stands, or is refuse
         },
       ),
     )
-    login = fleet.try_login("sam", password_of("sam")).status()
+    login = try_login("sam", password_of("sam")).status()
     expect "{joined} {had_joined} {login}" is "204 true 200" | "403 bad_code false 401"
   })
 }

@@ -17,6 +17,7 @@ import ./age_limit { AgeLimit }
 import ./database
 import ./day
 import ./days
+import ./drivers
 import ./excerpt
 import ./history
 import ./invitations
@@ -31,7 +32,7 @@ claim never uses Db.write except [
   logbook.add_day,
   proposals.add_pending,
   proposals.supersede,
-  people.invite_driver,
+  invitations.invite_driver,
   invitations.record,
   invitations.close,
   invitations.cancel_made_by,
@@ -47,7 +48,7 @@ claim never uses proposals.add_pending except [proposals.propose, proposals.amen
 claim never uses proposals.supersede except [proposals.amend]
 
 // Only this makes a code. It records who did, and replaces an invitation only if it's asked to.
-claim never uses password_reset.invite_by_hand except [people.invite]
+claim never uses password_reset.invite_by_hand except [invitations.invite]
 
 // Only this gives one admin power over another's account, and it asks for their password first.
 claim never uses members.allowed_by_app except [people.check_target]
@@ -55,6 +56,8 @@ claim never uses members.allowed_by_app except [people.check_target]
 fn add_routes(edit router: http.Router<Text>) {
   accounts.add_routes(edit router)
   people.add_routes(edit router)
+  drivers.add_routes(edit router)
+  invitations.add_routes(edit router)
   days.add_routes(edit router)
   history.add_routes(edit router)
   missing.add_routes(edit router)

@@ -1,114 +1,11 @@
-import json
 import tasks
-import server/scenarios { Reply, move_clock }
+import server/scenarios
 import ./fleet {
-  add_admin, add_driver, add_staff, chicago, feb, first_admin, log_in, password_of, run_sql,
-  try_join, try_login, with_server,
+  add_admin, add_driver, add_staff, chicago, feb, first_admin, log_in, password_of, try_login,
+  with_server,
 }
 
 with scenarios
-
-test "only an admin invites people, and only staff list the drivers" {
-  with_server(() => {
-    (ann, sam) = (add_driver("ann"), add_staff("sam"))
-    for person in [ann, sam] {
-      expect person.client.post("/drivers", `{"name":"bo","time_zone":"UTC"}`).status() == 403
-      expect person.client.post("/staff", `{"name":"bo"}`).status() == 403
-    }
-
-    expect ann.client.get("/drivers").status() == 403
-    drivers = sam.client.get("/drivers")
-    expect drivers.int_at("items.size") == 1 and drivers.text_at("items.0.id") == ann.id
-    expect drivers.text_at("items.0.time_zone") == "America/Chicago"
-  })
-}
-
-test "a code works once, and the office can't take over an account by inviting it again" {
-  with_server(() => {
-    code = first_admin().invite("ann", chicago).text_at("code")
-    expect try_join(code, "what ann chose").status() == 204
-    expect try_join(code, "what the office chose").status() == 403
-    for again in [false, true] {
-      expect first_admin().invite("ann", chicago, again: again).status() == 409
-    }
-
-    expect try_login("ann", "what ann chose").status() == 200
-  })
-}
-
-test "a code lasts a week" {
-  with_server(() => {
-    (early, late) = (first_admin().invite("ann", chicago), first_admin().invite("bo", chicago))
-    move_clock(24h * 7 - 1m)
-    expect try_join(early.text_at("code"), "what ann chose").status() == 204
-    move_clock(2m)
-    expect try_join(late.text_at("code"), "what bo chose").status() == 403
-  })
-}
-
-test "inviting someone again replaces their code and time zone, but not their role" {
-  with_server(() => {
-    first = first_admin().invite("ann", chicago)
-    second = first_admin().invite("ann", "America/Denver", again: true)
-    expect first_admin().invite("ann").status() == 409
-    expect try_join(first.text_at("code"), "what ann chose").status() == 403
-    expect try_join(second.text_at("code"), "what ann chose").status() == 204
-    expect first_admin().client.get("/drivers").text_at("items.0.time_zone") == "America/Denver"
-
-    expect first_admin().invite("sam").status() == 201
-      and first_admin().invite("sam", chicago).status() == 409
-  })
-}
-
-test "a driver needs a real time zone" {
-  with_server(() => expect first_admin().invite("ann", "Central Time").status() == 400)
-}
-
-test "a driver's zone has to be UTC or a place, and not an abbreviation or an offset" {
-  with_server(() => {
-    for name in ["EST", "MST", "CST6CDT", "GMT", "Etc/GMT-6", "Etc/UTC"] {
-      refused = first_admin().invite("ann", name)
-      expect refused.status() == 400 and refused.contains("America/Chicago")
-    }
-
-    expect first_admin().client.get("/accounts").int_at("items.size") == 1
-    for at, name in ["UTC", "America/Phoenix", "US/Central", "America/Indiana/Knox"] {
-      expect first_admin().invite("driver {at}", name).status() == 201
-    }
-  })
-}
-
-// The continents, oceans and countries under which the tz database names its places.
-const regions: Str = """
-  Africa America Antarctica Arctic Asia Atlantic Australia Europe Indian Pacific
-  Brazil Canada Chile Mexico US
-  """
-
-// Only a place's clocks follow its law. A newer Stet may bring other names, and this tries those
-// too.
-test "of all the known zones, an invitation takes just UTC and the places in a region" {
-  misjudged = tzdata.names().filter(name => {
-    (region, place) = name.cut('/')
-    is_place = regions.words().has(region) and place is not none
-    body = json.object().put("name", "ann").put("time_zone", name).finish()
-    (json.try_decode<NewDriver>(body) is not none) != (is_place or name == "UTC")
-  })
-
-  expect misjudged == []
-}
-
-test "a driver who was stored with EST keeps that zone and its midnights" {
-  with_server(() => {
-    ann = add_driver("ann")
-    expect run_sql("update driver set time_zone = 'EST'") == 1
-
-    day = fleet.recording([("2026-07-01T05:00:00Z", "off_duty")], "2026-07-02T05:00:00Z")
-    expect ann.client.put("/days/2026-07-01", day).status() == 200
-    expect ann.try_certify("2026-07-01", 1).status() == 200
-    expect ann.client.get("/me").text_at("time_zone") == "EST"
-    expect first_admin().client.get("/drivers").text_at("items.0.time_zone") == "EST"
-  })
-}
 
 test "a disabled account is shut out until an admin enables it" {
   with_server(() => {
