@@ -14,7 +14,7 @@ limits src/main.stet
   only src/proposals may use src/access.proposals_for_staff
 
   only src/invitations may use password_reset.invite_by_hand
-  only src/people may use members.allowed_by_app
+  only src/accounts may use members.allowed_by_app
   only src/proposals may use members_sql.member_names
   only src/access may use tables.any_owner_references
   nobody may use other opt-outs

@@ -23,8 +23,8 @@ import ./history
 import ./invitations
 import ./logbook
 import ./missing
-import ./people
 import ./proposals
+import ./sign_in
 
 // Only these write to the database, so a new route can't get around the rules in src/logbook.stet.
 claim never uses Db.write except [
@@ -51,11 +51,11 @@ claim never uses proposals.supersede except [proposals.amend]
 claim never uses password_reset.invite_by_hand except [invitations.invite]
 
 // Only this gives one admin power over another's account, and it asks for their password first.
-claim never uses members.allowed_by_app except [people.check_target]
+claim never uses members.allowed_by_app except [accounts.check_target]
 
 fn add_routes(edit router: http.Router<Text>) {
+  sign_in.add_routes(edit router)
   accounts.add_routes(edit router)
-  people.add_routes(edit router)
   drivers.add_routes(edit router)
   invitations.add_routes(edit router)
   days.add_routes(edit router)
@@ -89,7 +89,7 @@ pub fn main() {
     with Db = opened,
         session.Sessions = session_sql.in_db(),
         settings.Given = settings.give(age_limit) {
-      http.serve(host, port, http_config, accounts.identify, http.json_errors, add_routes)
+      http.serve(host, port, http_config, sign_in.identify, http.json_errors, add_routes)
     }
   })
 }
