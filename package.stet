@@ -11,10 +11,10 @@ limits src/main.stet
 
   // A log is written only by its driver, through the rules in src/logbook.stet.
   only src/logbook may use src/access.own_days, src/access.own_past_days, src/access.own_proposals
-  only src/proposals may use src/access.proposals_for_staff
+  only src/proposals/writes may use src/access.proposals_for_staff
 
   only src/invitations may use password_reset.invite_by_hand
   only src/accounts may use members.allowed_by_app
-  only src/proposals may use members_sql.member_names
+  only src/proposals/replies may use members_sql.member_names
   only src/access may use tables.any_owner_references
   nobody may use other opt-outs

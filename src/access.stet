@@ -135,13 +135,18 @@ Proposals is tables.OfMember {
   fixed = ["starts_at", "ends_at", "status", "parts", "reason", "replaces", "author_id"]
 }
 
+// This is how staff add or supersede a proposal.
 pub fn proposals_for_staff(staff: Staff<Text>) -> sql.Writable<Proposals, sql.Everyone> {
   tables.any_owner_references<Proposals>()  // Its author is one of the staff, and not its driver.
   Proposals.whole().for_staff(staff)
 }
 
+pub fn fleet_proposals(staff: Staff<Text>) -> sql.Rows<Proposals> {
+  proposals_for_staff(staff).read_only()
+}
+
 pub fn visible_proposals(user: MaybeStaff<Text>) -> sql.Rows<Proposals> {
-  if user.staff is some(staff) { return proposals_for_staff(staff).read_only() }
+  if user.staff is some(staff) { return fleet_proposals(staff) }
   Proposals.readable(user.caller.owner())
 }
 

@@ -24,14 +24,15 @@ import ./invitations
 import ./logbook
 import ./missing
 import ./proposals
+import ./proposals/writes
 import ./sign_in
 
 // Only these write to the database, so a new route can't get around the rules in src/logbook.stet.
 claim never uses Db.write except [
   logbook.update,
   logbook.add_day,
-  proposals.add_pending,
-  proposals.supersede,
+  writes.add_pending,
+  writes.supersede,
   invitations.invite_driver,
   invitations.record,
   invitations.close,
@@ -44,8 +45,8 @@ claim never uses excerpt.Excerpt.accept except [proposals.accept]
 
 // Only these routes add a proposal, and staff can't take one back without putting another in its
 // place.
-claim never uses proposals.add_pending except [proposals.propose, proposals.amend]
-claim never uses proposals.supersede except [proposals.amend]
+claim never uses writes.add_pending except [proposals.propose, proposals.amend]
+claim never uses writes.supersede except [proposals.amend]
 
 // Only this makes a code. It records who did, and replaces an invitation only if it's asked to.
 claim never uses password_reset.invite_by_hand except [invitations.invite]

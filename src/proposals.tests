@@ -1,3 +1,4 @@
+import json
 import server/scenarios
 import ./fleet {
   Person, add_driver, certified_february, feb, periods_at, usual_day, usual_periods, with_server,
@@ -74,6 +75,17 @@ test "a reason has 1 to 500 characters" {
         .put("status", "on_duty")
         .put("reason", reason)
       expect sam.client.post("/proposals", body.finish()).status() == status
+    }
+  })
+}
+
+// This is why `NewProposal` and `Amendment` don't share their fields.
+test "a body with several faults is refused for its first" {
+  with_server(() => {
+    sam = fleet.add_staff("sam")
+    expect sam.client.post("/proposals", `{}`).text_at("field") == "driver_id"
+    for path in ["/proposals", "/proposals/1/amend"] {
+      expect sam.client.post(path, `{"reason":"","extra":1}`).text_at("field") == "reason"
     }
   })
 }
