@@ -4,7 +4,6 @@ import tasks
 import time
 import server/scenarios
 import server/test_db
-import ./december { certified_december, change, standings }
 import ./fleet {
   Person, add_driver, certified_february, feb, moment, periods_at, recording, replacing, usual_day,
   usual_entries, with_server,
@@ -237,92 +236,5 @@ test "a retry under the same key doesn't propose twice, even if a reply is lost"
     )
     expect keyed.try_propose(ann, feb("21T07:00"), feb("21T08:00"), "on_duty").status() == 201
     expect ann.listed("/proposals", "state") == ["pending"]
-  })
-}
-
-// Proposes this status for an hour of the night on each of these days in December.
-fn Person.propose_nights(self, driver: Person, days: [Int], status: Str) -> Int {
-  changes = days.map(day => change("0{day}T01:00", "0{day}T02:00", status))
-  @propose_changes(driver, changes)
-}
-
-// The status at 01:00 on each day, given that it's `driving` from 06:00.
-fn Person.nights(self) -> List<Text> {
-  @listed("/days", "periods.1.status")
-    .map(status => if status == "driving" { "off_duty" } else { copy status })
-}
-
-test "of proposals that share one part and are accepted at once, one applies whole" {
-  set_time_limit(5m)
-  with_server(() => {
-    (ann, sam) = certified_december()
-    ids = [
-      sam.propose_nights(ann, [1, 3], "on_duty"),
-      sam.propose_nights(ann, [3, 5], "yard_move"),
-      sam.propose_nights(ann, [2], "sleeper_berth"),  // This lies between the first one's parts.
-    ]
-    replies =
-      simulate(only: [], () => tasks.map_index(3, i => ann.answer(ids[i], "accept").status()))
-    expect replies is [200, 409, 200] | [409, 200, 200]
-
-    (winner, loser) = if replies[0] == 200 { (ids[0], ids[1]) } else { (ids[1], ids[0]) }
-    expect sam.client.get("/proposals/{loser}").int_at("stale_because.proposal_id") == winner
-    expect ann.nights().join(" ")
-      == if winner == ids[0] {
-        "on_duty sleeper_berth on_duty off_duty"
-      } else {
-        "off_duty sleeper_berth yard_move yard_move"
-      }
-
-    expect standings(ann).count(each => each == "reopened 2") == 3
-  })
-}
-
-test "an acceptance that races a correction under one part, and a rejection, is whole or absent" {
-  set_time_limit(5m)
-  with_server(() => {
-    (ann, sam) = certified_december()
-    id = sam.propose_nights(ann, [1, 5], "on_duty")
-    asleep = replacing(1, december.shift(5, [("01:00", "sleeper_berth")]))
-    replies = simulate(only: [], () => tasks.map_index(3, i => match i {
-      0 => ann.answer(id, "accept").status()
-      1 => ann.client.put("/days/2026-12-05", asleep).status()
-      else => ann.client.post("/proposals/{id}/reject", `{"note":"No."}`).status()
-    }))
-
-    shown = sam.client.get("/proposals/{id}")
-    (state, nights) = (shown.text_at("state"), ann.nights())
-    outcome = "{replies[0]} {replies[1]} {replies[2]} {state} {nights[0]} {nights[3]}"
-    expect outcome is "200 409 409 accepted on_duty on_duty"
-      | "409 200 409 stale off_duty sleeper_berth" | "409 200 200 rejected off_duty sleeper_berth"
-    expect shown.contains(`"note"`) == (state == "rejected")
-    expect shown.contains("stale_because") == (state == "stale")
-  })
-}
-
-test "all of a proposal's parts are applied or none is, whatever fails" {
-  set_time_limit(10m)
-  with_server(() => {
-    (ann, sam) = certified_december()
-    id = sam.propose_nights(ann, [1, 3, 5], "sleeper_berth")
-    _ = sam.propose_nights(ann, [2, 5], "yard_move")
-    _ = sam.propose_nights(ann, [2], "yard_move")
-    reply = simulate(() => ann.answer(id, "accept"))
-
-    // One statement, since the acceptance may still be on its way.
-    stored = test_db.rows("""
-      select (select string_agg(concat(state, stale_because ->> 'proposal_id'), ' ' order by id) from proposal),
-        (select string_agg(concat(version, timeline #>> '\{periods,1,status\}'), ' ' order by date) from log_day),
-        (select string_agg(to_char(date, 'DD'), ' ' order by date) from past_day)
-      """)[0]
-    is_done = stored == [
-      some("accepted stale{id} pending"),
-      some("2sleeper_berth 1driving 2sleeper_berth 2sleeper_berth"),
-      some("01 03 05"),
-    ]
-    expect is_done
-      or stored
-        == [some("pending pending pending"), some("1driving 1driving 1driving 1driving"), none]
-    expect is_done or reply.end is not :status(200)
   })
 }

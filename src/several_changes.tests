@@ -1,11 +1,13 @@
 // Proposals of several changes, from making them to accepting them.
 import json
+import tasks
 import server/scenarios { Reply }
+import server/test_db
 import ./december {
-  certified_december, change, dec, moved_break, parts_of, standings, stop_and_go, times_of,
+  certified_december, change, dec, moved_break, parts_of, shift, standings, stop_and_go, times_of,
   untouched,
 }
-import ./fleet { Person, periods_at, with_server }
+import ./fleet { Change, Person, Times, outcome, periods_at, replacing, with_server }
 
 with scenarios
 
@@ -116,7 +118,7 @@ test "each change is cut down to what it changes, and parts that meet are joined
 }
 
 // Yard moves for the first minute of each hour on the 1st.
-fn hourly(count: Int) -> List<fleet.Change> {
+fn hourly(count: Int) -> List<Change> {
   List.filled_by(
     count,
     hour => change("{hour.zero_pad(2)}:00", "{hour.zero_pad(2)}:01", "yard_move"),
@@ -158,17 +160,17 @@ test "31 calendar days are too long if the clocks go back in them" {
     expect ann.client.put("/days/2026-10-15", in_summer).status() == 200
     ann.record_off_duty("2026-11-14")
 
-    first = fleet.Change {
-      span: fleet.Times { start: midnight, end: "2026-10-15T01:00:00-05:00" },
+    first = Change {
+      span: Times { start: midnight, end: "2026-10-15T01:00:00-05:00" },
       status: "on_duty",
     }
 
-    var last = fleet.Change {
-      span: fleet.Times { start: "2026-11-14T22:00:00-06:00", end: "2026-11-15T00:00:00-06:00" },
+    var last = Change {
+      span: Times { start: "2026-11-14T22:00:00-06:00", end: "2026-11-15T00:00:00-06:00" },
       status: "on_duty",
     }
 
-    expect fleet.outcome(sam.try_propose_changes(ann, [first, last])) == "400 too_long"
+    expect outcome(sam.try_propose_changes(ann, [first, last])) == "400 too_long"
     last.span.end = "2026-11-14T23:00:00-06:00"
     made = sam.try_propose_changes(ann, [first, last])
     expect (made.status(), made.int_at("parts.size")) == (201, 2)
@@ -244,8 +246,7 @@ test "a proposal can have 100 parts, once those that meet are joined" {
   with_server(() => {
     (ann, sam) = certified_december()
     all_driving = [change("00:00", "02T00:00", "yard_move", only: "driving")]
-    expect ann.client.put("/days/2026-12-01", fleet.replacing(1, stop_and_go(1, 101))).status()
-      == 200
+    expect ann.client.put("/days/2026-12-01", replacing(1, stop_and_go(1, 101))).status() == 200
     refused = sam.try_propose_changes(ann, all_driving)
     expect (refused.status(), refused.text_at("code")) == (409, "too_many_parts")
     expect sam.listed("/proposals", "id").is_empty()
@@ -258,9 +259,97 @@ test "a proposal can have 100 parts, once those that meet are joined" {
     ]
     expect sam.try_propose_changes(ann, bridged).int_at("parts.size") == 100
 
-    expect ann.client.put("/days/2026-12-01", fleet.replacing(2, stop_and_go(1, 100))).status()
-      == 200
+    expect ann.client.put("/days/2026-12-01", replacing(2, stop_and_go(1, 100))).status() == 200
     made = sam.try_propose_changes(ann, all_driving)
     expect (made.status(), made.int_at("parts.size")) == (201, 100)
+  })
+}
+
+// ## Races and faults
+
+// Proposes this status for an hour of the night on each of these days in December.
+fn Person.propose_nights(self, driver: Person, days: [Int], status: Str) -> Int {
+  changes = days.map(day => change("0{day}T01:00", "0{day}T02:00", status))
+  @propose_changes(driver, changes)
+}
+
+// The status at 01:00 on each day, given that it's `driving` from 06:00.
+fn Person.nights(self) -> List<Text> {
+  @listed("/days", "periods.1.status")
+    .map(status => if status == "driving" { "off_duty" } else { copy status })
+}
+
+test "of proposals that share one part and are accepted at once, one applies whole" {
+  set_time_limit(5m)
+  with_server(() => {
+    (ann, sam) = certified_december()
+    ids = [
+      sam.propose_nights(ann, [1, 3], "on_duty"),
+      sam.propose_nights(ann, [3, 5], "yard_move"),
+      sam.propose_nights(ann, [2], "sleeper_berth"),  // This lies between the first one's parts.
+    ]
+    replies =
+      simulate(only: [], () => tasks.map_index(3, i => ann.answer(ids[i], "accept").status()))
+    expect replies is [200, 409, 200] | [409, 200, 200]
+
+    (winner, loser) = if replies[0] == 200 { (ids[0], ids[1]) } else { (ids[1], ids[0]) }
+    expect sam.client.get("/proposals/{loser}").int_at("stale_because.proposal_id") == winner
+    expect ann.nights().join(" ")
+      == if winner == ids[0] {
+        "on_duty sleeper_berth on_duty off_duty"
+      } else {
+        "off_duty sleeper_berth yard_move yard_move"
+      }
+
+    expect standings(ann).count(each => each == "reopened 2") == 3
+  })
+}
+
+test "an acceptance that races a correction under one part, and a rejection, is whole or absent" {
+  set_time_limit(5m)
+  with_server(() => {
+    (ann, sam) = certified_december()
+    id = sam.propose_nights(ann, [1, 5], "on_duty")
+    asleep = replacing(1, shift(5, [("01:00", "sleeper_berth")]))
+    replies = simulate(only: [], () => tasks.map_index(3, i => match i {
+      0 => ann.answer(id, "accept").status()
+      1 => ann.client.put("/days/2026-12-05", asleep).status()
+      else => ann.client.post("/proposals/{id}/reject", `{"note":"No."}`).status()
+    }))
+
+    shown = sam.client.get("/proposals/{id}")
+    (state, nights) = (shown.text_at("state"), ann.nights())
+    result = "{replies[0]} {replies[1]} {replies[2]} {state} {nights[0]} {nights[3]}"
+    expect result is "200 409 409 accepted on_duty on_duty"
+      | "409 200 409 stale off_duty sleeper_berth" | "409 200 200 rejected off_duty sleeper_berth"
+    expect shown.contains(`"note"`) == (state == "rejected")
+    expect shown.contains("stale_because") == (state == "stale")
+  })
+}
+
+test "all of a proposal's parts are applied or none is, whatever fails" {
+  set_time_limit(10m)
+  with_server(() => {
+    (ann, sam) = certified_december()
+    id = sam.propose_nights(ann, [1, 3, 5], "sleeper_berth")
+    _ = sam.propose_nights(ann, [2, 5], "yard_move")
+    _ = sam.propose_nights(ann, [2], "yard_move")
+    reply = simulate(() => ann.answer(id, "accept"))
+
+    // One statement, since the acceptance may still be on its way.
+    stored = test_db.rows("""
+      select (select string_agg(concat(state, stale_because ->> 'proposal_id'), ' ' order by id) from proposal),
+        (select string_agg(concat(version, timeline #>> '\{periods,1,status\}'), ' ' order by date) from log_day),
+        (select string_agg(to_char(date, 'DD'), ' ' order by date) from past_day)
+      """)[0]
+    is_done = stored == [
+      some("accepted stale{id} pending"),
+      some("2sleeper_berth 1driving 2sleeper_berth 2sleeper_berth"),
+      some("01 03 05"),
+    ]
+    expect is_done
+      or stored
+        == [some("pending pending pending"), some("1driving 1driving 1driving 1driving"), none]
+    expect is_done or reply.end is not :status(200)
   })
 }
