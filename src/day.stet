@@ -91,16 +91,16 @@ pub fn Day.certify(edit self, version: Int, now: Moment) {
 
 // Applies an edit that the driver has accepted. If any of its parts touch this day, the day gets
 // one new version, which has to be certified.
-pub fn Day.relabel(edit self, changed: Parts, origin: Origin) {
-  claim if changed.touches(old @span) { @state != :certified } else { self == old self }
+pub fn Day.relabel(edit self, parts: Parts, origin: Origin) {
+  claim if parts.touches(old @span) { @state != :certified } else { self == old self }
   claim (@state == :uncertified) == (old @state == :uncertified)
-  claim if changed.touches(old @span) {
+  claim if parts.touches(old @span) {
     @is_edited_form_of(old self)
       and @origin == origin
-      and @timeline.value == changed.applied_to((old @timeline).value)
+      and @timeline.value == parts.applied_to((old @timeline).value)
   }
 
-  if changed.touches(@span) { @replace(changed.applied_to(@timeline.value), origin) }
+  if parts.touches(@span) { @replace(parts.applied_to(@timeline.value), origin) }
 }
 
 // Applies the driver's own correction to the version that they saw. Sending what the day already

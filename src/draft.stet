@@ -55,19 +55,14 @@ pub fn Draft.new(days: [Day], asked: Changes) -> Draft {
     fail error.conflict("The log already shows that.", code: "no_change")
   }
 
-  changed = Parts(proposed)
-  Span { start, end } = changed.extent()
+  parts = Parts(proposed)
+  Span { start, end } = parts.extent()
   prove timeline.shows(proposed, proposed[0].start, proposed[0].status)
   prove every moment: Moment {
-    changed.has(moment) == any status: Status { changed.gives(moment, status) }
+    parts.has(moment) == any status: Status { parts.gives(moment, status) }
   }
 
-  Draft {
-    parts: changed,
-    first_day: date_at(days, start),
-    last_day: date_at(days, end - 1us),
-    replaces,
-  }
+  Draft { parts, first_day: date_at(days, start), last_day: date_at(days, end - 1us), replaces }
 }
 
 fn date_at(days: [Day], moment: Moment) -> Date {
@@ -144,11 +139,11 @@ fn replaced_by(days: [Day], change: Change) -> List<Period> {
     return log.within(change.span).filter(period => period.status == only)
   }
 
-  changed = log.changed_span(change.span, change.status) else return []
-  prove alters(days, change, changed.start) and alters(days, change, changed.end - 1us)
-  prove every moment: Moment { takes_in(days, change, moment) == changed.has(moment) }
+  part_span = log.changed_span(change.span, change.status) else return []
+  prove alters(days, change, part_span.start) and alters(days, change, part_span.end - 1us)
+  prove every moment: Moment { takes_in(days, change, moment) == part_span.has(moment) }
   proof log.has_no_gap()
-  log.within(changed)
+  log.within(part_span)
 }
 
 // Whether the days run on without a break over the change's span.

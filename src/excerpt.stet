@@ -1,4 +1,4 @@
-// The part of one driver's log that a change can affect, and the changes that can be made to it.
+// The actions that a driver can take on their log, and the piece of it that one can affect.
 import error
 import time { Date }
 import ./day { Day, Origin }
@@ -152,13 +152,13 @@ pub fn Excerpt.accept(edit self, id: Int, now: Moment) {
   }
 
   at = @find_pending(id)
-  changed = copy @proposals[at].parts.value
+  parts = copy @proposals[at].parts.value
   @proposals[at].settle(:accepted, now)
   origin = Origin { source: :accepted, made_at: now, proposal_id: id }
-  for edit day in @days { day.relabel(changed, origin) }
+  for edit day in @days { day.relabel(parts, origin) }
   cause = StaleCause { proposal_id: id }
   for edit other in @proposals {
-    if other.is_pending() and other.parts.value.overlaps(changed) { other.make_stale(cause, now) }
+    if other.is_pending() and other.parts.value.overlaps(parts) { other.make_stale(cause, now) }
   }
 }
 
@@ -193,6 +193,6 @@ fn Excerpt.find_pending(self, id: Int) -> Size {
 // A row that's only partly in the excerpt's span may overlap others that weren't loaded. And a
 // proposal's parts only lie in recorded days, so if one is missing, the query has lost it.
 fn Excerpt.check_is_loaded(self, needed: Span) {
-  if not @span.contains(needed) { panic("the change reaches outside the span that was loaded") }
-  if not day.hold_all_of(@days, needed) { panic("a day that the change reaches wasn't loaded") }
+  if not @span.contains(needed) { panic("the action reaches outside the span that was loaded") }
+  if not day.hold_all_of(@days, needed) { panic("a day that the action reaches wasn't loaded") }
 }

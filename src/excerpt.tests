@@ -6,8 +6,8 @@ import ./parts { Parts }
 
 // Accepts a proposal in an excerpt that has this span and these days. The proposal's parts are
 // given in hours, and by default it touches days 0, 1 and 2.
-fn accept_within(span: Span, days: [Int], changed: [(Int, Int)] = [(23, 49)]) {
-  periods = changed.map(((start, end)) => period(start, end, :driving))
+fn accept_within(span: Span, days: [Int], part_hours: [(Int, Int)] = [(23, 49)]) {
+  periods = part_hours.map(((start, end)) => period(start, end, :driving))
   tasks.isolated(() => {
     proposal = Proposal {
       id: 1,
@@ -21,7 +21,7 @@ fn accept_within(span: Span, days: [Int], changed: [(Int, Int)] = [(23, 49)]) {
   })
 }
 
-test "a change is stopped if it would reach outside the span that was loaded" {
+test "an action is stopped if it would reach outside the span that was loaded" {
   sim.allow_panics(2)
   expect accept_within(hours(23, 49), [0, 1, 2]) succeeds
   expect accept_within(hours(0, 48), [0, 1, 2]) fails tasks.StopReport { .. }

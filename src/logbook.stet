@@ -28,9 +28,9 @@ pub fn add_day(edit tx: Tx, driver: Driver, date: Date, timeline: Timeline, now:
   tx.insert(access.own_days(driver), Day(date, timeline, now))
 }
 
-// Locks the driver's log, calls `change` on the days that overlap `span` and the pending proposals
+// Locks the driver's log, calls `action` on the days that overlap `span` and the pending proposals
 // whose extents do, and saves the result, along with each version that it replaces. `keep_rules`
-// proves that the change has no need of any other row.
+// proves that the action has no need of any other row.
 //
 // A log grows for years, so each row is a group of its own, and they all share the driver's lock.
 // The transaction is serializable, so it's run again if another one changes which rows those are.
@@ -38,7 +38,7 @@ pub fn update(
   edit tx: Tx,
   driver: Driver,
   span: Span,
-  change: pure fn(edit Excerpt) fails error.Error,
+  action: pure fn(edit Excerpt) fails error.Error,
 ) {
   claim never uses db.Db.write except [db_group.update_several, add_to_history]
   claim if succeeds { keep_rules returned _ }
@@ -67,15 +67,15 @@ pub fn update(
         groups.add(tables.key(["{proposal.id}"]), edit proposal, proposal_table, _ => true)
       }
     },
-    excerpt => keep_versions(edit excerpt, change),
+    excerpt => keep_versions(edit excerpt, action),
   )
   add_to_history(edit tx, driver, replaced)
 }
 
-// Makes the change, and returns the versions that it replaced.
+// Takes the action, and returns the versions that it replaced.
 fn keep_versions(
   edit excerpt: Excerpt,
-  change: pure fn(edit Excerpt) fails error.Error,
+  action: pure fn(edit Excerpt) fails error.Error,
 ) -> List<Day> {
   claim if succeeds { keep_rules returned _ }
   claim if succeeds { excerpt.days.size == (old excerpt.days).size }
@@ -96,7 +96,7 @@ fn keep_versions(
   }
 
   before = copy excerpt.days
-  keep_rules(edit excerpt, change)
+  keep_rules(edit excerpt, action)
   replaced_versions(before, excerpt.days)
 }
 
@@ -141,8 +141,8 @@ fn proposal_table(edit proposal: Proposal, edit tables: db_group.Tables) {
   tables.lock_by(["driver_id"])
 }
 
-// These are proved of every change that's passed to `update`, including any that's added later.
-fn keep_rules(edit excerpt: Excerpt, change: pure fn(edit Excerpt) fails error.Error) {
+// These are proved of every action that's passed to `update`, including any that's added later.
+fn keep_rules(edit excerpt: Excerpt, action: pure fn(edit Excerpt) fails error.Error) {
   spec loaded = old excerpt.span
 
   // No day is added, dropped or moved.
@@ -259,7 +259,7 @@ fn keep_rules(edit excerpt: Excerpt, change: pure fn(edit Excerpt) fails error.E
     }
   }
 
-  // The change stays inside the span that was loaded. Even if it were given the driver's whole log,
+  // The action stays inside the span that was loaded. Even if it were given the driver's whole log,
   // it would leave alone each row that `update` doesn't load.
   claim if succeeds {
     every at, was in old excerpt.days {
@@ -281,5 +281,5 @@ fn keep_rules(edit excerpt: Excerpt, change: pure fn(edit Excerpt) fails error.E
     }
   }
 
-  change(edit excerpt)
+  action(edit excerpt)
 }

@@ -1,4 +1,4 @@
-// Which rows a change loads, calls that race, and calls that meet faults.
+// Which rows an action loads, calls that race, and calls that meet faults.
 import json
 import tasks
 import time

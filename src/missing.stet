@@ -27,21 +27,23 @@ fn list_missing(user: MaybeStaff<Text>, filter: Filter, paging: owned.Wanted<100
   // A driver sees only their own, and couldn't ask if they were disabled.
   disabled = if user.staff is none { [] } else { disabled_ids() }
   page = db.snapshot(tx => {
-    runs = find_runs(edit tx, drivers, access.visible_days(user), disabled)
-    tx.page<Found>(runs, "driver_id, first_day", paging.page())
+    query = query_for_runs(edit tx, drivers, access.visible_days(user), disabled)
+    tx.page<Found>(query, "driver_id, first_day", paging.page())
   })
 
   items = page.items.filter_map(each => without_skipped(each.run, access.home_in(each.time_zone)))
   Page { items, next: page.next }
 }
 
-// No statement of ours may read this, and the library can't be asked inside a transaction.
+// Who is disabled is kept in the library's table of members, which no statement of ours may read.
+// The library can't be asked inside a transaction, so call this before one begins.
 fn disabled_ids() -> List<Text> {
   members_sql.list().items.filter(member => member.disabled).map(member => copy member.id)
 }
 
-// A run begins after a recorded day, and stops short of the next one, or of today.
-fn find_runs(
+// Returns a query for the caller to page through. A run begins after a recorded day, and stops
+// short of the next one, or of today.
+fn query_for_runs(
   edit tx: Tx,
   drivers: sql.Rows<Drivers>,
   days: sql.Rows<Days>,

@@ -2,6 +2,9 @@
 import json { Json }
 import ./timeline { Period, Span, Status, Timeline }
 
+// A part is a piece of a proposal, and a `Period` is a piece of a log. They hold the same facts,
+// but a part is written as staff write a change, with its times in a `span`. Both shapes are stored
+// and sent as JSON, so neither can take the other's place.
 pub data Part { span: Span, status: Status }
 pub Part is Json
 

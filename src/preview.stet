@@ -9,12 +9,12 @@ import ./timeline { Period }
 pub data Comparison { date: Date, state: DayState, before: List<Period>, after: List<Period> }
 pub Comparison is Json
 
-pub fn compare(day: Day, changed: Parts) -> Comparison {
+pub fn compare(day: Day, parts: Parts) -> Comparison {
   claim (result.date, result.state) == (day.date, day.state)
   claim result.before == day.timeline.value.periods
 
   before = day.timeline.value
-  after = if changed.touches(day.span) { changed.applied_to(before) } else { before }
+  after = if parts.touches(day.span) { parts.applied_to(before) } else { before }
   Comparison { date: day.date, state: day.state, before: before.periods, after: after.periods }
 }
 

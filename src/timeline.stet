@@ -32,6 +32,7 @@ pub fn Span.contains(self, other: Span) -> Bool {
   @start <= other.start and other.end <= @end
 }
 
+// A stretch of a log that has one status. A proposal has `Part`s, whose JSON has another shape.
 pub data Period { start: Moment, end: Moment, status: Status }
   where start < end, "must end after it starts"
 
