@@ -9,7 +9,7 @@ limits src/main.stet
   only src/access may use server/tables
   nobody may use db.unchecked
 
-  // A log is written only by its driver, through the rules in src/logbook.stet.
+  // A log is written only by its driver, under the rules in src/log_rules.stet.
   only src/logbook may use src/access.own_days, src/access.own_past_days, src/access.own_proposals
   only src/proposals/writes may use src/access.proposals_for_staff
 

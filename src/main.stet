@@ -27,7 +27,7 @@ import ./proposals
 import ./proposals/writes
 import ./sign_in
 
-// Only these write to the database, so a new route can't get around the rules in src/logbook.stet.
+// Only these write to the database, so a new route can't get around src/log_rules.stet.
 claim never uses Db.write except [
   logbook.update,
   logbook.add_day,
