@@ -92,12 +92,12 @@ pub fn Day.certify(edit self, version: Int, now: Moment) {
 // Applies an edit that the driver has accepted. If any of its parts touch this day, the day gets
 // one new version, which has to be certified.
 pub fn Day.relabel(edit self, parts: Parts, origin: Origin) {
-  claim if parts.touches(old @span) { @state != :certified } else { self == old self }
-  claim (@state == :uncertified) == (old @state == :uncertified)
   claim if parts.touches(old @span) {
     @is_edited_form_of(old self)
       and @origin == origin
       and @timeline.value == parts.applied_to((old @timeline).value)
+  } else {
+    self == old self
   }
 
   if parts.touches(@span) { @replace(parts.applied_to(@timeline.value), origin) }

@@ -12,11 +12,13 @@ pub data Excerpt { span: Span, days: List<Day>, proposals: List<Proposal> }
 pub fn Excerpt.certify(edit self, date: Date, version: Int, now: Moment) {
   spec named = (old @days).find_where(each => each.date == date)
 
-  // A day that has ended can always be certified as the driver saw it, and then it is.
+  // A day can be certified exactly if it has ended, and is as the driver saw it.
   claim succeeds
     == (named is some(at)
       and (old @days)[at].version == version
       and (old @days)[at].span.end <= now)
+
+  // That day is certified, and nothing else is touched.
   claim @days.size == (old @days).size and @proposals == old @proposals
   claim every at, was in old @days {
     if succeeds and named == at {
@@ -24,11 +26,6 @@ pub fn Excerpt.certify(edit self, date: Date, version: Int, now: Moment) {
     } else {
       @days[at] == was
     }
-  }
-
-  // Only the day that the driver named is touched, and only as they saw it.
-  claim every at, was in old @days {
-    @days[at] == was or (was.date == date and was.version == version and was.span.end <= now)
   }
 
   at = @find_day(date)
