@@ -6,12 +6,19 @@ import re
 import subprocess
 from pathlib import Path
 
-from service import DAY, FIRST_DAY, HOUR, PASSWORD, PORTS, call, log_in, ok, span, start, stop_all
+from service import (
+    DAY, FIRST_DAY, HOUR, PORTS, add_driver, call, change, log_in, ok, propose, span, start, stop_all, try_amend,
+    try_join,
+)
 
 README = (Path(__file__).parent.parent / "README.md").read_text()
 SECTION = README.split("## Backing up and restoring")[1].split("\n## ")[0]
 BACK_UP, RESTORE = re.findall(r"```sh\n(.*?)```", SECTION, re.DOTALL)
 THE_DAY = f"/days/{FIRST_DAY:%F}"
+
+
+def at(hour):
+    return FIRST_DAY + HOUR * hour
 
 
 def sql(statement):
@@ -31,28 +38,18 @@ def restore(folder):
     start(PORTS[0], "admin")
 
 
-def join(invitation):
-    return call(None, "POST", "/join", {"code": invitation["code"], "password": PASSWORD})[0]
-
-
-def propose(admin, first_hour, last_hour, status):
-    times = span(FIRST_DAY + HOUR * first_hour, FIRST_DAY + HOUR * last_hour)
-    edit = {"driver_id": ann_id, "span": times, "status": status, "reason": "the gate log"}
-    return ok(admin, "POST", "/proposals", edit)["id"]
-
-
-def test_a_lost_proposal_stays_lost():
+def test_a_lost_proposal_stays_lost(ann_id):
     admin, ann = log_in("admin"), log_in("ann")
-    a = propose(admin, 1, 2, "yard_move")
+    a = propose(admin, ann_id, at(1), at(2), "yard_move")
     unused = ok(admin, "POST", "/staff", {"name": "pat"})
     back_up("first")
-    b = propose(admin, 5, 6, "on_duty")
+    b = propose(admin, ann_id, at(5), at(6), "on_duty")
     restore("first")
 
-    c = propose(log_in("admin"), 17, 23, "driving")
+    c = propose(log_in("admin"), ann_id, at(17), at(23), "driving")
     assert c not in (a, b), (a, b, c)
     assert call(ann, "POST", f"/proposals/{b}/accept")[0] == 401
-    assert join(unused) == 403
+    assert try_join(unused) == 403
 
     ann = log_in("ann")
     before = [ok(ann, "GET", path) for path in (THE_DAY, "/proposals")]
@@ -62,16 +59,16 @@ def test_a_lost_proposal_stays_lost():
         assert ok(ann, "POST", f"/proposals/{id}/accept")["state"] == "accepted"
 
 
-def test_no_number_is_given_twice():
+def test_no_number_is_given_twice(ann_id):
     """Goes back to any earlier backup, and often to the same one again."""
     draw, given = random.Random(1), []
     for turn in range(8):
         admin = log_in("admin")
         back_up(f"turn {turn}")
         for n in range(draw.randint(1, 4)):
-            id = propose(admin, 5, 6, "on_duty")
-            amendment = {"span": span(FIRST_DAY, FIRST_DAY + HOUR), "status": "driving", "reason": "a slip"}
-            amended = ok(admin, "POST", f"/proposals/{id}/amend", amendment)
+            id = propose(admin, ann_id, at(5), at(6), "on_duty")
+            status, amended = try_amend(admin, id, **change(at(0), at(1), "driving"))
+            assert status == 200, amended
             invitation = ok(admin, "POST", "/staff", {"name": f"sam {turn} {n}"})
             given += [("proposal", id), ("proposal", amended["id"]), ("account", invitation["id"])]
 
@@ -87,13 +84,15 @@ def test_no_number_is_given_twice():
     assert max(id for kind, id in given if kind == "proposal") < 2**53
 
 
-try:
+def main():
     start(PORTS[0], "admin")
-    invitation = ok(log_in("admin"), "POST", "/drivers", {"name": "ann", "time_zone": "UTC"})
-    assert join(invitation) == 204
-    ann_id = invitation["id"]
-    ok(log_in("ann"), "PUT", THE_DAY, {"periods": [{**span(FIRST_DAY, FIRST_DAY + DAY), "status": "off_duty"}]})
-    test_no_number_is_given_twice()
-    test_a_lost_proposal_stays_lost()
+    ann_id, ann = add_driver(log_in("admin"), "ann")
+    ok(ann, "PUT", THE_DAY, {"periods": [{**span(FIRST_DAY, FIRST_DAY + DAY), "status": "off_duty"}]})
+    test_no_number_is_given_twice(ann_id)
+    test_a_lost_proposal_stays_lost(ann_id)
+
+
+try:
+    main()
 finally:
     stop_all()

@@ -4,16 +4,12 @@
 from concurrent.futures import ThreadPoolExecutor
 from datetime import timedelta
 
-from service import DAY, FIRST_DAY, HOUR, PASSWORD, PORTS, call, log_in, ok, span, start, stop_all
+from service import (
+    DAY, FIRST_DAY, HOUR, PASSWORD, PORTS, add_driver, add_person, call, change, log_in, ok, propose, span, start,
+    stop_all, try_amend, try_join, try_propose,
+)
 
 ADMINS = ["admin", "vi"]
-
-
-def invite(path, name, **fields):
-    """Returns the new person's id and token."""
-    invitation = ok(admin, "POST", path, {"name": name, **fields})
-    ok(None, "POST", "/join", {"code": invitation["code"], "password": PASSWORD})
-    return invitation["id"], log_in(name)
 
 
 def equal_periods(start, count, statuses=("driving", "on_duty")):
@@ -30,19 +26,6 @@ def record_and_certify(driver, start, count):
     ok(driver, "POST", f"/days/{start:%F}/certify", {"version": 1})
 
 
-def propose(driver_id, start, end, status="yard_move"):
-    edit = {"driver_id": driver_id, "span": span(start, end), "status": status, "reason": "r" * 500}
-    return call(staff, "POST", "/proposals", edit)
-
-
-def propose_changes(driver_id, changes):
-    return call(staff, "POST", "/proposals", {"driver_id": driver_id, "changes": changes, "reason": "r" * 500})
-
-
-def amend(id, changes, copy=0):
-    return call(staff, "POST", f"/proposals/{id}/amend", {"changes": changes, "reason": "r" * 500}, copy)
-
-
 def accept_at_once(driver, ids):
     def accept(id):
         return call(driver, "POST", f"/proposals/{id}/accept", copy=id % 2)[0]
@@ -51,17 +34,17 @@ def accept_at_once(driver, ids):
         return sorted(pool.map(accept, ids))
 
 
-def test_races():
-    id, driver = invite("/drivers", "ann", time_zone="UTC")
+def test_races(admin, staff):
+    id, driver = add_driver(admin, "ann")
     for n in range(2):
         record_and_certify(driver, FIRST_DAY + DAY * n, 1)
 
     midnight = FIRST_DAY + DAY
-    overlapping = [propose(id, midnight - HOUR, midnight + HOUR)[1]["id"] for _ in range(12)]
+    overlapping = [propose(staff, id, midnight - HOUR, midnight + HOUR) for _ in range(12)]
     assert accept_at_once(driver, overlapping) == [200] + [409] * 11
 
     starts = [FIRST_DAY + HOUR * (2 * n + 1) for n in range(8)]
-    separate = [propose(id, start, start + HOUR)[1]["id"] for start in starts]
+    separate = [propose(staff, id, start, start + HOUR) for start in starts]
     assert accept_at_once(driver, separate) == [200] * 8
     day = ok(driver, "GET", f"/days/{FIRST_DAY:%F}", copy=1)
     assert [period["status"] for period in day["periods"]] == ["driving", "yard_move"] * 9, day
@@ -70,17 +53,17 @@ def test_races():
     assert sorted(entry["proposal_id"] for entry in history[2:]) == separate
 
 
-def test_amendment_races():
-    id, driver = invite("/drivers", "di", time_zone="UTC")
+def test_amendment_races(admin, staff):
+    id, driver = add_driver(admin, "di")
     for n in range(10):
         start = FIRST_DAY + DAY * n
         record_and_certify(driver, start, 1)
-        mistyped = propose(id, start, start + HOUR)[1]["id"]
+        mistyped = propose(staff, id, start, start + HOUR)
 
         def act(turn):
             if turn == n % 4:
                 return call(driver, "POST", f"/proposals/{mistyped}/accept", copy=turn % 2)
-            return amend(mistyped, [{"span": span(start + HOUR, start + HOUR * 2), "status": "on_duty"}], turn % 2)
+            return try_amend(staff, mistyped, turn % 2, changes=[change(start + HOUR, start + HOUR * 2, "on_duty")])
 
         with ThreadPoolExecutor(4) as pool:
             replies = list(pool.map(act, range(4)))
@@ -96,19 +79,19 @@ def test_amendment_races():
 
 
 # 800 periods nearly fill a request's 64 KiB.
-def test_largest():
-    id, driver = invite("/drivers", "bo", time_zone="UTC")
+def test_largest(admin, staff):
+    id, driver = add_driver(admin, "bo")
     for n in range(100):
         record_and_certify(driver, FIRST_DAY + DAY * n, 800)
     assert len(ok(staff, "GET", f"/days?driver_id={id}&limit=100")["items"]) == 100
 
     start, end = FIRST_DAY + HOUR, FIRST_DAY + HOUR + DAY * 31
-    assert propose(id, start, end + timedelta(seconds=1))[1]["code"] == "too_long"
-    longest = propose(id, start, end)[1]["id"]
+    assert try_propose(staff, id, **change(start, end + timedelta(seconds=1)))[1]["code"] == "too_long"
+    longest = propose(staff, id, start, end)
     for _ in range(199):
-        assert propose(id, start, start + HOUR)[0] == 201
-    assert propose(id, start, start + HOUR)[1]["code"] == "too_many"
-    longest = amend(longest, [{"span": span(start, end), "status": "sleeper_berth"}])[1]["id"]
+        propose(staff, id, start, start + HOUR)
+    assert try_propose(staff, id, **change(start, start + HOUR))[1]["code"] == "too_many"
+    longest = try_amend(staff, longest, changes=[change(start, end, "sleeper_berth")])[1]["id"]
 
     assert len(ok(driver, "GET", f"/proposals/{longest}")["days"]) == 32
     ok(driver, "POST", f"/proposals/{longest}/accept")
@@ -124,31 +107,31 @@ def test_largest():
 
 
 # 200 proposals of 20 changes and 100 parts each, over 31 of the largest days.
-def test_most_parts():
-    id, driver = invite("/drivers", "cy", time_zone="UTC")
+def test_most_parts(admin, staff):
+    id, driver = add_driver(admin, "cy")
     for n in range(31):
         record_and_certify(driver, FIRST_DAY + DAY * n, 800)
 
     def relabel_driving(start, length):
-        return {"span": span(start, start + length), "status": "yard_move", "only": "driving"}
+        return {**change(start, start + length), "only": "driving"}
 
-    assert propose_changes(id, [relabel_driving(FIRST_DAY, DAY * 31)])[1]["code"] == "too_many_parts"
+    assert try_propose(staff, id, changes=[relabel_driving(FIRST_DAY, DAY * 31)])[1]["code"] == "too_many_parts"
 
     def in_100_parts(days, slot):
         """Each change covers ten periods, and those in different slots don't overlap."""
         return [relabel_driving(FIRST_DAY + DAY * n + DAY / 80 * slot, DAY / 80) for n in days]
 
     def propose_100_parts(days, slot):
-        status, made = propose_changes(id, in_100_parts(days, slot))
+        status, made = try_propose(staff, id, changes=in_100_parts(days, slot))
         assert (status, len(made["parts"])) == (201, 100), made
         return made["id"]
 
     days = [*range(19), 30]
     ids = [propose_100_parts(days, slot=n % 2) for n in range(200)]
-    assert propose_changes(id, [relabel_driving(FIRST_DAY, HOUR)])[1]["code"] == "too_many"
-    assert amend(ids[0], [relabel_driving(FIRST_DAY, DAY * 31)])[1]["code"] == "too_many_parts"
+    assert try_propose(staff, id, changes=[relabel_driving(FIRST_DAY, HOUR)])[1]["code"] == "too_many"
+    assert try_amend(staff, ids[0], changes=[relabel_driving(FIRST_DAY, DAY * 31)])[1]["code"] == "too_many_parts"
     for slot in [2, 0]:
-        status, amended = amend(ids[0], in_100_parts(days, slot))
+        status, amended = try_amend(staff, ids[0], changes=in_100_parts(days, slot))
         assert (status, len(amended["parts"])) == (200, 100), amended
         ids[0] = amended["id"]
     assert len(ok(driver, "GET", "/proposals?limit=100")["items"]) == 100
@@ -170,15 +153,12 @@ def test_most_parts():
 
 
 # One copy disables an admin while the other takes their invitations, and joins by their codes.
-def test_disabling_cancels_codes():
+def test_disabling_cancels_codes(admin):
     vi = log_in("vi")
     vi_id = ok(vi, "GET", "/me")["id"]
 
     def try_invite(n):
         return call(vi, "POST", "/drivers", {"name": f"new {n}", "time_zone": "UTC"}, copy=1)
-
-    def try_join(invitation):
-        return call(None, "POST", "/join", {"code": invitation["code"], "password": PASSWORD}, copy=1)[0]
 
     def invite_until_disabled():
         while (reply := try_invite(len(made)))[0] == 201:
@@ -187,11 +167,12 @@ def test_disabling_cancels_codes():
 
     made = [try_invite(n)[1] for n in range(300)]
     with ThreadPoolExecutor(5) as pool:
-        inviting, joins = pool.submit(invite_until_disabled), pool.map(try_join, made[:4])
+        inviting = pool.submit(invite_until_disabled)
+        joins = pool.map(lambda invitation: try_join(invitation, copy=1), made[:4])
         ok(admin, "POST", f"/accounts/{vi_id}/disable", {"password": PASSWORD})
     assert inviting.result() == 401 and set(joins) <= {204, 403}
     ok(admin, "POST", f"/accounts/{vi_id}/enable", {"password": PASSWORD})
-    assert {try_join(invitation) for invitation in made} == {403}
+    assert {try_join(invitation, copy=1) for invitation in made} == {403}
 
 
 def test_admins_disable_each_other():
@@ -212,16 +193,20 @@ def test_admins_disable_each_other():
         tokens[1 - winner] = log_in(ADMINS[1 - winner])
 
 
-try:
+def main():
     for port, name in zip(PORTS, ADMINS):
         start(port, name)
     admin = log_in("admin")
-    _, staff = invite("/staff", "sam")
-    test_races()
-    test_amendment_races()
-    test_largest()
-    test_most_parts()
-    test_disabling_cancels_codes()
+    _, staff = add_person(admin, "/staff", "sam")
+    test_races(admin, staff)
+    test_amendment_races(admin, staff)
+    test_largest(admin, staff)
+    test_most_parts(admin, staff)
+    test_disabling_cancels_codes(admin)
     test_admins_disable_each_other()
+
+
+try:
+    main()
 finally:
     stop_all()

@@ -1,4 +1,4 @@
-# What the scripts share: starting the built server, and calling it.
+# What the scripts share: starting the built server, and calling it. A caller is given by their token.
 import http.client
 import json
 import os
@@ -9,6 +9,7 @@ from datetime import datetime, timedelta, timezone
 
 PORTS = [int(os.environ["PORT"]), int(os.environ["PORT"]) + 1]
 PASSWORD = "a password for tests"
+REASON = "r" * 500  # the longest that's allowed
 DAY, HOUR = timedelta(days=1), timedelta(hours=1)
 FIRST_DAY = datetime.now(timezone.utc).replace(hour=0, minute=0, second=0, microsecond=0) - DAY * 200
 servers = []
@@ -57,5 +58,41 @@ def log_in(name):
     return ok(None, "POST", "/login", {"name": name, "password": PASSWORD})["token"]
 
 
+def try_join(invitation, copy=0):
+    """Returns the response's status."""
+    return call(None, "POST", "/join", {"code": invitation["code"], "password": PASSWORD}, copy)[0]
+
+
+def add_person(admin, path, name, **fields):
+    """Invites someone, who joins and logs in. Returns their id and token."""
+    invitation = ok(admin, "POST", path, {"name": name, **fields})
+    assert try_join(invitation) == 204
+    return invitation["id"], log_in(name)
+
+
+def add_driver(admin, name):
+    return add_person(admin, "/drivers", name, time_zone="UTC")
+
+
 def span(start, end):
     return {"start": f"{start:%FT%T}Z", "end": f"{end:%FT%T}Z"}
+
+
+def change(start, end, status="yard_move"):
+    return {"span": span(start, end), "status": status}
+
+
+def try_propose(staff, driver_id, **asked):
+    """`asked` is either `changes`, or one change's `span` and `status`."""
+    return call(staff, "POST", "/proposals", {"driver_id": driver_id, **asked, "reason": REASON})
+
+
+def propose(staff, driver_id, start, end, status="yard_move"):
+    """Returns the new proposal's id."""
+    code, made = try_propose(staff, driver_id, **change(start, end, status))
+    assert code == 201, (code, made)
+    return made["id"]
+
+
+def try_amend(staff, id, copy=0, **asked):
+    return call(staff, "POST", f"/proposals/{id}/amend", {**asked, "reason": REASON}, copy)
