@@ -2,18 +2,14 @@
 # Backs up and restores the built server's database, by the commands in README.md.
 import os
 import random
-import re
 import subprocess
-from pathlib import Path
 
 from service import (
-    DAY, FIRST_DAY, HOUR, PORTS, add_driver, call, change, log_in, ok, propose, span, start, stop_all, try_amend,
-    try_join,
+    DAY, FIRST_DAY, HOUR, PORTS, add_driver, call, change, log_in, ok, propose, readme_commands, span, start,
+    stop_all, try_amend, try_join,
 )
 
-README = (Path(__file__).parent.parent / "README.md").read_text()
-SECTION = README.split("## Backing up and restoring")[1].split("\n## ")[0]
-BACK_UP, RESTORE = re.findall(r"```sh\n(.*?)```", SECTION, re.DOTALL)
+BACK_UP, RESTORE = readme_commands("Backing up and restoring")
 THE_DAY = f"/days/{FIRST_DAY:%F}"
 
 

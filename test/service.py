@@ -2,10 +2,12 @@
 import http.client
 import json
 import os
+import re
 import socket
 import subprocess
 import time
 from datetime import datetime, timedelta, timezone
+from pathlib import Path
 
 PORTS = [int(os.environ["PORT"]), int(os.environ["PORT"]) + 1]
 PASSWORD = "a password for tests"
@@ -15,8 +17,15 @@ FIRST_DAY = datetime.now(timezone.utc).replace(hour=0, minute=0, second=0, micro
 servers = []
 
 
-def start(port, admin_name):
-    settings = {"PORT": str(port), "ADMIN_NAME": admin_name, "ADMIN_PASSWORD": PASSWORD}
+def readme_commands(heading):
+    """Returns the blocks of shell commands in one section of README.md."""
+    readme = (Path(__file__).parent.parent / "README.md").read_text()
+    section = readme.split(f"\n## {heading}\n")[1].split("\n## ")[0]
+    return re.findall(r"```sh\n(.*?)```", section, re.DOTALL)
+
+
+def start(port, admin_name, **extra):
+    settings = {"PORT": str(port), "ADMIN_NAME": admin_name, "ADMIN_PASSWORD": PASSWORD, **extra}
     server = subprocess.Popen([os.environ["PROGRAM"]], env={**os.environ, **settings})
     servers.append(server)
     while server.poll() is None:
