@@ -224,7 +224,7 @@ test "with 200 pending, one can be amended, retried and amended again" {
 test "of two amendments and an acceptance that are sent at once, exactly one applies" {
   set_time_limit(5m)
   with_server(() => {
-    ((ann, sam), tia) = (certified_december(), add_staff("tia"))
+    ((ann, sam), tia) = (certified_december([1, 2, 3]), add_staff("tia"))
     id = sam.propose(ann, dec("05:00"), dec("06:00"), "on_duty")
     replies = simulate(only: [], () => tasks.map_index(3, i => match i {
       0 => ann.answer(id, "accept")
@@ -237,11 +237,11 @@ test "of two amendments and an acceptance that are sent at once, exactly one app
     winner = replies.find_where(reply => reply.status() == 200) else panic("one applied")
     if winner == 0 {
       expect ann.listed("/proposals", "state") == ["accepted"]
-      expect standings(ann) == ["reopened 2", "certified 1", "certified 1", "certified 1"]
+      expect standings(ann) == ["reopened 2", "certified 1", "certified 1"]
     } else {
       expect ann.listed("/proposals", "state") == ["superseded", "pending"]
       expect ann.pending() == [replies[winner].int_at("id")]
-      expect standings(ann) == untouched
+      expect standings(ann) == untouched[..3]
     }
   })
 }
@@ -250,7 +250,7 @@ test "an amendment that races a change under its new parts is stale, or is again
   set_time_limit(5m)
   accepts = each(true, false)
   with_server(() => {
-    (ann, sam) = certified_december()
+    (ann, sam) = certified_december([1, 2, 3])
     id = sam.propose(ann, dec("05:00"), dec("06:00"), "on_duty")
     other = sam.propose(ann, dec("02T08:00"), dec("02T17:00"), "yard_move")
     corrected = replacing(1, shift(2).replace("driving", "yard_move"))
@@ -276,7 +276,7 @@ test "an amendment that races a change under its new parts is stale, or is again
 test "an amendment happens in full or not at all, and leaves the log alone, whatever fails" {
   set_time_limit(10m)
   with_server(() => {
-    (ann, sam) = certified_december()
+    (ann, sam) = certified_december([1, 2, 3])
     id = sam.propose(ann, dec("05:00"), dec("06:00"), "on_duty")
     log = test_db.rows("select * from log_day order by date")
     reply = simulate(() => sam.try_amend(id, from_half_past_five()))
@@ -294,7 +294,7 @@ test "an amendment happens in full or not at all, and leaves the log alone, what
 test "a retry under the same key doesn't amend twice, even if a reply is lost" {
   set_time_limit(5m)
   with_server(() => {
-    (ann, sam) = certified_december()
+    (ann, sam) = certified_december([1, 2, 3])
     id = sam.propose(ann, dec("05:00"), dec("06:00"), "on_duty")
     keyed = sam.with_key("k")
     _ = simulate(only: [:lost_reply], () => keyed.try_amend(id, from_half_past_five()))

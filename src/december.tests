@@ -59,10 +59,10 @@ pub fn stop_and_go(day: Int, count: Int) -> Text {
   recording(entries, dec("{(day + 1).zero_pad(2)}T00:00"))
 }
 
-// A driver who has certified that shift on the 1st, 2nd, 3rd and 5th, and one of the staff.
-pub fn certified_december() -> (Person, Person) {
+// A driver who has certified that shift on each of `days`, and one of the staff.
+pub fn certified_december(days: [Int] = [1, 2, 3, 5]) -> (Person, Person) {
   ann = add_driver("ann")
-  for day in [1, 2, 3, 5] {
+  for day in days {
     expect ann.client.put("/days/{date_of(day)}", shift(day)).status() == 200
     expect ann.try_certify(date_of(day), 1).status() == 200
   }

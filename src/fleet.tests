@@ -39,10 +39,6 @@ pub fn try_login(name: Str, password: Str) -> Reply {
   anonymous().post("/login", json.object().put("name", name).put("password", password).finish())
 }
 
-pub fn log_in(name: Str) -> TestClient {
-  as_user(name).with_login(try_login(name, password_of(name)))
-}
-
 pub fn try_join(code: Str, password: Str) -> Reply {
   anonymous().post("/join", json.object().put("code", code).put("password", password).finish())
 }
@@ -51,9 +47,11 @@ pub data Person { id: Text, client: TestClient }
 
 // Returns someone who already has an account, in a new session.
 fn sign_in(name: Str) -> Person {
-  client = log_in(name)
-  Person { id: client.get("/me").text_at("id"), client }
+  reply = try_login(name, password_of(name))
+  Person { id: reply.text_at("id"), client: as_user(name).with_login(reply) }
 }
+
+pub fn log_in(name: Str) -> TestClient { sign_in(name).client }
 
 // The admin whom the server is started with.
 pub fn first_admin() -> Person { sign_in("admin") }
@@ -78,11 +76,12 @@ pub fn join(name: Str, invitation: Reply) -> Person {
   Person { id: invitation.text_at("id"), client: log_in(name) }
 }
 
+// These two spell out `again`, since the access test only tries the fields that it has seen sent.
 pub fn add_driver(name: Str, time_zone: Str = chicago) -> Person {
-  join(name, first_admin().invite(name, time_zone))
+  join(name, first_admin().invite(name, time_zone, again: false))
 }
 
-pub fn add_staff(name: Str) -> Person { join(name, first_admin().invite(name)) }
+pub fn add_staff(name: Str) -> Person { join(name, first_admin().invite(name, again: false)) }
 
 // This restarts the server, which is the only way to add another.
 pub fn add_admin(name: Str) -> Person {
